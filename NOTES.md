@@ -1,0 +1,14 @@
+# Notes
+
+## Open questions about the spec
+- **What does a need for results "from ancestors" or "from descendants" cost?** We take it to cost no pass. A check may give a result at each event, and one that needs it runs just after it, in the same walk. Only a need for the whole tree waits for another pass.
+- **When can descendants' results be read?** Only on leaving a node. A check that wants them on entering has to need the whole tree.
+- **Is every circle of needs refused?** We take it that it is, even one made only of ancestor needs, or a check that needs itself. No check in such a circle could run "alone after its prerequisites".
+
+## Rules that must always hold
+1. My check sees the same events in the same order, and reads the same results, as it would running alone after its prerequisites.
+2. Another check's skip never hides a branch from mine.
+3. Circular needs are refused before any node is visited, and needs that aren't circular are never refused as circular.
+4. My check never reads a result that isn't finished, or one that it didn't declare a need for.
+5. The tree is never walked more often than the needs demand.
+6. Every extra pass is explained by a need that I really declared, and that really forces it.
