@@ -1,10 +1,11 @@
 // Runs many independent checks over a tree in shared walks.
 //
-// Declare each check as a `Check`, and group them into passes with `Plan.new`.
+// Declare each check as a `Check`, and group them into passes with `Plan.new`. `Plan.explain` says
+// why each extra pass is needed.
 
 pub module
 
-part planning
+part planning, explaining
 
 import ./schedule { Dependency }
 

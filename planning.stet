@@ -7,6 +7,8 @@ pub type Plan<Name: Key + Copy + Owned, Kind: Key + Copy + Owned, State: Copy + 
   checks: List<Check<Name, Kind, State>>,
   // A check's number is its index in `checks`.
   numbers: Map<Name, Size>,
+  // Each check's needs, with numbers in place of names.
+  needs: List<List<Dependency>>,
   pass_of: List<Size>,
   // The numbers of the checks in each pass, in the order that they're called at each event.
   passes: List<List<Size>>,
@@ -33,7 +35,7 @@ pub fn Plan.new(take checks: List<Check<Name, Kind, State>>) -> Plan<Name, Kind,
     passes[pass].push(number)
   }
 
-  Plan { checks, numbers, pass_of: found.pass_of, passes }
+  Plan { checks, numbers, needs, pass_of: found.pass_of, passes }
 }
 
 fn dependencies<Name: Key + Copy + Owned>(
@@ -48,9 +50,4 @@ fn dependencies<Name: Key + Copy + Owned>(
   }
 
   found
-}
-
-// The names of the checks in each pass, in the order that they're called at each event.
-pub fn Plan.passes(self) -> List<List<Name>> {
-  @passes.map(pass => pass.map(number => @checks[number].name))
 }

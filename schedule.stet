@@ -20,10 +20,13 @@ pub fn schedule(needs: [List<Dependency>]) -> Schedule fails Circle {
   Schedule { pass_of: earliest_passes(needs, order), order }
 }
 
-// The earliest pass that this one need allows.
-pub fn Dependency.earliest_pass(self, pass_of: [Size]) -> Size {
-  pass_of[@prerequisite] + Int(@waits)
+// Whether this need of `check` is enough to keep it out of all earlier passes, and there are some.
+pub fn Dependency.holds_back(self, check: Size, pass_of: [Size]) -> Bool {
+  pass_of[check] > 0 and @earliest_pass(pass_of) == pass_of[check]
 }
+
+// The earliest pass that this one need allows.
+fn Dependency.earliest_pass(self, pass_of: [Size]) -> Size { pass_of[@prerequisite] + Int(@waits) }
 
 fn dependency_order(needs: [List<Dependency>]) -> List<Size> fails Circle {
   var edges = List<(Int, Int)>()
