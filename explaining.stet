@@ -25,8 +25,8 @@ pub Reason<Name: Shown> is Shown {
 // The passes, in the order that they run.
 pub fn Plan.passes(self) -> List<Pass<Name>> {
   @passes.map(pass => Pass {
-    checks: pass.map(number => @checks[number].name),
-    reasons: pass.flat_map(number => @reasons_for(number)),
+    checks: pass.checks.map(number => @checks[number].name),
+    reasons: pass.checks.flat_map(number => @reasons_for(number)),
   })
 }
 

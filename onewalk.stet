@@ -1,12 +1,13 @@
 // Runs many independent checks over a tree in shared walks.
 //
 // Declare each check as a `Check`, and group them into passes with `Plan.new`. `Plan.explain` says
-// why each extra pass is needed.
+// why each extra pass is needed, and `Plan.run` walks a tree.
 
 pub module
 
-part planning, explaining
+part planning, explaining, visiting, walking
 
+import ./audiences { Audiences }
 import ./schedule { Dependency }
 
 // One check. `Name` is your type for telling checks apart, which is usually a variant, and `Kind`

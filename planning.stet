@@ -10,8 +10,21 @@ pub type Plan<Name: Key + Copy + Owned, Kind: Key + Copy + Owned, State: Copy + 
   // Each check's needs, with numbers in place of names.
   needs: List<List<Dependency>>,
   pass_of: List<Size>,
-  // The numbers of the checks in each pass, in the order that they're called at each event.
-  passes: List<List<Size>>,
+  passes: List<Roster<Kind>>,
+}
+
+// The checks that share a pass. `checks` has the number of the check in each seat, and seats are
+// called in order at each event.
+type Roster<Kind: Key + Copy + Owned> { checks: List<Size>, audiences: Audiences<Kind> }
+
+fn Roster.new() -> Roster<Kind> { Roster { checks: [], audiences: Audiences.new() } }
+
+fn Roster.seat(edit self, number: Size, kinds: Kinds<Kind>) {
+  @checks.push(number)
+  match kinds {
+    :all_kinds => @audiences.seat_for_all()
+    :only(some_kinds) => @audiences.seat_for(some_kinds)
+  }
 }
 
 // Groups the checks into as few passes as their needs allow. They can be given in any order.
@@ -28,11 +41,11 @@ pub fn Plan.new(take checks: List<Check<Name, Kind, State>>) -> Plan<Name, Kind,
     fail :circular(circle.checks.map(number => checks[number].name))
   }
 
-  var passes = List<List<Size>>()
+  var passes = List<Roster<Kind>>()
   for number in found.order {
     pass = found.pass_of[number]
-    passes.grow_to(pass + 1, [])
-    passes[pass].push(number)
+    passes.grow_to(pass + 1, Roster.new())
+    passes[pass].seat(number, checks[number].kinds)
   }
 
   Plan { checks, numbers, needs, pass_of: found.pass_of, passes }

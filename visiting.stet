@@ -1,0 +1,14 @@
+// What the user's dispatch function is given.
+
+part of onewalk
+
+pub type Event = enter | leave
+
+// One event, for one check.
+pub type Visit<Name, Node> {
+  pub readonly check: read Name,
+  pub readonly event: Event,
+  pub readonly node: read Node,
+  // How many ancestors the node has, whatever their kinds.
+  pub readonly depth: Size,
+}
