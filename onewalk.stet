@@ -9,6 +9,7 @@ part planning, explaining, visiting, walking
 
 import ./audiences { Audiences }
 import ./schedule { Dependency }
+import ./skips { Skips }
 
 // One check. `Name` is your type for telling checks apart, which is usually a variant, and `Kind`
 // is your type for kinds of nodes. Each run gives the check its own copy of `start` as its state.

@@ -12,3 +12,7 @@ pub type Visit<Name, Node> {
   // How many ancestors the node has, whatever their kinds.
   pub readonly depth: Size,
 }
+
+// What a check does about an event. `skip` hides the node's descendants from this check alone, and
+// the check still leaves the node. On leaving, there's nothing left to skip.
+pub type Reply = go_on | skip

@@ -16,7 +16,7 @@ pub fn Plan.run<Name, Kind, State, Node, E>(
   root: Node,
   kind_of: fn(Node) -> Kind,
   child_at: fn(Node, Int) -> read Node?,
-  dispatch: fn(Visit<Name, Node>, edit State) fails E,
+  dispatch: fn(Visit<Name, Node>, edit State) -> Reply fails E,
 ) -> Map<Name, State> fails E {
   var finished = List<State?>.filled(@checks.size, none)
   for pass in @passes {
@@ -40,9 +40,10 @@ fn Plan.walk<Name, Kind, State, Node, E>(
   root: Node,
   kind_of: fn(Node) -> Kind,
   child_at: fn(Node, Int) -> read Node?,
-  dispatch: fn(Visit<Name, Node>, edit State) fails E,
+  dispatch: fn(Visit<Name, Node>, edit State) -> Reply fails E,
 ) -> List<State> fails E {
   var states = pass.checks.map(number => @checks[number].start)
+  var skipping = Skips.new(pass.checks.size)
   var path = List<Frame<Node>>(), arriving: read Node? = root
   loop {
     event: Event = if arriving is some(node) {
@@ -55,13 +56,23 @@ fn Plan.walk<Name, Kind, State, Node, E>(
     depth = path.size - 1
     frame = path[depth]
     for seat in pass.audiences.seats(frame.audience) {
+      // A check only skips at a node that it's told of, so it's in the audience for leaving it.
+      if event is :leave { skipping.leave(seat, depth) }
+      if not skipping.is_watching(seat) { continue }
+
       visit = Visit { check: @checks[pass.checks[seat]].name, event, node: frame.node, depth }
-      dispatch(visit, edit states[seat])
+      reply = dispatch(visit, edit states[seat])
+      if reply is :skip and event is :enter { skipping.skip(seat, depth) }
     }
 
     if event is :leave { path.truncate(depth) }
     edit parent = path.last() else return states
-    arriving = child_at(parent.node, parent.next_child)
+    arriving = if skipping.is_anyone_watching() {
+      child_at(parent.node, parent.next_child)
+    } else {
+      none
+    }
+
     parent.next_child += 1
   }
 }

@@ -1,4 +1,4 @@
-import onewalk { Check, Kinds, Need, Plan, Visit }
+import onewalk { Check, Kinds, Need, Plan, Reply, Visit }
 
 type Kind = section | text | link
 data Node { label: Text, kind: Kind, children: List<Node> = [] }
@@ -31,8 +31,9 @@ fn check(
   Check { name, kinds, needs, start: "" }
 }
 
-fn log_event(visit: Visit<Text, Node>, edit log: Text) {
+fn log_event(visit: Visit<Text, Node>, edit log: Text) -> Reply {
   log.add(if visit.event is :enter { "{visit.node.label}(" } else { ")" })
+  :go_on
 }
 
 test "each check is told of its own kinds only, once each, in the tree's order" {
@@ -52,7 +53,11 @@ test "each check is told of its own kinds only, once each, in the tree's order" 
 
 test "depth counts ancestors of every kind" {
   plan = Plan.new([check("links", :only([:link]))])
-  logs = plan.run(document(), kind_of, child_at, (visit, edit log) => log.add("{visit.depth}"))
+  logs = plan.run(document(), kind_of, child_at, (visit, edit log) => {
+    log.add("{visit.depth}")
+    :go_on
+  })
+
   expect logs["links"] == "2222"
 }
 
@@ -78,6 +83,7 @@ test "a failure of dispatch ends the run" {
   expect plan.run(document(), kind_of, child_at, (visit, edit _log) => {
     calls += 1
     if visit.node.label == "intro" { fail Halt {} }
+    :go_on
   }) fails Halt {}
 
   expect calls == 3
@@ -89,7 +95,43 @@ test "nodes can be numbers, as in an arena" {
     0,
     _ => :text,
     (id, index) => children[id].get(index),
-    (visit, edit log) => log.add("{visit.node}"),
+    (visit, edit log) => {
+      log.add("{visit.node}")
+      :go_on
+    },
   )
   expect logs["a"] == "022110"
+}
+
+// Logs the event, and skips any node whose label is a word in the check's name.
+fn skip_named(visit: Visit<Text, Node>, edit log: Text) -> Reply {
+  _ = log_event(visit, edit log)
+  if visit.check.words().has(visit.node.label) { :skip } else { :go_on }
+}
+
+test "a skip hides a branch from that check alone, which still leaves the node" {
+  plan = Plan.new([check("intro"), check("doc"), check("nowhere"), check("body home")])
+  expect plan.run(document(), kind_of, child_at, skip_named).values() == [
+    "doc(intro()body(note()away()))",
+    "doc()",
+    "doc(intro(home())body(note()away()))",
+    "doc(intro(home())body())",
+  ]
+}
+
+test "a prerequisite's skip hides nothing from a check that needs it" {
+  need = each(Need<Text>.ancestors("doc"), :descendants("doc"), :whole_tree("doc"))
+  plan = Plan.new([check("doc"), check("links", :only([:link]), [need])])
+  expect plan.run(document(), kind_of, child_at, skip_named)["links"] == "home()away()"
+}
+
+test "a branch that every check skips is never read" {
+  var parents = Set<Text>()
+  plan = Plan.new([check("intro"), check("intro body")])
+  _ = plan.run(document(), kind_of, (node, index) => {
+    parents.add(node.label)
+    node.children.get(index)
+  }, skip_named)
+
+  expect parents == Set<Text>.of(["doc", "body", "note", "away"])
 }
