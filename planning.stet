@@ -4,14 +4,18 @@ part of onewalk
 
 // Checks that have been grouped into passes. One plan can be run on any number of trees.
 pub type Plan<Name: Key + Copy + Owned, Kind: Key + Copy + Owned, State: Copy + Owned> {
+  // A check's number is its index in this list.
   checks: List<Check<Name, Kind, State>>,
-  // A check's number is its index in `checks`.
-  numbers: Map<Name, Size>,
   // Each check's needs, with numbers in place of names.
   needs: List<List<Dependency>>,
   pass_of: List<Size>,
   passes: List<Roster<Kind>>,
+  // Each check's prerequisites, by name.
+  sources: List<Map<Name, Source>>,
 }
+
+// A prerequisite, as the check that needs it sees it.
+type Source { number: Size, waits: Bool }
 
 // The checks that share a pass. `checks` has the number of the check in each seat, and seats are
 // called in order at each event.
@@ -48,7 +52,8 @@ pub fn Plan.new(take checks: List<Check<Name, Kind, State>>) -> Plan<Name, Kind,
     passes[pass].seat(number, checks[number].kinds)
   }
 
-  Plan { checks, numbers, needs, pass_of: found.pass_of, passes }
+  sources = checks.map(check => sources_of(check.needs, numbers))
+  Plan { checks, needs, pass_of: found.pass_of, passes, sources }
 }
 
 fn dependencies<Name: Key + Copy + Owned>(
@@ -63,4 +68,18 @@ fn dependencies<Name: Key + Copy + Owned>(
   }
 
   found
+}
+
+fn sources_of<Name: Key + Copy + Owned>(
+  needs: [Need<Name>],
+  numbers: Map<Name, Size>,
+) -> Map<Name, Source> {
+  var sources = Map<Name, Source>()
+  for need in needs {
+    name = need.prerequisite()
+    edit source = sources.get_or_insert(name, Source { number: numbers[name], waits: false })
+    if need is :whole_tree(_) { source.waits = true }
+  }
+
+  sources
 }

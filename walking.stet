@@ -16,11 +16,11 @@ pub fn Plan.run<Name, Kind, State, Node, E>(
   root: Node,
   kind_of: fn(Node) -> Kind,
   child_at: fn(Node, Int) -> read Node?,
-  dispatch: fn(Visit<Name, Node>, edit State) -> Reply fails E,
+  dispatch: fn(Visit<Name, Node, State>, edit State) -> Reply fails E,
 ) -> Map<Name, State> fails E {
   var finished = List<State?>.filled(@checks.size, none)
   for pass in @passes {
-    states = @walk(pass, root, kind_of, child_at, dispatch)
+    states = @walk(pass, finished, root, kind_of, child_at, dispatch)
     for seat, state in take states { finished[pass.checks[seat]] = state }
   }
 
@@ -37,10 +37,11 @@ pub fn Plan.run<Name, Kind, State, Node, E>(
 fn Plan.walk<Name, Kind, State, Node, E>(
   self,
   pass: Roster<Kind>,
+  finished: [State?],
   root: Node,
   kind_of: fn(Node) -> Kind,
   child_at: fn(Node, Int) -> read Node?,
-  dispatch: fn(Visit<Name, Node>, edit State) -> Reply fails E,
+  dispatch: fn(Visit<Name, Node, State>, edit State) -> Reply fails E,
 ) -> List<State> fails E {
   var states = pass.checks.map(number => @checks[number].start)
   var skipping = Skips.new(pass.checks.size)
@@ -60,7 +61,16 @@ fn Plan.walk<Name, Kind, State, Node, E>(
       if event is :leave { skipping.leave(seat, depth) }
       if not skipping.is_watching(seat) { continue }
 
-      visit = Visit { check: @checks[pass.checks[seat]].name, event, node: frame.node, depth }
+      number = pass.checks[seat]
+      visit = Visit {
+        check: @checks[number].name,
+        event,
+        node: frame.node,
+        depth,
+        sources: @sources[number],
+        finished,
+      }
+
       reply = dispatch(visit, edit states[seat])
       if reply is :skip and event is :enter { skipping.skip(seat, depth) }
     }

@@ -1,4 +1,4 @@
-import onewalk { Check, Kinds, Need, Plan, Reply, Visit }
+import onewalk { Check, Kinds, Need, Plan, Reply, Undeclared, Visit }
 
 type Kind = section | text | link
 data Node { label: Text, kind: Kind, children: List<Node> = [] }
@@ -31,7 +31,7 @@ fn check(
   Check { name, kinds, needs, start: "" }
 }
 
-fn log_event(visit: Visit<Text, Node>, edit log: Text) -> Reply {
+fn log_event(visit: Visit<Text, Node, Text>, edit log: Text) -> Reply {
   log.add(if visit.event is :enter { "{visit.node.label}(" } else { ")" })
   :go_on
 }
@@ -104,7 +104,7 @@ test "nodes can be numbers, as in an arena" {
 }
 
 // Logs the event, and skips any node whose label is a word in the check's name.
-fn skip_named(visit: Visit<Text, Node>, edit log: Text) -> Reply {
+fn skip_named(visit: Visit<Text, Node, Text>, edit log: Text) -> Reply {
   _ = log_event(visit, edit log)
   if visit.check.words().has(visit.node.label) { :skip } else { :go_on }
 }
@@ -134,4 +134,26 @@ test "a branch that every check skips is never read" {
   }, skip_named)
 
   expect parents == Set<Text>.of(["doc", "body", "note", "away"])
+}
+
+// Has "reader" copy the final state of "links" when it enters the root.
+fn read_links(visit: Visit<Text, Node, Text>, edit log: Text) -> Reply {
+  if visit.check != "reader" { return log_event(visit, edit log) }
+  if visit.event is :enter { log.add(visit.final_state("links")) }
+  :skip
+}
+
+test "a need for the whole tree gives the final state, even at the first node" {
+  plan = Plan.new([check("reader", needs: [:whole_tree("links")]), check("links", :only([:link]))])
+  expect plan.run(document(), kind_of, child_at, read_links)["reader"] == "home()away()"
+}
+
+test "no other need gives a final state, even one that happens to be ready" {
+  need = each(Need<Text>.ancestors("links"), :descendants("links"), :whole_tree("other"))
+  plan =
+    Plan.new([check("reader", needs: [need, :whole_tree("other")]), check("links"), check("other")])
+  expect plan.run(document(), kind_of, child_at, read_links) fails Undeclared {
+    check: "reader",
+    other: "links",
+  }
 }
