@@ -20,8 +20,6 @@ type Stamp { tick: Tick, innermost: Size? }
 
 pub fn Journal.new() -> Journal<Result> { Journal { results: [], stamps: [], changes: [] } }
 
-pub fn Journal.is_empty(self) -> Bool { @results.is_empty() }
-
 // Records that the check entered a node, and what it gave there.
 pub fn Journal.enter(edit self, now: Tick, take result: Result?) {
   index = @results.size

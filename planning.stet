@@ -12,14 +12,23 @@ pub type Plan<Name: Key + Copy + Owned, Kind: Key + Copy + Owned, State: Copy + 
   passes: List<Roster<Kind>>,
   // Each check's prerequisites, by name.
   sources: List<Map<Name, Source>>,
+  // Whether another check needs this one. If none does, its results aren't kept.
+  is_needed: List<Bool>,
 }
 
-// A prerequisite, as the check that needs it sees it.
-type Source { number: Size, waits: Bool }
+// A prerequisite, as the check that needs it sees it. It has no earlier pass if they share one.
+type Source { number: Size, earlier_pass: Size?, access: Access = Access {} }
 
 // The checks that share a pass. `checks` has the number of the check in each seat, and seats are
 // called in order at each event.
-type Roster<Kind: Key + Copy + Owned> { checks: List<Size>, audiences: Audiences<Kind> }
+type Roster<Kind: Key + Copy + Owned> {
+  checks: List<Size>,
+  audiences: Audiences<Kind>,
+  // The earlier passes that have prerequisites of these checks.
+  tracked_passes: Set<Size> = Set(),
+  // Whether a later pass tracks this one.
+  is_tracked: Bool = false,
+}
 
 fn Roster.new() -> Roster<Kind> { Roster { checks: [], audiences: Audiences.new() } }
 
@@ -52,8 +61,11 @@ pub fn Plan.new(take checks: List<Check<Name, Kind, State>>) -> Plan<Name, Kind,
     passes[pass].seat(number, checks[number].kinds)
   }
 
-  sources = checks.map(check => sources_of(check.needs, numbers))
-  Plan { checks, needs, pass_of: found.pass_of, passes, sources }
+  sources = List.filled(checks.size, Map<Name, Source>())
+  is_needed = List.filled(checks.size, false)
+  var plan = Plan { checks, needs, pass_of: found.pass_of, passes, sources, is_needed }
+  for number in found.order { plan.connect(number) }
+  plan
 }
 
 fn dependencies<Name: Key + Copy + Owned>(
@@ -70,16 +82,24 @@ fn dependencies<Name: Key + Copy + Owned>(
   found
 }
 
-fn sources_of<Name: Key + Copy + Owned>(
-  needs: [Need<Name>],
-  numbers: Map<Name, Size>,
-) -> Map<Name, Source> {
-  var sources = Map<Name, Source>()
-  for need in needs {
-    name = need.prerequisite()
-    edit source = sources.get_or_insert(name, Source { number: numbers[name], waits: false })
-    if need is :whole_tree(_) { source.waits = true }
-  }
+// Gives a check its source for each prerequisite, and has that one's results kept for it.
+fn Plan.connect(edit self, number: Size) {
+  pass = @pass_of[number]
+  for at, need in @checks[number].needs {
+    other = @needs[number][at].prerequisite
+    earlier_pass: Size? = if @pass_of[other] < pass { @pass_of[other] } else { none }
+    edit source =
+      @sources[number].get_or_insert(need.prerequisite(), Source { number: other, earlier_pass })
+    match need {
+      :ancestors(_) => source.access.ancestors = true
+      :descendants(_) => source.access.descendants = true
+      :whole_tree(_) => source.access.whole_tree = true
+    }
 
-  sources
+    @is_needed[other] = true
+    if earlier_pass is some(earlier) {
+      @passes[pass].tracked_passes.add(earlier)
+      @passes[earlier].is_tracked = true
+    }
+  }
 }

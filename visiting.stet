@@ -1,40 +1,97 @@
-// What the user's dispatch function is given.
+// What the user's dispatch function is given, and what it returns.
 
 part of onewalk
 
 pub type Event = enter | leave
 
+// What a check does about an event. `skip` hides the node's descendants from this check alone, and
+// the check still leaves the node. On leaving, there's nothing left to skip. `give` attaches a
+// result to the node, for the checks that need this one.
+pub type Reply<Result> = go_on | skip | give(Result) | give_and_skip(Result)
+
 // One event, for one check, and its way to read what its prerequisites found. A read that the
 // check's needs don't cover fails, even if the answer happens to be ready, so that the way checks
 // are grouped into passes never shows.
-pub type Visit<Name: Key + Copy + Owned, Node, State: Owned> {
+pub type Visit<Name: Key + Copy + Owned, Node, State: Owned, Result: Owned> {
   pub readonly check: read Name,
   pub readonly event: Event,
   pub readonly node: read Node,
   // How many ancestors the node has, whatever their kinds.
   pub readonly depth: Size,
+  // The node's span in this pass, so far.
+  span: Span,
   sources: read Map<Name, Source>,
-  finished: [State?],
+  findings: read Findings<State, Result>,
 }
 
-// What a check does about an event. `skip` hides the node's descendants from this check alone, and
-// the check still leaves the node. On leaving, there's nothing left to skip.
-pub type Reply = go_on | skip
+// An iterator over the results that a check gave on entering a node's ancestors, nearest first.
+pub type Ancestors<Result: Owned> = journals.Ancestors<Result>
+
+// Names the method of Visit that was refused.
+pub type Reading = access.Reading
 
 // A check tried to read something of another's that its needs don't cover.
-pub data Undeclared<Name> { check: Name, other: Name }
+pub data Undeclared<Name> { check: Name, other: Name, reading: Reading }
 
 pub Undeclared<Name: Shown> is Shown {
   fn text(self) -> Text {
-    "{@check} can't read the final state of {@other} without a need for :whole_tree"
+    "{@check} can't read the {@reading.description} of {@other} without {@reading.takes}"
   }
+}
+
+// The results that a prerequisite gave on entering this node's ancestors, nearest first. This takes
+// a need for `:ancestors` or `:whole_tree`.
+pub fn Visit.ancestors(self, name: Name) -> Ancestors<Result> fails Undeclared<Name> {
+  from self
+
+  source = @source(name, :ancestors)
+  @findings.journals[source.number].above(@span_for(source))
+}
+
+// All the results that a prerequisite gave in this node's descendants, in the order given. This
+// takes a need for `:descendants` when leaving the node, or for `:whole_tree` at any time.
+pub fn Visit.descendants(self, name: Name) -> [Result] fails Undeclared<Name> {
+  from self
+
+  source = @source(name, :descendants)
+  @findings.journals[source.number].below(@span_for(source))
+}
+
+// The result that a prerequisite gave on entering this very node. Any need will do.
+pub fn Visit.on_entering(self, name: Name) -> read Result? fails Undeclared<Name> {
+  from self
+
+  source = @source(name, :on_entering)
+  @findings.journals[source.number].on_entering(@span_for(source))
+}
+
+// The result that a prerequisite gave on leaving this very node. Any need will do when leaving it,
+// and one for `:whole_tree` will do at any time.
+pub fn Visit.on_leaving(self, name: Name) -> read Result? fails Undeclared<Name> {
+  from self
+
+  source = @source(name, :on_leaving)
+  @findings.journals[source.number].on_leaving(@span_for(source))
 }
 
 // A prerequisite's state after it has seen the whole tree. This takes a need for `:whole_tree`.
 pub fn Visit.final_state(self, name: Name) -> read State fails Undeclared<Name> {
   from self
 
-  source = @sources.get(name) else fail Undeclared { check: @check, other: name }
-  if not source.waits { fail Undeclared { check: @check, other: name } }
-  @finished[source.number] else panic("a check that's waited for is in an earlier pass")
+  source = @source(name, :final_state)
+  @findings.finished[source.number] else panic("a check that's waited for is in an earlier pass")
+}
+
+// Every read goes through here.
+fn Visit.source(self, name: Name, reading: Reading) -> Source fails Undeclared<Name> {
+  if @sources.get(name) is some(source) and source.access.allows(reading, @event is :leave) {
+    return source
+  }
+
+  fail Undeclared { check: @check, other: name, reading }
+}
+
+// This node's span in the prerequisite's pass.
+fn Visit.span_for(self, source: Source) -> Span {
+  if source.earlier_pass is some(pass) { @findings.trackers[pass].span() } else { @span }
 }

@@ -2,6 +2,7 @@ import onewalk { Check, Kinds, Need, Plan, Reply, Undeclared, Visit }
 
 type Kind = section | text | link
 data Node { label: Text, kind: Kind, children: List<Node> = [] }
+type NodeVisit = Visit<Text, Node, Text, Text>
 
 // doc(intro(home), body(note, away))
 fn document() -> Node {
@@ -31,7 +32,7 @@ fn check(
   Check { name, kinds, needs, start: "" }
 }
 
-fn log_event(visit: Visit<Text, Node, Text>, edit log: Text) -> Reply {
+fn log_event(visit: NodeVisit, edit log: Text) -> Reply<Text> {
   log.add(if visit.event is :enter { "{visit.node.label}(" } else { ")" })
   :go_on
 }
@@ -53,7 +54,7 @@ test "each check is told of its own kinds only, once each, in the tree's order" 
 
 test "depth counts ancestors of every kind" {
   plan = Plan.new([check("links", :only([:link]))])
-  logs = plan.run(document(), kind_of, child_at, (visit, edit log) => {
+  logs = plan.run(document(), kind_of, child_at, (visit: NodeVisit, edit log: Text) => {
     log.add("{visit.depth}")
     :go_on
   })
@@ -80,7 +81,7 @@ data Halt {}
 test "a failure of dispatch ends the run" {
   var calls = 0
   plan = Plan.new([check("a"), check("b")])
-  expect plan.run(document(), kind_of, child_at, (visit, edit _log) => {
+  expect plan.run(document(), kind_of, child_at, (visit: NodeVisit, edit _log: Text) => {
     calls += 1
     if visit.node.label == "intro" { fail Halt {} }
     :go_on
@@ -95,7 +96,7 @@ test "nodes can be numbers, as in an arena" {
     0,
     _ => :text,
     (id, index) => children[id].get(index),
-    (visit, edit log) => {
+    (visit: Visit<Text, Int, Text, Text>, edit log: Text) => {
       log.add("{visit.node}")
       :go_on
     },
@@ -104,7 +105,7 @@ test "nodes can be numbers, as in an arena" {
 }
 
 // Logs the event, and skips any node whose label is a word in the check's name.
-fn skip_named(visit: Visit<Text, Node, Text>, edit log: Text) -> Reply {
+fn skip_named(visit: NodeVisit, edit log: Text) -> Reply<Text> {
   _ = log_event(visit, edit log)
   if visit.check.words().has(visit.node.label) { :skip } else { :go_on }
 }
@@ -137,7 +138,7 @@ test "a branch that every check skips is never read" {
 }
 
 // Has "reader" copy the final state of "links" when it enters the root.
-fn read_links(visit: Visit<Text, Node, Text>, edit log: Text) -> Reply {
+fn read_links(visit: NodeVisit, edit log: Text) -> Reply<Text> {
   if visit.check != "reader" { return log_event(visit, edit log) }
   if visit.event is :enter { log.add(visit.final_state("links")) }
   :skip
@@ -155,5 +156,67 @@ test "no other need gives a final state, even one that happens to be ready" {
   expect plan.run(document(), kind_of, child_at, read_links) fails Undeclared {
     check: "reader",
     other: "links",
+    reading: :final_state,
   }
+}
+
+// "labels" gives "in x" and "out x" at each section and link, and skips the intro. "reader" logs
+// what `look` finds at each event, and the other checks do nothing.
+fn read_labels(
+  take needs: List<Need<Text>>,
+  kind: Kind,
+  look: fn(NodeVisit) -> Text fails Undeclared<Text>,
+) -> Text {
+  plan = Plan.new([
+    check("reader", :only([kind]), needs),
+    check("labels", :only([:section, :link])),
+    check("other"),
+  ])
+  logs = plan.run(document(), kind_of, child_at, (visit: NodeVisit, edit log: Text) => {
+    if visit.check == "reader" { log.add(look(visit)) }
+    label = "{if visit.event is :enter { "in" } else { "out" }} {visit.node.label}"
+    if label == "in intro" { :give_and_skip(label) } else { :give(label) }
+  })
+
+  logs["reader"]
+}
+
+// The need, either alone or with another that puts the reader in a later pass than "labels".
+fn in_either_pass(take need: Need<Text>) -> List<Need<Text>> {
+  if each(true, false) { [need] } else { [need, :whole_tree("other")] }
+}
+
+test "results from ancestors come nearest first, even in a branch that their check skipped" {
+  needs = in_either_pass(:ancestors("labels"))
+  log = read_labels(needs, :link, visit => {
+    if visit.event is :leave { return "[{visit.on_leaving("labels") else "-"}] " }
+    above = visit.ancestors("labels").map(label => "{label}").join(", ")
+    "[{visit.on_entering("labels") else "-"}] {above} "
+  })
+
+  expect log == "[-] in intro, in doc [-] [in away] in body, in doc [out away] "
+}
+
+test "results from descendants come in the order given" {
+  needs = in_either_pass(:descendants("labels"))
+  log = read_labels(needs, :section, visit => {
+    if visit.event is :enter { "" } else { "[{visit.descendants("labels").join(", ")}]" }
+  })
+
+  expect log == "[][in away, out away][in intro, out intro, in body, in away, out away, out body]"
+}
+
+test "descendants can be read on entering only after waiting for the whole tree" {
+  count =
+    read_labels([:whole_tree("labels")], :section, visit => "{visit.descendants("labels").size}")
+  expect count == "600226"
+
+  needs = in_either_pass(:descendants("labels"))
+  message = read_labels(needs, :section, visit => visit.descendants("labels").join("")) catch e {
+    "{e}"
+  }
+
+  expect message
+    == "reader can't read the results from descendants of labels without a need for "
+      + ":whole_tree, or :descendants when leaving"
 }

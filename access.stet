@@ -1,0 +1,24 @@
+// Says what a check may read of another's. A check can read only what's sure to be complete if the
+// two share a pass, so it can't tell whether they do.
+
+// Each of Visit's ways to read, with the need that it takes.
+pub table Reading | description: Str           | takes: Str {
+  ancestors       | "results from ancestors"   | "a need for :ancestors or :whole_tree"
+  on_entering     | "result on entering"       | "a need of any kind"
+  descendants     | "results from descendants" | "a need for :whole_tree, or :descendants when leaving"
+  on_leaving      | "result on leaving"        | "a need for :whole_tree, or any need when leaving"
+  final_state     | "final state"              | "a need for :whole_tree"
+}
+
+// The kinds of need that one check has declared for one prerequisite.
+pub data Access { ancestors: Bool = false, descendants: Bool = false, whole_tree: Bool = false }
+
+pub fn Access.allows(self, reading: Reading, is_leaving: Bool) -> Bool {
+  @whole_tree or match reading {
+    :ancestors => @ancestors
+    :on_entering => @ancestors or @descendants
+    :descendants => @descendants and is_leaving
+    :on_leaving => (@ancestors or @descendants) and is_leaving
+    :final_state => false
+  }
+}
