@@ -26,8 +26,8 @@ type Roster<Kind: Key + Copy + Owned> {
   audiences: Audiences<Kind>,
   // The earlier passes that have prerequisites of these checks.
   tracked_passes: Set<Size> = Set(),
-  // Whether a later pass tracks this one.
-  is_tracked: Bool = false,
+  // The last of the later passes that track this one, if any do.
+  last_tracked_by: Size? = none,
 }
 
 fn Roster.new() -> Roster<Kind> { Roster { checks: [], audiences: Audiences.new() } }
@@ -99,7 +99,7 @@ fn Plan.connect(edit self, number: Size) {
     @is_needed[other] = true
     if earlier_pass is some(earlier) {
       @passes[pass].tracked_passes.add(earlier)
-      @passes[earlier].is_tracked = true
+      @passes[earlier].last_tracked_by = max(@passes[earlier].last_tracked_by else pass, pass)
     }
   }
 }

@@ -12,6 +12,13 @@ type Findings<State: Owned, Result: Owned> {
   trails: List<Trail>,
 }
 
+// Frees all that a pass recorded, apart from its checks' final states.
+fn Findings.forget(edit self, pass: Size, checks: [Size]) {
+  @trackers[pass] = Tracker.new()
+  @trails[pass] = Trail.new()
+  for number in checks { @journals[number] = Journal.new() }
+}
+
 // A node that has been entered and not yet left.
 type Frame<Node> { node: read Node, audience: Size, entered: Tick, next_child: Size = 0 }
 
@@ -35,8 +42,15 @@ pub fn Plan.run<Name, Kind, State, Node, Result: Owned, E>(
     trails: @passes.map(_ => Trail.new()),
   }
 
-  for pass in 0..@passes.size {
+  for pass, roster in @passes {
     @walk(pass, edit findings, root, kind_of, child_at, dispatch)
+
+    // Results are dropped once nothing can read them, so memory doesn't grow with each pass.
+    if roster.last_tracked_by is none { findings.forget(pass, roster.checks) }
+    for earlier in roster.tracked_passes {
+      tracked = @passes[earlier]
+      if tracked.last_tracked_by == pass { findings.forget(earlier, tracked.checks) }
+    }
   }
 
   var by_name = Map<Name, State>()
@@ -77,7 +91,7 @@ fn Plan.walk<Name, Kind, State, Node, Result: Owned, E>(
     depth = path.size - 1
     frame = path[depth]
     span = Span { enter: frame.entered, leave: now, was_walked: true }
-    if roster.is_tracked { findings.trails[pass].record(frame.entered) }
+    if roster.last_tracked_by is not none { findings.trails[pass].record(frame.entered) }
 
     for seat in roster.audiences.seats(frame.audience) {
       // A check only skips at a node that it's told of, so it's in the audience for leaving it.

@@ -10,6 +10,7 @@ const levels = 7
 const fan_out = 8  // With `levels`, this makes 2.4 million nodes.
 const chain_size = 1_000_000
 
+// allow(deep-input): The depth is the constant `levels`.
 fn grow(levels_left: Size, edit count: Int) -> Node {
   claim terminates
 

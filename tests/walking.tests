@@ -220,3 +220,23 @@ test "descendants can be read on entering only after waiting for the whole tree"
     == "reader can't read the results from descendants of labels without a need for "
       + ":whole_tree, or :descendants when leaving"
 }
+
+test "results are kept until the last pass that needs them" {
+  plan = Plan.new([
+    check("last", :only([:link]), [:ancestors("first"), :whole_tree("third")]),
+    check("first", :only([:section])),
+    check("second", needs: [:whole_tree("first")]),
+    check("third", needs: [:whole_tree("second")]),
+    check("late second", needs: [:whole_tree("first")]),
+  ])
+
+  logs = plan.run(document(), kind_of, child_at, (visit: NodeVisit, edit log: Text) => {
+    if visit.check == "last" and visit.event is :enter {
+      log.add("{visit.ancestors("first").first() else "-"} ")
+    }
+
+    :give(visit.node.label)
+  })
+
+  expect logs["last"] == "intro body "
+}
