@@ -14,6 +14,20 @@ pub table Reading | description: Str           | takes: Str {
 pub data Access { ancestors: Bool = false, descendants: Bool = false, whole_tree: Bool = false }
 
 pub fn Access.allows(self, reading: Reading, is_leaving: Bool) -> Bool {
+  // Without a need, nothing can be read.
+  claim if not (@ancestors or @descendants or @whole_tree) { not result }
+
+  // A prerequisite that may share the pass hasn't finished, and when a node is entered it hasn't
+  // been below the node or left it.
+  claim if result and not @whole_tree {
+    reading is not :final_state and (is_leaving or reading is :ancestors | :on_entering)
+  }
+
+  // Each need gives what it's for.
+  claim if @whole_tree { result }
+  claim if @ancestors and reading is :ancestors { result }
+  claim if @descendants and reading is :descendants and is_leaving { result }
+
   @whole_tree or match reading {
     :ancestors => @ancestors
     :on_entering => @ancestors or @descendants
