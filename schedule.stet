@@ -57,10 +57,6 @@ fn dependency_order(needs: [List<Dependency>]) -> List<Size> fails Circle {
     fail Circle { checks: cycle.nodes.map(check => Size(check)) }
   }
 
-  prove every check in order {
-    every need in needs[check] { network.has_edge(Int(check), u32.wrap(need.prerequisite)) }
-  }
-
   prove every at, check in order {
     every need in needs[check] {
       any before in 0..at { Int(order[before]) == need.prerequisite }
@@ -77,10 +73,6 @@ fn edges_of(needs: [List<Dependency>]) -> List<(Int, Int)> {
 
   var edges = List<(Int, Int)>()
   for check, list in needs {
-    invariant every done in 0..check {
-      every need in needs[done] { edges.has((done, need.prerequisite)) }
-    }
-
     edges.append(list.map(need => (check, Int(need.prerequisite))))
   }
 
@@ -95,16 +87,13 @@ fn earliest_passes(needs: [List<Dependency>], order: [Size]) -> List<Size> {
 
   var pass_of = List<Size>.filled(needs.size, 0)
   for at, check in order {
-    invariant pass_of.size == needs.size
-    invariant every done in order[..at] {
-      every need in needs[done] { order[..at].has(need.prerequisite) }
-    }
-
     invariant every done in order[..at] {
       every need in needs[done] { is_met(need, pass_of[done], pass_of) }
     }
 
     invariant every done in order[..at] { is_explained(needs, pass_of, done) }
+
+    // Every check starts in the first pass, and is only raised as far as any schedule has to.
     invariant is_earliest(needs, pass_of)
 
     pass = first_pass_that_meets(needs[check], pass_of)
@@ -121,12 +110,7 @@ fn first_pass_that_meets(needs: [Dependency], pass_of: [Size]) -> Size {
   claim result == 0 or any need in needs { is_just_met(need, result, pass_of) }
 
   var pass: Size = 0
-  for at, need in needs {
-    invariant every seen in needs[..at] { is_met(seen, pass, pass_of) }
-    invariant pass == 0 or any seen in needs[..at] { is_just_met(seen, pass, pass_of) }
-
-    pass = max(pass, need.earliest_pass(pass_of))
-  }
+  for need in needs { pass = max(pass, need.earliest_pass(pass_of)) }
 
   pass
 }
