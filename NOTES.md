@@ -12,3 +12,11 @@
 4. My check never reads a result that isn't finished, or one that it didn't declare a need for.
 5. The tree is never walked more often than the needs demand.
 6. Every extra pass is explained by a need that I really declared, and that really forces it.
+
+## Other rules
+- At each event, prerequisites are called before the checks that need them, on leaving as well as on entering. If no check has needs, they're called in the order given.
+- A skip on leaving a node does nothing.
+- A kind or a need that's listed twice counts once, and a check may have several kinds of need for one prerequisite.
+- A check with no kinds sees nothing, and ends with its starting state. A plan with no checks has no passes, and reads no node.
+- The final states are in the order that the checks were given.
+- If several things are wrong with the checks, a repeated name is reported first, then a need for no check, then one circle, which may not be the shortest.
