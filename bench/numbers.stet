@@ -1,0 +1,44 @@
+// The load in load.stet, with checks and kinds named by numbers, and their roles in a table.
+import onewalk { Reply }
+import ./load { LintVisit, Tally }
+
+const kinds = List.filled_by(load.kind_count, number => number)
+const lints = List.filled_by(load.check_count, number => number)
+const roles = lints.map(load.role_of)
+
+type Visit = LintVisit<Int, Int>
+
+fn dispatch(visit: Visit, edit tally: Tally) -> Reply<Int> {
+  node = visit.node
+  is_entering = visit.event is :enter
+  match roles[visit.check] {
+    :counts(skipped) => tally.count(is_entering, node.weight, node.kind == skipped)
+    :gives => tally.give(is_entering, node.weight)
+    :looks_up(other) => look_up(visit, other, edit tally)
+    :looks_down(other) => look_down(visit, other, edit tally)
+    :waits(other) => look_back(visit, other, edit tally)
+  }
+}
+
+fn look_up(visit: Visit, other: Int, edit tally: Tally) -> Reply<Int> {
+  if visit.event is :leave { return :go_on }
+  tally.note(visit.ancestors(other).first() else 0, visit.node.weight)
+}
+
+fn look_down(visit: Visit, other: Int, edit tally: Tally) -> Reply<Int> {
+  if visit.event is :enter { return :go_on }
+  below = visit.descendants(other)
+  tally.note(below.size + (below.last() else 0), visit.node.weight)
+}
+
+fn look_back(visit: Visit, other: Int, edit tally: Tally) -> Reply<Int> {
+  if visit.event is :leave { return :go_on }
+  nearby = (visit.ancestors(other).first() else 0) + visit.descendants(other).size
+  tally.note(visit.final_state(other).seen + nearby, visit.node.weight)
+}
+
+fn main() {
+  load.time(lints, kinds, load.rounds_asked(), (plan, document) => {
+    plan.run(document, node => node.kind, (node, at) => node.children.get(at), dispatch)
+  })
+}
