@@ -1,6 +1,6 @@
 // The linter's load in TICKET.md: sixty checks in three passes, and documents of three sizes. The
-// programs beside this one name the same checks and kinds in different ways, and so print the same
-// sums. Build one with `stet build`, and give it a number of rounds.
+// programs beside this one name the same checks and kinds in different ways, and so get the same
+// answers. Build one with `stet build`, and give it a number of rounds.
 import onewalk { Check, Kinds, Need, Plan, Reply, Visit }
 import random
 
@@ -105,7 +105,16 @@ fn grow<Kind: Copy + Owned>(
   Node { kind: kinds[number], weight: rng.below(100), children }
 }
 
-// Times `lint` on each size of document, and prints the best round and a sum of the final states.
+// Each sum is of all the final states, as the package gave them before it was tuned.
+table Batch | count: Int | size: Int | sum: Int {
+  large     | 1          | 3_000_000 | 368_889_847_586
+  medium    | 1_500      | 2_000     | 1_198_651_816
+  small     | 60_000     | 50        | 972_955_553
+}
+
+pub data WrongSum { size: Int, sum: Int }
+
+// Times `lint` on each batch of documents, checks its answers and prints the best round.
 pub fn time<Name: Key + Copy + Owned, Kind: Key + Copy + Owned, E>(
   names: [Name],
   kinds: [Kind],
@@ -114,21 +123,21 @@ pub fn time<Name: Key + Copy + Owned, Kind: Key + Copy + Owned, E>(
 ) {
   plan = Plan.new(checks(names, kinds))
   var rng = random.new(1)
-  for (count, size) in [(1, 3_000_000), (1_500, 2_000), (60_000, 50)] {
-    documents = List.filled_by(count, _ => grow(edit rng, kinds, size, 0))
-    var sum = 0, times = List<Duration>()
+  for batch in Batch.all {
+    documents = List.filled_by(batch.count, _ => grow(edit rng, kinds, batch.size, 0))
+    var times = List<Duration>()
     for _ in 0..rounds {
       start = Clock.monotonic()
-      sum = 0
+      var sum = 0
       for document in documents {
         for _, tally in lint(plan, document) { sum += tally.seen + tally.total }
       }
 
       times.push(Clock.monotonic() - start)
+      if sum != batch.sum { fail WrongSum { size: batch.size, sum } }
     }
 
-    Console.print("{count} of {size} nodes: sum {sum}")
-    Log.line("{(times.min() else 0s).ms()} ms")
+    Console.print("{batch.count} of {batch.size} nodes: {(times.min() else 0s).ms()} ms")
   }
 }
 

@@ -111,8 +111,10 @@ fn look_back(visit: Visit, other: Str, edit tally: Tally) -> Reply<Int> {
   tally.note(visit.final_state(other).seen + nearby, visit.node.weight)
 }
 
-fn main() {
-  load.time(lints, kinds, load.rounds_asked(), (plan, document) => {
+pub fn time(rounds: Int) {
+  load.time(lints, kinds, rounds, (plan, document) => {
     plan.run(document, node => node.kind, (node, at) => node.children.get(at), dispatch)
   })
 }
+
+fn main() { time(load.rounds_asked()) }

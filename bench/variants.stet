@@ -192,8 +192,10 @@ fn look_back(visit: Visit, other: Lint, edit tally: Tally) -> Reply<Int> {
   tally.note(visit.final_state(other).seen + nearby, visit.node.weight)
 }
 
-fn main() {
-  load.time(Lint.all, Kind.all, load.rounds_asked(), (plan, document) => {
+pub fn time(rounds: Int) {
+  load.time(Lint.all, Kind.all, rounds, (plan, document) => {
     plan.run(document, node => node.kind, (node, at) => node.children.get(at), dispatch)
   })
 }
+
+fn main() { time(load.rounds_asked()) }

@@ -1,0 +1,213 @@
+// Compares a run with a plain version of it, which walks the tree again in each pass and keeps its
+// results by node. It checks the order of all the calls, and which branches are read, on plans and
+// trees that are large enough to cross the sizes at which the package changes its ways.
+import onewalk { Check, Kinds, Need, Plan, Reply, Visit }
+import random
+
+// Nodes are numbers, and the root is 0.
+data Node { kind: Int, parent: Int?, children: List<Int> = [] }
+
+// A check's name is its index, and its state is a digest of all that it has seen and read.
+type RandomCheck = Check<Int, Int, Int>
+
+// `trunk` nodes begin the tree in a single line. A check skips one time in `skip_odds`, and has a
+// need for the whole tree one time in `wait_odds`.
+data Shape { nodes: Int, trunk: Int = 1, checks: Int, kinds: Int, skip_odds: Int, wait_odds: Int }
+
+// What a run did: each call as a check, a node and the state after it, and whose children it read.
+data Trace { calls: List<(Int, Int, Int)> = [], opened: Set<Int> = Set(), states: List<Int> = [] }
+
+fn random_tree(edit rng: random.Rng, shape: Shape) -> List<Node> {
+  var tree: List<Node> = [Node { kind: rng.below(shape.kinds), parent: none }]
+  for node in 1..shape.nodes {
+    parent = if node < shape.trunk { node - 1 } else { rng.below(node) }
+    tree.push(Node { kind: rng.below(shape.kinds), parent })
+    tree[parent].children.push(node)
+  }
+
+  tree
+}
+
+fn random_checks(edit rng: random.Rng, shape: Shape) -> List<RandomCheck> {
+  var checks = List<RandomCheck>()
+  for name in 0..shape.checks {
+    var needs = List<Need<Int>>(), listed = List<Int>()
+    for _ in 0..min(name, if rng.below(8) == 0 { 9 } else { rng.below(3) }) {
+      other = rng.below(name)
+      if rng.below(shape.wait_odds) == 0 {
+        needs.push(:whole_tree(other))
+      } else {
+        needs.push(if rng.below(2) == 0 { :ancestors(other) } else { :descendants(other) })
+      }
+    }
+
+    most_kinds = if rng.below(2) == 0 { 4 } else { shape.kinds }
+    for _ in 0..rng.below(most_kinds + 1) { listed.push(rng.below(shape.kinds)) }
+    kinds: Kinds<Int> = if rng.below(6) == 0 { :all_kinds } else { :only(listed) }
+    checks.push(Check { name, kinds, needs, start: name })
+  }
+
+  checks
+}
+
+fn mix(edit digest: Int, number: Int) { digest = (digest * 31 + number + 7) % 1_000_003 }
+
+fn mix_all(edit digest: Int, numbers: [Int]) {
+  mix(edit digest, numbers.size)
+  for number in numbers { mix(edit digest, number) }
+}
+
+fn reply_for(digest: Int, shape: Shape) -> Reply<Int> {
+  match (digest % shape.skip_odds == 0, digest / 1000 % 3 > 0) {
+    (true, true) => :give_and_skip(digest)
+    (true, false) => :skip
+    (false, true) => :give(digest)
+    (false, false) => :go_on
+  }
+}
+
+// Reads all that a check's needs allow.
+fn digest_visit(visit: Visit<Int, Int, Int, Int>, needs: [Need<Int>], edit digest: Int) {
+  is_leaving = visit.event is :leave
+  mix_all(edit digest, [visit.node, visit.depth, Int(is_leaving)])
+  for need in needs {
+    other = need.prerequisite()
+    waited = need is :whole_tree(_)
+    mix(edit digest, visit.on_entering(other) else -1)
+    if waited { mix(edit digest, visit.final_state(other)) }
+    if waited or is_leaving { mix(edit digest, visit.on_leaving(other) else -1) }
+    if need is not :descendants(_) { mix_all(edit digest, visit.ancestors(other).map(it => it)) }
+    if waited or (is_leaving and need is :descendants(_)) {
+      mix_all(edit digest, visit.descendants(other))
+    }
+  }
+}
+
+fn real_run(checks: [RandomCheck], tree: [Node], shape: Shape) -> Trace {
+  var calls = List<(Int, Int, Int)>(), opened = Set<Int>()
+  states = Plan.new(checks).run(
+    0,
+    node => tree[node].kind,
+    (node, at) => {
+      opened.add(node)
+      tree[node].children.get(at)
+    },
+    (visit: Visit<Int, Int, Int, Int>, edit digest: Int) => {
+      digest_visit(visit, checks[visit.check].needs, edit digest)
+      calls.push((visit.check, visit.node, digest))
+      reply_for(digest, shape)
+    },
+  )
+
+  Trace { calls, opened, states: states.values() }
+}
+
+// What one check gave at one node, and all that it gave below it.
+data Given { entering: Int? = none, leaving: Int? = none, below: List<Int> = [] }
+
+type Model {
+  checks: [RandomCheck],
+  tree: [Node],
+  shape: Shape,
+  // By check, and then by node.
+  given: List<List<Given>>,
+  trace: Trace,
+}
+
+fn Model.ancestors_of(self, node: Int) -> List<Int> {
+  var found = List<Int>(), at = node
+  while @tree[at].parent is some(parent) {
+    found.push(parent)
+    at = parent
+  }
+
+  found
+}
+
+// Gives a check one event, and returns whether it skips.
+fn Model.tell(edit self, check: Int, node: Int, is_leaving: Bool) -> Bool {
+  if @checks[check].kinds is :only(kinds) and not kinds.has(@tree[node].kind) { return false }
+  ancestors = @ancestors_of(node)
+  var digest = @trace.states[check]
+  mix_all(edit digest, [node, ancestors.size, Int(is_leaving)])
+  for need in @checks[check].needs {
+    other = need.prerequisite()
+    waited = need is :whole_tree(_)
+    given = @given[other]
+    mix(edit digest, given[node].entering else -1)
+    if waited { mix(edit digest, @trace.states[other]) }
+    if waited or is_leaving { mix(edit digest, given[node].leaving else -1) }
+    if need is not :descendants(_) {
+      mix_all(edit digest, ancestors.filter_map(above => given[above].entering))
+    }
+
+    if waited or (is_leaving and need is :descendants(_)) {
+      mix_all(edit digest, given[node].below)
+    }
+  }
+
+  @trace.states[check] = digest
+  @trace.calls.push((check, node, digest))
+  reply = reply_for(digest, @shape)
+  if reply is :give(result) | :give_and_skip(result) {
+    edit given = @given[check]
+    if is_leaving { given[node].leaving = result } else { given[node].entering = result }
+    for above in ancestors { given[above].below.push(result) }
+  }
+
+  reply is :skip | :give_and_skip(_)
+}
+
+fn Model.walk(edit self, watching: [Int], node: Int) {
+  var staying = List<Int>()
+  for check in watching {
+    if not @tell(check, node, false) { staying.push(check) }
+  }
+
+  if not staying.is_empty() {
+    @trace.opened.add(node)
+    for child in copy @tree[node].children { @walk(staying, child) }
+  }
+
+  for check in watching { _ = @tell(check, node, true) }
+}
+
+fn plain_run(checks: [RandomCheck], tree: [Node], shape: Shape) -> Trace {
+  given = List.filled(checks.size, List.filled(tree.size, Given {}))
+  trace = Trace { states: checks.map(check => check.start) }
+  var plain = Model { checks, tree, shape, given, trace }
+  for pass in Plan.new(checks).passes() { plain.walk(pass.checks, 0) }
+  plain.trace
+}
+
+fn runs_agree(shape: Shape, seed: u32) -> Bool {
+  var rng = random.new(seed)
+  tree = random_tree(edit rng, shape)
+  checks = random_checks(edit rng, shape)
+  real_run(checks, tree, shape) == plain_run(checks, tree, shape)
+}
+
+test "a few checks in many passes, which often leave branches out" (seed: u32) {
+  expect runs_agree(Shape { nodes: 120, checks: 7, kinds: 3, skip_odds: 5, wait_odds: 2 }, seed)
+}
+
+test "a pass with over 64 checks" {
+  (checks, skip_odds) = each((64, 9), (65, 2), (128, 2), (129, 9), (300, 2), (300, 9))
+  shape = Shape { nodes: 60, trunk: 15, checks, kinds: 3, skip_odds, wait_odds: each(40, 100_000) }
+  expect runs_agree(shape, u32(each(0..4)))
+}
+
+test "a tree of thousands of nodes" {
+  shape = Shape { nodes: 9000, checks: 6, kinds: 5, skip_odds: each(12, 5000), wait_odds: 2 }
+  expect runs_agree(shape, u32(each(0..4)))
+}
+
+test "a tree that's hundreds deep" {
+  shape = Shape { nodes: 400, trunk: 300, checks: 6, kinds: 4, skip_odds: 300, wait_odds: 2 }
+  expect runs_agree(shape, u32(each(0..6)))
+}
+
+test "thousands of kinds" {
+  shape = Shape { nodes: 600, checks: 14, kinds: each(200, 4000), skip_odds: 9, wait_odds: 2 }
+  expect runs_agree(shape, u32(each(0..4)))
+}
