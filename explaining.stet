@@ -25,17 +25,16 @@ pub Reason<Name: Shown> is Shown {
 // The passes, in the order that they run.
 pub fn Plan.passes(self) -> List<Pass<Name>> {
   @passes.map(pass => Pass {
-    checks: pass.checks.map(number => @checks[number].name),
-    reasons: pass.checks.flat_map(number => @reasons_for(number)),
+    checks: pass.seats.map(seat => seat.name),
+    reasons: pass.seats.flat_map(seat => @reasons_for(seat.name, seat.number)),
   })
 }
 
-fn Plan.reasons_for(self, number: Size) -> List<Reason<Name>> {
-  check = @checks[number]
+fn Plan.reasons_for(self, check: Name, number: Size) -> List<Reason<Name>> {
   var seen = Set<Need<Name>>(), reasons = List<Reason<Name>>()
-  for at, need in check.needs {
+  for at, need in @declared[number] {
     if @needs[number][at].holds_back(number, @pass_of) and seen.add(need) {
-      reasons.push(Reason { check: check.name, need })
+      reasons.push(Reason { check, need })
     }
   }
 

@@ -4,36 +4,49 @@ part of onewalk
 
 // Checks that have been grouped into passes. One plan can be run on any number of trees.
 pub type Plan<Name: Key + Copy + Owned, Kind: Key + Copy + Owned, State: Copy + Owned> {
-  // A check's number is its index in this list.
-  checks: List<Check<Name, Kind, State>>,
-  // Each check's needs, with numbers in place of names.
+  // Each check's name and starting state. A check's number is its position here.
+  starts: Map<Name, State>,
+  // Each check's needs, as declared and then with numbers in place of names.
+  declared: List<List<Need<Name>>>,
   needs: List<List<Dependency>>,
   pass_of: List<Size>,
-  passes: List<Roster<Kind>>,
-  // Each check's prerequisites, by name.
-  sources: List<Map<Name, Source>>,
-  // Whether another check needs this one. If none does, its results aren't kept.
-  is_needed: List<Bool>,
+  passes: List<Roster<Name, Kind>>,
+  // The numbers of the checks that others need. Only these have a slot in a run's findings.
+  needed: List<Size>,
 }
 
-// A prerequisite, as the check that needs it sees it. It has no earlier pass if they share one.
-type Source { number: Size, earlier_pass: Size?, access: Access = Access {} }
-
-// The checks that share a pass. `checks` has the number of the check in each seat, and seats are
-// called in order at each event.
-type Roster<Kind: Key + Copy + Owned> {
-  checks: List<Size>,
+// The checks that share a pass. Seats are called in order at each event.
+type Roster<Name: Key + Copy + Owned, Kind: Key + Copy + Owned> {
+  seats: List<Seat<Name>>,
   audiences: Audiences<Kind>,
+  // The slots of the checks here that a later pass waits for.
+  awaited: List<Size> = [],
+  // The slots whose results no pass after this one reads.
+  expiring: List<Size> = [],
   // The earlier passes that have prerequisites of these checks.
   tracked_passes: Set<Size> = Set(),
   // The last of the later passes that track this one, if any do.
   last_tracked_by: Size? = none,
 }
 
-fn Roster.new() -> Roster<Kind> { Roster { checks: [], audiences: Audiences.new() } }
+// All that the walk has to know to call a check. If it has no slot, its results aren't kept.
+type Seat<Name: Key + Copy + Owned> {
+  name: Name,
+  number: Size,
+  slot: Size?,
+  sources: Map<Name, Source>,
+}
 
-fn Roster.seat(edit self, number: Size, kinds: Kinds<Kind>) {
-  @checks.push(number)
+// A prerequisite, as the check that needs it sees it. It has no earlier pass if they share one.
+type Source { slot: Size, earlier_pass: Size?, access: Access = Access {} }
+
+// What the other checks, taken together, want from one that they need.
+type Demand { last_pass: Size = 0, is_awaited: Bool = false }
+
+fn Roster.new() -> Roster<Name, Kind> { Roster { seats: [], audiences: Audiences.new() } }
+
+fn Roster.seat(edit self, take seat: Seat<Name>, kinds: Kinds<Kind>) {
+  @seats.push(seat)
   match kinds {
     :all_kinds => @audiences.seat_for_all()
     :only(some_kinds) => @audiences.seat_for(some_kinds)
@@ -43,63 +56,97 @@ fn Roster.seat(edit self, number: Size, kinds: Kinds<Kind>) {
 // Groups the checks into as few passes as their needs allow. They can be given in any order.
 pub fn Plan.new(take checks: List<Check<Name, Kind, State>>) -> Plan<Name, Kind, State>
     fails Refusal<Name> {
-  var numbers = Map<Name, Size>()
-  for number, check in checks {
-    if numbers.has(check.name) { fail :duplicate(check.name) }
-    numbers[check.name] = number
+  var starts = Map<Name, State>()
+  for check in checks {
+    if starts.has(check.name) { fail :duplicate(check.name) }
+    starts[check.name] = check.start
   }
 
-  needs = checks.map(check => dependencies(check.name, check.needs, numbers))
+  needs = checks.map(check => dependencies(check.name, check.needs, starts))
   found = schedule.schedule(needs) catch circle {
     fail :circular(circle.checks.map(number => checks[number].name))
   }
 
-  var passes = List<Roster<Kind>>()
-  for number in found.order {
-    pass = found.pass_of[number]
-    passes.grow_to(pass + 1, Roster.new())
-    passes[pass].seat(number, checks[number].kinds)
+  demands = demands_of(needs, found.pass_of)
+  declared = checks.map(check => check.needs)
+  needed = demands.keys()
+  var plan = Plan<Name, Kind, State> {
+    starts,
+    declared,
+    needs,
+    pass_of: found.pass_of,
+    passes: [],
+    needed,
   }
 
-  sources = List.filled(checks.size, Map<Name, Source>())
-  is_needed = List.filled(checks.size, false)
-  var plan = Plan { checks, needs, pass_of: found.pass_of, passes, sources, is_needed }
-  for number in found.order { plan.connect(number) }
+  for number in found.order {
+    pass = found.pass_of[number]
+    plan.passes.grow_to(pass + 1, Roster.new())
+    sources = plan.connect(number, demands)
+    seat = Seat { name: checks[number].name, number, slot: slot_of(number, demands), sources }
+    plan.passes[pass].seat(seat, checks[number].kinds)
+  }
+
+  for slot, number in plan.needed {
+    demand = demands[number]
+    plan.passes[demand.last_pass].expiring.push(slot)
+    if demand.is_awaited { plan.passes[found.pass_of[number]].awaited.push(slot) }
+  }
+
   plan
 }
 
-fn dependencies<Name: Key + Copy + Owned>(
+fn dependencies<Name: Key + Copy + Owned, State>(
   check: Name,
   needs: [Need<Name>],
-  numbers: Map<Name, Size>,
+  starts: Map<Name, State>,
 ) -> List<Dependency> fails Refusal<Name> {
   var found = List<Dependency>()
   for need in needs {
-    prerequisite = numbers.get(need.prerequisite()) else fail :missing(check, need.prerequisite())
+    name = need.prerequisite()
+    prerequisite = starts.position(name) else fail :missing(check, name)
     found.push(Dependency { prerequisite, waits: need is :whole_tree(_) })
   }
 
   found
 }
 
-// Gives a check its source for each prerequisite, and has that one's results kept for it.
-fn Plan.connect(edit self, number: Size) {
+// The demand on each check that's needed, by number. Its position in this map is its slot.
+fn demands_of(needs: [List<Dependency>], pass_of: [Size]) -> Map<Size, Demand> {
+  var demands = Map<Size, Demand>()
+  for number, list in needs {
+    for need in list {
+      edit demand = demands.get_or_insert(need.prerequisite, Demand {})
+      demand.last_pass = max(demand.last_pass, pass_of[number])
+      if need.waits { demand.is_awaited = true }
+    }
+  }
+
+  demands
+}
+
+fn slot_of(number: Size, demands: Map<Size, Demand>) -> Size? { try demands.position(number) }
+
+// Finds a check's source for each prerequisite, and has its pass track theirs.
+fn Plan.connect(edit self, number: Size, demands: Map<Size, Demand>) -> Map<Name, Source> {
   pass = @pass_of[number]
-  for at, need in @checks[number].needs {
+  var sources = Map<Name, Source>()
+  for at, need in @declared[number] {
     other = @needs[number][at].prerequisite
+    slot = slot_of(other, demands) else panic("every need makes a demand")
     earlier_pass: Size? = if @pass_of[other] < pass { @pass_of[other] } else { none }
-    edit source =
-      @sources[number].get_or_insert(need.prerequisite(), Source { number: other, earlier_pass })
+    edit source = sources.get_or_insert(need.prerequisite(), Source { slot, earlier_pass })
     match need {
       :ancestors(_) => source.access.ancestors = true
       :descendants(_) => source.access.descendants = true
       :whole_tree(_) => source.access.whole_tree = true
     }
 
-    @is_needed[other] = true
     if earlier_pass is some(earlier) {
       @passes[pass].tracked_passes.add(earlier)
       @passes[earlier].last_tracked_by = max(@passes[earlier].last_tracked_by else pass, pass)
     }
   }
+
+  sources
 }

@@ -45,7 +45,7 @@ pub fn Visit.ancestors(self, name: Name) -> Ancestors<Result> fails Undeclared<N
   from self
 
   source = @source(name, :ancestors)
-  @findings.journals[source.number].above(@span_for(source))
+  @findings.slots[source.slot].journal.above(@span_for(source))
 }
 
 // All the results that a prerequisite gave in this node's descendants, in the order given. This
@@ -54,7 +54,7 @@ pub fn Visit.descendants(self, name: Name) -> [Result] fails Undeclared<Name> {
   from self
 
   source = @source(name, :descendants)
-  @findings.journals[source.number].below(@span_for(source))
+  @findings.slots[source.slot].journal.below(@span_for(source))
 }
 
 // The result that a prerequisite gave on entering this very node. Any need will do.
@@ -62,7 +62,7 @@ pub fn Visit.on_entering(self, name: Name) -> read Result? fails Undeclared<Name
   from self
 
   source = @source(name, :on_entering)
-  @findings.journals[source.number].on_entering(@span_for(source))
+  @findings.slots[source.slot].journal.on_entering(@span_for(source))
 }
 
 // The result that a prerequisite gave on leaving this very node. Any need will do when leaving it,
@@ -71,7 +71,7 @@ pub fn Visit.on_leaving(self, name: Name) -> read Result? fails Undeclared<Name>
   from self
 
   source = @source(name, :on_leaving)
-  @findings.journals[source.number].on_leaving(@span_for(source))
+  @findings.slots[source.slot].journal.on_leaving(@span_for(source))
 }
 
 // A prerequisite's state after it has seen the whole tree. This takes a need for `:whole_tree`.
@@ -79,15 +79,20 @@ pub fn Visit.final_state(self, name: Name) -> read State fails Undeclared<Name> 
   from self
 
   source = @source(name, :final_state)
-  @findings.finished[source.number] else panic("a check that's waited for is in an earlier pass")
+  @findings.slots[source.slot].final_state
+    else panic("a check that's waited for is in an earlier pass")
 }
 
-// Every read goes through here.
-fn Visit.source(self, name: Name, reading: Reading) -> Source fails Undeclared<Name> {
-  if @sources.get(name) is some(source) and source.access.allows(reading, @event is :leave) {
-    return source
-  }
+// Every read goes through here. Most checks have one prerequisite, so the first needs no search.
+inline fn Visit.source(self, name: Name, reading: Reading) -> Source fails Undeclared<Name> {
+  is_first = @sources.size > 0 and @sources.key_at(0) == name
+  position = if is_first { 0 } else { @sources.position(name) else @refuse(name, reading) }
+  source = @sources.value_at(position)
+  if not source.access.allows(reading, @event is :leave) { @refuse(name, reading) }
+  source
+}
 
+fn Visit.refuse(self, name: Name, reading: Reading) -> never fails Undeclared<Name> {
   fail Undeclared { check: @check, other: name, reading }
 }
 

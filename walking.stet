@@ -4,20 +4,15 @@ part of onewalk
 
 // What one run has found so far.
 type Findings<State: Owned, Result: Owned> {
-  // For each check.
-  finished: List<State?>,
-  journals: List<Journal<Result>>,
+  // For each check that another needs.
+  slots: List<Slot<State, Result>>,
   // For each pass.
   trackers: List<Tracker>,
   trails: List<Trail>,
 }
 
-// Frees all that a pass recorded, apart from its checks' final states.
-fn Findings.forget(edit self, pass: Size, checks: [Size]) {
-  @trackers[pass] = Tracker.new()
-  @trails[pass] = Trail.new()
-  for number in checks { @journals[number] = Journal.new() }
-}
+// What can be read of one check. It has a final state once its pass is over, if a check waits.
+type Slot<State: Owned, Result: Owned> { journal: Journal<Result>, final_state: State? = none }
 
 // A node that has been entered and not yet left.
 type Frame<Node> { node: read Node, audience: Size, entered: Tick, next_child: Size = 0 }
@@ -35,30 +30,36 @@ pub fn Plan.run<Name, Kind, State, Node, Result: Owned, E>(
   child_at: fn(Node, Int) -> read Node?,
   dispatch: fn(Visit<Name, Node, State, Result>, edit State) -> Reply<Result> fails E,
 ) -> Map<Name, State> fails E {
+  // Copying the map is much cheaper than building one, so the checks keep their states in it.
+  var states = copy @starts
   var findings = Findings<State, Result> {
-    finished: List<State?>.filled(@checks.size, none),
-    journals: @checks.map(_ => Journal<Result>.new()),
+    slots: @needed.map(_ => Slot<State, Result> { journal: Journal.new() }),
     trackers: @passes.map(_ => Tracker.new()),
     trails: @passes.map(_ => Trail.new()),
   }
 
   for pass, roster in @passes {
-    @walk(pass, edit findings, root, kind_of, child_at, dispatch)
+    @walk(pass, edit states, edit findings, root, kind_of, child_at, dispatch)
+
+    // A state can't be read in the map while another is edited, so it's moved out until the end.
+    for slot in roster.awaited {
+      number = @needed[slot]
+      findings.slots[slot].final_state =
+        replace(edit states.value_at(number), @starts.value_at(number))
+    }
 
     // Results are dropped once nothing can read them, so memory doesn't grow with each pass.
-    if roster.last_tracked_by is none { findings.forget(pass, roster.checks) }
+    for slot in roster.expiring { findings.slots[slot].journal = Journal.new() }
     for earlier in roster.tracked_passes {
-      tracked = @passes[earlier]
-      if tracked.last_tracked_by == pass { findings.forget(earlier, tracked.checks) }
+      if @passes[earlier].last_tracked_by == pass { findings.trails[earlier] = Trail.new() }
     }
   }
 
-  var by_name = Map<Name, State>()
-  for number, state in take findings.finished {
-    by_name[@checks[number].name] = state else panic("every check is in a pass")
+  for slot, number in @needed {
+    if findings.slots[slot].final_state.take() is some(state) { states.value_at(number) = state }
   }
 
-  by_name
+  states
 }
 
 // Runs one pass. The path is kept in a list, and not on the call stack, so that no tree is too
@@ -66,6 +67,7 @@ pub fn Plan.run<Name, Kind, State, Node, Result: Owned, E>(
 fn Plan.walk<Name, Kind, State, Node, Result: Owned, E>(
   self,
   pass: Size,
+  edit states: Map<Name, State>,
   edit findings: Findings<State, Result>,
   root: Node,
   kind_of: fn(Node) -> Kind,
@@ -73,8 +75,7 @@ fn Plan.walk<Name, Kind, State, Node, Result: Owned, E>(
   dispatch: fn(Visit<Name, Node, State, Result>, edit State) -> Reply<Result> fails E,
 ) fails E {
   roster = @passes[pass]
-  var states = roster.checks.map(number => @checks[number].start)
-  var skipping = Skips.new(roster.checks.size)
+  var skipping = Skips.new(roster.seats.size)
   var path = List<Frame<Node>>(), arriving: read Node? = root, now: Tick = 0
   for earlier in roster.tracked_passes { findings.trackers[earlier] = Tracker.new() }
 
@@ -98,20 +99,22 @@ fn Plan.walk<Name, Kind, State, Node, Result: Owned, E>(
       if event is :leave { skipping.leave(seat, depth) }
       if not skipping.is_watching(seat) { continue }
 
-      number = roster.checks[seat]
+      sitter = roster.seats[seat]
       visit = Visit {
-        check: @checks[number].name,
+        check: sitter.name,
         event,
         node: frame.node,
         depth,
         span,
-        sources: @sources[number],
+        sources: sitter.sources,
         findings,
       }
 
-      reply = dispatch(visit, edit states[seat])
+      reply = dispatch(visit, edit states.value_at(sitter.number))
       if event is :enter and reply is :skip | :give_and_skip(_) { skipping.skip(seat, depth) }
-      if @is_needed[number] { record(edit findings.journals[number], event, span, reply) }
+      if sitter.slot is some(slot) {
+        record(edit findings.slots[slot].journal, event, span, reply)
+      }
     }
 
     if event is :leave {
@@ -125,8 +128,6 @@ fn Plan.walk<Name, Kind, State, Node, Result: Owned, E>(
     parent.next_child += 1
     now += 1
   }
-
-  for seat, state in take states { findings.finished[roster.checks[seat]] = state }
 }
 
 fn record<Result: Owned>(
