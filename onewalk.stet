@@ -5,10 +5,10 @@
 
 pub module
 
-part planning, explaining, visiting, walking
+part planning, explaining, visiting, calling, walking
 
 import ./access { Access }
-import ./audiences { Audiences }
+import ./audiences { Audiences, Seats, row_size }
 import ./journals { Journal }
 import ./schedule { Dependency }
 import ./skips { Skips }

@@ -10,15 +10,17 @@ pub type Plan<Name: Key + Copy + Owned, Kind: Key + Copy + Owned, State: Copy + 
   declared: List<List<Need<Name>>>,
   needs: List<List<Dependency>>,
   pass_of: List<Size>,
-  passes: List<Roster<Name, Kind>>,
+  passes: List<Roster<Name>>,
+  // The kinds that any check names, which are numbered in this order from 1. All others are 0.
+  kinds: Map<Kind, ()>,
   // The numbers of the checks that others need. Only these have a slot in a run's findings.
   needed: List<Size>,
 }
 
 // The checks that share a pass. Seats are called in order at each event.
-type Roster<Name: Key + Copy + Owned, Kind: Key + Copy + Owned> {
+type Roster<Name: Key + Copy + Owned> {
   seats: List<Seat<Name>>,
-  audiences: Audiences<Kind>,
+  audiences: Audiences,
   // The slots of the checks here that a later pass waits for.
   awaited: List<Size> = [],
   // The slots whose results no pass after this one reads.
@@ -43,15 +45,7 @@ type Source { slot: Size, earlier_pass: Size?, access: Access = Access {} }
 // What the other checks, taken together, want from one that they need.
 type Demand { last_pass: Size = 0, is_awaited: Bool = false }
 
-fn Roster.new() -> Roster<Name, Kind> { Roster { seats: [], audiences: Audiences.new() } }
-
-fn Roster.seat(edit self, take seat: Seat<Name>, kinds: Kinds<Kind>) {
-  @seats.push(seat)
-  match kinds {
-    :all_kinds => @audiences.seat_for_all()
-    :only(some_kinds) => @audiences.seat_for(some_kinds)
-  }
-}
+fn Roster.new() -> Roster<Name> { Roster { seats: [], audiences: Audiences.new() } }
 
 // Groups the checks into as few passes as their needs allow. They can be given in any order.
 pub fn Plan.new(take checks: List<Check<Name, Kind, State>>) -> Plan<Name, Kind, State>
@@ -76,6 +70,7 @@ pub fn Plan.new(take checks: List<Check<Name, Kind, State>>) -> Plan<Name, Kind,
     needs,
     pass_of: found.pass_of,
     passes: [],
+    kinds: Map(),
     needed,
   }
 
@@ -84,9 +79,10 @@ pub fn Plan.new(take checks: List<Check<Name, Kind, State>>) -> Plan<Name, Kind,
     plan.passes.grow_to(pass + 1, Roster.new())
     sources = plan.connect(number, demands)
     seat = Seat { name: checks[number].name, number, slot: slot_of(number, demands), sources }
-    plan.passes[pass].seat(seat, checks[number].kinds)
+    plan.seat(pass, seat, checks[number].kinds)
   }
 
+  for edit roster in plan.passes { roster.audiences.finish(plan.kinds.size + 1) }
   for slot, number in plan.needed {
     demand = demands[number]
     plan.passes[demand.last_pass].expiring.push(slot)
@@ -150,3 +146,18 @@ fn Plan.connect(edit self, number: Size, demands: Map<Size, Demand>) -> Map<Name
 
   sources
 }
+
+fn Plan.seat(edit self, pass: Size, take seat: Seat<Name>, kinds: Kinds<Kind>) {
+  edit roster = @passes[pass]
+  roster.seats.push(seat)
+  match kinds {
+    :all_kinds => roster.audiences.seat_for_all()
+    :only(named) => {
+      var numbers = List<Size>()
+      for kind in named { numbers.push(@kinds.position_or_insert(kind, ()) + 1) }
+      roster.audiences.seat_for(numbers)
+    }
+  }
+}
+
+inline fn Plan.number_of(self, kind: Kind) -> Size { (@kinds.position(kind) else -1) + 1 }

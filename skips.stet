@@ -1,53 +1,71 @@
 // Tracks which checks in a pass are skipping the branch that the walk is in. Each check has its own
-// entry, and the walk leaves a branch out only when nobody is watching.
+// bit, and the walk leaves a branch out only when nobody is watching.
+import ./audiences { Seats, row_size }
 
-pub type Skips {
-  // For each seat, the depth of the open node whose children it's skipping.
-  skipped_at: List<Size?>,
-  watcher_count: Size,
-}
-  claim @watcher_count == @skipped_at.count(depth => depth is none)
+// The seats that are watching, by row. The front row is kept apart, as it's nearly always alone.
+pub type Skips { front: Seats, back: List<Seats>, watching_back_rows: Size }
+  tested claim @watching_back_rows == @back.count(seats => seats != 0)
 
 pub fn Skips.new(seat_count: Size) -> Skips {
-  claim result.skipped_at.size == seat_count
-  claim every seat in 0..seat_count { result.is_watching(seat) }
+  tested claim result.row_count() * row_size >= seat_count
+  tested claim every seat in 0..result.row_count() * row_size {
+    result.is_watching(seat) == (seat < seat_count)
+  }
 
-  Skips { skipped_at: List<Size?>.filled(seat_count, none), watcher_count: seat_count }
+  back = List.filled_by(max(seat_count - 1, 0) / row_size, row => {
+    first_seats(seat_count - (row + 1) * row_size)
+  })
+
+  Skips { front: first_seats(seat_count), back, watching_back_rows: back.size }
 }
 
-pub fn Skips.is_watching(self, seat: Size) -> Bool { @skipped_at[seat] is none }
-
-pub fn Skips.is_anyone_watching(self) -> Bool {
-  claim result == any seat in 0..@skipped_at.size { @is_watching(seat) }
-
-  @watcher_count > 0
+fn first_seats(count: Size) -> Seats {
+  if count >= row_size { u64.max_value() } else { (u64(1) << count) - 1 }
 }
 
-// Has a seat skip the children of the node that it has just entered, at this depth.
-pub fn Skips.skip(edit self, seat: Size, depth: Size) {
-  require @is_watching(seat)
+pub fn Skips.row_count(self) -> Size { @back.size + 1 }
 
-  claim @skipped_at[seat] == depth
-  claim leaves_others_alone(old self, self, seat)
-
-  @skipped_at[seat] = depth
-  @watcher_count -= 1
+pub inline fn Skips.watching(self, row: Size) -> Seats {
+  if row == 0 { @front } else { @back[row - 1] }
 }
 
-// Ends a seat's skip if it began at the node that's being left, at this depth.
-pub fn Skips.leave(edit self, seat: Size, depth: Size) {
-  claim @skipped_at[seat]
-    == if (old @skipped_at)[seat] == depth { none } else { (old @skipped_at)[seat] }
-  claim leaves_others_alone(old self, self, seat)
+pub inline fn Skips.is_anyone_watching(self) -> Bool {
+  tested claim result == any row in 0..@row_count() { @watching(row) != 0 }
 
-  if @skipped_at[seat] == depth {
-    @skipped_at[seat] = none
-    @watcher_count += 1
+  @front != 0 or @watching_back_rows > 0
+}
+
+// Has these seats skip the children of the node that they've just entered.
+pub inline fn Skips.skip(edit self, row: Size, seats: Seats) {
+  tested claim @watching(row) == (old self).watching(row) & ~seats
+  tested claim leaves_other_rows_alone(old self, self, row)
+
+  @set(row, @watching(row) & ~seats)
+}
+
+// Ends the skips that began at the node that's being left.
+pub inline fn Skips.resume(edit self, row: Size, seats: Seats) {
+  tested claim @watching(row) == (old self).watching(row) | seats
+  tested claim leaves_other_rows_alone(old self, self, row)
+
+  @set(row, @watching(row) | seats)
+}
+
+inline fn Skips.set(edit self, row: Size, seats: Seats) {
+  if row == 0 {
+    @front = seats
+  } else {
+    @watching_back_rows += Int(seats != 0) - Int(@back[row - 1] != 0)
+    @back[row - 1] = seats
   }
 }
 
-spec fn leaves_others_alone(before: Skips, after: Skips, seat: Int) -> Bool {
-  after.skipped_at.size == before.skipped_at.size and every other, depth in before.skipped_at {
-    other == seat or after.skipped_at[other] == depth
+spec fn Skips.is_watching(self, seat: Size) -> Bool {
+  (@watching(seat / row_size) >> (seat % row_size)) & 1 == 1
+}
+
+spec fn leaves_other_rows_alone(before: Skips, after: Skips, row: Int) -> Bool {
+  after.row_count() == before.row_count() and every other in 0..before.row_count() {
+    other == row or after.watching(other) == before.watching(other)
   }
 }

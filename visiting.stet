@@ -18,11 +18,12 @@ pub type Visit<Name: Key + Copy + Owned, Node, State: Owned, Result: Owned> {
   pub readonly node: read Node,
   // How many ancestors the node has, whatever their kinds.
   pub readonly depth: Size,
-  // The node's span in this pass, so far.
-  span: Span,
   sources: read Map<Name, Source>,
   findings: read Findings<State, Result>,
 }
+
+type Dispatch<Name, Node, State, Result, E> =
+  fn(Visit<Name, Node, State, Result>, edit State) -> Reply<Result> fails E
 
 // An iterator over the results that a check gave on entering a node's ancestors, nearest first.
 pub type Ancestors<Result: Owned> = journals.Ancestors<Result>
@@ -98,5 +99,5 @@ fn Visit.refuse(self, name: Name, reading: Reading) -> never fails Undeclared<Na
 
 // This node's span in the prerequisite's pass.
 fn Visit.span_for(self, source: Source) -> Span {
-  if source.earlier_pass is some(pass) { @findings.trackers[pass].span() } else { @span }
+  if source.earlier_pass is some(pass) { @findings.trackers[pass].span() } else { @findings.span }
 }
