@@ -28,8 +28,9 @@ type Caller<Name: Key + Copy + Owned, State: Owned, Result: Owned> {
   back_turns: List<Turn> = [],
 }
 
-// The seats in one row that were told of entering a node, and those of them that skipped it.
-type Turn { told: Seats, skipped: Seats }
+// The seats in one row that were told of entering a node, those that skipped it, and those that
+// gave a result there that's kept.
+type Turn { told: Seats, skipped: Seats = 0, gave: Seats = 0 }
 
 // Enters a node, and returns the front row's turn, which the walk keeps until it leaves.
 inline fn Caller.enter<Name, State, Result, Node, E>(
@@ -126,7 +127,7 @@ inline fn Caller.call<Name, State, Result, Node, E>(
 ) -> Turn fails E {
   roster = @roster
   seats = roster.seats[row * row_size..]
-  var turn = Turn { told, skipped: 0 }, waiting = told
+  var turn = Turn { told }, waiting = told
   while waiting != 0 {
     at = waiting.trailing_zeros()
     waiting &= waiting - 1
@@ -141,28 +142,45 @@ inline fn Caller.call<Name, State, Result, Node, E>(
     }
 
     reply = dispatch(visit, edit @states.value_at(seat.number))
+    if reply is :go_on { continue }
     if reply is :skip | :give_and_skip(_) { turn.skipped |= u64(1) << at }
-    if seat.slot is some(slot) {
-      record(edit @findings.slots[slot].journal, event, @findings.span, reply)
+    if seat.slot is some(slot) and take reply is :give(result) | :give_and_skip(result) {
+      now = if event is :enter { @findings.span.enter } else { @findings.span.leave }
+      @findings.slots[slot].journal.add(now, result)
+      turn.gave |= u64(1) << at
     }
   }
 
   turn
 }
 
-fn record<Result: Owned>(
-  edit journal: Journal<Result>,
-  event: Event,
-  span: Span,
-  take reply: Reply<Result>,
-) {
-  result: Result? = match take reply {
-    :give(given) | :give_and_skip(given) => given
-    :go_on | :skip => none
-  }
+// Opens the results that were given on entering a node, as the walk goes below it.
+inline fn Caller.descend(edit self, turn: Turn, kind: Size) {
+  now = @findings.span.enter
+  @each_giver(turn, kind, (edit journal) => journal.open(now))
+}
 
-  match event {
-    :enter => journal.enter(span.enter, result)
-    :leave => journal.leave(span.enter, span.leave, result)
+// Closes them again, before the node is left.
+inline fn Caller.ascend(edit self, turn: Turn, kind: Size) {
+  now = @findings.span.leave
+  @each_giver(turn, kind, (edit journal) => journal.close(now))
+}
+
+inline fn Caller.each_giver(edit self, turn: Turn, kind: Size, act: fn(edit Journal<Result>)) {
+  @each_journal(0, turn.gave, act)
+  if @skips.row_count() == 1 { return }
+  roster = @roster
+  groups = roster.audiences.back(kind)
+  first = @back_turns.size - groups.size
+  for at, group in groups { @each_journal(group.row, @back_turns[first + at].gave, act) }
+}
+
+inline fn Caller.each_journal(edit self, row: Size, seats: Seats, act: fn(edit Journal<Result>)) {
+  var waiting = seats
+  while waiting != 0 {
+    slot = @roster.seats[row * row_size + waiting.trailing_zeros()].slot
+      else panic("only kept results are counted as given")
+    act(edit @findings.slots[slot].journal)
+    waiting &= waiting - 1
   }
 }

@@ -1,84 +1,85 @@
 // Keeps the results that one check gives, and finds those at, above or below a node.
 //
-// Every lookup is by the node's span in the check's own pass. So it gives the same answer while
-// that pass is still running as it does afterward, which is what lets checks share a pass.
-import ./trails { Span, Tick }
+// Every lookup is by the node's span. So it gives the same answer while the check's pass is still
+// running as it does afterward, which is what lets checks share a pass.
+import ./ticks { Tick, TickSet }
+import ./trails { Span }
 
 // Results are in the order given, so those from one branch lie together. A result that's given on
-// entering a node is *open* until the node is left.
+// entering a node is *open* while the walk is below that node.
 pub type Journal<Result: Owned> {
   results: List<Result>,
-  // One for each result.
-  stamps: List<Stamp>,
+  given_at: TickSet,
   // Each time that the innermost open result changed.
-  changes: List<Stamp>,
+  changes: List<Change>,
+  changed_at: TickSet,
 }
 
-// A tick, and the index of the innermost result that was open: just before it in `stamps`, and just
-// after it in `changes`.
-type Stamp { tick: Tick, innermost: Size? }
+// A change that opens a result is that result's index. One that closes a result is the complement
+// of the number of changes that there were when the result around it had just been opened, or of 0
+// if there's none around it.
+type Change = Int
 
-pub fn Journal.new() -> Journal<Result> { Journal { results: [], stamps: [], changes: [] } }
-
-// Records that the check entered a node, and what it gave there.
-pub fn Journal.enter(edit self, now: Tick, take result: Result?) {
-  index = @results.size
-  @add(now, result else return)
-  @changes.push(Stamp { tick: now, innermost: index })
+pub fn Journal.new() -> Journal<Result> {
+  Journal { results: [], given_at: TickSet.new(), changes: [], changed_at: TickSet.new() }
 }
 
-// Records that the check left the node that it entered at `entered`, and what it gave there.
-pub fn Journal.leave(edit self, entered: Tick, now: Tick, take result: Result?) {
-  if @innermost() is some(index) and @stamps[index].tick == entered {
-    @changes.push(Stamp { tick: now, innermost: @stamps[index].innermost })
-  }
-
-  @add(now, result else return)
-}
-
-fn Journal.add(edit self, now: Tick, take result: Result) {
-  @stamps.push(Stamp { tick: now, innermost: @innermost() })
+pub inline fn Journal.add(edit self, now: Tick, take result: Result) {
   @results.push(result)
+  @given_at.push(now)
 }
 
-fn Journal.innermost(self) -> Size? { (try @changes.last()).innermost }
-
-pub fn Journal.on_entering(self, span: Span) -> read Result? {
-  if span.was_walked { @given_at(span.enter) } else { none }
+// Opens the last result, which was given at `entered`. A leaf's result needn't be opened.
+pub inline fn Journal.open(edit self, entered: Tick) {
+  @changes.push(@results.size - 1)
+  @changed_at.push(entered)
 }
 
-pub fn Journal.on_leaving(self, span: Span) -> read Result? {
-  if span.was_walked { @given_at(span.leave) } else { none }
+// Closes the innermost open result, just before its node is left.
+pub inline fn Journal.close(edit self, now: Tick) {
+  @changes.push(~@opened_by(@opened_by(@changes.size) - 1))
+  @changed_at.push(now)
 }
 
-fn Journal.given_at(self, tick: Tick) -> read Result? {
-  index = count_before(@stamps, tick)
-  if @stamps.get(index)?.tick == tick { @results[index] } else { none }
+// Of the first `count` changes, how many it took to open the result that's innermost after them.
+// That's 0 if none is open.
+inline fn Journal.opened_by(self, count: Int) -> Int {
+  change = @changes.get(count - 1) else return 0
+  if change < 0 { ~change } else { count }
+}
+
+pub inline fn Journal.on_entering(self, span: Span) -> read Result? {
+  if span.was_walked { @results[try @given_at.position(span.enter)] } else { none }
+}
+
+pub inline fn Journal.on_leaving(self, span: Span) -> read Result? {
+  if span.was_walked { @results[try @given_at.position(span.leave)] } else { none }
 }
 
 // The results given between entering and leaving a node.
-pub fn Journal.below(self, span: Span) -> [Result] {
+pub inline fn Journal.below(self, span: Span) -> [Result] {
   if not span.was_walked { return @results[..0] }
-  @results[count_before(@stamps, span.enter + 1)..count_before(@stamps, span.leave)]
+  @results[@given_at.count_before(span.enter + 1)..@given_at.count_before(span.leave)]
 }
 
 // The results that were open when a node was entered.
-pub fn Journal.above(self, span: Span) -> Ancestors<Result> {
-  latest = @changes.get(count_before(@changes, span.enter) - 1)
-  Ancestors { journal: self, next: if latest is some(change) { change.innermost } else { none } }
+pub inline fn Journal.above(self, span: Span) -> Ancestors<Result> {
+  Ancestors { journal: self, change_count: @changed_at.count_before(span.enter) }
 }
 
-fn count_before(stamps: [Stamp], tick: Tick) -> Size {
-  stamps.partition_point(stamp => stamp.tick < tick)
+// The results that are open now, which are those above the node that the check's own pass is at.
+pub inline fn Journal.open_results(self) -> Ancestors<Result> {
+  Ancestors { journal: self, change_count: @changes.size }
 }
 
 // The results that a check gave on entering a node's ancestors, nearest first.
-pub type Ancestors<Result: Owned> { journal: read Journal<Result>, next: Size? }
+pub type Ancestors<Result: Owned> { journal: read Journal<Result>, change_count: Int }
 
 pub Ancestors<Result> is Iterator {
-  fn next(edit self) -> read Result? {
-    index = try @next
-    @next = @journal.stamps[index].innermost
-    @journal.results[index]
+  inline fn next(edit self) -> read Result? {
+    opened_by = @journal.opened_by(@change_count)
+    if opened_by == 0 { return none }
+    @change_count = opened_by - 1
+    @journal.results[@journal.changes[opened_by - 1]]
   }
 }

@@ -1,14 +1,16 @@
 // The walk a(b(c()) d()), whose ticks run from 0 to 7. Nothing is given on entering b or leaving c.
 fn sample() -> Journal<Text> {
   var journal = Journal<Text>.new()
-  journal.enter(0, "in a")
-  journal.enter(1, none)
-  journal.enter(2, "in c")
-  journal.leave(2, 3, none)
-  journal.leave(1, 4, "out b")
-  journal.enter(5, "in d")
-  journal.leave(5, 6, "out d")
-  journal.leave(0, 7, "out a")
+  journal.add(0, "in a")
+  journal.open(0)
+  journal.add(2, "in c")
+  journal.add(4, "out b")
+  journal.add(5, "in d")
+  journal.open(5)
+  journal.close(6)
+  journal.add(6, "out d")
+  journal.close(7)
+  journal.add(7, "out a")
   journal
 }
 

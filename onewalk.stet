@@ -12,7 +12,8 @@ import ./audiences { Audiences, Seats, row_size }
 import ./journals { Journal }
 import ./schedule { Dependency }
 import ./skips { Skips }
-import ./trails { Span, Tick, Tracker, Trail }
+import ./ticks { Tick }
+import ./trails { Span, Tracker, Trail }
 
 // One check. `Name` is your type for telling checks apart, which is usually a variant, and `Kind`
 // is your type for kinds of nodes. Each run gives the check its own copy of `start` as its state.

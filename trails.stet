@@ -1,8 +1,6 @@
 // Finds, during one pass, where an earlier pass was when it met the same node. Nodes have no ids,
 // and the two passes may leave out different branches, so their own counts of events don't line up.
-
-// The number of an event in its pass. Entering a node is one tick, and so is leaving it.
-pub type Tick = Size
+import ./ticks { Tick }
 
 // When a pass entered and left a node. If it never got there, both ticks are when it left the
 // ancestor whose children it skipped.

@@ -46,7 +46,12 @@ pub fn Visit.ancestors(self, name: Name) -> Ancestors<Result> fails Undeclared<N
   from self
 
   source = @source(name, :ancestors)
-  @findings.slots[source.slot].journal.above(@span_for(source))
+  journal = @findings.slots[source.slot].journal
+  if source.earlier_pass is none {
+    journal.open_results()
+  } else {
+    journal.above(@span_for(source))
+  }
 }
 
 // All the results that a prerequisite gave in this node's descendants, in the order given. This
@@ -98,6 +103,6 @@ fn Visit.refuse(self, name: Name, reading: Reading) -> never fails Undeclared<Na
 }
 
 // This node's span in the prerequisite's pass.
-fn Visit.span_for(self, source: Source) -> Span {
+inline fn Visit.span_for(self, source: Source) -> Span {
   if source.earlier_pass is some(pass) { @findings.trackers[pass].span() } else { @findings.span }
 }

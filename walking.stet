@@ -81,11 +81,13 @@ fn Plan.walk<Name, Kind, State, Node, Result: Owned, E>(
       caller.findings.span = Span { enter: now, leave: now, was_walked: true }
       kind = @number_of(kind_of(node))
       turn = caller.enter(node, kind, path.size, dispatch)
+      caller.descend(turn, kind)
       path.push(Frame { node, kind, entered: now, turn, next_child: 0 })
     } else {
       frame = path.pop() else panic("only a node that was entered is left")
       if roster.last_tracked_by is not none { caller.findings.trails[pass].record(frame.entered) }
       caller.findings.span = Span { enter: frame.entered, leave: now, was_walked: true }
+      caller.ascend(frame.turn, frame.kind)
       caller.leave(frame.turn, frame.node, frame.kind, path.size, dispatch)
       for earlier in roster.tracked_passes { caller.findings.trackers[earlier].leave() }
     }

@@ -1,0 +1,52 @@
+// A set of ticks that says, with no search, how many of its ticks come before any other.
+
+// The number of an event in a walk. Entering a node is one tick, and so is leaving it.
+pub type Tick = Int
+
+// There's a bit for each tick, but only the words that have a bit set are stored, so a set with few
+// ticks stays small on a large tree. `index` has a bit for each word, to say whether it's stored.
+pub type TickSet { words: List<Word>, index: List<Word>, last_word: Int, size: Int }
+
+// Sixty-four bits, and how many are set in all the words before.
+type Word { bits: u64, count_before: Int }
+
+inline fn Word.has(self, bit: Int) -> Bool { (@bits >> bit) & 1 == 1 }
+
+inline fn Word.count_below(self, bit: Int) -> Int {
+  @count_before + (@bits & ((u64(1) << bit) - 1)).count_ones()
+}
+
+pub fn TickSet.new() -> TickSet { TickSet { words: [], index: [], last_word: -1, size: 0 } }
+
+// Adds a tick that's later than all the others.
+pub inline fn TickSet.push(edit self, tick: Tick) {
+  if tick >> 6 != @last_word { @start_word(tick >> 6) }
+  @words[@words.size - 1].bits |= u64(1) << (tick & 63)
+  @size += 1
+}
+
+fn TickSet.start_word(edit self, number: Int) {
+  @index.grow_to((number >> 6) + 1, Word { bits: 0, count_before: @words.size })
+  @index[number >> 6].bits |= u64(1) << (number & 63)
+  @words.push(Word { bits: 0, count_before: @size })
+  @last_word = number
+}
+
+// The word that holds a tick's bit. If that isn't stored, it's an empty one with the right count.
+inline fn TickSet.word_at(self, tick: Tick) -> Word {
+  number = tick >> 6
+  if number > @last_word { return Word { bits: 0, count_before: @size } }
+  entry = @index[number >> 6]
+  word = @words[entry.count_below(number & 63)]
+  Word { bits: word.bits * u64(entry.has(number & 63)), count_before: word.count_before }
+}
+
+pub inline fn TickSet.count_before(self, tick: Tick) -> Int {
+  @word_at(tick).count_below(tick & 63)
+}
+
+// How many ticks come before this one, if it's in the set.
+pub inline fn TickSet.position(self, tick: Tick) -> Int? {
+  word = @word_at(tick)
+  if word.has(tick & 63) { word.count_below(tick & 63) } else { none }
+}
