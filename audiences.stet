@@ -11,7 +11,7 @@ pub data Group { row: Size, seats: Seats }
 
 // Each list of groups is in rising order of rows.
 pub type Audiences {
-  by_kind: Map<Size, List<Group>> = Map(),
+  by_kind: Map<Int, List<Group>> = Map(),
   for_other_kinds: List<Group> = [],
   seat_count: Size = 0,
   // The seats in the front row for each of the first kinds. Most passes have no other row.
@@ -28,7 +28,7 @@ pub fn Audiences.seat_for_all(edit self) {
 }
 
 // Gives the next seat to a check that cares about these kinds, which may have repeats.
-pub fn Audiences.seat_for(edit self, kinds: [Size]) {
+pub fn Audiences.seat_for(edit self, kinds: [Int]) {
   for kind in kinds {
     if not @by_kind.has(kind) { @by_kind[kind] = @for_other_kinds }
     add_seat(edit @by_kind[kind], @seat_count)
@@ -50,18 +50,18 @@ pub fn Audiences.finish(edit self, kind_count: Size) {
   @front_table = List.filled_by(size, kind => @search_front(kind))
 }
 
-pub inline fn Audiences.front(self, kind: Size) -> Seats {
+pub inline fn Audiences.front(self, kind: Int) -> Seats {
   @front_table.get(kind) else @search_front(kind)
 }
 
-fn Audiences.search_front(self, kind: Size) -> Seats {
+fn Audiences.search_front(self, kind: Int) -> Seats {
   if @groups(kind) is [Group { row: 0, seats }, ..] { seats } else { 0 }
 }
 
 // The groups in all but the front row.
-pub fn Audiences.back(self, kind: Size) -> [Group] {
+pub fn Audiences.back(self, kind: Int) -> [Group] {
   groups = @groups(kind)
   groups[Int(groups.first()?.row == 0)..]
 }
 
-fn Audiences.groups(self, kind: Size) -> [Group] { @by_kind.get(kind) else @for_other_kinds }
+fn Audiences.groups(self, kind: Int) -> [Group] { @by_kind.get(kind) else @for_other_kinds }

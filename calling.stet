@@ -8,11 +8,9 @@ import hint
 type Findings<State: Owned, Result: Owned> {
   // For each check that another needs.
   slots: List<Slot<State, Result>>,
-  // The current node's span in this pass, so far.
-  span: Span = Span { enter: 0, leave: 0, was_walked: true },
-  // For each pass.
-  trackers: List<Tracker>,
-  trails: List<Trail>,
+  // The current node's span so far, in the ticks of this pass and in those of the earlier ones.
+  span: Span = Span { enter: 0, leave: 0 },
+  earlier_span: Span = Span { enter: 0, leave: 0 },
 }
 
 // What can be read of one check. It has a final state once its pass is over, if a check waits.
@@ -36,8 +34,8 @@ type Turn { told: Seats, skipped: Seats = 0, gave: Seats = 0 }
 inline fn Caller.enter<Name, State, Result, Node, E>(
   edit self,
   node: Node,
-  kind: Size,
-  depth: Size,
+  kind: Int,
+  depth: Int,
   dispatch: Dispatch<Name, Node, State, Result, E>,
 ) -> Turn fails E {
   turn = @enter_row(0, @roster.audiences.front(kind), node, depth, dispatch)
@@ -49,8 +47,8 @@ inline fn Caller.leave<Name, State, Result, Node, E>(
   edit self,
   turn: Turn,
   node: Node,
-  kind: Size,
-  depth: Size,
+  kind: Int,
+  depth: Int,
   dispatch: Dispatch<Name, Node, State, Result, E>,
 ) fails E {
   @leave_row(0, turn, node, depth, dispatch)
@@ -60,8 +58,8 @@ inline fn Caller.leave<Name, State, Result, Node, E>(
 fn Caller.enter_back_rows<Name, State, Result, Node, E>(
   edit self,
   node: Node,
-  kind: Size,
-  depth: Size,
+  kind: Int,
+  depth: Int,
   dispatch: Dispatch<Name, Node, State, Result, E>,
 ) fails E {
   hint.no_inline()
@@ -74,8 +72,8 @@ fn Caller.enter_back_rows<Name, State, Result, Node, E>(
 fn Caller.leave_back_rows<Name, State, Result, Node, E>(
   edit self,
   node: Node,
-  kind: Size,
-  depth: Size,
+  kind: Int,
+  depth: Int,
   dispatch: Dispatch<Name, Node, State, Result, E>,
 ) fails E {
   hint.no_inline()
@@ -94,7 +92,7 @@ inline fn Caller.enter_row<Name, State, Result, Node, E>(
   row: Size,
   audience: Seats,
   node: Node,
-  depth: Size,
+  depth: Int,
   dispatch: Dispatch<Name, Node, State, Result, E>,
 ) -> Turn fails E {
   turn = @call(row, audience & @skips.watching(row), :enter, node, depth, dispatch)
@@ -108,7 +106,7 @@ inline fn Caller.leave_row<Name, State, Result, Node, E>(
   row: Size,
   turn: Turn,
   node: Node,
-  depth: Size,
+  depth: Int,
   dispatch: Dispatch<Name, Node, State, Result, E>,
 ) fails E {
   @skips.resume(row, turn.skipped)
@@ -122,7 +120,7 @@ inline fn Caller.call<Name, State, Result, Node, E>(
   told: Seats,
   event: Event,
   node: Node,
-  depth: Size,
+  depth: Int,
   dispatch: Dispatch<Name, Node, State, Result, E>,
 ) -> Turn fails E {
   roster = @roster
@@ -155,18 +153,18 @@ inline fn Caller.call<Name, State, Result, Node, E>(
 }
 
 // Opens the results that were given on entering a node, as the walk goes below it.
-inline fn Caller.descend(edit self, turn: Turn, kind: Size) {
+inline fn Caller.descend(edit self, turn: Turn, kind: Int) {
   now = @findings.span.enter
   @each_giver(turn, kind, (edit journal) => journal.open(now))
 }
 
 // Closes them again, before the node is left.
-inline fn Caller.ascend(edit self, turn: Turn, kind: Size) {
+inline fn Caller.ascend(edit self, turn: Turn, kind: Int) {
   now = @findings.span.leave
   @each_giver(turn, kind, (edit journal) => journal.close(now))
 }
 
-inline fn Caller.each_giver(edit self, turn: Turn, kind: Size, act: fn(edit Journal<Result>)) {
+inline fn Caller.each_giver(edit self, turn: Turn, kind: Int, act: fn(edit Journal<Result>)) {
   @each_journal(0, turn.gave, act)
   if @skips.row_count() == 1 { return }
   roster = @roster

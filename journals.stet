@@ -2,8 +2,7 @@
 //
 // Every lookup is by the node's span. So it gives the same answer while the check's pass is still
 // running as it does afterward, which is what lets checks share a pass.
-import ./ticks { Tick, TickSet }
-import ./trails { Span }
+import ./ticks { Span, Stretch, Tick, TickSet }
 
 // Results are in the order given, so those from one branch lie together. A result that's given on
 // entering a node is *open* while the walk is below that node.
@@ -41,6 +40,11 @@ pub inline fn Journal.close(edit self, now: Tick) {
   @changed_at.push(now)
 }
 
+pub fn Journal.stretch(edit self, stretch: Stretch) {
+  @given_at = @given_at.stretched(stretch)
+  @changed_at = @changed_at.stretched(stretch)
+}
+
 // Of the first `count` changes, how many it took to open the result that's innermost after them.
 // That's 0 if none is open.
 inline fn Journal.opened_by(self, count: Int) -> Int {
@@ -49,16 +53,16 @@ inline fn Journal.opened_by(self, count: Int) -> Int {
 }
 
 pub inline fn Journal.on_entering(self, span: Span) -> read Result? {
-  if span.was_walked { @results[try @given_at.position(span.enter)] } else { none }
+  if span.was_walked() { @results[try @given_at.position(span.enter)] } else { none }
 }
 
 pub inline fn Journal.on_leaving(self, span: Span) -> read Result? {
-  if span.was_walked { @results[try @given_at.position(span.leave)] } else { none }
+  if span.was_walked() { @results[try @given_at.position(span.leave)] } else { none }
 }
 
 // The results given between entering and leaving a node.
 pub inline fn Journal.below(self, span: Span) -> [Result] {
-  if not span.was_walked { return @results[..0] }
+  if not span.was_walked() { return @results[..0] }
   @results[@given_at.count_before(span.enter + 1)..@given_at.count_before(span.leave)]
 }
 

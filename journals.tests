@@ -14,7 +14,7 @@ fn sample() -> Journal<Text> {
   journal
 }
 
-fn walked(enter: Tick, leave: Tick) -> Span { Span { enter, leave, was_walked: true } }
+fn walked(enter: Tick, leave: Tick) -> Span { Span { enter, leave } }
 
 // What's above a node, on entering it, below it and on leaving it.
 fn around(span: Span) -> Text {
@@ -32,5 +32,5 @@ test around {
 }
 
 test "a node in a skipped branch has ancestors, nearest first, and nothing else" {
-  expect around(Span { enter: 6, leave: 6, was_walked: false }) == "in d, in a | - |  | -"
+  expect around(Span { enter: 6, leave: 6 }) == "in d, in a | - |  | -"
 }

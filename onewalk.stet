@@ -5,15 +5,15 @@
 
 pub module
 
-part planning, explaining, visiting, calling, walking
+part planning, explaining, visiting, calling, exploring, replaying, walking
 
 import ./access { Access }
 import ./audiences { Audiences, Seats, row_size }
 import ./journals { Journal }
+import ./outlines { Outline, Place }
 import ./schedule { Dependency }
 import ./skips { Skips }
-import ./ticks { Tick }
-import ./trails { Span, Tracker, Trail }
+import ./ticks { Span, Stretch, Tick }
 
 // One check. `Name` is your type for telling checks apart, which is usually a variant, and `Kind`
 // is your type for kinds of nodes. Each run gives the check its own copy of `start` as its state.

@@ -13,6 +13,8 @@ pub type Plan<Name: Key + Copy + Owned, Kind: Key + Copy + Owned, State: Copy + 
   passes: List<Roster<Name>>,
   // The kinds that any check names, which are numbered in this order from 1. All others are 0.
   kinds: Map<Kind, ()>,
+  // The last pass that cares about each kind, by number.
+  last_pass_of: List<Size>,
   // The numbers of the checks that others need. Only these have a slot in a run's findings.
   needed: List<Size>,
 }
@@ -25,10 +27,6 @@ type Roster<Name: Key + Copy + Owned> {
   awaited: List<Size> = [],
   // The slots whose results no pass after this one reads.
   expiring: List<Size> = [],
-  // The earlier passes that have prerequisites of these checks.
-  tracked_passes: Set<Size> = Set(),
-  // The last of the later passes that track this one, if any do.
-  last_tracked_by: Size? = none,
 }
 
 // All that the walk has to know to call a check. If it has no slot, its results aren't kept.
@@ -39,8 +37,8 @@ type Seat<Name: Key + Copy + Owned> {
   sources: Map<Name, Source>,
 }
 
-// A prerequisite, as the check that needs it sees it. It has no earlier pass if they share one.
-type Source { slot: Size, earlier_pass: Size?, access: Access = Access {} }
+// A prerequisite, as the check that needs it sees it. It's earlier unless they share a pass.
+type Source { slot: Size, is_earlier: Bool, access: Access = Access {} }
 
 // What the other checks, taken together, want from one that they need.
 type Demand { last_pass: Size = 0, is_awaited: Bool = false }
@@ -71,17 +69,21 @@ pub fn Plan.new(take checks: List<Check<Name, Kind, State>>) -> Plan<Name, Kind,
     pass_of: found.pass_of,
     passes: [],
     kinds: Map(),
+    last_pass_of: [0],
     needed,
   }
 
   for number in found.order {
     pass = found.pass_of[number]
     plan.passes.grow_to(pass + 1, Roster.new())
-    sources = plan.connect(number, demands)
+    sources = plan.sources_of(number, demands)
     seat = Seat { name: checks[number].name, number, slot: slot_of(number, demands), sources }
     plan.seat(pass, seat, checks[number].kinds)
   }
 
+  // A check that cares about the kinds that nobody names cares about all the others too.
+  last_for_all = plan.last_pass_of[0]
+  for edit last_pass in plan.last_pass_of { last_pass = max(last_pass, last_for_all) }
   for edit roster in plan.passes { roster.audiences.finish(plan.kinds.size + 1) }
   for slot, number in plan.needed {
     demand = demands[number]
@@ -123,24 +125,18 @@ fn demands_of(needs: [List<Dependency>], pass_of: [Size]) -> Map<Size, Demand> {
 
 fn slot_of(number: Size, demands: Map<Size, Demand>) -> Size? { try demands.position(number) }
 
-// Finds a check's source for each prerequisite, and has its pass track theirs.
-fn Plan.connect(edit self, number: Size, demands: Map<Size, Demand>) -> Map<Name, Source> {
-  pass = @pass_of[number]
+// Finds a check's source for each prerequisite.
+fn Plan.sources_of(self, number: Size, demands: Map<Size, Demand>) -> Map<Name, Source> {
   var sources = Map<Name, Source>()
   for at, need in @declared[number] {
     other = @needs[number][at].prerequisite
     slot = slot_of(other, demands) else panic("every need makes a demand")
-    earlier_pass: Size? = if @pass_of[other] < pass { @pass_of[other] } else { none }
-    edit source = sources.get_or_insert(need.prerequisite(), Source { slot, earlier_pass })
+    is_earlier = @pass_of[other] < @pass_of[number]
+    edit source = sources.get_or_insert(need.prerequisite(), Source { slot, is_earlier })
     match need {
       :ancestors(_) => source.access.ancestors = true
       :descendants(_) => source.access.descendants = true
       :whole_tree(_) => source.access.whole_tree = true
-    }
-
-    if earlier_pass is some(earlier) {
-      @passes[pass].tracked_passes.add(earlier)
-      @passes[earlier].last_tracked_by = max(@passes[earlier].last_tracked_by else pass, pass)
     }
   }
 
@@ -151,13 +147,18 @@ fn Plan.seat(edit self, pass: Size, take seat: Seat<Name>, kinds: Kinds<Kind>) {
   edit roster = @passes[pass]
   roster.seats.push(seat)
   match kinds {
-    :all_kinds => roster.audiences.seat_for_all()
+    :all_kinds => {
+      roster.audiences.seat_for_all()
+      @last_pass_of[0] = max(@last_pass_of[0], pass)
+    }
     :only(named) => {
-      var numbers = List<Size>()
+      var numbers = List<Int>()
       for kind in named { numbers.push(@kinds.position_or_insert(kind, ()) + 1) }
+      @last_pass_of.grow_to(@kinds.size + 1, 0)
+      for number in numbers { @last_pass_of[number] = max(@last_pass_of[number], pass) }
       roster.audiences.seat_for(numbers)
     }
   }
 }
 
-inline fn Plan.number_of(self, kind: Kind) -> Size { (@kinds.position(kind) else -1) + 1 }
+inline fn Plan.number_of(self, kind: Kind) -> Int { (@kinds.position(kind) else -1) + 1 }

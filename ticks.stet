@@ -1,10 +1,47 @@
-// A set of ticks that says, with no search, how many of its ticks come before any other.
+// Numbers the events of a walk. Nodes have no ids, so results are found by when they were given.
 
 // The number of an event in a walk. Entering a node is one tick, and so is leaving it.
 pub type Tick = Int
 
-// There's a bit for each tick, but only the words that have a bit set are stored, so a set with few
-// ticks stays small on a large tree. `index` has a bit for each word, to say whether it's stored.
+// When a node was entered and left. If the passes that these ticks count never got there, both are
+// when they left the ancestor whose children they skipped.
+pub data Span { enter: Tick, leave: Tick }
+
+pub inline fn Span.was_walked(self) -> Bool { @enter < @leave }
+
+// The events that a pass added to those of the earlier passes, in branches that they had skipped.
+pub type Stretch { insertions: List<Insertion>, pub readonly total: Int }
+
+// `total` counts the events that were added after this tick, and after all earlier ones.
+type Insertion { after: Tick, total: Int }
+
+pub fn Stretch.new() -> Stretch { Stretch { insertions: [], total: 0 } }
+
+pub fn Stretch.is_empty(self) -> Bool { @insertions.is_empty() }
+
+// Adds `count` events just after a tick that's later than any so far.
+pub fn Stretch.insert(edit self, after: Tick, count: Int) {
+  @total += count
+  @insertions.push(Insertion { after, total: @total })
+}
+
+// Whether there's an insertion just after this tick, even one of no events.
+pub fn Stretch.is_after(self, tick: Tick) -> Bool {
+  @insertions.get(@count_before(tick))?.after == tick
+}
+
+// What one of the earlier passes' ticks has become.
+pub fn Stretch.of(self, tick: Tick) -> Tick {
+  tick + (@insertions.get(@count_before(tick) - 1)?.total else 0)
+}
+
+fn Stretch.count_before(self, tick: Tick) -> Size {
+  @insertions.partition_point(insertion => insertion.after < tick)
+}
+
+// A set that says, with no search, how many of its ticks come before any other. There's a bit for
+// each tick, but only the words that have a bit set are stored, so a set with few ticks stays small
+// on a large tree. `index` has a bit for each word, to say whether it's stored.
 pub type TickSet { words: List<Word>, index: List<Word>, last_word: Int, size: Int }
 
 // Sixty-four bits, and how many are set in all the words before.
@@ -49,4 +86,24 @@ pub inline fn TickSet.count_before(self, tick: Tick) -> Int {
 pub inline fn TickSet.position(self, tick: Tick) -> Int? {
   word = @word_at(tick)
   if word.has(tick & 63) { word.count_below(tick & 63) } else { none }
+}
+
+pub fn TickSet.stretched(self, stretch: Stretch) -> TickSet {
+  var set = TickSet.new(), stored = 0
+  for high, entry in @index {
+    each_bit(entry.bits, middle => {
+      each_bit(@words[stored].bits, low => set.push(stretch.of((high * 64 + middle) * 64 + low)))
+      stored += 1
+    })
+  }
+
+  set
+}
+
+fn each_bit(bits: u64, act: fn(Int)) {
+  var left = bits
+  while left != 0 {
+    act(left.trailing_zeros())
+    left &= left - 1
+  }
 }

@@ -47,11 +47,7 @@ pub fn Visit.ancestors(self, name: Name) -> Ancestors<Result> fails Undeclared<N
 
   source = @source(name, :ancestors)
   journal = @findings.slots[source.slot].journal
-  if source.earlier_pass is none {
-    journal.open_results()
-  } else {
-    journal.above(@span_for(source))
-  }
+  if source.is_earlier { journal.above(@findings.earlier_span) } else { journal.open_results() }
 }
 
 // All the results that a prerequisite gave in this node's descendants, in the order given. This
@@ -104,5 +100,5 @@ fn Visit.refuse(self, name: Name, reading: Reading) -> never fails Undeclared<Na
 
 // This node's span in the prerequisite's pass.
 inline fn Visit.span_for(self, source: Source) -> Span {
-  if source.earlier_pass is some(pass) { @findings.trackers[pass].span() } else { @findings.span }
+  if source.is_earlier { @findings.earlier_span } else { @findings.span }
 }

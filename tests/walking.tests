@@ -62,16 +62,19 @@ test "depth counts ancestors of every kind" {
   expect logs["links"] == "2222"
 }
 
-test "sixty checks take one walk, and one that waits for them adds one more" {
+test "sixty checks take one pass, and one that waits adds another, which reads no node again" {
   var checks = List.filled_by(60, number => check("{number}"))
-  for walks in [1, 2] {
+  for passes in [1, 2] {
     var nodes_read = 0
-    _ = Plan.new(checks).run(document(), node => {
+    plan = Plan.new(checks)
+    logs = plan.run(document(), node => {
       nodes_read += 1
       node.kind
     }, child_at, log_event)
 
-    expect nodes_read == 6 * walks
+    expect plan.passes().size == passes
+    expect nodes_read == 6
+    expect logs.all((_, log) => log == "doc(intro(home())body(note()away()))")
     checks.push(check("last", needs: checks.map(other => Need.whole_tree(other.name))))
   }
 }

@@ -1,0 +1,83 @@
+// Walks a part of the tree that no pass has read yet. For the first pass, that's all of it.
+
+part of onewalk
+
+// A node of the tree that has been entered and not yet left. `entry` is its index in the outline,
+// or -1 if it isn't there.
+type Frame<Node> {
+  node: read Node,
+  kind: Int,
+  entered: Tick,
+  turn: Turn,
+  entry: Int,
+  next_child: Int,
+}
+
+// `found` has the nodes that this pass has read, and that a later one will want.
+type Explorer<Node> { pass: Size, found: Outline<Node>, path: List<Frame<Node>> }
+
+// Walks the branch at `top`, starting at the tick `start`, and returns the tick after it. The path
+// is kept in a list, and not on the call stack, so that no tree is too deep.
+fn Plan.explore<Name, Kind, State, Node, Result: Owned, E>(
+  self,
+  edit caller: Caller<Name, State, Result>,
+  edit explorer: Explorer<Node>,
+  take top: read Node,
+  top_depth: Int,
+  start: Tick,
+  kind_of: fn(Node) -> Kind,
+  child_at: fn(Node, Int) -> read Node?,
+  dispatch: Dispatch<Name, Node, State, Result, E>,
+) -> Tick fails E {
+  hint.no_inline()
+  var node: read Node = top, depth = top_depth, now = start
+  loop {
+    kind = @number_of(kind_of(node))
+    caller.findings.span = Span { enter: now, leave: now + 1 }
+    turn = caller.enter(node, kind, depth, dispatch)
+    is_cut = not caller.skips.is_anyone_watching()
+    is_wanted = @last_pass_of[kind] > explorer.pass
+    if is_cut {
+      caller.descend(turn, kind)
+      caller.ascend(turn, kind)
+    } else if child_at(node, 0) is some(child) {
+      entry = if is_wanted { explorer.found.add(node) } else { -1 }
+      caller.descend(turn, kind)
+      explorer.path.push(Frame { node, kind, entered: now, turn, entry, next_child: 1 })
+      node = child
+      depth += 1
+      now += 1
+      continue
+    }
+
+    if is_wanted or (is_cut and explorer.pass + 1 < @passes.size) {
+      place = Place { enter: now, leave: now + 1, depth, kind, is_cut }
+      explorer.found.set_place(explorer.found.add(node), place)
+    }
+
+    caller.leave(turn, node, kind, depth, dispatch)
+    now += 2
+
+    // Goes up until there's a next child.
+    loop {
+      edit parent = explorer.path.last() else return now
+      if child_at(parent.node, parent.next_child) is some(child) {
+        parent.next_child += 1
+        node = child
+        break
+      }
+
+      frame = explorer.path.pop() else panic("the parent is on the path")
+      depth -= 1
+      if frame.entry >= 0 {
+        place = Place { enter: frame.entered, leave: now, depth, kind: frame.kind, is_cut: false }
+        explorer.found.set_place(frame.entry, place)
+      }
+
+      caller.findings.span = Span { enter: frame.entered, leave: now }
+      caller.ascend(frame.turn, frame.kind)
+      caller.leave(frame.turn, frame.node, frame.kind, depth, dispatch)
+      now += 1
+    }
+  }
+}
