@@ -35,7 +35,7 @@ inline fn Caller.enter<Name, State, Result, Node, E>(
   edit self,
   node: Node,
   kind: Int,
-  depth: Int,
+  depth: Size,
   dispatch: Dispatch<Name, Node, State, Result, E>,
 ) -> Turn fails E {
   turn = @enter_row(0, @roster.audiences.front(kind), node, depth, dispatch)
@@ -48,7 +48,7 @@ inline fn Caller.leave<Name, State, Result, Node, E>(
   turn: Turn,
   node: Node,
   kind: Int,
-  depth: Int,
+  depth: Size,
   dispatch: Dispatch<Name, Node, State, Result, E>,
 ) fails E {
   @leave_row(0, turn, node, depth, dispatch)
@@ -59,7 +59,7 @@ fn Caller.enter_back_rows<Name, State, Result, Node, E>(
   edit self,
   node: Node,
   kind: Int,
-  depth: Int,
+  depth: Size,
   dispatch: Dispatch<Name, Node, State, Result, E>,
 ) fails E {
   hint.no_inline()
@@ -73,7 +73,7 @@ fn Caller.leave_back_rows<Name, State, Result, Node, E>(
   edit self,
   node: Node,
   kind: Int,
-  depth: Int,
+  depth: Size,
   dispatch: Dispatch<Name, Node, State, Result, E>,
 ) fails E {
   hint.no_inline()
@@ -92,7 +92,7 @@ inline fn Caller.enter_row<Name, State, Result, Node, E>(
   row: Size,
   audience: Seats,
   node: Node,
-  depth: Int,
+  depth: Size,
   dispatch: Dispatch<Name, Node, State, Result, E>,
 ) -> Turn fails E {
   turn = @call(row, audience & @skips.watching(row), :enter, node, depth, dispatch)
@@ -106,7 +106,7 @@ inline fn Caller.leave_row<Name, State, Result, Node, E>(
   row: Size,
   turn: Turn,
   node: Node,
-  depth: Int,
+  depth: Size,
   dispatch: Dispatch<Name, Node, State, Result, E>,
 ) fails E {
   @skips.resume(row, turn.skipped)
@@ -120,57 +120,91 @@ inline fn Caller.call<Name, State, Result, Node, E>(
   told: Seats,
   event: Event,
   node: Node,
-  depth: Int,
+  depth: Size,
   dispatch: Dispatch<Name, Node, State, Result, E>,
 ) -> Turn fails E {
   roster = @roster
   seats = roster.seats[row * row_size..]
   var turn = Turn { told }, waiting = told
+  if waiting == 0 { return turn }
+
+  // Only two fields of the visit change from one check to the next.
+  var visit = @findings.visit(seats[0], event, node, depth)
   while waiting != 0 {
-    at = waiting.trailing_zeros()
-    waiting &= waiting - 1
-    seat = seats[at]
-    visit = Visit {
-      check: seat.name,
-      event,
-      node,
-      depth,
-      sources: seat.sources,
-      findings: @findings,
+    seat = seats[waiting.trailing_zeros()]
+    visit.check = seat.name
+    visit.sources = seat.sources
+    reply = dispatch(visit, edit @states.value_at(seat.number))
+    if reply is not :go_on {
+      hint.cold_path()
+      bit = waiting & ~(waiting - 1)
+      if reply is :skip | :give_and_skip(_) { turn.skipped |= bit }
+      if seats[bit.trailing_zeros()].slot is some(slot)
+          and take reply is :give(result) | :give_and_skip(result) {
+        now = if event is :enter { @findings.span.enter } else { @findings.span.leave }
+        @findings.slots[slot].journal.add(now, result)
+        turn.gave |= bit
+        visit = @findings.visit(seats[0], event, node, depth)
+      }
     }
 
-    reply = dispatch(visit, edit @states.value_at(seat.number))
-    if reply is :go_on { continue }
-    if reply is :skip | :give_and_skip(_) { turn.skipped |= u64(1) << at }
-    if seat.slot is some(slot) and take reply is :give(result) | :give_and_skip(result) {
-      now = if event is :enter { @findings.span.enter } else { @findings.span.leave }
-      @findings.slots[slot].journal.add(now, result)
-      turn.gave |= u64(1) << at
-    }
+    waiting &= waiting - 1
   }
 
   turn
 }
 
+inline fn Findings.visit<State, Result, Name: Key + Copy + Owned, Node>(
+  self,
+  seat: Seat<Name>,
+  event: Event,
+  node: Node,
+  depth: Size,
+) -> Visit<Name, Node, State, Result> {
+  Visit { check: seat.name, event, node, depth, sources: seat.sources, findings: self }
+}
+
 // Opens the results that were given on entering a node, as the walk goes below it.
 inline fn Caller.descend(edit self, turn: Turn, kind: Int) {
-  now = @findings.span.enter
-  @each_giver(turn, kind, (edit journal) => journal.open(now))
+  if turn.gave != 0 { @open(0, turn.gave) }
+  if @skips.row_count() > 1 {
+    @each_back_turn(kind, (edit caller, row, gave) => caller.open(row, gave))
+  }
 }
 
 // Closes them again, before the node is left.
 inline fn Caller.ascend(edit self, turn: Turn, kind: Int) {
-  now = @findings.span.leave
-  @each_giver(turn, kind, (edit journal) => journal.close(now))
+  if turn.gave != 0 { @close(0, turn.gave) }
+  if @skips.row_count() > 1 {
+    @each_back_turn(kind, (edit caller, row, gave) => caller.close(row, gave))
+  }
 }
 
-inline fn Caller.each_giver(edit self, turn: Turn, kind: Int, act: fn(edit Journal<Result>)) {
-  @each_journal(0, turn.gave, act)
-  if @skips.row_count() == 1 { return }
+fn Caller.each_back_turn(
+  edit self,
+  kind: Int,
+  act: fn(edit Caller<Name, State, Result>, Size, Seats),
+) {
+  hint.no_inline()
   roster = @roster
   groups = roster.audiences.back(kind)
   first = @back_turns.size - groups.size
-  for at, group in groups { @each_journal(group.row, @back_turns[first + at].gave, act) }
+  for at, group in groups {
+    gave = @back_turns[first + at].gave
+    act(edit self, group.row, gave)
+  }
+}
+
+simd fn Caller.open(edit self, row: Size, seats: Seats) {
+  hint.no_inline()
+  now = @findings.span.enter
+  @each_journal(row, seats, (edit journal) => journal.open(now))
+}
+
+simd fn Caller.close(edit self, row: Size, seats: Seats) {
+  hint.no_inline()
+  now = @findings.span.leave
+  @each_journal(row, seats, (edit journal) => journal.close(now))
 }
 
 inline fn Caller.each_journal(edit self, row: Size, seats: Seats, act: fn(edit Journal<Result>)) {

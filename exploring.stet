@@ -18,7 +18,7 @@ type Explorer<Node> { pass: Size, found: Outline<Node>, path: List<Frame<Node>> 
 
 // Walks the branch at `top`, starting at the tick `start`, and returns the tick after it. The path
 // is kept in a list, and not on the call stack, so that no tree is too deep.
-fn Plan.explore<Name, Kind, State, Node, Result: Owned, E>(
+simd fn Plan.explore<Name, Kind, State, Node, Result: Owned, E>(
   self,
   edit caller: Caller<Name, State, Result>,
   edit explorer: Explorer<Node>,

@@ -2,6 +2,7 @@
 //
 // Every lookup is by the node's span. So it gives the same answer while the check's pass is still
 // running as it does afterward, which is what lets checks share a pass.
+import hint
 import ./ticks { Span, Stretch, Tick, TickSet }
 
 // Results are in the order given, so those from one branch lie together. A result that's given on
@@ -23,7 +24,8 @@ pub fn Journal.new() -> Journal<Result> {
   Journal { results: [], given_at: TickSet.new(), changes: [], changed_at: TickSet.new() }
 }
 
-pub inline fn Journal.add(edit self, now: Tick, take result: Result) {
+pub simd fn Journal.add(edit self, now: Tick, take result: Result) {
+  hint.no_inline()
   @results.push(result)
   @given_at.push(now)
 }
@@ -62,7 +64,7 @@ pub inline fn Journal.on_leaving(self, span: Span) -> read Result? {
 
 // The results given between entering and leaving a node.
 pub inline fn Journal.below(self, span: Span) -> [Result] {
-  if not span.was_walked() { return @results[..0] }
+  if span.leave <= span.enter + 1 { return @results[..0] }
   @results[@given_at.count_before(span.enter + 1)..@given_at.count_before(span.leave)]
 }
 

@@ -7,7 +7,7 @@ part of onewalk
 // place isn't.
 type Stop<Node> { node: read Node, place: Place, entered: Tick, turn: Turn }
 
-fn Plan.replay<Name, Kind, State, Node, Result: Owned, E>(
+simd fn Plan.replay<Name, Kind, State, Node, Result: Owned, E>(
   self,
   edit caller: Caller<Name, State, Result>,
   edit explorer: Explorer<Node>,
