@@ -2,6 +2,8 @@
 // checks that don't. A check is known here by its seat, which is its position in the pass, and a
 // kind by a number.
 
+import hint
+
 // Seats are in rows, so that a set of them in one row is a word, with a bit for each.
 pub const row_size = 64
 pub type Seats = u64
@@ -47,7 +49,10 @@ fn add_seat(edit groups: List<Group>, seat: Size) {
 // plan with many passes and many kinds would need room for their product.
 pub fn Audiences.finish(edit self, kind_count: Size) {
   size = min(kind_count, 64 * (@by_kind.size + 1))
-  @front_table = List.filled_by(size, kind => @search_front(kind))
+  @front_table = List.filled(size, front_of(@for_other_kinds))
+  for kind, groups in @by_kind {
+    if kind < size { @front_table[kind] = front_of(groups) }
+  }
 }
 
 pub inline fn Audiences.front(self, kind: Int) -> Seats {
@@ -55,7 +60,12 @@ pub inline fn Audiences.front(self, kind: Int) -> Seats {
 }
 
 fn Audiences.search_front(self, kind: Int) -> Seats {
-  if @groups(kind) is [Group { row: 0, seats }, ..] { seats } else { 0 }
+  hint.no_inline()
+  front_of(@groups(kind))
+}
+
+fn front_of(groups: [Group]) -> Seats {
+  if groups is [Group { row: 0, seats }, ..] { seats } else { 0 }
 }
 
 // The groups in all but the front row.

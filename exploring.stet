@@ -16,6 +16,12 @@ type Frame<Node> {
 // `found` has the nodes that this pass has read, and that a later one will want.
 type Explorer<Node> { pass: Size, found: Outline<Node>, path: List<Frame<Node>> }
 
+// Hands over what was found, and frees the path, which on a deep tree is large.
+fn Explorer.finish(edit self) -> Outline<Node> {
+  @path = []
+  replace(edit @found, Outline.new())
+}
+
 // Walks the branch at `top`, starting at the tick `start`, and returns the tick after it. The path
 // is kept in a list, and not on the call stack, so that no tree is too deep.
 simd fn Plan.explore<Name, Kind, State, Node, Result: Owned, E>(

@@ -3,7 +3,8 @@
 // Every lookup is by the node's span. So it gives the same answer while the check's pass is still
 // running as it does afterward, which is what lets checks share a pass.
 import hint
-import ./ticks { Span, Stretch, Tick, TickSet }
+import ./stretches { Stretch }
+import ./ticks { Span, Tick, TickSet }
 
 // Results are in the order given, so those from one branch lie together. A result that's given on
 // entering a node is *open* while the walk is below that node.
@@ -43,8 +44,13 @@ pub inline fn Journal.close(edit self, now: Tick) {
 }
 
 pub fn Journal.stretch(edit self, stretch: Stretch) {
-  @given_at = @given_at.stretched(stretch)
-  @changed_at = @changed_at.stretched(stretch)
+  @given_at = stretched(@given_at, stretch)
+  @changed_at = stretched(@changed_at, stretch)
+}
+
+fn stretched(set: TickSet, stretch: Stretch) -> TickSet {
+  var cursor = stretch.cursor()
+  set.renumbered(tick => cursor.advance(tick))
 }
 
 // Of the first `count` changes, how many it took to open the result that's innermost after them.

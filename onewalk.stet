@@ -13,7 +13,8 @@ import ./journals { Journal }
 import ./outlines { Outline, Place }
 import ./schedule { Dependency }
 import ./skips { Skips }
-import ./ticks { Span, Stretch, Tick }
+import ./stretches { Stretch }
+import ./ticks { Span, Tick }
 
 // One check. `Name` is your type for telling checks apart, which is usually a variant, and `Kind`
 // is your type for kinds of nodes. Each run gives the check its own copy of `start` as its state.

@@ -1,5 +1,6 @@
 // Notes the nodes that later passes will want, so that those passes needn't walk the tree again.
-import ./ticks { Stretch, Tick }
+import ./stretches { Stretch }
+import ./ticks { Tick }
 
 // All that a pass has to know of a node. It's *cut* if every pass so far has skipped its children,
 // so that nothing is known of them.
@@ -82,15 +83,15 @@ pub inline fn Outline.sift(self, start: Int, is_wanted: fn(Int) -> Bool) -> u64 
 pub fn Outline.merged(take self, take found: Outline<Node>, stretch: Stretch) -> Outline<Node> {
   from self, found
 
-  var all = Outline<Node>.new(), next = 0
+  var all = Outline<Node>.new(), next = 0, cursor = stretch.cursor()
   all.entries.reserve_exact(@size() + found.size())
   for index in 0..@size() {
     before = @place(index)
     place = Place {
       ..before,
-      enter: stretch.of(before.enter),
-      leave: stretch.of(before.leave),
-      is_cut: before.is_cut and not stretch.is_after(before.enter),
+      enter: cursor.advance(before.enter),
+      leave: cursor.peek(before.leave),
+      is_cut: before.is_cut and not cursor.is_at_insertion(before.enter),
     }
 
     all.set_place(all.add(@entries[index].node), place)

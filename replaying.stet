@@ -3,10 +3,12 @@
 
 part of onewalk
 
-// A node of the outline that has been entered and not yet left. `entered` is stretched, and its
-// place isn't.
-type Stop<Node> { node: read Node, place: Place, entered: Tick, turn: Turn }
+// A node of the outline that has been entered and not yet left. `entered` is in this pass's ticks,
+// and `leave` is in the outline's.
+type Stop { entry: Int, entered: Tick, leave: Tick, turn: Turn }
 
+// Returns how the ticks were stretched by the branches that this pass was the first to read. The
+// outline isn't changed, but only an `edit` parameter's nodes can be kept without borrowing it.
 simd fn Plan.replay<Name, Kind, State, Node, Result: Owned, E>(
   self,
   edit caller: Caller<Name, State, Result>,
@@ -15,24 +17,26 @@ simd fn Plan.replay<Name, Kind, State, Node, Result: Owned, E>(
   kind_of: fn(Node) -> Kind,
   child_at: fn(Node, Int) -> read Node?,
   dispatch: Dispatch<Name, Node, State, Result, E>,
-) fails E {
+) -> Stretch fails E {
   hint.no_inline()
   audiences = @passes[explorer.pass].audiences
   has_back_rows = caller.skips.row_count() > 1
-  var path = List<Stop<Node>>(), stretch = Stretch.new()
+  var path = List<Stop>(), stretch = Stretch.new()
+  path.reserve(usual_depth)
   for start in 0..outline.size() by 64 {
+    // These entries can all be passed over if they're in a branch that everyone is skipping.
     if not caller.skips.is_anyone_watching() {
       last = outline.place(min(start + 64, outline.size()) - 1)
-      if last.enter < path[path.size - 1].place.leave { continue }
+      if last.enter < path[path.size - 1].leave { continue }
     }
 
     var waiting = outline.sift(start, kind => has_back_rows | (audiences.front(kind) != 0))
     while waiting != 0 {
-      index = start + waiting.trailing_zeros()
+      entry = start + waiting.trailing_zeros()
       waiting &= waiting - 1
-      node = outline.entry(index).node
-      place = outline.place(index)
-      caller.leave_before(place.enter, edit path, stretch, dispatch)
+      node = outline.entry(entry).node
+      place = outline.place(entry)
+      caller.leave_before(place.enter, outline, edit path, stretch.total, dispatch)
 
       entered = place.enter + stretch.total
       caller.findings.span = Span { enter: entered, leave: entered + 1 }
@@ -44,7 +48,7 @@ simd fn Plan.replay<Name, Kind, State, Node, Result: Owned, E>(
       }
 
       caller.descend(turn, place.kind)
-      path.push(Stop { node, place, entered, turn })
+      path.push(Stop { entry, entered, leave: place.leave, turn })
       if place.is_cut and caller.skips.is_anyone_watching() {
         caller.findings.earlier_span = Span { enter: place.leave, leave: place.leave }
         var now = entered + 1, at = 0
@@ -67,31 +71,26 @@ simd fn Plan.replay<Name, Kind, State, Node, Result: Owned, E>(
     }
   }
 
-  caller.leave_before(Int.max_value(), edit path, stretch, dispatch)
-
-  // The passes that are left need all that's known so far to be in the same ticks.
-  if not stretch.is_empty() and explorer.pass + 1 < @passes.size {
-    outline = outline.merged(replace(edit explorer.found, Outline.new()), stretch)
-    for slot, number in @needed {
-      if @pass_of[number] < explorer.pass { caller.findings.slots[slot].journal.stretch(stretch) }
-    }
-  }
+  caller.leave_before(Int.max_value(), outline, edit path, stretch.total, dispatch)
+  stretch
 }
 
-// Leaves each node on the path that ends before this tick of the outline's.
+// Leaves each node on the path that ends before this tick of the outline's. This pass's own ticks
+// are ahead of those by `shift`.
 inline fn Caller.leave_before<Name, State, Result, Node, E>(
   edit self,
   tick: Tick,
-  edit path: List<Stop<Node>>,
-  stretch: Stretch,
+  outline: Outline<Node>,
+  edit path: List<Stop>,
+  shift: Int,
   dispatch: Dispatch<Name, Node, State, Result, E>,
 ) fails E {
-  while path.last() is some(stop) and stop.place.leave < tick {
-    place = stop.place
-    @findings.span = Span { enter: stop.entered, leave: place.leave + stretch.total }
+  while path.last() is some(stop) and stop.leave < tick {
+    place = outline.place(stop.entry)
+    @findings.span = Span { enter: stop.entered, leave: place.leave + shift }
     @findings.earlier_span = Span { enter: place.enter, leave: place.leave }
     @ascend(stop.turn, place.kind)
-    @leave(stop.turn, stop.node, place.kind, place.depth, dispatch)
+    @leave(stop.turn, outline.entry(stop.entry).node, place.kind, place.depth, dispatch)
     path.truncate(path.size - 1)
   }
 }

@@ -11,36 +11,6 @@ pub data Span { enter: Tick, leave: Tick }
 
 pub inline fn Span.was_walked(self) -> Bool { @enter < @leave }
 
-// The events that a pass added to those of the earlier passes, in branches that they had skipped.
-pub type Stretch { insertions: List<Insertion>, pub readonly total: Int }
-
-// `total` counts the events that were added after this tick, and after all earlier ones.
-type Insertion { after: Tick, total: Int }
-
-pub fn Stretch.new() -> Stretch { Stretch { insertions: [], total: 0 } }
-
-pub fn Stretch.is_empty(self) -> Bool { @insertions.is_empty() }
-
-// Adds `count` events just after a tick that's later than any so far.
-pub fn Stretch.insert(edit self, after: Tick, count: Int) {
-  @total += count
-  @insertions.push(Insertion { after, total: @total })
-}
-
-// Whether there's an insertion just after this tick, even one of no events.
-pub fn Stretch.is_after(self, tick: Tick) -> Bool {
-  @insertions.get(@count_before(tick))?.after == tick
-}
-
-// What one of the earlier passes' ticks has become.
-pub fn Stretch.of(self, tick: Tick) -> Tick {
-  tick + (@insertions.get(@count_before(tick) - 1)?.total else 0)
-}
-
-fn Stretch.count_before(self, tick: Tick) -> Size {
-  @insertions.partition_point(insertion => insertion.after < tick)
-}
-
 // A set that says, with no search, how many of its ticks come before any other. There's a bit for
 // each tick, but only the words that have a bit set are stored, so a set with few ticks stays small
 // on a large tree. An index has a bit for each word, to say whether it's stored. That's `head` and
@@ -103,11 +73,12 @@ pub inline fn TickSet.position(self, tick: Tick) -> Int? {
   if word.has(tick & 63) { word.count_through(tick & 63) - 1 } else { none }
 }
 
-pub fn TickSet.stretched(self, stretch: Stretch) -> TickSet {
+// The set of what each tick becomes. They're given to `renumber` in order, which it has to keep.
+pub fn TickSet.renumbered(self, renumber: fn(Tick) -> Tick) -> TickSet {
   var set = TickSet.new(), stored = 0
   for high in 0..=@tail.size {
     each_bit(@index(high).bits, middle => {
-      each_bit(@words[stored].bits, low => set.push(stretch.of((high * 64 + middle) * 64 + low)))
+      each_bit(@words[stored].bits, low => set.push(renumber((high * 64 + middle) * 64 + low)))
       stored += 1
     })
   }

@@ -2,6 +2,9 @@
 
 part of onewalk
 
+// Room for a path this long saves a small run from growing it several times.
+const usual_depth = 32
+
 // Runs every check on the tree below `root`, and returns each one's final state.
 //
 // `child_at(node, index)` returns a node's children in order from index 0, and then none. It and
@@ -27,16 +30,25 @@ pub fn Plan.run<Name, Kind, State, Node, Result: Owned, E>(
   }
 
   var explorer = Explorer<Node> { pass: 0, found: Outline.new(), path: [] }
+  explorer.path.reserve(usual_depth)
   _ = @explore(edit caller, edit explorer, root, 0, 0, kind_of, child_at, dispatch)
   @end_pass(edit caller)
 
-  var outline = replace(edit explorer.found, Outline.new())
+  var outline = explorer.finish()
   for pass in 1..@passes.size {
     caller.roster = @passes[pass]
     caller.skips = Skips.new(@passes[pass].seats.size)
     explorer.pass = pass
-    @replay(edit caller, edit explorer, edit outline, kind_of, child_at, dispatch)
+    stretch = @replay(edit caller, edit explorer, edit outline, kind_of, child_at, dispatch)
     @end_pass(edit caller)
+
+    // The passes that are left need all that's known so far to be in the same ticks.
+    if not stretch.is_empty() and pass + 1 < @passes.size {
+      outline = outline.merged(explorer.finish(), stretch)
+      for slot, number in @needed {
+        if @pass_of[number] < pass { caller.findings.slots[slot].journal.stretch(stretch) }
+      }
+    }
   }
 
   for slot, number in @needed {
