@@ -22,8 +22,9 @@ type Caller<Name: Key + Copy + Owned, State: Owned, Result: Owned> {
   states: Map<Name, State>,
   findings: Findings<State, Result>,
   skips: Skips,
-  // For each node that's open, a turn for each of its kind's groups in the back rows.
-  back_turns: List<Turn> = [],
+  // The turns of the back rows at all the open nodes, and where each node's begin.
+  back_turns: List<(Size, Turn)> = [],
+  back_starts: List<Size> = [],
 }
 
 // The seats in one row that were told of entering a node, those that skipped it, and those that
@@ -39,7 +40,7 @@ inline fn Caller.enter<Name, State, Result, Node, E>(
   dispatch: Dispatch<Name, Node, State, Result, E>,
 ) -> Turn fails E {
   turn = @enter_row(0, @roster.audiences.front(kind), node, depth, dispatch)
-  if @skips.row_count() > 1 { @enter_back_rows(node, kind, depth, dispatch) }
+  if @has_back_rows() { @enter_back_rows(node, kind, depth, dispatch) }
   turn
 }
 
@@ -47,15 +48,16 @@ inline fn Caller.leave<Name, State, Result, Node, E>(
   edit self,
   turn: Turn,
   node: Node,
-  kind: Int,
   depth: Size,
   dispatch: Dispatch<Name, Node, State, Result, E>,
 ) fails E {
   @leave_row(0, turn, node, depth, dispatch)
-  if @skips.row_count() > 1 { @leave_back_rows(node, kind, depth, dispatch) }
+  if @has_back_rows() { @leave_back_rows(node, depth, dispatch) }
 }
 
-fn Caller.enter_back_rows<Name, State, Result, Node, E>(
+inline fn Caller.has_back_rows(self) -> Bool { @skips.row_count() > 1 }
+
+simd fn Caller.enter_back_rows<Name, State, Result, Node, E>(
   edit self,
   node: Node,
   kind: Int,
@@ -64,27 +66,27 @@ fn Caller.enter_back_rows<Name, State, Result, Node, E>(
 ) fails E {
   hint.no_inline()
   roster = @roster
+  @back_starts.push(@back_turns.size)
   for group in roster.audiences.back(kind) {
-    @back_turns.push(@enter_row(group.row, group.seats, node, depth, dispatch))
+    if group.seats & @skips.watching(group.row) == 0 { continue }
+    @back_turns.push((group.row, @enter_row(group.row, group.seats, node, depth, dispatch)))
   }
 }
 
-fn Caller.leave_back_rows<Name, State, Result, Node, E>(
+simd fn Caller.leave_back_rows<Name, State, Result, Node, E>(
   edit self,
   node: Node,
-  kind: Int,
   depth: Size,
   dispatch: Dispatch<Name, Node, State, Result, E>,
 ) fails E {
   hint.no_inline()
-  roster = @roster
-  groups = roster.audiences.back(kind)
-  first = @back_turns.size - groups.size
-  for at, group in groups {
-    @leave_row(group.row, @back_turns[first + at], node, depth, dispatch)
+  start = @back_starts.pop() else panic("only a node that was entered is left")
+  for at in start..@back_turns.size {
+    (row, turn) = @back_turns[at]
+    @leave_row(row, turn, node, depth, dispatch)
   }
 
-  @back_turns.truncate(first)
+  @back_turns.truncate(start)
 }
 
 inline fn Caller.enter_row<Name, State, Result, Node, E>(
@@ -165,53 +167,41 @@ inline fn Findings.visit<State, Result, Name: Key + Copy + Owned, Node>(
 }
 
 // Opens the results that were given on entering a node, as the walk goes below it.
-inline fn Caller.descend(edit self, turn: Turn, kind: Int) {
-  if turn.gave != 0 { @open(0, turn.gave) }
-  if @skips.row_count() > 1 {
-    @each_back_turn(kind, (edit caller, row, gave) => caller.open(row, gave))
-  }
+inline fn Caller.descend(edit self, turn: Turn) {
+  if turn.gave != 0 or @has_back_rows() { @open_results(turn.gave) }
 }
 
 // Closes them again, before the node is left.
-inline fn Caller.ascend(edit self, turn: Turn, kind: Int) {
-  if turn.gave != 0 { @close(0, turn.gave) }
-  if @skips.row_count() > 1 {
-    @each_back_turn(kind, (edit caller, row, gave) => caller.close(row, gave))
-  }
+inline fn Caller.ascend(edit self, turn: Turn) {
+  if turn.gave != 0 or @has_back_rows() { @close_results(turn.gave) }
 }
 
-fn Caller.each_back_turn(
-  edit self,
-  kind: Int,
-  act: fn(edit Caller<Name, State, Result>, Size, Seats),
-) {
-  hint.no_inline()
-  roster = @roster
-  groups = roster.audiences.back(kind)
-  first = @back_turns.size - groups.size
-  for at, group in groups {
-    gave = @back_turns[first + at].gave
-    act(edit self, group.row, gave)
-  }
-}
-
-simd fn Caller.open(edit self, row: Size, seats: Seats) {
+simd fn Caller.open_results(edit self, front: Seats) {
   hint.no_inline()
   now = @findings.span.enter
-  @each_journal(row, seats, (edit journal) => journal.open(now))
+  @each_giver(front, (edit journal) => journal.open(now))
 }
 
-simd fn Caller.close(edit self, row: Size, seats: Seats) {
+simd fn Caller.close_results(edit self, front: Seats) {
   hint.no_inline()
   now = @findings.span.leave
-  @each_journal(row, seats, (edit journal) => journal.close(now))
+  @each_giver(front, (edit journal) => journal.close(now))
+}
+
+// Acts on the journal of each check that gave a result on entering the current node.
+inline fn Caller.each_giver(edit self, front: Seats, act: fn(edit Journal<Result>)) {
+  @each_journal(0, front, act)
+  for at in (@back_starts.last() else return)..@back_turns.size {
+    (row, turn) = @back_turns[at]
+    @each_journal(row, turn.gave, act)
+  }
 }
 
 inline fn Caller.each_journal(edit self, row: Size, seats: Seats, act: fn(edit Journal<Result>)) {
   var waiting = seats
   while waiting != 0 {
-    slot = @roster.seats[row * row_size + waiting.trailing_zeros()].slot
-      else panic("only kept results are counted as given")
+    seat = row * row_size + waiting.trailing_zeros()
+    slot = @roster.seats[seat].slot else panic("only a result that's kept counts as given")
     act(edit @findings.slots[slot].journal)
     waiting &= waiting - 1
   }

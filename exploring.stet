@@ -44,11 +44,11 @@ simd fn Plan.explore<Name, Kind, State, Node, Result: Owned, E>(
     is_cut = not caller.skips.is_anyone_watching()
     is_wanted = @last_pass_of[kind] > explorer.pass
     if is_cut {
-      caller.descend(turn, kind)
-      caller.ascend(turn, kind)
+      caller.descend(turn)
+      caller.ascend(turn)
     } else if child_at(node, 0) is some(child) {
       entry = if is_wanted { explorer.found.add(node) } else { -1 }
-      caller.descend(turn, kind)
+      caller.descend(turn)
       explorer.path.push(Frame { node, kind, entered: now, turn, entry, next_child: 1 })
       node = child
       depth += 1
@@ -61,7 +61,7 @@ simd fn Plan.explore<Name, Kind, State, Node, Result: Owned, E>(
       explorer.found.set_place(explorer.found.add(node), place)
     }
 
-    caller.leave(turn, node, kind, depth, dispatch)
+    caller.leave(turn, node, depth, dispatch)
     now += 2
 
     // Goes up until there's a next child.
@@ -81,8 +81,8 @@ simd fn Plan.explore<Name, Kind, State, Node, Result: Owned, E>(
       }
 
       caller.findings.span = Span { enter: frame.entered, leave: now }
-      caller.ascend(frame.turn, frame.kind)
-      caller.leave(frame.turn, frame.node, frame.kind, depth, dispatch)
+      caller.ascend(frame.turn)
+      caller.leave(frame.turn, frame.node, depth, dispatch)
       now += 1
     }
   }

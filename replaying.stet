@@ -20,7 +20,7 @@ simd fn Plan.replay<Name, Kind, State, Node, Result: Owned, E>(
 ) -> Stretch fails E {
   hint.no_inline()
   audiences = @passes[explorer.pass].audiences
-  has_back_rows = caller.skips.row_count() > 1
+  has_back_rows = caller.has_back_rows()
   var path = List<Stop>(), stretch = Stretch.new()
   path.reserve(usual_depth)
   for start in 0..outline.size() by 64 {
@@ -43,11 +43,11 @@ simd fn Plan.replay<Name, Kind, State, Node, Result: Owned, E>(
       caller.findings.earlier_span = Span { enter: place.enter, leave: place.leave }
       turn = caller.enter(node, place.kind, place.depth, dispatch)
       if place.leave == place.enter + 1 and not place.is_cut {
-        caller.leave(turn, node, place.kind, place.depth, dispatch)
+        caller.leave(turn, node, place.depth, dispatch)
         continue
       }
 
-      caller.descend(turn, place.kind)
+      caller.descend(turn)
       path.push(Stop { entry, entered, leave: place.leave, turn })
       if place.is_cut and caller.skips.is_anyone_watching() {
         caller.findings.earlier_span = Span { enter: place.leave, leave: place.leave }
@@ -89,8 +89,8 @@ inline fn Caller.leave_before<Name, State, Result, Node, E>(
     place = outline.place(stop.entry)
     @findings.span = Span { enter: stop.entered, leave: place.leave + shift }
     @findings.earlier_span = Span { enter: place.enter, leave: place.leave }
-    @ascend(stop.turn, place.kind)
-    @leave(stop.turn, outline.entry(stop.entry).node, place.kind, place.depth, dispatch)
+    @ascend(stop.turn)
+    @leave(stop.turn, outline.entry(stop.entry).node, place.depth, dispatch)
     path.truncate(path.size - 1)
   }
 }

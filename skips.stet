@@ -54,7 +54,7 @@ pub inline fn Skips.resume(edit self, row: Size, seats: Seats) {
 inline fn Skips.set(edit self, row: Size, seats: Seats) {
   if row == 0 {
     @front = seats
-  } else {
+  } else if seats != @back[row - 1] {
     @watching_back_rows += Int(seats != 0) - Int(@back[row - 1] != 0)
     @back[row - 1] = seats
   }
