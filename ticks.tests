@@ -6,6 +6,7 @@ test "a set counts and finds ticks as a list does" (gaps: List<(u16, u8)>) {
     list.push(tick)
   }
 
+  expect set.renumbered(tick => tick) == set
   for near in list + [0] {
     for distance in [-4096, -64, -1, 0, 1, 63, 64, 4096] {
       tick = max(near + distance, 0)

@@ -243,3 +243,11 @@ test "results are kept until the last pass that needs them" {
 
   expect logs["last"] == "intro body "
 }
+
+test "the last of many checks sees a kind and a branch that none of the others do, in any pass" {
+  needs: List<Need<Text>> = if each(true, false) { [:whole_tree("first")] } else { [] }
+  var checks = List.filled_by(70, number => check("body {number}", :only([:section]), needs))
+  checks.push(check("links", :only([:link]), needs))
+  checks.push(check("first", :only([:section])))
+  expect Plan.new(checks).run(document(), kind_of, child_at, skip_named)["links"] == "home()away()"
+}
