@@ -4,11 +4,11 @@ import ./audiences { Seats, row_size }
 
 // The seats that are watching, by row. The front row is kept apart, as it's nearly always alone.
 pub type Skips { front: Seats, back: List<Seats>, watching_back_rows: Size }
-  tested claim @watching_back_rows == @back.count(seats => seats != 0)
+  claim @watching_back_rows == @back.count(seats => seats != 0)
 
 pub fn Skips.new(seat_count: Size) -> Skips {
-  tested claim result.row_count() * row_size >= seat_count
-  tested claim every seat in 0..result.row_count() * row_size {
+  claim result.row_count() * row_size >= seat_count
+  claim every seat in 0..result.row_count() * row_size {
     result.is_watching(seat) == (seat < seat_count)
   }
 
@@ -30,23 +30,23 @@ pub inline fn Skips.watching(self, row: Size) -> Seats {
 }
 
 pub inline fn Skips.is_anyone_watching(self) -> Bool {
-  tested claim result == any row in 0..@row_count() { @watching(row) != 0 }
+  claim result == any row in 0..@row_count() { @watching(row) != 0 }
 
   @front != 0 or @watching_back_rows > 0
 }
 
 // Has these seats skip the children of the node that they've just entered.
 pub inline fn Skips.skip(edit self, row: Size, seats: Seats) {
-  tested claim @watching(row) == (old self).watching(row) & ~seats
-  tested claim leaves_other_rows_alone(old self, self, row)
+  claim @watching(row) == (old self).watching(row) & ~seats
+  claim leaves_other_rows_alone(old self, self, row)
 
   @set(row, @watching(row) & ~seats)
 }
 
 // Ends the skips that began at the node that's being left.
 pub inline fn Skips.resume(edit self, row: Size, seats: Seats) {
-  tested claim @watching(row) == (old self).watching(row) | seats
-  tested claim leaves_other_rows_alone(old self, self, row)
+  claim @watching(row) == (old self).watching(row) | seats
+  claim leaves_other_rows_alone(old self, self, row)
 
   @set(row, @watching(row) | seats)
 }
