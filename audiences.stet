@@ -2,8 +2,6 @@
 // checks that don't. A check is known here by its seat, which is its position in the pass, and a
 // kind by a number.
 
-import hint
-
 // Seats are in rows, so that a set of them in one row is a word, with a bit for each.
 pub const row_size = 64
 pub type Seats = u64
@@ -59,10 +57,7 @@ pub inline fn Audiences.front(self, kind: Int) -> Seats {
   @front_table.get(kind) else @search_front(kind)
 }
 
-fn Audiences.search_front(self, kind: Int) -> Seats {
-  hint.no_inline()
-  front_of(@groups(kind))
-}
+fn Audiences.search_front(self, kind: Int) -> Seats { front_of(@groups(kind)) }
 
 fn front_of(groups: [Group]) -> Seats {
   if groups is [Group { row: 0, seats }, ..] { seats } else { 0 }

@@ -2,8 +2,6 @@
 
 part of onewalk
 
-import hint
-
 // What one run has found so far, and where it is. This is what a check's reads look at.
 type Findings<State: Owned, Result: Owned> {
   // For each check that another needs.
@@ -64,7 +62,6 @@ simd fn Caller.enter_back_rows<Name, State, Result, Node, E>(
   depth: Size,
   dispatch: Dispatch<Name, Node, State, Result, E>,
 ) fails E {
-  hint.no_inline()
   roster = @roster
   @back_starts.push(@back_turns.size)
   for group in roster.audiences.back(kind) {
@@ -79,7 +76,6 @@ simd fn Caller.leave_back_rows<Name, State, Result, Node, E>(
   depth: Size,
   dispatch: Dispatch<Name, Node, State, Result, E>,
 ) fails E {
-  hint.no_inline()
   start = @back_starts.pop() else panic("only a node that was entered is left")
   for at in start..@back_turns.size {
     (row, turn) = @back_turns[at]
@@ -138,7 +134,6 @@ inline fn Caller.call<Name, State, Result, Node, E>(
     visit.sources = seat.sources
     reply = dispatch(visit, edit @states.value_at(seat.number))
     if reply is not :go_on {
-      hint.cold_path()
       bit = waiting & ~(waiting - 1)
       if reply is :skip | :give_and_skip(_) { turn.skipped |= bit }
       if seats[bit.trailing_zeros()].slot is some(slot)
@@ -177,13 +172,11 @@ inline fn Caller.ascend(edit self, turn: Turn) {
 }
 
 simd fn Caller.open_results(edit self, front: Seats) {
-  hint.no_inline()
   now = @findings.span.enter
   @each_giver(front, (edit journal) => journal.open(now))
 }
 
 simd fn Caller.close_results(edit self, front: Seats) {
-  hint.no_inline()
   now = @findings.span.leave
   @each_giver(front, (edit journal) => journal.close(now))
 }

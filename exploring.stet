@@ -35,7 +35,6 @@ simd fn Plan.explore<Name, Kind, State, Node, Result: Owned, E>(
   child_at: fn(Node, Int) -> read Node?,
   dispatch: Dispatch<Name, Node, State, Result, E>,
 ) -> Tick fails E {
-  hint.no_inline()
   var node: read Node = top, depth = top_depth, now = start
   loop {
     kind = @number_of(kind_of(node))

@@ -2,7 +2,6 @@
 //
 // Every lookup is by the node's span. So it gives the same answer while the check's pass is still
 // running as it does afterward, which is what lets checks share a pass.
-import hint
 import ./stretches { Stretch }
 import ./ticks { Span, Tick, TickSet }
 
@@ -26,7 +25,6 @@ pub fn Journal.new() -> Journal<Result> {
 }
 
 pub simd fn Journal.add(edit self, now: Tick, take result: Result) {
-  hint.no_inline()
   @results.push(result)
   @given_at.push(now)
 }

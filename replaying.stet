@@ -18,7 +18,6 @@ simd fn Plan.replay<Name, Kind, State, Node, Result: Owned, E>(
   child_at: fn(Node, Int) -> read Node?,
   dispatch: Dispatch<Name, Node, State, Result, E>,
 ) -> Stretch fails E {
-  hint.no_inline()
   audiences = @passes[explorer.pass].audiences
   has_back_rows = caller.has_back_rows()
   var path = List<Stop>(), stretch = Stretch.new()

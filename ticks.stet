@@ -1,7 +1,5 @@
 // Numbers the events of a walk. Nodes have no ids, so results are found by when they were given.
 
-import hint
-
 // The number of an event in a walk. Entering a node is one tick, and so is leaving it.
 pub type Tick = Int
 
@@ -42,7 +40,6 @@ inline fn TickSet.start_word(edit self, number: Int) {
 }
 
 fn TickSet.index_in_tail(edit self, number: Int) {
-  hint.no_inline()
   @tail.grow_to(number >> 6, Word { bits: 0, count_before: @words.size })
   @tail[(number >> 6) - 1].bits |= u64(1) << (number & 63)
 }
