@@ -4,6 +4,7 @@
 - **What does a need for results "from ancestors" or "from descendants" cost?** We take it to cost no pass. A check may give a result at each event, and one that needs it runs just after it, in the same walk. Only a need for the whole tree waits for another pass.
 - **When can descendants' results be read?** Only on leaving a node. A check that wants them on entering has to need the whole tree.
 - **Is every circle of needs refused?** We take it that it is, even one made only of ancestor needs, or a check that needs itself. No check in such a circle could run "alone after its prerequisites".
+- **Does an extra pass have to read the tree again?** We take it that it doesn't. A later pass gets the same events from notes that the earlier ones made, so `kind_of` and `child_at` aren't called again for a node.
 
 ## Rules that must always hold
 1. My check sees the same events in the same order, and reads the same results, as it would running alone after its prerequisites.

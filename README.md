@@ -68,7 +68,7 @@ demo/main.stet is a longer example, with skips and results from descendants.
 | `plan.passes()` | Lists each pass's checks, and the needs that keep each of them out of the earlier passes. |
 | `plan.explain()` | Says the same as text. |
 
-A check's `kinds` is `:only([…])` or `:all_kinds`. The tree is your own: a node can be a record, a variant or an id in an arena, at any depth. `child_at(node, index)` returns each child in turn and then none, and it and `kind_of` have to answer the same way in every pass. All checks share one type of state and one type of result, so use a variant where they differ. If `dispatch` is a closure, write its parameters' types.
+A check's `kinds` is `:only([…])` or `:all_kinds`. The tree is your own: a node can be a record, a variant or an id in an arena, at any depth. `child_at(node, index)` returns each child in turn and then none, and the tree that it and `kind_of` describe mustn't change during a run. All checks share one type of state and one type of result, so use a variant where they differ. If `dispatch` is a closure, write its parameters' types.
 
 ## Replies
 `dispatch` is called on entering and on leaving each node of a check's kinds, and returns one of these.
@@ -95,9 +95,18 @@ A check reads from its prerequisites through the `Visit`. A read that its needs 
 A prerequisite gives nothing in a branch that it skipped, though the checks that need it still see that branch.
 
 ## Cost
-A pass does one lookup by kind for each node, and then work only for the checks that care about that kind. A read is a binary search, and copies no results. A check's results are kept only if another needs it, and only until the last pass that needs a check from its pass. Until then, that pass also keeps 16 bytes for each node it walked.
+A run asks for each node's kind and children at most once. The first pass does one lookup by kind for each node, and then work only for the checks that care about that kind. It notes the nodes that later passes care about, usually in 16 bytes each, and those passes go through the notes. They only return to the tree for a branch that all the earlier passes skipped.
 
-On 2.4 million nodes, test/large.stet runs sixty counting checks in about 0.2 s, where sixty hand-written walks take about 1.2 s. A pass costs three or four times as much as one bare recursive walk, so the gain comes from sharing it.
+A read takes constant time, and copies no results. A check's results are kept only if another needs it, and only until the last pass that does. Each run copies every check's `start`, and copies it twice if another check waits for that one.
+
+bench/ has a linter's load of sixty checks in three passes. Build one of its programs with `stet build`, and run it. On a shared machine, 3 million nodes take about this long:
+
+| Names and kinds | One document | 1,500 of 2,000 nodes | 60,000 of 50 nodes |
+|-|-|-|-|
+| Variants or numbers | 0.53 s | 0.44 s | 0.48 s |
+| Text | 0.81 s | 0.66 s | 0.75 s |
+
+The run on the large document takes about 70 MB beside the tree. On 2.4 million nodes, test/large.stet runs sixty counting checks in about 0.1 s, where sixty hand-written walks take about 0.7 s. The gain comes from sharing a pass, so a long chain of waits is slower than hand-written walks. The first 64 checks in a pass are the cheapest to call.
 
 ## What's proved and what's tested
 These are proved of the scheduler, in which checks are numbers:
@@ -107,11 +116,12 @@ These are proved of the scheduler, in which checks are numbers:
 - Circular needs are never accepted.
 
 These are proved of the parts that the walk consults:
-- Starting or ending one check's skip changes no other check's, and the record of skips says that nobody is watching exactly when every check is skipping.
+- The record of skips starts with just the pass's checks watching. Starting or ending some checks' skips changes no other check's, and the record says that nobody is watching exactly when it has no watcher left.
 - The rule for reads allows nothing without a need. Without a need for the whole tree, it never allows a final state, nor descendants or the result on leaving while a node is being entered.
 
 The rest is only tested:
 - **That each check sees and reads what it would alone.** The walk, its use of the parts above, and the results that it hands out are compared with a model that gives each check its own recursive walk, on random trees, needs and skips (tests/alone.tests).
+- The order of all the calls and which branches are read, against a plain version that walks the tree again in each pass, with up to 300 checks and thousands of nodes or kinds (tests/plain.tests).
 - Turning names into numbers and a schedule into passes, and the reasons that are listed, on random needs.
 - That only real circles are refused, and that the one reported is real, on every set of needs among three checks.
-- Large inputs: 2.4 million nodes, a tree a million deep, and 100,000 checks.
+- Large inputs: the linter's load, 2.4 million nodes, a tree a million deep, and 100,000 checks.

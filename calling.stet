@@ -141,6 +141,8 @@ inline fn Caller.call<Name, State, Result, Node, E>(
         now = if event is :enter { @findings.span.enter } else { @findings.span.leave }
         @findings.slots[slot].journal.add(now, result)
         turn.gave |= bit
+
+        // The old visit borrowed the findings that have just changed.
         visit = @findings.visit(seats[0], event, node, depth)
       }
     }

@@ -43,6 +43,7 @@ simd fn Plan.explore<Name, Kind, State, Node, Result: Owned, E>(
     is_cut = not caller.skips.is_anyone_watching()
     is_wanted = @last_pass_of[kind] > explorer.pass
     if is_cut {
+      // A later pass may find children here, which will have this node's results above them.
       caller.descend(turn)
       caller.ascend(turn)
     } else if child_at(node, 0) is some(child) {

@@ -8,9 +8,10 @@ const usual_depth = 32
 // Runs every check on the tree below `root`, and returns each one's final state.
 //
 // `child_at(node, index)` returns a node's children in order from index 0, and then none. It and
-// `kind_of` have to give the same answers in every pass. `dispatch` is called for each check on
-// entering and on leaving each node that the check cares about, with that check's own state. If it
-// fails, the run ends there with that failure.
+// `kind_of` are asked about a node only in the first pass that needs the answer, so the tree
+// mustn't change during the run. `dispatch` is called for each check on entering and on leaving
+// each node that the check cares about, with that check's own state. If it fails, the run ends
+// there with that failure.
 pub fn Plan.run<Name, Kind, State, Node, Result: Owned, E>(
   self,
   root: Node,
