@@ -1,6 +1,6 @@
 // Compares a run with a plain version of it, which walks the tree again in each pass and keeps its
-// results by node. It checks the order of all the calls, and which branches are read, on plans and
-// trees that are large enough to cross the sizes at which the package changes its ways.
+// results by node. It checks the order of all the calls, and what's asked of the tree and when, on
+// plans and trees that are large enough to cross the sizes at which the package changes its ways.
 import onewalk { Check, Kinds, Need, Plan, Reply, Visit }
 import random
 
@@ -14,8 +14,12 @@ type RandomCheck = Check<Int, Int, Int>
 // need for the whole tree one time in `wait_odds`.
 data Shape { nodes: Int, trunk: Int = 1, checks: Int, kinds: Int, skip_odds: Int, wait_odds: Int }
 
-// What a run did: each call as a check, a node and the state after it, and whose children it read.
-data Trace { calls: List<(Int, Int, Int)> = [], opened: Set<Int> = Set(), states: List<Int> = [] }
+// One call of a function that the run was given. `digest` is the check's state after the call.
+type Call = kind_of(Int) | child_at(Int, Int) | dispatch(Told)
+data Told { check: Int, node: Int, is_leaving: Bool, digest: Int }
+
+// What a run did, in order, and how it ended.
+data Trace { calls: List<Call> = [], states: List<Int> = [] }
 
 fn random_tree(edit rng: random.Rng, shape: Shape) -> List<Node> {
   var tree: List<Node> = [Node { kind: rng.below(shape.kinds), parent: none }]
@@ -83,23 +87,43 @@ fn digest_visit(visit: Visit<Int, Int, Int, Int>, needs: [Need<Int>], edit diges
   }
 }
 
+// The three closures of a run can't all edit one variable, so they write to a port.
+port CallLog {
+  add(call: Call)
+}
+
+type CallList { calls: List<Call> = [] }
+
+CallList is CallLog {
+  fn add(edit self, call: Call) { @calls.push(call) }
+}
+
 fn real_run(checks: [RandomCheck], tree: [Node], shape: Shape) -> Trace {
-  var calls = List<(Int, Int, Int)>(), opened = Set<Int>()
+  var log = CallList {}, states = List<Int>()
+  with CallLog = edit log { states = logged_run(checks, tree, shape) }
+  Trace { calls: log.calls, states }
+}
+
+fn logged_run(checks: [RandomCheck], tree: [Node], shape: Shape) -> List<Int> {
   states = Plan.new(checks).run(
     0,
-    node => tree[node].kind,
+    node => {
+      CallLog.add(:kind_of(node))
+      tree[node].kind
+    },
     (node, at) => {
-      opened.add(node)
+      CallLog.add(:child_at(node, at))
       tree[node].children.get(at)
     },
     (visit: Visit<Int, Int, Int, Int>, edit digest: Int) => {
       digest_visit(visit, checks[visit.check].needs, edit digest)
-      calls.push((visit.check, visit.node, digest))
+      is_leaving = visit.event is :leave
+      CallLog.add(:dispatch(Told { check: visit.check, node: visit.node, is_leaving, digest }))
       reply_for(digest, shape)
     },
   )
 
-  Trace { calls, opened, states: states.values() }
+  states.values()
 }
 
 // What one check gave at one node, and all that it gave below it.
@@ -112,6 +136,12 @@ type Model {
   // By check, and then by node.
   given: List<List<Given>>,
   trace: Trace,
+  asked: Set<Call> = Set(),
+}
+
+// The model walks the tree again in each pass, but a run should only ask each question once.
+fn Model.ask(edit self, question: Call) {
+  if @asked.add(question) { @trace.calls.push(question) }
 }
 
 fn Model.ancestors_of(self, node: Int) -> List<Int> {
@@ -147,7 +177,7 @@ fn Model.tell(edit self, check: Int, node: Int, is_leaving: Bool) -> Bool {
   }
 
   @trace.states[check] = digest
-  @trace.calls.push((check, node, digest))
+  @trace.calls.push(:dispatch(Told { check, node, is_leaving, digest }))
   reply = reply_for(digest, @shape)
   if reply is :give(result) | :give_and_skip(result) {
     edit given = @given[check]
@@ -159,14 +189,19 @@ fn Model.tell(edit self, check: Int, node: Int, is_leaving: Bool) -> Bool {
 }
 
 fn Model.walk(edit self, watching: [Int], node: Int) {
+  @ask(:kind_of(node))
   var staying = List<Int>()
   for check in watching {
     if not @tell(check, node, false) { staying.push(check) }
   }
 
   if not staying.is_empty() {
-    @trace.opened.add(node)
-    for child in copy @tree[node].children { @walk(staying, child) }
+    for at, child in copy @tree[node].children {
+      @ask(:child_at(node, at))
+      @walk(staying, child)
+    }
+
+    @ask(:child_at(node, @tree[node].children.size))
   }
 
   for check in watching { _ = @tell(check, node, true) }
@@ -189,6 +224,15 @@ fn runs_agree(shape: Shape, seed: u32) -> Bool {
 
 test "a few checks in many passes, which often leave branches out" (seed: u32) {
   expect runs_agree(Shape { nodes: 120, checks: 7, kinds: 3, skip_odds: 5, wait_odds: 2 }, seed)
+}
+
+test "a run asks for each node's kind and each of its children at most once" (seed: u32) {
+  var rng = random.new(seed)
+  shape = Shape { nodes: 120, checks: 7, kinds: 3, skip_odds: 2 + rng.below(8), wait_odds: 2 }
+  tree = random_tree(edit rng, shape)
+  calls = real_run(random_checks(edit rng, shape), tree, shape).calls
+  questions = calls.filter(call => call is not :dispatch(_))
+  expect Set.of(questions).size == questions.size
 }
 
 test "a pass with over 64 checks" {
