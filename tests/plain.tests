@@ -98,13 +98,22 @@ CallList is CallLog {
   fn add(edit self, call: Call) { @calls.push(call) }
 }
 
-fn real_run(checks: [RandomCheck], tree: [Node], shape: Shape) -> Trace {
+data Halt { at: Told }
+
+// If dispatch is called as `last` says, it fails, and the trace has no states.
+fn real_run(checks: [RandomCheck], tree: [Node], shape: Shape, last: Told? = none) -> Trace {
   var log = CallList {}, states = List<Int>()
-  with CallLog = edit log { states = logged_run(checks, tree, shape) }
+  with CallLog = edit log {
+    states = logged_run(checks, tree, shape, last) catch Halt(halt) {
+      expect halt.at == last
+      []
+    }
+  }
+
   Trace { calls: log.calls, states }
 }
 
-fn logged_run(checks: [RandomCheck], tree: [Node], shape: Shape) -> List<Int> {
+fn logged_run(checks: [RandomCheck], tree: [Node], shape: Shape, last: Told?) -> List<Int> {
   states = Plan.new(checks).run(
     0,
     node => {
@@ -118,7 +127,9 @@ fn logged_run(checks: [RandomCheck], tree: [Node], shape: Shape) -> List<Int> {
     (visit: Visit<Int, Int, Int, Int>, edit digest: Int) => {
       digest_visit(visit, checks[visit.check].needs, edit digest)
       is_leaving = visit.event is :leave
-      CallLog.add(:dispatch(Told { check: visit.check, node: visit.node, is_leaving, digest }))
+      told = Told { check: visit.check, node: visit.node, is_leaving, digest }
+      CallLog.add(:dispatch(told))
+      if told == last { fail Halt { at: told } }
       reply_for(digest, shape)
     },
   )
@@ -254,4 +265,66 @@ test "a tree that's hundreds deep" {
 test "thousands of kinds" {
   shape = Shape { nodes: 600, checks: 14, kinds: each(200, 4000), skip_odds: 9, wait_odds: 2 }
   expect runs_agree(shape, u32(each(0..4)))
+}
+
+// Where a call of dispatch is. A node is new if no earlier pass has read it.
+data Site { is_leaving: Bool, is_later_pass: Bool, is_new_node: Bool, is_past_64th: Bool }
+
+// Has dispatch fail at each of these checks' calls in turn, and returns where those calls were.
+fn fail_at_each_call(
+  checks: [RandomCheck],
+  tree: [Node],
+  shape: Shape,
+  failing: [Int],
+) -> Set<Site> {
+  passes = Plan.new(checks).passes()
+  calls = plain_run(checks, tree, shape).calls
+  var sites = Set<Site>(), first_pass_of = Map<Int, Int>()
+  for at, call in calls {
+    :dispatch(told) = call else continue
+    pass = passes.find_where(it => it.checks.has(told.check)) else panic("it has a pass")
+    first_pass = first_pass_of.get_or_insert(told.node, pass)
+    if not failing.has(told.check) { continue }
+    expect real_run(checks, tree, shape, told) == Trace { calls: calls[..=at] }
+    sites.add(Site {
+      is_leaving: told.is_leaving,
+      is_later_pass: pass > 0,
+      is_new_node: first_pass == pass,
+      is_past_64th: not passes[pass].checks.first_items(64).has(told.check),
+    })
+  }
+
+  sites
+}
+
+test "a failure of any call of dispatch ends the run there, with that failure" (seed: u32) {
+  var rng = random.new(seed)
+  shape = Shape { nodes: 14, checks: 5, kinds: 2, skip_odds: 4, wait_odds: 2 }
+  tree = random_tree(edit rng, shape)
+  checks = random_checks(edit rng, shape)
+  _ = fail_at_each_call(checks, tree, shape, checks.map(check => check.name))
+}
+
+// Checks 0 to 64 share the first pass, and 65 to 129 the second. Only the first and last of each
+// pass see anything, and they see every node that they don't skip.
+fn two_wide_passes() -> List<RandomCheck> {
+  List.filled_by(130, name => Check {
+    name,
+    kinds: if name % 65 is 0 | 64 { :all_kinds } else { :only([]) },
+    needs: if name < 65 { [] } else { [:whole_tree(0)] },
+    start: name,
+  })
+}
+
+test "dispatch can fail on entering or leaving, in any pass, branch or row of checks" {
+  shape = Shape { nodes: 12, trunk: 3, checks: 130, kinds: 1, skip_odds: 3, wait_odds: 1 }
+  var sites = Set<Site>()
+  for seed in 0..8 {
+    var rng = random.new(seed)
+    tree = random_tree(edit rng, shape)
+    sites.add_all(fail_at_each_call(two_wide_passes(), tree, shape, [0, 64, 65, 129]))
+  }
+
+  // That's every site, since the first pass has only new nodes.
+  expect sites.size == 12
 }
