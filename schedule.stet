@@ -1,6 +1,5 @@
 // Decides which pass each check runs in. Checks are just numbers here, so none of this depends on
 // the user's types.
-import graph
 
 // One check's need for another. If it waits, the other has to finish in an earlier pass.
 pub data Dependency { prerequisite: Size, waits: Bool }
@@ -28,6 +27,9 @@ pub fn schedule(needs: [List<Dependency>]) -> Schedule fails Circle {
     if is_stuck(needs, group) { fails }
   }
 
+  // Nothing else is refused, since a refusal holds a circle that's really there.
+  claim if fails Circle(circle) { is_circle(needs, circle.checks) }
+
   order = dependency_order(needs)
   prove every group: List<Size> { not is_stuck(needs, group) } by {
     stuck_checks_are_never_reached(needs, order, group, order.size)
@@ -47,36 +49,57 @@ pub fn Dependency.holds_back(self, check: Size, pass_of: [Size]) -> Bool {
 // The earliest pass that this one need allows.
 fn Dependency.earliest_pass(self, pass_of: [Size]) -> Size { pass_of[@prerequisite] + Int(@waits) }
 
+// How far the search for an order has got with a check.
+type Mark = unseen | on_path | ordered
+
+// Searches depth first, from each check in turn. The graph library finds the same order, but claims
+// nothing about the cycle that it fails with.
 fn dependency_order(needs: [List<Dependency>]) -> List<Size> fails Circle {
   proved require names_only_checks(needs)
   claim if succeeds { runs_prerequisites_first(needs, result) }
+  claim if fails Circle(circle) { is_circle(needs, circle.checks) }
+  claim terminates
+  claim never panics
 
-  edges = edges_of(needs)
-  network = graph.Graph.from_edges(needs.size, edges) else panic("over 2^30 checks or needs")
-  order = network.reverse_toposort() catch cycle {
-    fail Circle { checks: cycle.nodes.map(check => Size(check)) }
-  }
+  var marks = List<Mark>.filled(needs.size, :unseen), order = List<Size>(), path = List<Size>()
 
-  prove every at, check in order {
-    every need in needs[check] {
-      any before in 0..at { Int(order[before]) == need.prerequisite }
+  // How many of each check's needs are known to be for ordered checks.
+  var met = List<Size>.filled(needs.size, 0)
+  for root in 0..needs.size {
+    invariant path.is_empty() and is_searching(needs, marks, met, order, path)
+    invariant every check in 0..root { marks[check] is :ordered }
+
+    if marks[root] is :ordered { continue }
+    marks[root] = :on_path
+    path.push(root)
+    while path.last() is some(check) {
+      invariant is_searching(needs, marks, met, order, path)
+      invariant every done in 0..root { marks[done] is :ordered }
+      invariant marks[root] is not :unseen
+      decreases (marks.count(mark => mark is :unseen), path.size, needs_left(needs, met, path))
+
+      need = needs[check].get(met[check]) else {
+        marks[check] = :ordered
+        order.push(check)
+        path.truncate(path.size - 1)
+        continue
+      }
+
+      match marks[need.prerequisite] {
+        :ordered => met[check] += 1
+        :unseen => {
+          marks[need.prerequisite] = :on_path
+          path.push(need.prerequisite)
+        }
+        :on_path => {
+          start = path.find(need.prerequisite) else panic("it's marked as on the path")
+          fail Circle { checks: copy path[start..] }
+        }
+      }
     }
   }
 
-  order.map(check => Size(check))
-}
-
-fn edges_of(needs: [List<Dependency>]) -> List<(Int, Int)> {
-  claim every check, list in needs {
-    every need in list { result.has((check, need.prerequisite)) }
-  }
-
-  var edges = List<(Int, Int)>()
-  for check, list in needs {
-    edges.append(list.map(need => (check, Int(need.prerequisite))))
-  }
-
-  edges
+  order
 }
 
 fn earliest_passes(needs: [List<Dependency>], order: [Size]) -> List<Size> {
@@ -130,6 +153,56 @@ spec fn runs_prerequisites_first(needs: [List<Dependency>], order: [Size]) -> Bo
     and every at, check in order {
       check < needs.size and every need in needs[check] { order[..at].has(need.prerequisite) }
     }
+}
+
+spec fn has_need(needs: [List<Dependency>], check: Int, prerequisite: Int) -> Bool {
+  0 <= check < needs.size and any need in needs[check] { need.prerequisite == prerequisite }
+}
+
+// Each of these checks needs the next, and none is there twice.
+spec fn is_chain(needs: [List<Dependency>], checks: [Size]) -> Bool {
+  checks.all_distinct(check => check)
+    and every at in 1..checks.size { has_need(needs, checks[at - 1], checks[at]) }
+}
+
+spec fn is_circle(needs: [List<Dependency>], checks: [Size]) -> Bool {
+  checks.size > 0
+    and is_chain(needs, checks)
+    and has_need(needs, checks[checks.size - 1], checks[0])
+}
+
+// The marks agree with the order so far and with the path, which follows needs.
+spec fn is_searching(
+  needs: [List<Dependency>],
+  marks: [Mark],
+  met: [Size],
+  order: [Size],
+  path: [Size],
+) -> Bool {
+  marks.size == needs.size
+    and met.size == needs.size
+    and order.size == marks.count(mark => mark is :ordered)
+    and (every check, mark in marks {
+      if mark is :ordered { order.has(check) }
+    })
+    and (every check, mark in marks {
+      if mark is :on_path { path.has(check) }
+    })
+    and (every check in path { check < needs.size and marks[check] is :on_path })
+    and is_chain(needs, path)
+    and (every check, list in needs {
+      every at, need in list {
+        if at < met[check] { order.has(need.prerequisite) }
+      }
+    })
+    and every at, check in order {
+      check < needs.size and every need in needs[check] { order[..at].has(need.prerequisite) }
+    }
+}
+
+spec fn needs_left(needs: [List<Dependency>], met: [Size], path: [Size]) -> Int {
+  check = path.last() else return 0
+  if check < needs.size and check < met.size { max(needs[check].size - met[check], 0) } else { 0 }
 }
 
 // A check in this pass is no earlier than its prerequisite, and is later if it waits for it.

@@ -1,3 +1,5 @@
+import graph
+
 fn follows(prerequisite: Size) -> Dependency { Dependency { prerequisite, waits: false } }
 fn waits_for(prerequisite: Size) -> Dependency { Dependency { prerequisite, waits: true } }
 
@@ -62,4 +64,26 @@ test "every possible set of needs among three checks is scheduled or refused rig
       expect needs[check].all(need => found.order[..at].has(need.prerequisite))
     }
   }
+}
+
+// The order decides which check is called first, so it shouldn't change by accident.
+test "the order is the graph library's, and so is whether there is one" (pairs: List<(u8, u8)>) {
+  for can_circle in [true, false] {
+    edges = pairs
+      .map(((from, to)) => (Int(from % 12), Int(to % 12)))
+      .filter(((from, to)) => can_circle or from * 5 % 12 > to * 5 % 12)
+    var needs = List.filled(12, List<Dependency>())
+    for (from, to) in edges { needs[from].push(follows(to)) }
+    network = graph.Graph.from_edges(12, edges) else panic("the edges are in range")
+    order = network.reverse_toposort() catch _ {
+      expect schedule(needs) fails Circle { .. }
+      continue
+    }
+
+    expect schedule(needs).order == order.map(check => Size(check))
+  }
+}
+
+test "of several circles, the first that the search meets is reported" {
+  expect schedule([[follows(0), follows(1)], [follows(0)]]) fails Circle { checks: [0] }
 }
