@@ -5,7 +5,7 @@
 
 pub module
 
-part planning, explaining, visiting, calling, exploring, replaying, walking
+part planning, planning_terms, explaining, visiting, calling, exploring, replaying, walking
 
 import ./access { Access }
 import ./audiences { Audiences, Seats, row_size }

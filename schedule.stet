@@ -140,14 +140,14 @@ fn first_pass_that_meets(needs: [Dependency], pass_of: [Size]) -> Size {
 
 // The claims above are written in terms of these definitions, which are never compiled.
 
-spec fn names_only_checks(needs: [List<Dependency>]) -> Bool {
+pub spec fn names_only_checks(needs: [List<Dependency>]) -> Bool {
   every list in needs {
     every need in list { need.prerequisite < needs.size }
   }
 }
 
 // The order has every check, with no room for a repeat, and each comes after its prerequisites.
-spec fn runs_prerequisites_first(needs: [List<Dependency>], order: [Size]) -> Bool {
+pub spec fn runs_prerequisites_first(needs: [List<Dependency>], order: [Size]) -> Bool {
   order.size == needs.size
     and (every check in 0..needs.size { order.has(check) })
     and every at, check in order {
@@ -155,7 +155,7 @@ spec fn runs_prerequisites_first(needs: [List<Dependency>], order: [Size]) -> Bo
     }
 }
 
-spec fn has_need(needs: [List<Dependency>], check: Int, prerequisite: Int) -> Bool {
+pub spec fn has_need(needs: [List<Dependency>], check: Int, prerequisite: Int) -> Bool {
   0 <= check < needs.size and any need in needs[check] { need.prerequisite == prerequisite }
 }
 
@@ -165,7 +165,7 @@ spec fn is_chain(needs: [List<Dependency>], checks: [Size]) -> Bool {
     and every at in 1..checks.size { has_need(needs, checks[at - 1], checks[at]) }
 }
 
-spec fn is_circle(needs: [List<Dependency>], checks: [Size]) -> Bool {
+pub spec fn is_circle(needs: [List<Dependency>], checks: [Size]) -> Bool {
   checks.size > 0
     and is_chain(needs, checks)
     and has_need(needs, checks[checks.size - 1], checks[0])
@@ -206,7 +206,7 @@ spec fn needs_left(needs: [List<Dependency>], met: [Size], path: [Size]) -> Int 
 }
 
 // A check in this pass is no earlier than its prerequisite, and is later if it waits for it.
-spec fn is_met(need: Dependency, pass: Int, pass_of: [Size]) -> Bool {
+pub spec fn is_met(need: Dependency, pass: Int, pass_of: [Size]) -> Bool {
   need.prerequisite < pass_of.size
     and if need.waits {
       pass_of[need.prerequisite] < pass
@@ -216,18 +216,18 @@ spec fn is_met(need: Dependency, pass: Int, pass_of: [Size]) -> Bool {
 }
 
 // The need is met in this pass, and wouldn't be in the one before.
-spec fn is_just_met(need: Dependency, pass: Int, pass_of: [Size]) -> Bool {
+pub spec fn is_just_met(need: Dependency, pass: Int, pass_of: [Size]) -> Bool {
   is_met(need, pass, pass_of) and not is_met(need, pass - 1, pass_of)
 }
 
-spec fn meets_needs(needs: [List<Dependency>], pass_of: [Size]) -> Bool {
+pub spec fn meets_needs(needs: [List<Dependency>], pass_of: [Size]) -> Bool {
   pass_of.size == needs.size and every check, list in needs {
     every need in list { is_met(need, pass_of[check], pass_of) }
   }
 }
 
 // No way of meeting the needs runs any check sooner.
-spec fn is_earliest(needs: [List<Dependency>], pass_of: [Size]) -> Bool {
+pub spec fn is_earliest(needs: [List<Dependency>], pass_of: [Size]) -> Bool {
   pass_of.size == needs.size and every other: List<Size> {
     if meets_needs(needs, other) {
       every check, pass in pass_of { pass <= other[check] }
@@ -236,7 +236,7 @@ spec fn is_earliest(needs: [List<Dependency>], pass_of: [Size]) -> Bool {
 }
 
 // The check is in the first pass, or has a need that keeps it out of the one before its own.
-spec fn is_explained(needs: [List<Dependency>], pass_of: [Size], check: Int) -> Bool {
+pub spec fn is_explained(needs: [List<Dependency>], pass_of: [Size], check: Int) -> Bool {
   pass_of.size == needs.size
     and 0 <= check < needs.size
     and (pass_of[check] == 0
@@ -244,7 +244,7 @@ spec fn is_explained(needs: [List<Dependency>], pass_of: [Size], check: Int) -> 
 }
 
 // Each of these checks needs one of them, as those in a circle do.
-spec fn is_stuck(needs: [List<Dependency>], group: [Size]) -> Bool {
+pub spec fn is_stuck(needs: [List<Dependency>], group: [Size]) -> Bool {
   group.size > 0 and every check in group {
     check < needs.size and any need in needs[check] { group.has(need.prerequisite) }
   }
