@@ -37,7 +37,7 @@ simd fn Plan.explore<Name, Kind, State, Node, Result: Owned, E>(
 ) -> Tick fails E {
   var node: read Node = top, depth = top_depth, now = start
   loop {
-    kind = @number_of(kind_of(node))
+    kind = number_of(kind_of(node), @kinds)
     caller.findings.span = Span { enter: now, leave: now + 1 }
     turn = caller.enter(node, kind, depth, dispatch)
     is_cut = not caller.skips.is_anyone_watching()

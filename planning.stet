@@ -22,6 +22,15 @@ pub type Plan<Name: Key + Copy + Owned, Kind: Key + Copy + Owned, State: Copy + 
   claim are_numbered(@declared, @needs, @starts)
   claim schedule.meets_needs(@needs, @pass_of) and schedule.is_earliest(@needs, @pass_of)
   claim every number in 0..@needs.size { schedule.is_explained(@needs, @pass_of, number) }
+  // Each check has one seat, in its own pass and after its prerequisites, and no pass is empty.
+  claim every number, pass in @pass_of {
+    pass < @passes.size and is_seated(@passes[pass].seats, number)
+  }
+  claim every pass, roster in @passes { is_seating(roster.seats, pass, @needs, @pass_of) }
+  // Each seat has its check's name, and just the access that the check declared.
+  claim every roster in @passes {
+    every seat in roster.seats { is_wired(seat, @declared, @starts, @pass_of, @needed) }
+  }
 
 // The checks that share a pass. Seats are called in order at each event.
 type Roster<Name: Key + Copy + Owned> {
@@ -46,8 +55,6 @@ type Source { slot: Size, is_earlier: Bool, access: Access = Access {} }
 
 // What the other checks, taken together, want from one that they need.
 type Demand { last_pass: Size = 0, is_awaited: Bool = false }
-
-fn Roster.new() -> Roster<Name> { Roster { seats: [], audiences: Audiences.new() } }
 
 // Groups the checks into as few passes as their needs allow. They can be given in any order.
 pub fn Plan.new(take checks: List<Check<Name, Kind, State>>) -> Plan<Name, Kind, State>
@@ -83,34 +90,26 @@ pub fn Plan.new(take checks: List<Check<Name, Kind, State>>) -> Plan<Name, Kind,
   found = schedule_by_name(checks, needs, starts)
   demands = demands_of(needs, found.pass_of)
   needed = demands.keys()
-  var seating = Seating<Name, Kind> { passes: [], kinds: Map(), last_pass_of: [0] }
-  for number in found.order {
-    pass = found.pass_of[number]
-    seating.passes.grow_to(pass + 1, Roster.new())
-    sources = sources_of(declared[number], needs[number], pass, found.pass_of, demands)
-    seat = Seat { name: checks[number].name, number, slot: slot_of(number, demands), sources }
-    seating.seat(pass, seat, checks[number].kinds)
+  kinds = kinds_of(checks)
+  seating = seats_by_pass(declared, needs, starts, found, demands)
+  spec seated = seating
+  var passes = List<Roster<Name>>()
+  for pass, seats in take seating {
+    invariant passes.size == pass
+    invariant every done, roster in passes { identical(roster.seats, seated[done]) }
+
+    audiences = audiences_of(seats, checks, kinds)
+    passes.push(Roster { seats, audiences })
   }
 
-  // A check that cares about the kinds that nobody names cares about all the others too.
-  last_for_all = seating.last_pass_of[0]
-  for edit last_pass in seating.last_pass_of { last_pass = max(last_pass, last_for_all) }
-  for edit roster in seating.passes { roster.audiences.finish(seating.kinds.size + 1) }
   for slot, number in needed {
     demand = demands[number]
-    seating.passes[demand.last_pass].expiring.push(slot)
-    if demand.is_awaited { seating.passes[found.pass_of[number]].awaited.push(slot) }
+    passes[demand.last_pass].expiring.push(slot)
+    if demand.is_awaited { passes[found.pass_of[number]].awaited.push(slot) }
   }
 
-  Seating { passes, kinds, last_pass_of } = take seating
+  last_pass_of = last_passes(checks, found.pass_of, kinds)
   Plan { starts, declared, needs, pass_of: found.pass_of, passes, kinds, last_pass_of, needed }
-}
-
-// The parts of a plan that grow as each check is seated.
-type Seating<Name: Key + Copy + Owned, Kind: Key + Copy + Owned> {
-  passes: List<Roster<Name>>,
-  kinds: Map<Kind, ()>,
-  last_pass_of: List<Size>,
 }
 
 fn starts_of<Name: Key + Copy + Owned, Kind, State: Copy + Owned>(
@@ -199,22 +198,75 @@ fn demands_of(needs: [List<Dependency>], pass_of: [Size]) -> Map<Size, Demand> {
   demands
 }
 
+// Gives each check a seat in its pass, in the schedule's order.
+fn seats_by_pass<Name: Key + Copy + Owned, State>(
+  declared: [List<Need<Name>>],
+  needs: [List<Dependency>],
+  starts: Map<Name, State>,
+  found: schedule.Schedule,
+  demands: Map<Size, Demand>,
+) -> List<List<Seat<Name>>> {
+  spec pass_of = found.pass_of
+
+  proved require are_numbered(declared, needs, starts)
+  proved require schedule.runs_prerequisites_first(needs, found.order)
+  proved require schedule.meets_needs(needs, pass_of)
+  proved require every number in 0..needs.size { schedule.is_explained(needs, pass_of, number) }
+  claim every number, pass in pass_of { pass < result.size and is_seated(result[pass], number) }
+  claim every pass, seats in result { is_seating(seats, pass, needs, pass_of) }
+  claim every seats in result {
+    every seat in seats { is_wired(seat, declared, starts, pass_of, demands.keys()) }
+  }
+
+  var passes = List<List<Seat<Name>>>()
+  for at, number in found.order {
+    invariant every done in found.order[..at] {
+      pass_of[done] < passes.size and is_seated(passes[pass_of[done]], done)
+    }
+
+    invariant every seats in passes {
+      every seat in seats { found.order[..at].has(seat.number) }
+    }
+
+    invariant every pass, seats in passes { is_seating(seats, pass, needs, pass_of) }
+    invariant every seats in passes {
+      every seat in seats { is_wired(seat, declared, starts, pass_of, demands.keys()) }
+    }
+
+    pass = found.pass_of[number]
+    prove pass <= passes.size
+    sources = sources_of(declared[number], needs[number], starts, pass, found.pass_of, demands)
+    seat = Seat { name: starts.key_at(number), number, slot: slot_of(number, demands), sources }
+    prove is_wired(seat, declared, starts, pass_of, demands.keys())
+    passes.grow_to(pass + 1, [])
+    passes[pass].push(seat)
+  }
+
+  passes
+}
+
 fn slot_of(number: Size, demands: Map<Size, Demand>) -> Size? { try demands.position(number) }
 
 // Finds a check's source for each prerequisite.
-fn sources_of<Name: Key + Copy + Owned>(
+fn sources_of<Name: Key + Copy + Owned, State>(
   declared: [Need<Name>],
   needs: [Dependency],
+  starts: Map<Name, State>,
   pass: Size,
   pass_of: [Size],
   demands: Map<Size, Demand>,
 ) -> Map<Name, Source> {
+  proved require is_numbered(declared, needs, starts), pass_of.size == starts.size
+  claim are_sources(result, declared, pass, starts, pass_of, demands.keys())
+
   var sources = Map<Name, Source>()
   for at, need in declared {
+    invariant are_sources(sources, declared[..at], pass, starts, pass_of, demands.keys())
+
     other = needs[at].prerequisite
     slot = slot_of(other, demands) else panic("every need makes a demand")
     is_earlier = pass_of[other] < pass
-    edit source = sources.get_or_insert(need.prerequisite(), Source { slot, is_earlier })
+    edit source = sources.get_or_insert(starts.key_at(other), Source { slot, is_earlier })
     match need {
       :ancestors(_) => source.access.ancestors = true
       :descendants(_) => source.access.descendants = true
@@ -225,22 +277,58 @@ fn sources_of<Name: Key + Copy + Owned>(
   sources
 }
 
-fn Seating.seat(edit self, pass: Size, take seat: Seat<Name>, kinds: Kinds<Kind>) {
-  edit roster = @passes[pass]
-  roster.seats.push(seat)
-  match kinds {
-    :all_kinds => {
-      roster.audiences.seat_for_all()
-      @last_pass_of[0] = max(@last_pass_of[0], pass)
-    }
-    :only(named) => {
-      var numbers = List<Int>()
-      for kind in named { numbers.push(@kinds.position_or_insert(kind, ()) + 1) }
-      @last_pass_of.grow_to(@kinds.size + 1, 0)
-      for number in numbers { @last_pass_of[number] = max(@last_pass_of[number], pass) }
-      roster.audiences.seat_for(numbers)
-    }
+fn kinds_of<Name, Kind: Key + Copy + Owned, State>(
+  checks: [Check<Name, Kind, State>],
+) -> Map<Kind, ()> {
+  var kinds = Map<Kind, ()>()
+  for check in checks {
+    :only(named) = check.kinds else continue
+    for kind in named { _ = kinds.position_or_insert(kind, ()) }
   }
+
+  kinds
 }
 
-inline fn Plan.number_of(self, kind: Kind) -> Int { (@kinds.position(kind) else -1) + 1 }
+inline fn number_of<Kind: Key>(kind: Kind, kinds: Map<Kind, ()>) -> Int {
+  (kinds.position(kind) else -1) + 1
+}
+
+fn audiences_of<Name: Key + Copy + Owned, Kind: Key + Copy + Owned, State>(
+  seats: [Seat<Name>],
+  checks: [Check<Name, Kind, State>],
+  kinds: Map<Kind, ()>,
+) -> Audiences {
+  var audiences = Audiences.new()
+  for seat in seats {
+    match checks[seat.number].kinds {
+      :all_kinds => audiences.seat_for_all()
+      :only(named) => audiences.seat_for(named.map(kind => number_of(kind, kinds)))
+    }
+  }
+
+  audiences.finish(kinds.size + 1)
+  audiences
+}
+
+// The last pass that cares about each kind, by number.
+fn last_passes<Name, Kind: Key + Copy + Owned, State>(
+  checks: [Check<Name, Kind, State>],
+  pass_of: [Size],
+  kinds: Map<Kind, ()>,
+) -> List<Size> {
+  var last_for_all: Size = 0
+  for number, check in checks {
+    if check.kinds is :all_kinds { last_for_all = max(last_for_all, pass_of[number]) }
+  }
+
+  var last_pass_of = List.filled(kinds.size + 1, last_for_all)
+  for number, check in checks {
+    :only(named) = check.kinds else continue
+    for kind in named {
+      edit last_pass = last_pass_of[number_of(kind, kinds)]
+      last_pass = max(last_pass, pass_of[number])
+    }
+  }
+
+  last_pass_of
+}

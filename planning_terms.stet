@@ -89,3 +89,80 @@ spec fn are_numbered<Name: Key, State>(
     and needs.size == starts.size
     and every number, list in needs { is_numbered(declared[number], list, starts) }
 }
+
+spec fn is_seated<Name: Key + Copy + Owned>(seats: [Seat<Name>], number: Int) -> Bool {
+  any seat in seats { seat.number == number }
+}
+
+// These are some checks of one pass, each once, and after any prerequisites that share the pass.
+spec fn is_seating<Name: Key + Copy + Owned>(
+  seats: [Seat<Name>],
+  pass: Int,
+  needs: [List<Dependency>],
+  pass_of: [Size],
+) -> Bool {
+  seats.size > 0 and seats.all_distinct(seat => seat.number) and every at, seat in seats {
+    seat.number < needs.size
+      and pass_of.get(seat.number) == pass
+      and every need in needs[seat.number] {
+        if pass_of.get(need.prerequisite) == pass { is_seated(seats[..at], need.prerequisite) }
+      }
+  }
+}
+
+// The seat has its check's name and sources, and its slot if it has one.
+spec fn is_wired<Name: Key + Copy + Owned, State>(
+  seat: Seat<Name>,
+  declared: [List<Need<Name>>],
+  starts: Map<Name, State>,
+  pass_of: [Size],
+  needed: [Size],
+) -> Bool {
+  opaque
+  declared.size == starts.size
+    and pass_of.size == starts.size
+    and seat.number < starts.size
+    and seat.name == starts.key_at(seat.number)
+    and (if seat.slot is some(slot) {
+      needed.get(slot) == seat.number
+    } else {
+      not needed.has(seat.number)
+    })
+    and are_sources(
+      seat.sources,
+      declared[seat.number],
+      pass_of[seat.number],
+      starts,
+      pass_of,
+      needed,
+    )
+}
+
+// There's a source for each prerequisite, which leads to that check's slot and has just the access
+// that was declared.
+spec fn are_sources<Name: Key + Copy + Owned, State>(
+  sources: Map<Name, Source>,
+  declared: [Need<Name>],
+  pass: Int,
+  starts: Map<Name, State>,
+  pass_of: [Size],
+  needed: [Size],
+) -> Bool {
+  (every name: Name { sources.has(name) == names_any(declared, name) })
+    and every name, source in sources {
+      source.access == access_to(name, declared)
+        and needed.get(source.slot) is some(other)
+        and other < starts.size
+        and other < pass_of.size
+        and starts.key_at(other) == name
+        and source.is_earlier == (pass_of[other] < pass)
+    }
+}
+
+spec fn access_to<Name: Key + Copy + Owned>(name: Name, declared: [Need<Name>]) -> Access {
+  Access {
+    ancestors: declared.has(:ancestors(name)),
+    descendants: declared.has(:descendants(name)),
+    whole_tree: declared.has(:whole_tree(name)),
+  }
+}

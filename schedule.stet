@@ -146,9 +146,10 @@ pub spec fn names_only_checks(needs: [List<Dependency>]) -> Bool {
   }
 }
 
-// The order has every check, with no room for a repeat, and each comes after its prerequisites.
+// The order has every check once, and each comes after its prerequisites.
 pub spec fn runs_prerequisites_first(needs: [List<Dependency>], order: [Size]) -> Bool {
   order.size == needs.size
+    and order.all_distinct(check => check)
     and (every check in 0..needs.size { order.has(check) })
     and every at, check in order {
       check < needs.size and every need in needs[check] { order[..at].has(need.prerequisite) }
@@ -182,6 +183,8 @@ spec fn is_searching(
   marks.size == needs.size
     and met.size == needs.size
     and order.size == marks.count(mark => mark is :ordered)
+    and order.all_distinct(check => check)
+    and (every check in order { check < needs.size and marks[check] is :ordered })
     and (every check, mark in marks {
       if mark is :ordered { order.has(check) }
     })
