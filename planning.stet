@@ -64,6 +64,17 @@ pub fn Plan.new(take checks: List<Check<Name, Kind, State>>) -> Plan<Name, Kind,
     every number, check in checks { result.declared[number] == check.needs }
   }
 
+  // A check is told of just the kinds that it asked for, and earlier passes note those for it.
+  claim if succeeds {
+    every roster in result.passes {
+      tells_rightly(roster.audiences, roster.seats, checks, result.kinds)
+    }
+  }
+
+  claim if succeeds {
+    notes_enough(result.last_pass_of, checks, result.pass_of, result.kinds)
+  }
+
   // Checks that could only wait on one another are never accepted.
   claim every group: List<Name> {
     if are_stuck(checks, group) { fails }
@@ -97,6 +108,9 @@ pub fn Plan.new(take checks: List<Check<Name, Kind, State>>) -> Plan<Name, Kind,
   for pass, seats in take seating {
     invariant passes.size == pass
     invariant every done, roster in passes { identical(roster.seats, seated[done]) }
+    invariant every roster in passes {
+      tells_rightly(roster.audiences, roster.seats, checks, kinds)
+    }
 
     audiences = audiences_of(seats, checks, kinds)
     passes.push(Roster { seats, audiences })
@@ -280,8 +294,12 @@ fn sources_of<Name: Key + Copy + Owned, State>(
 fn kinds_of<Name, Kind: Key + Copy + Owned, State>(
   checks: [Check<Name, Kind, State>],
 ) -> Map<Kind, ()> {
+  claim has_named_kinds(checks, result)
+
   var kinds = Map<Kind, ()>()
-  for check in checks {
+  for number, check in checks {
+    invariant has_named_kinds(checks[..number], kinds)
+
     :only(named) = check.kinds else continue
     for kind in named { _ = kinds.position_or_insert(kind, ()) }
   }
@@ -298,8 +316,13 @@ fn audiences_of<Name: Key + Copy + Owned, Kind: Key + Copy + Owned, State>(
   checks: [Check<Name, Kind, State>],
   kinds: Map<Kind, ()>,
 ) -> Audiences {
+  proved require has_named_kinds(checks, kinds)
+  claim tells_rightly(result, seats, checks, kinds)
+
   var audiences = Audiences.new()
-  for seat in seats {
+  for at, seat in seats {
+    invariant tells_rightly(audiences, seats[..at], checks, kinds)
+
     match checks[seat.number].kinds {
       :all_kinds => audiences.seat_for_all()
       :only(named) => audiences.seat_for(named.map(kind => number_of(kind, kinds)))
@@ -316,15 +339,32 @@ fn last_passes<Name, Kind: Key + Copy + Owned, State>(
   pass_of: [Size],
   kinds: Map<Kind, ()>,
 ) -> List<Size> {
+  proved require has_named_kinds(checks, kinds), pass_of.size == checks.size
+  claim notes_enough(result, checks, pass_of, kinds)
+
   var last_for_all: Size = 0
   for number, check in checks {
+    invariant every done in 0..number {
+      if checks[done].kinds is :all_kinds { pass_of[done] <= last_for_all }
+    }
+
     if check.kinds is :all_kinds { last_for_all = max(last_for_all, pass_of[number]) }
   }
 
   var last_pass_of = List.filled(kinds.size + 1, last_for_all)
   for number, check in checks {
+    invariant every last in last_pass_of { last >= last_for_all }
+    invariant notes_enough(last_pass_of, checks[..number], pass_of[..number], kinds)
+
     :only(named) = check.kinds else continue
-    for kind in named {
+    spec before = last_pass_of
+    for at, kind in named {
+      invariant last_pass_of.size == before.size
+      invariant every other, last in last_pass_of { last >= before[other] }
+      invariant every done in named[..at] {
+        last_pass_of[number_of(done, kinds)] >= pass_of[number]
+      }
+
       edit last_pass = last_pass_of[number_of(kind, kinds)]
       last_pass = max(last_pass, pass_of[number])
     }

@@ -166,3 +166,52 @@ spec fn access_to<Name: Key + Copy + Owned>(name: Name, declared: [Need<Name>]) 
     whole_tree: declared.has(:whole_tree(name)),
   }
 }
+
+spec fn cares<Kind: Key>(kinds: Kinds<Kind>, kind: Kind) -> Bool {
+  match kinds {
+    :all_kinds => true
+    :only(named) => named.has(kind)
+  }
+}
+
+spec fn has_named_kinds<Name, Kind: Key, State>(
+  checks: [Check<Name, Kind, State>],
+  kinds: Map<Kind, ()>,
+) -> Bool {
+  every check in checks {
+    if check.kinds is :only(named) {
+      every kind in named { kinds.has(kind) }
+    }
+  }
+}
+
+// A seat hears of a kind exactly if its check cares about it.
+spec fn tells_rightly<Name: Key + Copy + Owned, Kind: Key, State>(
+  audiences: Audiences,
+  seats: [Seat<Name>],
+  checks: [Check<Name, Kind, State>],
+  kinds: Map<Kind, ()>,
+) -> Bool {
+  audiences.seat_count == seats.size and every kind: Kind, at: Size {
+    audiences.hears(number_of(kind, kinds), at)
+      == (seats.get(at) is some(seat)
+        and checks.get(seat.number) is some(check)
+        and cares(check.kinds, kind))
+  }
+}
+
+// No check cares about a kind in a later pass than the one that's listed for it.
+spec fn notes_enough<Name, Kind: Key, State>(
+  last_pass_of: [Size],
+  checks: [Check<Name, Kind, State>],
+  pass_of: [Size],
+  kinds: Map<Kind, ()>,
+) -> Bool {
+  last_pass_of.size == kinds.size + 1
+    and pass_of.size == checks.size
+    and every number, check in checks {
+      every kind: Kind {
+        if cares(check.kinds, kind) { pass_of[number] <= last_pass_of[number_of(kind, kinds)] }
+      }
+    }
+}
