@@ -24,15 +24,59 @@ pub Reason<Name: Shown> is Shown {
 
 // The passes, in the order that they run.
 pub fn Plan.passes(self) -> List<Pass<Name>> {
-  @passes.map(pass => Pass {
-    checks: pass.seats.map(seat => seat.name),
-    reasons: pass.seats.flat_map(seat => @reasons_for(seat.name, seat.number)),
-  })
+  claim result.size == @passes.size
+  claim every at, pass in result {
+    pass.checks == @passes[at].seats.map(seat => seat.name)
+      and lists_reasons(self, pass.reasons, @passes[at].seats)
+  }
+
+  // Every check outside the first pass is explained.
+  claim every at, pass in result { at == 0 or explains_each_check(pass) }
+
+  List.filled_by(@passes.size, at => @describe(at))
+}
+
+fn Plan.describe(self, at: Size) -> Pass<Name> {
+  claim result.checks == @passes[at].seats.map(seat => seat.name)
+  claim lists_reasons(self, result.reasons, @passes[at].seats)
+  claim at == 0 or explains_each_check(result)
+
+  seats = @passes[at].seats
+  reasons = seats.flat_map(seat => @reasons_for(seat.name, seat.number))
+  prove every seat in seats { @pass_of[seat.number] == at }
+  prove every seat in seats {
+    if at > 0 {
+      any reason in reasons { reason.check == seat.name }
+    }
+  } by {
+    prove reasons.has(@reasons_for(seat.name, seat.number)[0])
+  }
+
+  Pass { checks: seats.map(seat => seat.name), reasons }
 }
 
 fn Plan.reasons_for(self, check: Name, number: Size) -> List<Reason<Name>> {
+  claim every reason in result { reason.check == check and @is_forced_by(number, reason.need) }
+  claim every need: Need<Name> {
+    if @is_forced_by(number, need) { result.has(Reason { check, need }) }
+  }
+
+  claim if @pass_of[number] > 0 { result.size > 0 }
+
   var seen = Set<Need<Name>>(), reasons = List<Reason<Name>>()
   for at, need in @declared[number] {
+    invariant every reason in reasons {
+      reason.check == check and @is_forced_by(number, reason.need)
+    }
+
+    invariant every listed in seen { reasons.has(Reason { check, need: listed }) }
+    invariant every done in 0..at {
+      if @pass_of[number] > 0
+          and schedule.is_just_met(@needs[number][done], @pass_of[number], @pass_of) {
+        seen.has(@declared[number][done])
+      }
+    }
+
     if @needs[number][at].holds_back(number, @pass_of) and seen.add(need) {
       reasons.push(Reason { check, need })
     }
@@ -50,4 +94,35 @@ pub fn Plan.explain<Name: Shown, Kind, State>(self) -> Text {
   }
 
   lines.join("\n")
+}
+
+// The check declared this need, which is met in the check's pass and wouldn't be in the one before.
+spec fn Plan.is_forced_by(self, number: Int, need: Need<Name>) -> Bool {
+  0 <= number < @declared.size and @pass_of[number] > 0 and any at, declared in @declared[number] {
+    declared == need and schedule.is_just_met(@needs[number][at], @pass_of[number], @pass_of)
+  }
+}
+
+// The reasons are all the needs that force these seats into their pass, and no others.
+spec fn lists_reasons<Name: Key + Copy + Owned, Kind: Key + Copy + Owned, State: Copy + Owned>(
+  plan: Plan<Name, Kind, State>,
+  reasons: [Reason<Name>],
+  seats: [Seat<Name>],
+) -> Bool {
+  (every reason in reasons {
+    any seat in seats {
+      seat.name == reason.check and plan.is_forced_by(seat.number, reason.need)
+    }
+  })
+    and every seat in seats {
+      every need: Need<Name> {
+        if plan.is_forced_by(seat.number, need) { reasons.has(Reason { check: seat.name, need }) }
+      }
+    }
+}
+
+spec fn explains_each_check<Name: Key>(pass: Pass<Name>) -> Bool {
+  every check in pass.checks {
+    any reason in pass.reasons { reason.check == check }
+  }
 }
