@@ -31,15 +31,23 @@ pub type Plan<Name: Key + Copy + Owned, Kind: Key + Copy + Owned, State: Copy + 
   claim every roster in @passes {
     every seat in roster.seats { is_wired(seat, @declared, @starts, @pass_of, @needed) }
   }
+  // A final state is set aside when its check's pass ends, and results outlive their readers.
+  claim @needed.all_distinct(number => number)
+  claim every pass, roster in @passes {
+    are_awaited(roster.awaited, pass, @needs, @pass_of, @needed)
+  }
+  claim every pass, roster in @passes {
+    have_expired(roster.expiring, pass, @needs, @pass_of, @needed)
+  }
 
 // The checks that share a pass. Seats are called in order at each event.
 type Roster<Name: Key + Copy + Owned> {
   seats: List<Seat<Name>>,
   audiences: Audiences,
   // The slots of the checks here that a later pass waits for.
-  awaited: List<Size> = [],
+  awaited: List<Size>,
   // The slots whose results no pass after this one reads.
-  expiring: List<Size> = [],
+  expiring: List<Size>,
 }
 
 // All that the walk has to know to call a check. If it has no slot, its results aren't kept.
@@ -103,23 +111,23 @@ pub fn Plan.new(take checks: List<Check<Name, Kind, State>>) -> Plan<Name, Kind,
   needed = demands.keys()
   kinds = kinds_of(checks)
   seating = seats_by_pass(declared, needs, starts, found, demands)
+  (awaited, expiring) = slots_by_pass(needs, found.pass_of, seating.size, demands)
   spec seated = seating
   var passes = List<Roster<Name>>()
   for pass, seats in take seating {
     invariant passes.size == pass
-    invariant every done, roster in passes { identical(roster.seats, seated[done]) }
+    invariant every done, roster in passes {
+      identical(roster.seats, seated[done])
+        and roster.awaited == awaited[done]
+        and roster.expiring == expiring[done]
+    }
+
     invariant every roster in passes {
       tells_rightly(roster.audiences, roster.seats, checks, kinds)
     }
 
     audiences = audiences_of(seats, checks, kinds)
-    passes.push(Roster { seats, audiences })
-  }
-
-  for slot, number in needed {
-    demand = demands[number]
-    passes[demand.last_pass].expiring.push(slot)
-    if demand.is_awaited { passes[found.pass_of[number]].awaited.push(slot) }
+    passes.push(Roster { seats, audiences, awaited: awaited[pass], expiring: expiring[pass] })
   }
 
   last_pass_of = last_passes(checks, found.pass_of, kinds)
@@ -200,9 +208,17 @@ fn schedule_by_name<Name: Key + Copy + Owned, Kind, State>(
 
 // The demand on each check that's needed, by number. Its position in this map is its slot.
 fn demands_of(needs: [List<Dependency>], pass_of: [Size]) -> Map<Size, Demand> {
+  proved require pass_of.size == needs.size
+  claim every number, list in needs { are_demanded(list, pass_of[number], result) }
+
   var demands = Map<Size, Demand>()
   for number, list in needs {
-    for need in list {
+    invariant every done in 0..number { are_demanded(needs[done], pass_of[done], demands) }
+
+    for at, need in list {
+      invariant every done in 0..number { are_demanded(needs[done], pass_of[done], demands) }
+      invariant are_demanded(list[..at], pass_of[number], demands)
+
       edit demand = demands.get_or_insert(need.prerequisite, Demand {})
       demand.last_pass = max(demand.last_pass, pass_of[number])
       if need.waits { demand.is_awaited = true }
@@ -210,6 +226,45 @@ fn demands_of(needs: [List<Dependency>], pass_of: [Size]) -> Map<Size, Demand> {
   }
 
   demands
+}
+
+// For each pass, the slots that are awaited from it, and those that expire with it.
+fn slots_by_pass(
+  _needs: [List<Dependency>],
+  pass_of: [Size],
+  pass_count: Size,
+  demands: Map<Size, Demand>,
+) -> (List<List<Size>>, List<List<Size>>) {
+  spec needed = demands.keys()
+
+  proved require pass_of.size == _needs.size
+  proved require every number, list in _needs { are_demanded(list, pass_of[number], demands) }
+  claim result.0.size == pass_count and result.1.size == pass_count
+  claim every pass, slots in result.0 { are_awaited(slots, pass, _needs, pass_of, needed) }
+  claim every pass, slots in result.1 { have_expired(slots, pass, _needs, pass_of, needed) }
+
+  var awaited = List.filled(pass_count, List<Size>()), expiring = copy awaited
+  for slot in 0..demands.size {
+    invariant awaited.size == pass_count and expiring.size == pass_count
+    invariant every pass, slots in awaited {
+      slots.all_distinct(it => it) and every other: Size {
+        slots.has(other)
+          == (other < slot
+            and demands.value_at(other).is_awaited
+            and pass_of.get(needed[other]) == pass)
+      }
+    }
+
+    invariant every pass, slots in expiring {
+      every other in slots { other < slot and demands.value_at(other).last_pass == pass }
+    }
+
+    demand = demands.value_at(slot)
+    expiring[demand.last_pass].push(slot)
+    if demand.is_awaited { awaited[pass_of[demands.key_at(slot)]].push(slot) }
+  }
+
+  (awaited, expiring)
 }
 
 // Gives each check a seat in its pass, in the schedule's order.

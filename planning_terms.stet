@@ -215,3 +215,48 @@ spec fn notes_enough<Name, Kind: Key, State>(
       }
     }
 }
+
+// The demands cover these needs of a check in this pass.
+spec fn are_demanded(needs: [Dependency], pass: Int, demands: Map<Size, Demand>) -> Bool {
+  every need in needs {
+    demands.get(need.prerequisite) is some(demand)
+      and demand.last_pass >= pass
+      and (demand.is_awaited or not need.waits)
+  }
+}
+
+// These slots are of checks in this pass, each once, and include any that a check waits for.
+spec fn are_awaited(
+  slots: [Size],
+  pass: Int,
+  needs: [List<Dependency>],
+  pass_of: [Size],
+  needed: [Size],
+) -> Bool {
+  slots.all_distinct(slot => slot)
+    and (every slot in slots { slot < needed.size and pass_of.get(needed[slot]) == pass })
+    and every slot, number in needed {
+      if pass_of.get(number) == pass and is_waited_for(needs, number) { slots.has(slot) }
+    }
+}
+
+spec fn is_waited_for(needs: [List<Dependency>], number: Int) -> Bool {
+  any list in needs {
+    any need in list { need.waits and need.prerequisite == number }
+  }
+}
+
+// No check after this pass needs the checks that have these slots.
+spec fn have_expired(
+  slots: [Size],
+  pass: Int,
+  needs: [List<Dependency>],
+  pass_of: [Size],
+  needed: [Size],
+) -> Bool {
+  every slot in slots {
+    slot < needed.size and every number, later in pass_of {
+      if later > pass { not schedule.has_need(needs, number, needed[slot]) }
+    }
+  }
+}
