@@ -4,15 +4,14 @@ part of onewalk
 
 // What one run has found so far, and where it is. This is what a check's reads look at.
 type Findings<State: Owned, Result: Owned> {
-  // For each check that another needs.
-  slots: List<Slot<State, Result>>,
+  // These two have a slot for each check that another needs. It has a final state once its pass is
+  // over, if a check waits.
+  journals: List<Journal<Result>>,
+  final_states: List<State?>,
   // The current node's span so far, in the ticks of this pass and in those of the earlier ones.
   span: Span = Span { enter: 0, leave: 0 },
   earlier_span: Span = Span { enter: 0, leave: 0 },
 }
-
-// What can be read of one check. It has a final state once its pass is over, if a check waits.
-type Slot<State: Owned, Result: Owned> { journal: Journal<Result>, final_state: State? = none }
 
 // The checks of one run, in one of its passes.
 type Caller<Name: Key + Copy + Owned, State: Owned, Result: Owned> {
@@ -24,6 +23,8 @@ type Caller<Name: Key + Copy + Owned, State: Owned, Result: Owned> {
   back_turns: List<(Size, Turn)> = [],
   back_starts: List<Size> = [],
 }
+  claim every seat in @roster.seats { have_finished(seat.sources, @findings.final_states) }
+  claim every method { is_same_pass(old self, self) }
 
 // The seats in one row that were told of entering a node, those that skipped it, and those that
 // gave a result there that's kept.
@@ -139,7 +140,7 @@ inline fn Caller.call<Name, State, Result, Node, E>(
       if seats[bit.trailing_zeros()].slot is some(slot)
           and take reply is :give(result) | :give_and_skip(result) {
         now = if event is :enter { @findings.span.enter } else { @findings.span.leave }
-        @findings.slots[slot].journal.add(now, result)
+        @findings.journals[slot].add(now, result)
         turn.gave |= bit
 
         // The old visit borrowed the findings that have just changed.
@@ -160,6 +161,8 @@ inline fn Findings.visit<State, Result, Name: Key + Copy + Owned, Node>(
   node: Node,
   depth: Size,
 ) -> Visit<Name, Node, State, Result> {
+  proved require have_finished(seat.sources, @final_states)
+
   Visit { check: seat.name, event, node, depth, sources: seat.sources, findings: self }
 }
 
@@ -197,7 +200,15 @@ inline fn Caller.each_journal(edit self, row: Size, seats: Seats, act: fn(edit J
   while waiting != 0 {
     seat = row * row_size + waiting.trailing_zeros()
     slot = @roster.seats[seat].slot else panic("only a result that's kept counts as given")
-    act(edit @findings.slots[slot].journal)
+    act(edit @findings.journals[slot])
     waiting &= waiting - 1
   }
+}
+
+spec fn is_same_pass<Name: Key + Copy + Owned, State: Owned, Result: Owned>(
+  before: Caller<Name, State, Result>,
+  after: Caller<Name, State, Result>,
+) -> Bool {
+  identical(after.roster, before.roster)
+    and identical(after.findings.final_states, before.findings.final_states)
 }

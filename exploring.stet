@@ -35,6 +35,8 @@ simd fn Plan.explore<Name, Kind, State, Node, Result: Owned, E>(
   child_at: fn(Node, Int) -> read Node?,
   dispatch: Dispatch<Name, Node, State, Result, E>,
 ) -> Tick fails E {
+  claim is_same_pass(old caller, caller)
+
   var node: read Node = top, depth = top_depth, now = start
   loop {
     kind = number_of(kind_of(node), @kinds)

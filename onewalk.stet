@@ -6,6 +6,7 @@
 pub module
 
 part planning, planning_terms, explaining, visiting, calling, exploring, replaying, walking
+part proofs/plan_lemmas
 
 import ./access { Access }
 import ./audiences { Audiences, Seats, row_size }

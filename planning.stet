@@ -202,7 +202,13 @@ fn schedule_by_name<Name: Key + Copy + Owned, Kind, State>(
   }
 
   schedule.schedule(needs) catch circle {
-    fail :circular(circle.checks.map(number => checks[number].name))
+    names = circle.checks.map(number => checks[number].name)
+    prove every at in 1..names.size { has_need(checks, names[at - 1], names[at]) } by {
+      need_has_names(checks, needs, _starts, circle.checks[at - 1], circle.checks[at])
+    }
+
+    proof need_has_names(checks, needs, _starts, circle.checks[names.size - 1], circle.checks[0])
+    fail :circular(names)
   }
 }
 
@@ -366,6 +372,13 @@ inline fn number_of<Kind: Key>(kind: Kind, kinds: Map<Kind, ()>) -> Int {
   (kinds.position(kind) else -1) + 1
 }
 
+fn kind_numbers<Kind: Key>(named: [Kind], kinds: Map<Kind, ()>) -> List<Int> {
+  proved require every kind in named { kinds.has(kind) }
+  claim every kind: Kind { result.has(number_of(kind, kinds)) == named.has(kind) }
+
+  named.map(kind => number_of(kind, kinds))
+}
+
 fn audiences_of<Name: Key + Copy + Owned, Kind: Key + Copy + Owned, State>(
   seats: [Seat<Name>],
   checks: [Check<Name, Kind, State>],
@@ -380,7 +393,7 @@ fn audiences_of<Name: Key + Copy + Owned, Kind: Key + Copy + Owned, State>(
 
     match checks[seat.number].kinds {
       :all_kinds => audiences.seat_for_all()
-      :only(named) => audiences.seat_for(named.map(kind => number_of(kind, kinds)))
+      :only(named) => audiences.seat_for(kind_numbers(named, kinds))
     }
   }
 

@@ -76,6 +76,7 @@ spec fn is_numbered<Name: Key, State>(
   needs.size == declared.size and every at, need in needs {
     need.prerequisite < starts.size
       and is_for(declared[at], starts.key_at(need.prerequisite))
+      and starts.position(starts.key_at(need.prerequisite)) == need.prerequisite
       and need.waits == (declared[at] is :whole_tree(_))
   }
 }
@@ -155,6 +156,7 @@ spec fn are_sources<Name: Key + Copy + Owned, State>(
         and other < starts.size
         and other < pass_of.size
         and starts.key_at(other) == name
+        and starts.position(name) == other
         and source.is_earlier == (pass_of[other] < pass)
     }
 }

@@ -18,6 +18,8 @@ simd fn Plan.replay<Name, Kind, State, Node, Result: Owned, E>(
   child_at: fn(Node, Int) -> read Node?,
   dispatch: Dispatch<Name, Node, State, Result, E>,
 ) -> Stretch fails E {
+  claim is_same_pass(old caller, caller)
+
   audiences = @passes[explorer.pass].audiences
   has_back_rows = caller.has_back_rows()
   var path = List<Stop>(), stretch = Stretch.new()

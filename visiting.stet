@@ -21,6 +21,7 @@ pub type Visit<Name: Key + Copy + Owned, Node, State: Owned, Result: Owned> {
   sources: read Map<Name, Source>,
   findings: read Findings<State, Result>,
 }
+  claim have_finished(@sources, @findings.final_states)
 
 type Dispatch<Name, Node, State, Result, E> =
   fn(Visit<Name, Node, State, Result>, edit State) -> Reply<Result> fails E
@@ -44,9 +45,10 @@ pub Undeclared<Name: Shown> is Shown {
 // a need for `:ancestors` or `:whole_tree`.
 pub fn Visit.ancestors(self, name: Name) -> Ancestors<Result> fails Undeclared<Name> {
   from self
+  claim succeeds == @may_read(name, :ancestors)
 
   source = @source(name, :ancestors)
-  journal = @findings.slots[source.slot].journal
+  journal = @findings.journals[source.slot]
   if source.is_earlier { journal.above(@findings.earlier_span) } else { journal.open_results() }
 }
 
@@ -54,39 +56,48 @@ pub fn Visit.ancestors(self, name: Name) -> Ancestors<Result> fails Undeclared<N
 // takes a need for `:descendants` when leaving the node, or for `:whole_tree` at any time.
 pub fn Visit.descendants(self, name: Name) -> [Result] fails Undeclared<Name> {
   from self
+  claim succeeds == @may_read(name, :descendants)
 
   source = @source(name, :descendants)
-  @findings.slots[source.slot].journal.below(@span_for(source))
+  @findings.journals[source.slot].below(@span_for(source))
 }
 
 // The result that a prerequisite gave on entering this very node. Any need will do.
 pub fn Visit.on_entering(self, name: Name) -> read Result? fails Undeclared<Name> {
   from self
+  claim succeeds == @may_read(name, :on_entering)
 
   source = @source(name, :on_entering)
-  @findings.slots[source.slot].journal.on_entering(@span_for(source))
+  @findings.journals[source.slot].on_entering(@span_for(source))
 }
 
 // The result that a prerequisite gave on leaving this very node. Any need will do when leaving it,
 // and one for `:whole_tree` will do at any time.
 pub fn Visit.on_leaving(self, name: Name) -> read Result? fails Undeclared<Name> {
   from self
+  claim succeeds == @may_read(name, :on_leaving)
 
   source = @source(name, :on_leaving)
-  @findings.slots[source.slot].journal.on_leaving(@span_for(source))
+  @findings.journals[source.slot].on_leaving(@span_for(source))
 }
 
 // A prerequisite's state after it has seen the whole tree. This takes a need for `:whole_tree`.
 pub fn Visit.final_state(self, name: Name) -> read State fails Undeclared<Name> {
   from self
+  claim succeeds == @may_read(name, :final_state)
+
+  // Whenever the read is allowed, the state is there.
+  claim never panics
 
   source = @source(name, :final_state)
-  @findings.slots[source.slot].final_state
-    else panic("a check that's waited for is in an earlier pass")
+  @findings.final_states[source.slot] else panic("a check that's waited for is in an earlier pass")
 }
 
 // Every read goes through here. Most checks have one prerequisite, so the first needs no search.
 inline fn Visit.source(self, name: Name, reading: Reading) -> Source fails Undeclared<Name> {
+  claim succeeds == @may_read(name, reading)
+  claim if succeeds { @sources.get(name) == result }
+
   is_first = @sources.size > 0 and @sources.key_at(0) == name
   position = if is_first { 0 } else { @sources.position(name) else @refuse(name, reading) }
   source = @sources.value_at(position)
@@ -101,4 +112,20 @@ fn Visit.refuse(self, name: Name, reading: Reading) -> never fails Undeclared<Na
 // This node's span in the prerequisite's pass.
 inline fn Visit.span_for(self, source: Source) -> Span {
   if source.is_earlier { @findings.earlier_span } else { @findings.span }
+}
+
+spec fn Visit.may_read(self, name: Name, reading: Reading) -> Bool {
+  @sources.get(name) is some(source) and source.access.allows(reading, @event is :leave)
+}
+
+// Each of these prerequisites that's waited for has its final state.
+spec fn have_finished<Name: Key, State>(
+  sources: Map<Name, Source>,
+  final_states: [State?],
+) -> Bool {
+  every _, source in sources {
+    if source.access.whole_tree {
+      source.slot < final_states.size and final_states[source.slot] is not none
+    }
+  }
 }

@@ -20,57 +20,84 @@ pub fn Plan.run<Name, Kind, State, Node, Result: Owned, E>(
   dispatch: fn(Visit<Name, Node, State, Result>, edit State) -> Reply<Result> fails E,
 ) -> Map<Name, State> fails E {
   first = @passes.first() else return Map()
-  slots = @needed.map(_ => Slot<State, Result> { journal: Journal.new() })
+  journals = @needed.map(_ => Journal<Result>.new())
+  final_states = List<State?>.filled(@needed.size, none)
+  proof waits_are_over(self, 0, final_states)
 
   // Copying the map is much cheaper than building one, so the checks keep their states in it.
   var caller = Caller {
     roster: first,
     states: copy @starts,
-    findings: Findings { slots },
+    findings: Findings { journals, final_states },
     skips: Skips.new(first.seats.size),
   }
 
   var explorer = Explorer<Node> { pass: 0, found: Outline.new(), path: [] }
   explorer.path.reserve(usual_depth)
   _ = @explore(edit caller, edit explorer, root, 0, 0, kind_of, child_at, dispatch)
-  @end_pass(edit caller)
+  @end_pass(0, edit caller)
 
   var outline = explorer.finish()
   for pass in 1..@passes.size {
+    invariant @has_final_states(pass, caller.findings.final_states)
+
+    proof waits_are_over(self, pass, caller.findings.final_states)
     caller.roster = @passes[pass]
     caller.skips = Skips.new(@passes[pass].seats.size)
     explorer.pass = pass
     stretch = @replay(edit caller, edit explorer, edit outline, kind_of, child_at, dispatch)
-    @end_pass(edit caller)
+    @end_pass(pass, edit caller)
 
     // The passes that are left need all that's known so far to be in the same ticks.
     if not stretch.is_empty() and pass + 1 < @passes.size {
       outline = outline.merged(explorer.finish(), stretch)
       for slot, number in @needed {
-        if @pass_of[number] < pass { caller.findings.slots[slot].journal.stretch(stretch) }
+        if @pass_of[number] < pass { caller.findings.journals[slot].stretch(stretch) }
       }
     }
   }
 
-  for slot, number in @needed {
-    if caller.findings.slots[slot].final_state.take() is some(state) {
-      caller.states.value_at(number) = state
-    }
+  var states = take caller.states
+  for slot, final_state in take caller.findings.final_states {
+    if take final_state is some(state) { states.value_at(@needed[slot]) = state }
   }
 
-  take caller.states
+  states
 }
 
-fn Plan.end_pass<Name, Kind, State, Result: Owned>(self, edit caller: Caller<Name, State, Result>) {
-  roster = caller.roster
+fn Plan.end_pass<Name, Kind, State, Result: Owned>(
+  self,
+  pass: Size,
+  edit caller: Caller<Name, State, Result>,
+) {
+  proved require pass < @passes.size and @has_final_states(pass, caller.findings.final_states)
+  claim @has_final_states(pass + 1, caller.findings.final_states)
+
+  roster = @passes[pass]
 
   // A state can't be read in the map while another is edited, so it's moved out until the end.
-  for slot in roster.awaited {
+  for at, slot in roster.awaited {
+    invariant caller.findings.final_states.size == @needed.size
+    invariant every other, state in old caller.findings.final_states {
+      if state is not none or roster.awaited[..at].has(other) {
+        caller.findings.final_states[other] is not none
+      }
+    }
+
     number = @needed[slot]
-    caller.findings.slots[slot].final_state =
+    caller.findings.final_states[slot] =
       replace(edit caller.states.value_at(number), @starts.value_at(number))
   }
 
   // Results are dropped once nothing can read them, so memory doesn't grow with each pass.
-  for slot in roster.expiring { caller.findings.slots[slot].journal = Journal.new() }
+  for slot in roster.expiring { caller.findings.journals[slot] = Journal.new() }
+}
+
+// Each check before this pass has its final state in its slot, if another waits for it.
+spec fn Plan.has_final_states(self, pass: Int, final_states: [State?]) -> Bool {
+  final_states.size == @needed.size and every slot, number in @needed {
+    if @pass_of.get(number) is some(own) and own < pass and is_waited_for(@needs, number) {
+      final_states[slot] is not none
+    }
+  }
 }
