@@ -14,7 +14,7 @@ type Findings<State: Owned, Result: Owned> {
 }
 
 // The checks of one run, in one of its passes.
-type Caller<Name: Key + Copy + Owned, State: Owned, Result: Owned> {
+type Caller<Name: Key + Copy + Owned, Node, State: Owned, Result: Owned> {
   roster: read Roster<Name>,
   states: Map<Name, State>,
   findings: Findings<State, Result>,
@@ -22,6 +22,8 @@ type Caller<Name: Key + Copy + Owned, State: Owned, Result: Owned> {
   // The turns of the back rows at all the open nodes, and where each node's begin.
   back_turns: List<(Size, Turn)> = [],
   back_starts: List<Size> = [],
+  // The nodes that have been entered and not yet left, from the top down.
+  open: ProofOnly<List<Opening<Node>>> = proof_only([]),
 }
   claim every seat in @roster.seats { have_finished(seat.sources, @findings.final_states) }
   claim every method { is_same_pass(old self, self) }
@@ -31,54 +33,150 @@ type Caller<Name: Key + Copy + Owned, State: Owned, Result: Owned> {
 type Turn { told: Seats, skipped: Seats = 0, gave: Seats = 0 }
 
 // Enters a node, and returns the front row's turn, which the walk keeps until it leaves.
-inline fn Caller.enter<Name, State, Result, Node, E>(
+inline fn Caller.enter<Name, Node, State, Result, E>(
   edit self,
   node: Node,
   kind: Int,
   depth: Size,
   dispatch: Dispatch<Name, Node, State, Result, E>,
 ) -> Turn fails E {
+  proved require @is_nested()
+  claim if succeeds { @is_nested() and @open.size == old @open.size + 1 }
+  claim if succeeds { identical(@open[..@open.size - 1], old @open) }
+  claim if succeeds { is_opening(@open[@open.size - 1], node, depth, result) }
+
+  // Just those that care and are watching are told, and only they can start a skip.
+  claim if succeeds {
+    every row in 0..@skips.row_count() {
+      has_entered(
+        @open[@open.size - 1].turn(row),
+        @roster.audiences.in_row(kind, row),
+        (old @skips).watching(row),
+        @skips.watching(row),
+      )
+    }
+  }
+
   turn = @enter_row(0, @roster.audiences.front(kind), node, depth, dispatch)
   if @has_back_rows() { @enter_back_rows(node, kind, depth, dispatch) }
+  spec back = @back_turns[old @back_turns.size..]
+  @open = proof_only(@open + [Opening { node, depth, front: turn, back }])
+  proof entering_nests(old self, self, Opening { node, depth, front: turn, back }, kind)
   turn
 }
 
-inline fn Caller.leave<Name, State, Result, Node, E>(
+inline fn Caller.leave<Name, Node, State, Result, E>(
   edit self,
   turn: Turn,
   node: Node,
   depth: Size,
   dispatch: Dispatch<Name, Node, State, Result, E>,
 ) fails E {
+  // Only the innermost open node is left, with the turn that it was entered with.
+  proved require @is_nested() and @open.size > 0
+  proved require is_opening(@open[@open.size - 1], node, depth, turn)
+
+  // So the skips that began there end, and no others do.
+  claim if succeeds {
+    @is_nested() and identical(@open, (old @open)[..old @open.size - 1])
+  }
+
+  proof innermost_is_stacked(self)
   @leave_row(0, turn, node, depth, dispatch)
   if @has_back_rows() { @leave_back_rows(node, depth, dispatch) }
+  @open = proof_only(@open[..@open.size - 1])
+  proof leaving_nests(old self, self)
 }
 
 inline fn Caller.has_back_rows(self) -> Bool { @skips.row_count() > 1 }
 
-simd fn Caller.enter_back_rows<Name, State, Result, Node, E>(
+simd fn Caller.enter_back_rows<Name, Node, State, Result, E>(
   edit self,
   node: Node,
   kind: Int,
   depth: Size,
   dispatch: Dispatch<Name, Node, State, Result, E>,
 ) fails E {
+  spec start = old @back_turns.size
+
+  proved require @skips.row_count() == skips.rows_for(@roster.audiences.seat_count)
+  claim identical(@open, old @open)
+  claim if succeeds { @back_starts == old @back_starts + [start] }
+  claim if succeeds {
+    (old @back_turns).is_prefix_of(@back_turns)
+      and are_back_turns(@back_turns[start..], @skips.row_count())
+  }
+
+  claim if succeeds {
+    @skips.row_count() == (old @skips).row_count()
+      and @skips.watching(0) == (old @skips).watching(0)
+  }
+
+  claim if succeeds {
+    every row in 1..@skips.row_count() {
+      has_entered(
+        turn_in(@back_turns[start..], row),
+        @roster.audiences.in_row(kind, row),
+        (old @skips).watching(row),
+        @skips.watching(row),
+      )
+    }
+  }
+
   roster = @roster
   @back_starts.push(@back_turns.size)
-  for group in roster.audiences.back(kind) {
+  groups = roster.audiences.back(kind)
+  for at, group in groups {
+    spec next_row = if at < groups.size { Int(groups[at].row) } else { @skips.row_count() }
+
+    invariant is_same_pass(old self, self) and identical(@open, old @open)
+    invariant @back_starts == old @back_starts + [start]
+    invariant (old @back_turns).is_prefix_of(@back_turns)
+      and are_back_turns(@back_turns[start..], next_row)
+    invariant @skips.row_count() == (old @skips).row_count()
+      and @skips.watching(0) == (old @skips).watching(0)
+    invariant every row in 1..@skips.row_count() {
+      has_entered(
+        turn_in(@back_turns[start..], row),
+        if row < next_row { roster.audiences.in_row(kind, row) } else { 0 },
+        (old @skips).watching(row),
+        @skips.watching(row),
+      )
+    }
+
     if group.seats & @skips.watching(group.row) == 0 { continue }
     @back_turns.push((group.row, @enter_row(group.row, group.seats, node, depth, dispatch)))
   }
 }
 
-simd fn Caller.leave_back_rows<Name, State, Result, Node, E>(
+simd fn Caller.leave_back_rows<Name, Node, State, Result, E>(
   edit self,
   node: Node,
   depth: Size,
   dispatch: Dispatch<Name, Node, State, Result, E>,
 ) fails E {
+  proved require @back_starts.last() is some(first)
+    and first <= @back_turns.size
+    and are_back_turns(@back_turns[first..], @skips.row_count())
+
+  spec first = (old @back_starts)[old @back_starts.size - 1]
+  spec turns = (old @back_turns)[first..]
+
+  claim identical(@open, old @open)
+  claim if succeeds {
+    @back_starts == (old @back_starts)[..old @back_starts.size - 1]
+  }
+
+  claim if succeeds { @back_turns == (old @back_turns)[..first] }
+  claim if succeeds { have_resumed(old @skips, turns, @skips) }
+
   start = @back_starts.pop() else panic("only a node that was entered is left")
   for at in start..@back_turns.size {
+    invariant is_same_pass(old self, self) and identical(@open, old @open)
+    invariant @back_starts == (old @back_starts)[..old @back_starts.size - 1]
+      and @back_turns == old @back_turns
+    invariant have_resumed(old @skips, turns[..at - start], @skips)
+
     (row, turn) = @back_turns[at]
     @leave_row(row, turn, node, depth, dispatch)
   }
@@ -86,7 +184,7 @@ simd fn Caller.leave_back_rows<Name, State, Result, Node, E>(
   @back_turns.truncate(start)
 }
 
-inline fn Caller.enter_row<Name, State, Result, Node, E>(
+inline fn Caller.enter_row<Name, Node, State, Result, E>(
   edit self,
   row: Size,
   audience: Seats,
@@ -94,13 +192,19 @@ inline fn Caller.enter_row<Name, State, Result, Node, E>(
   depth: Size,
   dispatch: Dispatch<Name, Node, State, Result, E>,
 ) -> Turn fails E {
+  claim is_same_path(old self, self)
+  claim if succeeds { skips.leaves_other_rows_alone(old @skips, @skips, row) }
+  claim if succeeds {
+    has_entered(result, audience, (old @skips).watching(row), @skips.watching(row))
+  }
+
   turn = @call(row, audience & @skips.watching(row), :enter, node, depth, dispatch)
   @skips.skip(row, turn.skipped)
   turn
 }
 
 // Those that entered a node are the ones that leave it, even if they skipped its children.
-inline fn Caller.leave_row<Name, State, Result, Node, E>(
+inline fn Caller.leave_row<Name, Node, State, Result, E>(
   edit self,
   row: Size,
   turn: Turn,
@@ -108,12 +212,16 @@ inline fn Caller.leave_row<Name, State, Result, Node, E>(
   depth: Size,
   dispatch: Dispatch<Name, Node, State, Result, E>,
 ) fails E {
+  claim is_same_path(old self, self)
+  claim skips.leaves_other_rows_alone(old @skips, @skips, row)
+  claim @skips.watching(row) == (old @skips).watching(row) | turn.skipped
+
   @skips.resume(row, turn.skipped)
   _ = @call(row, turn.told, :leave, node, depth, dispatch)
 }
 
 // Calls each of these seats in order.
-inline fn Caller.call<Name, State, Result, Node, E>(
+inline fn Caller.call<Name, Node, State, Result, E>(
   edit self,
   row: Size,
   told: Seats,
@@ -122,6 +230,9 @@ inline fn Caller.call<Name, State, Result, Node, E>(
   depth: Size,
   dispatch: Dispatch<Name, Node, State, Result, E>,
 ) -> Turn fails E {
+  claim is_same_path(old self, self) and identical(@skips, old @skips)
+  claim if succeeds { result.told == told and result.skipped & ~told == 0 }
+
   roster = @roster
   seats = roster.seats[row * row_size..]
   var turn = Turn { told }, waiting = told
@@ -130,6 +241,8 @@ inline fn Caller.call<Name, State, Result, Node, E>(
   // Only two fields of the visit change from one check to the next.
   var visit = @findings.visit(seats[0], event, node, depth)
   while waiting != 0 {
+    invariant waiting & ~told == 0 and turn.told == told and turn.skipped & ~told == 0
+
     seat = seats[waiting.trailing_zeros()]
     visit.check = seat.name
     visit.sources = seat.sources
@@ -168,20 +281,28 @@ inline fn Findings.visit<State, Result, Name: Key + Copy + Owned, Node>(
 
 // Opens the results that were given on entering a node, as the walk goes below it.
 inline fn Caller.descend(edit self, turn: Turn) {
+  claim is_same_path(old self, self) and identical(@skips, old @skips)
+
   if turn.gave != 0 or @has_back_rows() { @open_results(turn.gave) }
 }
 
 // Closes them again, before the node is left.
 inline fn Caller.ascend(edit self, turn: Turn) {
+  claim is_same_path(old self, self) and identical(@skips, old @skips)
+
   if turn.gave != 0 or @has_back_rows() { @close_results(turn.gave) }
 }
 
 simd fn Caller.open_results(edit self, front: Seats) {
+  claim is_same_path(old self, self) and identical(@skips, old @skips)
+
   now = @findings.span.enter
   @each_giver(front, (edit journal) => journal.open(now))
 }
 
 simd fn Caller.close_results(edit self, front: Seats) {
+  claim is_same_path(old self, self) and identical(@skips, old @skips)
+
   now = @findings.span.leave
   @each_giver(front, (edit journal) => journal.close(now))
 }
@@ -203,12 +324,4 @@ inline fn Caller.each_journal(edit self, row: Size, seats: Seats, act: fn(edit J
     act(edit @findings.journals[slot])
     waiting &= waiting - 1
   }
-}
-
-spec fn is_same_pass<Name: Key + Copy + Owned, State: Owned, Result: Owned>(
-  before: Caller<Name, State, Result>,
-  after: Caller<Name, State, Result>,
-) -> Bool {
-  identical(after.roster, before.roster)
-    and identical(after.findings.final_states, before.findings.final_states)
 }

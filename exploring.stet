@@ -26,7 +26,7 @@ fn Explorer.finish(edit self) -> Outline<Node> {
 // is kept in a list, and not on the call stack, so that no tree is too deep.
 simd fn Plan.explore<Name, Kind, State, Node, Result: Owned, E>(
   self,
-  edit caller: Caller<Name, State, Result>,
+  edit caller: Caller<Name, Node, State, Result>,
   edit explorer: Explorer<Node>,
   take top: read Node,
   top_depth: Int,
@@ -35,10 +35,22 @@ simd fn Plan.explore<Name, Kind, State, Node, Result: Owned, E>(
   child_at: fn(Node, Int) -> read Node?,
   dispatch: Dispatch<Name, Node, State, Result, E>,
 ) -> Tick fails E {
+  spec above = old caller.open
+
+  proved require caller.is_nested() and explorer.path.is_empty()
   claim is_same_pass(old caller, caller)
+
+  // Every node that's entered is left, so each skip that begins in the branch ends in it.
+  claim if succeeds {
+    caller.is_nested() and identical(caller.open, above) and explorer.path.is_empty()
+  }
 
   var node: read Node = top, depth = top_depth, now = start
   loop {
+    invariant caller.is_nested() and is_same_pass(old caller, caller)
+    invariant is_below(above, explorer.path, top_depth, caller.open)
+      and depth == top_depth + explorer.path.size
+
     kind = number_of(kind_of(node), @kinds)
     caller.findings.span = Span { enter: now, leave: now + 1 }
     turn = caller.enter(node, kind, depth, dispatch)
@@ -68,6 +80,10 @@ simd fn Plan.explore<Name, Kind, State, Node, Result: Owned, E>(
 
     // Goes up until there's a next child.
     loop {
+      invariant caller.is_nested() and is_same_pass(old caller, caller)
+      invariant is_below(above, explorer.path, top_depth, caller.open)
+        and depth == top_depth + explorer.path.size
+
       edit parent = explorer.path.last() else return now
       if child_at(parent.node, parent.next_child) is some(child) {
         parent.next_child += 1
@@ -88,4 +104,18 @@ simd fn Plan.explore<Name, Kind, State, Node, Result: Owned, E>(
       now += 1
     }
   }
+}
+
+// The open nodes are those above the branch, and then those on the path.
+spec fn is_below<Node>(
+  above: [Opening<Node>],
+  path: [Frame<Node>],
+  top_depth: Int,
+  open: [Opening<Node>],
+) -> Bool {
+  open.size == above.size + path.size
+    and identical(open[..above.size], above)
+    and every at, frame in path {
+      is_opening(open[above.size + at], frame.node, top_depth + at, frame.turn)
+    }
 }

@@ -5,8 +5,16 @@
 
 pub module
 
-part planning, planning_terms, explaining, visiting, calling, exploring, replaying, walking
-part proofs/plan_lemmas
+part planning
+part planning_terms
+part explaining
+part visiting
+part calling
+part calling_terms
+part exploring
+part replaying
+part walking
+part proofs/plan_lemmas, proofs/walk_lemmas
 
 import ./access { Access }
 import ./audiences { Audiences, Seats, row_size }

@@ -27,6 +27,7 @@ pub type Plan<Name: Key + Copy + Owned, Kind: Key + Copy + Owned, State: Copy + 
     pass < @passes.size and is_seated(@passes[pass].seats, number)
   }
   claim every pass, roster in @passes { is_seating(roster.seats, pass, @needs, @pass_of) }
+  claim every roster in @passes { roster.audiences.seat_count == roster.seats.size }
   // Each seat has its check's name, and just the access that the check declared.
   claim every roster in @passes {
     every seat in roster.seats { is_wired(seat, @declared, @starts, @pass_of, @needed) }

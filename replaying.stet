@@ -11,20 +11,29 @@ type Stop { entry: Int, entered: Tick, leave: Tick, turn: Turn }
 // outline isn't changed, but only an `edit` parameter's nodes can be kept without borrowing it.
 simd fn Plan.replay<Name, Kind, State, Node, Result: Owned, E>(
   self,
-  edit caller: Caller<Name, State, Result>,
+  edit caller: Caller<Name, Node, State, Result>,
   edit explorer: Explorer<Node>,
   edit outline: Outline<Node>,
   kind_of: fn(Node) -> Kind,
   child_at: fn(Node, Int) -> read Node?,
   dispatch: Dispatch<Name, Node, State, Result, E>,
 ) -> Stretch fails E {
+  proved require caller.is_nested() and caller.open.is_empty() and explorer.path.is_empty()
   claim is_same_pass(old caller, caller)
+
+  // Every node that's entered is left, so each skip ends.
+  claim if succeeds {
+    caller.is_nested() and caller.open.is_empty() and explorer.path.is_empty()
+  }
 
   audiences = @passes[explorer.pass].audiences
   has_back_rows = caller.has_back_rows()
   var path = List<Stop>(), stretch = Stretch.new()
   path.reserve(usual_depth)
   for start in 0..outline.size() by 64 {
+    invariant caller.is_nested() and is_same_pass(old caller, caller) and explorer.path.is_empty()
+    invariant are_open(path, outline, caller.open)
+
     // These entries can all be passed over if they're in a branch that everyone is skipping.
     if not caller.skips.is_anyone_watching() {
       last = outline.place(min(start + 64, outline.size()) - 1)
@@ -33,11 +42,14 @@ simd fn Plan.replay<Name, Kind, State, Node, Result: Owned, E>(
 
     var waiting = outline.sift(start, kind => has_back_rows | (audiences.front(kind) != 0))
     while waiting != 0 {
+      invariant caller.is_nested() and is_same_pass(old caller, caller) and explorer.path.is_empty()
+      invariant are_open(path, outline, caller.open)
+
       entry = start + waiting.trailing_zeros()
       waiting &= waiting - 1
       node = outline.entry(entry).node
       place = outline.place(entry)
-      caller.leave_before(place.enter, outline, edit path, stretch.total, dispatch)
+      caller.leave_through(place.enter - 1, outline, edit path, stretch.total, dispatch)
 
       entered = place.enter + stretch.total
       caller.findings.span = Span { enter: entered, leave: entered + 1 }
@@ -54,6 +66,11 @@ simd fn Plan.replay<Name, Kind, State, Node, Result: Owned, E>(
         caller.findings.earlier_span = Span { enter: place.leave, leave: place.leave }
         var now = entered + 1, at = 0
         while child_at(node, at) is some(child) {
+          invariant caller.is_nested()
+            and is_same_pass(old caller, caller)
+            and explorer.path.is_empty()
+          invariant are_open(path, outline, caller.open)
+
           now = @explore(
             edit caller,
             edit explorer,
@@ -72,13 +89,13 @@ simd fn Plan.replay<Name, Kind, State, Node, Result: Owned, E>(
     }
   }
 
-  caller.leave_before(Int.max_value(), outline, edit path, stretch.total, dispatch)
+  caller.leave_through(Int.max_value(), outline, edit path, stretch.total, dispatch)
   stretch
 }
 
-// Leaves each node on the path that ends before this tick of the outline's. This pass's own ticks
+// Leaves each node on the path that ends by this tick of the outline's. This pass's own ticks
 // are ahead of those by `shift`.
-inline fn Caller.leave_before<Name, State, Result, Node, E>(
+inline fn Caller.leave_through<Name, Node, State, Result, E>(
   edit self,
   tick: Tick,
   outline: Outline<Node>,
@@ -86,12 +103,35 @@ inline fn Caller.leave_before<Name, State, Result, Node, E>(
   shift: Int,
   dispatch: Dispatch<Name, Node, State, Result, E>,
 ) fails E {
-  while path.last() is some(stop) and stop.leave < tick {
+  proved require @is_nested() and are_open(path, outline, @open)
+  claim if succeeds { @is_nested() and are_open(path, outline, @open) }
+  claim path.is_prefix_of(old path) and every stop in (old path)[path.size..] { stop.leave <= tick }
+  claim if succeeds { path.last() is none or path[path.size - 1].leave > tick }
+
+  while path.last() is some(stop) and stop.leave <= tick {
+    invariant @is_nested() and are_open(path, outline, @open) and is_same_pass(old self, self)
+    invariant path.is_prefix_of(old path)
+      and every left in (old path)[path.size..] { left.leave <= tick }
+
     place = outline.place(stop.entry)
     @findings.span = Span { enter: stop.entered, leave: place.leave + shift }
     @findings.earlier_span = Span { enter: place.enter, leave: place.leave }
     @ascend(stop.turn)
     @leave(stop.turn, outline.entry(stop.entry).node, place.depth, dispatch)
     path.truncate(path.size - 1)
+  }
+}
+
+// The open nodes are those on the path.
+spec fn are_open<Node>(path: [Stop], outline: Outline<Node>, open: [Opening<Node>]) -> Bool {
+  open.size == path.size and every at, stop in path {
+    0 <= stop.entry < outline.size()
+      and stop.leave == outline.place(stop.entry).leave
+      and is_opening(
+        open[at],
+        outline.entry(stop.entry).node,
+        outline.place(stop.entry).depth,
+        stop.turn,
+      )
   }
 }

@@ -7,7 +7,9 @@ pub type Skips { front: Seats, back: List<Seats>, watching_back_rows: Size }
   claim @watching_back_rows == @back.count(seats => seats != 0)
 
 pub fn Skips.new(seat_count: Size) -> Skips {
+  claim result.row_count() == rows_for(seat_count)
   claim result.row_count() * row_size >= seat_count
+  claim every row in 0..result.row_count() { result.watching(row) == everyone(seat_count, row) }
   claim every seat in 0..result.row_count() * row_size {
     result.is_watching(seat) == (seat < seat_count)
   }
@@ -64,8 +66,16 @@ spec fn Skips.is_watching(self, seat: Size) -> Bool {
   (@watching(seat / row_size) >> (seat % row_size)) & 1 == 1
 }
 
-spec fn leaves_other_rows_alone(before: Skips, after: Skips, row: Int) -> Bool {
+pub spec fn leaves_other_rows_alone(before: Skips, after: Skips, row: Int) -> Bool {
   after.row_count() == before.row_count() and every other in 0..before.row_count() {
     other == row or after.watching(other) == before.watching(other)
   }
+}
+
+pub spec fn rows_for(seat_count: Int) -> Int { max(seat_count - 1, 0) / row_size + 1 }
+
+// All of a pass's seats that are in this row.
+pub spec fn everyone(seat_count: Int, row: Int) -> Seats {
+  count = seat_count - row * row_size
+  if count <= 0 { 0 } else if count >= row_size { u64.max_value() } else { (u64(1) << count) - 1 }
 }

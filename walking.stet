@@ -25,7 +25,7 @@ pub fn Plan.run<Name, Kind, State, Node, Result: Owned, E>(
   proof waits_are_over(self, 0, final_states)
 
   // Copying the map is much cheaper than building one, so the checks keep their states in it.
-  var caller = Caller {
+  var caller = Caller<Name, Node, State, Result> {
     roster: first,
     states: copy @starts,
     findings: Findings { journals, final_states },
@@ -40,6 +40,10 @@ pub fn Plan.run<Name, Kind, State, Node, Result: Owned, E>(
   var outline = explorer.finish()
   for pass in 1..@passes.size {
     invariant @has_final_states(pass, caller.findings.final_states)
+    invariant caller.open.is_empty()
+      and caller.back_turns.is_empty()
+      and caller.back_starts.is_empty()
+    invariant explorer.path.is_empty()
 
     proof waits_are_over(self, pass, caller.findings.final_states)
     caller.roster = @passes[pass]
@@ -65,13 +69,14 @@ pub fn Plan.run<Name, Kind, State, Node, Result: Owned, E>(
   states
 }
 
-fn Plan.end_pass<Name, Kind, State, Result: Owned>(
+fn Plan.end_pass<Name, Kind, State, Node, Result: Owned>(
   self,
   pass: Size,
-  edit caller: Caller<Name, State, Result>,
+  edit caller: Caller<Name, Node, State, Result>,
 ) {
   proved require pass < @passes.size and @has_final_states(pass, caller.findings.final_states)
   claim @has_final_states(pass + 1, caller.findings.final_states)
+  claim is_same_path(old caller, caller)
 
   roster = @passes[pass]
 

@@ -1,0 +1,106 @@
+// Lemmas for the claims on the walk.
+
+part of onewalk
+
+proof fn only_watchers_skip(turn: Turn, audience: Seats, before: Seats, after: Seats) {
+  require has_entered(turn, audience, before, after)
+  claim turn.skipped & ~before == 0
+}
+
+proof fn entering_nests<Name: Key + Copy + Owned, Node, State: Owned, Result: Owned>(
+  before: Caller<Name, Node, State, Result>,
+  after: Caller<Name, Node, State, Result>,
+  opening: Opening<Node>,
+  kind: Int,
+) {
+  spec row_count = before.skips.row_count()
+
+  require before.is_nested(), is_same_pass(before, after), after.skips.row_count() == row_count
+  require identical(after.open, before.open + [opening])
+  require after.back_turns == before.back_turns + opening.back,
+    are_back_turns(opening.back, row_count)
+  require after.back_starts
+    == if row_count == 1 {
+      before.back_starts
+    } else {
+      before.back_starts + [before.back_turns.size]
+    }
+
+  require every row in 0..row_count {
+    has_entered(
+      opening.turn(row),
+      before.roster.audiences.in_row(kind, row),
+      before.skips.watching(row),
+      after.skips.watching(row),
+    )
+  }
+
+  claim after.is_nested()
+
+  seat_count = before.roster.audiences.seat_count
+  prove identical(after.open[..after.open.size - 1], before.open)
+  prove every row in 0..row_count {
+    opening.turn(row).skipped & ~watchers(before.open, seat_count, row) == 0
+  } by {
+    watching = before.skips.watching(row)
+    prove watching == watchers(before.open, seat_count, row)
+    only_watchers_skip(
+      opening.turn(row),
+      before.roster.audiences.in_row(kind, row),
+      watching,
+      after.skips.watching(row),
+    )
+  }
+
+  prove after.back_turns[..before.back_turns.size] == before.back_turns
+  prove after.back_turns[before.back_turns.size..] == opening.back
+  prove are_stacked(after.open, seat_count, after.back_turns, after.back_starts)
+}
+
+proof fn innermost_is_stacked<Name: Key + Copy + Owned, Node, State: Owned, Result: Owned>(
+  caller: Caller<Name, Node, State, Result>,
+) {
+  require caller.is_nested(), caller.open.size > 0
+  claim if caller.skips.row_count() > 1 {
+    caller.back_starts.last() is some(start)
+      and start <= caller.back_turns.size
+      and caller.back_turns[start..] == caller.open[caller.open.size - 1].back
+      and are_back_turns(caller.back_turns[start..], caller.skips.row_count())
+  }
+}
+
+proof fn leaving_nests<Name: Key + Copy + Owned, Node, State: Owned, Result: Owned>(
+  before: Caller<Name, Node, State, Result>,
+  after: Caller<Name, Node, State, Result>,
+) {
+  spec row_count = before.skips.row_count()
+  spec count = before.open.size - 1
+
+  require before.is_nested(), is_same_pass(before, after), after.skips.row_count() == row_count
+  require count >= 0, identical(after.open, before.open[..count])
+  require if row_count == 1 {
+    after.back_starts == before.back_starts and after.back_turns == before.back_turns
+  } else {
+    before.back_starts.last() is some(start)
+      and start <= before.back_turns.size
+      and after.back_starts == before.back_starts[..before.back_starts.size - 1]
+      and after.back_turns == before.back_turns[..start]
+  }
+
+  require every row in 0..row_count {
+    after.skips.watching(row) == before.skips.watching(row) | before.open[count].turn(row).skipped
+  }
+
+  claim after.is_nested()
+
+  seat_count = before.roster.audiences.seat_count
+  prove every row in 0..row_count {
+    after.skips.watching(row) == watchers(after.open, seat_count, row)
+  } by {
+    skipped = before.open[count].turn(row).skipped
+    above = watchers(after.open, seat_count, row)
+    prove skipped & ~above == 0
+    prove before.skips.watching(row) == above & ~skipped
+    prove (above & ~skipped) | skipped == above
+  }
+}
