@@ -24,6 +24,8 @@ type Caller<Name: Key + Copy + Owned, Node, State: Owned, Result: Owned> {
   back_starts: List<Size> = [],
   // The nodes that have been entered and not yet left, from the top down.
   open: ProofOnly<List<Opening<Node>>> = proof_only([]),
+  // Every call of dispatch so far.
+  calls: ProofOnly<List<Call<Name, Node>>> = proof_only([]),
 }
   claim every seat in @roster.seats { have_finished(seat.sources, @findings.final_states) }
   claim every method { is_same_pass(old self, self) }
@@ -57,9 +59,25 @@ inline fn Caller.enter<Name, Node, State, Result, E>(
     }
   }
 
+  claim if succeeds {
+    @has_called(old @calls, @open[@open.size - 1].turns(), :enter, node, depth)
+  }
+
   turn = @enter_row(0, @roster.audiences.front(kind), node, depth, dispatch)
+  spec after_front = @calls
   if @has_back_rows() { @enter_back_rows(node, kind, depth, dispatch) }
   spec back = @back_turns[old @back_turns.size..]
+  proof calls_join(
+    @roster.seats,
+    old @calls,
+    after_front,
+    @calls,
+    [(0, turn)],
+    back,
+    :enter,
+    node,
+    depth,
+  )
   @open = proof_only(@open + [Opening { node, depth, front: turn, back }])
   proof entering_nests(old self, self, Opening { node, depth, front: turn, back }, kind)
   turn
@@ -81,9 +99,27 @@ inline fn Caller.leave<Name, Node, State, Result, E>(
     @is_nested() and identical(@open, (old @open)[..old @open.size - 1])
   }
 
+  // The checks that are told are those that were told of entering it.
+  claim if succeeds {
+    @has_called(old @calls, (old @open)[@open.size].turns(), :leave, node, depth)
+  }
+
   proof innermost_is_stacked(self)
   @leave_row(0, turn, node, depth, dispatch)
+  spec after_front = @calls
   if @has_back_rows() { @leave_back_rows(node, depth, dispatch) }
+  spec back = @open[@open.size - 1].back
+  proof calls_join(
+    @roster.seats,
+    old @calls,
+    after_front,
+    @calls,
+    [(0, turn)],
+    back,
+    :leave,
+    node,
+    depth,
+  )
   @open = proof_only(@open[..@open.size - 1])
   proof leaving_nests(old self, self)
 }
@@ -123,6 +159,10 @@ simd fn Caller.enter_back_rows<Name, Node, State, Result, E>(
     }
   }
 
+  claim if succeeds {
+    @has_called(old @calls, @back_turns[start..], :enter, node, depth)
+  }
+
   roster = @roster
   @back_starts.push(@back_turns.size)
   groups = roster.audiences.back(kind)
@@ -144,8 +184,23 @@ simd fn Caller.enter_back_rows<Name, Node, State, Result, E>(
       )
     }
 
+    invariant @has_called(old @calls, @back_turns[start..], :enter, node, depth)
+
     if group.seats & @skips.watching(group.row) == 0 { continue }
-    @back_turns.push((group.row, @enter_row(group.row, group.seats, node, depth, dispatch)))
+    spec before = @calls
+    turn = @enter_row(group.row, group.seats, node, depth, dispatch)
+    proof calls_join(
+      roster.seats,
+      old @calls,
+      before,
+      @calls,
+      @back_turns[start..],
+      [(group.row, turn)],
+      :enter,
+      node,
+      depth,
+    )
+    @back_turns.push((group.row, turn))
   }
 }
 
@@ -169,6 +224,7 @@ simd fn Caller.leave_back_rows<Name, Node, State, Result, E>(
 
   claim if succeeds { @back_turns == (old @back_turns)[..first] }
   claim if succeeds { have_resumed(old @skips, turns, @skips) }
+  claim if succeeds { @has_called(old @calls, turns, :leave, node, depth) }
 
   start = @back_starts.pop() else panic("only a node that was entered is left")
   for at in start..@back_turns.size {
@@ -176,9 +232,22 @@ simd fn Caller.leave_back_rows<Name, Node, State, Result, E>(
     invariant @back_starts == (old @back_starts)[..old @back_starts.size - 1]
       and @back_turns == old @back_turns
     invariant have_resumed(old @skips, turns[..at - start], @skips)
+    invariant @has_called(old @calls, turns[..at - start], :leave, node, depth)
 
     (row, turn) = @back_turns[at]
+    spec before = @calls
     @leave_row(row, turn, node, depth, dispatch)
+    proof calls_join(
+      @roster.seats,
+      old @calls,
+      before,
+      @calls,
+      turns[..at - start],
+      [(row, turn)],
+      :leave,
+      node,
+      depth,
+    )
   }
 
   @back_turns.truncate(start)
@@ -198,6 +267,10 @@ inline fn Caller.enter_row<Name, Node, State, Result, E>(
     has_entered(result, audience, (old @skips).watching(row), @skips.watching(row))
   }
 
+  claim if succeeds {
+    @has_called(old @calls, [(row, result)], :enter, node, depth)
+  }
+
   turn = @call(row, audience & @skips.watching(row), :enter, node, depth, dispatch)
   @skips.skip(row, turn.skipped)
   turn
@@ -215,6 +288,7 @@ inline fn Caller.leave_row<Name, Node, State, Result, E>(
   claim is_same_path(old self, self)
   claim skips.leaves_other_rows_alone(old @skips, @skips, row)
   claim @skips.watching(row) == (old @skips).watching(row) | turn.skipped
+  claim if succeeds { @has_called(old @calls, [(row, turn)], :leave, node, depth) }
 
   @skips.resume(row, turn.skipped)
   _ = @call(row, turn.told, :leave, node, depth, dispatch)
@@ -232,6 +306,7 @@ inline fn Caller.call<Name, Node, State, Result, E>(
 ) -> Turn fails E {
   claim is_same_path(old self, self) and identical(@skips, old @skips)
   claim if succeeds { result.told == told and result.skipped & ~told == 0 }
+  claim if succeeds { @has_called(old @calls, [(row, result)], event, node, depth) }
 
   roster = @roster
   seats = roster.seats[row * row_size..]
@@ -242,11 +317,30 @@ inline fn Caller.call<Name, Node, State, Result, E>(
   var visit = @findings.visit(seats[0], event, node, depth)
   while waiting != 0 {
     invariant waiting & ~told == 0 and turn.told == told and turn.skipped & ~told == 0
+    invariant visit.event == event and identical(visit.node, node) and visit.depth == depth
+    invariant turn.skipped & waiting == 0
+    invariant every bit in 0..64 {
+      has_bit(waiting, bit) == (has_bit(told, bit) and bit >= waiting.trailing_zeros())
+    }
 
+    invariant @has_called(
+      old @calls,
+      [(row, Turn { told: told & ~waiting, skipped: turn.skipped })],
+      event,
+      node,
+      depth,
+    )
+
+    spec at = waiting.trailing_zeros()
+    spec before = @calls
+    spec so_far = Turn { told: told & ~waiting, skipped: turn.skipped }
+    proof lowest_bit(waiting, told, turn.skipped)
     seat = seats[waiting.trailing_zeros()]
     visit.check = seat.name
     visit.sources = seat.sources
     reply = dispatch(visit, edit @states.value_at(seat.number))
+    spec call = call_of(row, at, visit, reply)
+    @calls = proof_only(@calls + [call])
     if reply is not :go_on {
       bit = waiting & ~(waiting - 1)
       if reply is :skip | :give_and_skip(_) { turn.skipped |= bit }
@@ -262,6 +356,10 @@ inline fn Caller.call<Name, Node, State, Result, E>(
     }
 
     waiting &= waiting - 1
+    proof one_more_call(roster.seats, old @calls, before, call, so_far, Turn {
+      told: told & ~waiting,
+      skipped: turn.skipped,
+    })
   }
 
   turn

@@ -9,6 +9,97 @@ spec fn Opening.turn(self, row: Int) -> Turn {
   if row == 0 { @front } else { turn_in(@back, row) }
 }
 
+spec fn Opening.turns(self) -> [(Size, Turn)] { [(Size(0), @front)] + @back }
+
+// What dispatch was given for the seat at this bit of a row, and whether it replied with a skip.
+spec data Call<Name: Key + Copy + Owned, Node> {
+  row: Size,
+  bit: Int,
+  check: Name,
+  sources: Map<Name, Source>,
+  event: Event,
+  node: Node,
+  depth: Int,
+  skips: Bool,
+}
+
+spec fn call_of<Name: Key + Copy + Owned, Node, State: Owned, Result: Owned>(
+  row: Size,
+  bit: Int,
+  visit: Visit<Name, Node, State, Result>,
+  reply: Reply<Result>,
+) -> Call<Name, Node> {
+  Call {
+    row,
+    bit,
+    check: visit.check,
+    sources: visit.sources,
+    event: visit.event,
+    node: visit.node,
+    depth: visit.depth,
+    skips: reply is :skip | :give_and_skip(_),
+  }
+}
+
+spec fn Caller.has_called(
+  self,
+  before: [Call<Name, Node>],
+  turns: [(Size, Turn)],
+  event: Event,
+  node: Node,
+  depth: Int,
+) -> Bool {
+  adds_calls(@roster.seats, before, @calls, turns, event, node, depth)
+}
+
+// There's one new call for each seat that these turns told, in the order of the seats. It has that
+// seat's name and access, and on entering, the turn says that it skipped just if it did.
+spec fn adds_calls<Name: Key + Copy + Owned, Node>(
+  seats: [Seat<Name>],
+  before: [Call<Name, Node>],
+  after: [Call<Name, Node>],
+  turns: [(Size, Turn)],
+  event: Event,
+  node: Node,
+  depth: Int,
+) -> Bool {
+  opaque
+  start = before.size
+  start <= after.size
+    and identical(after[..start], before)
+    and (every later in start..after.size {
+      every earlier in start..later { after[earlier].seat() < after[later].seat() }
+    })
+    and (every at in start..after.size {
+      after[at].is_about(seats, event, node, depth)
+        and any turn in turns { after[at].is_in(turn.0, turn.1) }
+    })
+    and every turn in turns {
+      every bit in 0..row_size {
+        if has_bit(turn.1.told, bit) {
+          any at in start..after.size { after[at].row == turn.0 and after[at].bit == bit }
+        }
+      }
+    }
+}
+
+spec fn Call.seat(self) -> Int { @row * row_size + @bit }
+
+spec fn Call.is_about(self, seats: [Seat<Name>], event: Event, node: Node, depth: Int) -> Bool {
+  seats.get(@seat()) is some(seat)
+    and identical(@check, seat.name)
+    and identical(@sources, seat.sources)
+    and @event == event
+    and identical(@node, node)
+    and @depth == depth
+}
+
+spec fn Call.is_in(self, row: Int, turn: Turn) -> Bool {
+  @row == row
+    and has_bit(turn.told, @bit)
+    and (@event is :leave or @skips == has_bit(turn.skipped, @bit))
+}
+
 // The rule for skips: a check is watching unless it skipped a node that's still open.
 spec fn watchers<Node>(open: [Opening<Node>], seat_count: Int, row: Int) -> Seats {
   last = open.last() else return skips.everyone(seat_count, row)
@@ -43,7 +134,7 @@ spec fn are_stacked<Node>(
   }
 
   if row_count == 1 {
-    return are_stacked(above, seat_count, back_turns, back_starts)
+    return last.back.is_empty() and are_stacked(above, seat_count, back_turns, back_starts)
   }
 
   start = back_starts.last() else return false

@@ -61,6 +61,7 @@ proof fn innermost_is_stacked<Name: Key + Copy + Owned, Node, State: Owned, Resu
   caller: Caller<Name, Node, State, Result>,
 ) {
   require caller.is_nested(), caller.open.size > 0
+  claim if caller.skips.row_count() == 1 { caller.open[caller.open.size - 1].back.is_empty() }
   claim if caller.skips.row_count() > 1 {
     caller.back_starts.last() is some(start)
       and start <= caller.back_turns.size
@@ -103,4 +104,85 @@ proof fn leaving_nests<Name: Key + Copy + Owned, Node, State: Owned, Result: Own
     prove before.skips.watching(row) == above & ~skipped
     prove (above & ~skipped) | skipped == above
   }
+}
+
+// What a step of the loop over a row's seats does to each bit.
+proof fn lowest_bit(waiting: Seats, told: Seats, skipped: Seats) {
+  spec at = waiting.trailing_zeros()
+
+  require waiting != 0
+
+  claim has_bit(waiting, at) and every bit in 0..64 {
+    if bit < at { not has_bit(waiting, bit) }
+  }
+
+  claim every bit in 0..64 {
+    has_bit(waiting & (waiting - 1), bit) == (has_bit(waiting, bit) and bit != at)
+  }
+
+  claim every bit in 0..64 {
+    has_bit(skipped | (waiting & ~(waiting - 1)), bit) == (has_bit(skipped, bit) or bit == at)
+  }
+
+  claim every bit in 0..64 {
+    has_bit(told & ~waiting, bit) == (has_bit(told, bit) and not has_bit(waiting, bit))
+  }
+
+  claim every bit in 0..64 {
+    has_bit(told & ~(waiting & (waiting - 1)), bit)
+      == (has_bit(told, bit) and (bit == at or not has_bit(waiting, bit)))
+  }
+
+  claim if skipped & waiting == 0 { not has_bit(skipped, at) }
+}
+
+proof fn one_more_call<Name: Key + Copy + Owned, Node>(
+  seats: [Seat<Name>],
+  first: [Call<Name, Node>],
+  before: [Call<Name, Node>],
+  call: Call<Name, Node>,
+  so_far: Turn,
+  turn: Turn,
+) {
+  require adds_calls(seats, first, before, [(call.row, so_far)], call.event, call.node, call.depth)
+  require call.is_about(seats, call.event, call.node, call.depth), call.is_in(call.row, turn)
+  require every bit in 0..64 {
+    has_bit(turn.told, bit) == (has_bit(so_far.told, bit) or bit == call.bit)
+  }
+
+  require every bit in 0..64 {
+    if has_bit(so_far.told, bit) {
+      bit < call.bit and has_bit(turn.skipped, bit) == has_bit(so_far.skipped, bit)
+    }
+  }
+
+  claim adds_calls(
+    seats,
+    first,
+    before + [call],
+    [(call.row, turn)],
+    call.event,
+    call.node,
+    call.depth,
+  )
+}
+
+proof fn calls_join<Name: Key + Copy + Owned, Node>(
+  seats: [Seat<Name>],
+  first: [Call<Name, Node>],
+  middle: [Call<Name, Node>],
+  last: [Call<Name, Node>],
+  earlier: [(Size, Turn)],
+  later: [(Size, Turn)],
+  event: Event,
+  node: Node,
+  depth: Int,
+) {
+  require adds_calls(seats, first, middle, earlier, event, node, depth)
+  require adds_calls(seats, middle, last, later, event, node, depth)
+  require every a in earlier {
+    every b in later { a.0 < b.0 }
+  }
+
+  claim adds_calls(seats, first, last, earlier + later, event, node, depth)
 }
