@@ -42,13 +42,8 @@ pub inline fn Journal.close(edit self, now: Tick) {
 }
 
 pub fn Journal.stretch(edit self, stretch: Stretch) {
-  @given_at = stretched(@given_at, stretch)
-  @changed_at = stretched(@changed_at, stretch)
-}
-
-fn stretched(set: TickSet, stretch: Stretch) -> TickSet {
-  var cursor = stretch.cursor()
-  set.renumbered(tick => cursor.advance(tick))
+  @given_at = @given_at.stretched(stretch)
+  @changed_at = @changed_at.stretched(stretch)
 }
 
 // Of the first `count` changes, how many it took to open the result that's innermost after them.
