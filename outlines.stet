@@ -7,7 +7,14 @@ import ./ticks { Tick }
 pub data Place { enter: Tick, leave: Tick, depth: Int, kind: Int, is_cut: Bool }
 
 // Nodes in the order that they're entered. The few places that don't fit in a code are in `large`.
-pub type Outline<Node> { entries: List<Entry<Node>>, large: List<Place> }
+pub type Outline<Node> {
+  pub readonly entries: List<Entry<Node>>,
+  large: List<Place>,
+  // The place that each entry's code stands for.
+  pub readonly places: ProofOnly<List<Place>>,
+}
+  claim @places.size == @entries.size
+  claim every at, entry in @entries { stands_for(entry.code, @large, @places[at]) }
 
 pub type Entry<Node> { pub readonly node: read Node, code: Int }
 
@@ -23,38 +30,73 @@ const code_width = 63
 
 inline fn field(code: Int, low: Int, high: Int) -> Int { (code >> low) & ((1 << (high - low)) - 1) }
 
-pub fn Outline.new() -> Outline<Node> { Outline { entries: [], large: [] } }
+pub fn Outline.new() -> Outline<Node> {
+  claim result.places.is_empty()
+
+  Outline { entries: [], large: [], places: proof_only([]) }
+}
 
 pub inline fn Outline.size(self) -> Size { @entries.size }
 
 // Adds a node as it's entered, and returns its index. Its place is set when it has been left.
 pub inline fn Outline.add(edit self, take node: read Node) -> Size {
+  claim result == old @places.size
+    and @places.size == result + 1
+    and (old @places).is_prefix_of(@places)
+  claim identical(@entries[result].node, node) and keeps_nodes(old self, self)
+
   @entries.push(Entry { node, code: 0 })
+  @places = proof_only(@places + [Place { enter: 0, leave: 0, depth: 0, kind: 0, is_cut: false }])
   @entries.size - 1
 }
 
 pub inline fn Outline.set_place(edit self, index: Int, place: Place) {
+  claim 0 <= index < old @places.size and @places == (old @places).with_item_at(index, place)
+  claim keeps_nodes(old self, self)
+
+  if packed(place) is some(code) {
+    @entries[index].code = code
+  } else {
+    @entries[index].code = large_code(@large.size)
+    @large.push(place)
+  }
+
+  @places = proof_only(@places.with_item_at(index, place))
+}
+
+// A place's code, if its fields all fit.
+inline fn packed(place: Place) -> Int? {
+  claim if result is some(code) { not is_large(code) and holds(code, place) }
+
   length = place.leave - place.enter
   overflow = (place.kind >> (depth_shift - kind_shift))
     | (place.depth >> (length_shift - depth_shift))
     | (length >> (enter_shift - length_shift))
     | (place.enter >> (code_width - enter_shift))
-  if overflow != 0 {
-    @entries[index].code = large_flag | (@large.size << depth_shift)
-    @large.push(place)
-    return
-  }
-
-  @entries[index].code = Int(place.is_cut)
+  if overflow != 0 { return none }
+  proof no_bit_is_set(
+    place.kind >> (depth_shift - kind_shift),
+    place.depth >> (length_shift - depth_shift),
+    length >> (enter_shift - length_shift),
+    place.enter >> (code_width - enter_shift),
+  )
+  proof fields_read_back(place.is_cut, place.kind, place.depth, length, place.enter)
+  Int(place.is_cut)
     | (place.kind << kind_shift)
     | (place.depth << depth_shift)
     | (length << length_shift)
     | (place.enter << enter_shift)
 }
 
-pub fn Outline.entry(self, index: Int) -> edit Entry<Node> { @entries[index] }
+inline fn large_code(index: Size) -> Int {
+  claim is_large(result) and result >> depth_shift == index
+
+  large_flag | (index << depth_shift)
+}
 
 pub inline fn Outline.place(self, index: Int) -> Place {
+  claim @places.get(index) == result
+
   code = @entries[index].code
   if code & large_flag != 0 { return @large[code >> depth_shift] }
   enter = field(code, enter_shift, code_width)
@@ -70,8 +112,24 @@ pub inline fn Outline.place(self, index: Int) -> Place {
 // A bit for each of up to 64 nodes from `start`, which is set at least for those that are cut or of
 // a wanted kind. It takes no branch on a node, since the processor couldn't predict one.
 pub inline fn Outline.sift(self, start: Int, is_wanted: fn(Int) -> Bool) -> u64 {
+  claim every bit in 0..64 {
+    if @places.get(start + bit) is some(place) {
+      if place.is_cut or is_wanted(place.kind) { has_bit(result, bit) }
+    } else {
+      not has_bit(result, bit)
+    }
+  }
+
   var bits: u64 = 0
-  for entry in reverse @entries[start..min(start + 64, @entries.size)] {
+  for at, entry in reverse @entries[start..min(start + 64, @entries.size)] {
+    invariant every bit in 0..64 {
+      if at + bit < 64 and @places.get(start + at + bit) is some(place) {
+        if place.is_cut or is_wanted(place.kind) { has_bit(bits, bit) }
+      } else {
+        not has_bit(bits, bit)
+      }
+    }
+
     is_flagged = entry.code & (cut_flag | large_flag) != 0
     bits = (bits <<% 1) | u64(is_flagged | is_wanted(field(entry.code, kind_shift, depth_shift)))
   }
@@ -102,4 +160,57 @@ pub fn Outline.merged(take self, take found: Outline<Node>, stretch: Stretch) ->
   }
 
   all
+}
+
+// The claims above are written in terms of these definitions, which are never compiled.
+
+pub spec fn keeps_nodes<Node>(before: Outline<Node>, after: Outline<Node>) -> Bool {
+  before.entries.size <= after.entries.size
+    and every at, entry in before.entries { identical(after.entries[at].node, entry.node) }
+}
+
+spec fn stands_for(code: Int, large: [Place], place: Place) -> Bool {
+  if is_large(code) { large.get(code >> depth_shift) == place } else { holds(code, place) }
+}
+
+spec fn is_large(code: Int) -> Bool { code & large_flag != 0 }
+
+spec fn holds(code: Int, place: Place) -> Bool {
+  opaque
+  place.is_cut == (code & cut_flag != 0)
+    and place.kind == bits_of(code, kind_shift, depth_shift)
+    and place.depth == bits_of(code, depth_shift, length_shift)
+    and place.leave - place.enter == bits_of(code, length_shift, enter_shift)
+    and place.enter == bits_of(code, enter_shift, code_width)
+}
+
+spec fn bits_of(code: Int, low: Int, high: Int) -> Int {
+  require 0 <= low <= high
+
+  (code >> low) & ((1 << (high - low)) - 1)
+}
+
+proof fn no_bit_is_set(a: Int, b: Int, c: Int, d: Int) {
+  require every n in [a, b, c, d] { Int.min_value() <= n <= Int.max_value() }
+  require a | b | c | d == 0
+  claim a == 0 and b == 0 and c == 0 and d == 0 by bits
+}
+
+proof fn fields_read_back(is_cut: Bool, kind: Int, depth: Int, length: Int, enter: Int) {
+  spec code = Int(is_cut)
+    | (kind << kind_shift)
+    | (depth << depth_shift)
+    | (length << length_shift)
+    | (enter << enter_shift)
+
+  require 0 <= kind < 1 << (depth_shift - kind_shift),
+    0 <= depth < 1 << (length_shift - depth_shift)
+  require 0 <= length < 1 << (enter_shift - length_shift),
+    0 <= enter < 1 << (code_width - enter_shift)
+
+  claim code & large_flag == 0 and (code & cut_flag != 0) == is_cut by bits
+  claim bits_of(code, kind_shift, depth_shift) == kind by bits
+  claim bits_of(code, depth_shift, length_shift) == depth by bits
+  claim bits_of(code, length_shift, enter_shift) == length by bits
+  claim bits_of(code, enter_shift, code_width) == enter by bits
 }

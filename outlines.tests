@@ -1,5 +1,5 @@
 fn places_in(outline: Outline<Int>) -> List<(Int, Place)> {
-  List.filled_by(outline.size(), index => (outline.entry(index).node, outline.place(index)))
+  List.filled_by(outline.size(), index => (outline.entries[index].node, outline.place(index)))
 }
 
 fn outline_of(places: [(Int, Place)]) -> Outline<Int> {

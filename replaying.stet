@@ -47,7 +47,7 @@ simd fn Plan.replay<Name, Kind, State, Node, Result: Owned, E>(
 
       entry = start + waiting.trailing_zeros()
       waiting &= waiting - 1
-      node = outline.entry(entry).node
+      node = outline.entries[entry].node
       place = outline.place(entry)
       caller.leave_through(place.enter - 1, outline, edit path, stretch.total, dispatch)
 
@@ -117,7 +117,7 @@ inline fn Caller.leave_through<Name, Node, State, Result, E>(
     @findings.span = Span { enter: stop.entered, leave: place.leave + shift }
     @findings.earlier_span = Span { enter: place.enter, leave: place.leave }
     @ascend(stop.turn)
-    @leave(stop.turn, outline.entry(stop.entry).node, place.depth, dispatch)
+    @leave(stop.turn, outline.entries[stop.entry].node, place.depth, dispatch)
     path.truncate(path.size - 1)
   }
 }
@@ -126,11 +126,11 @@ inline fn Caller.leave_through<Name, Node, State, Result, E>(
 spec fn are_open<Node>(path: [Stop], outline: Outline<Node>, open: [Opening<Node>]) -> Bool {
   open.size == path.size and every at, stop in path {
     0 <= stop.entry < outline.size()
-      and stop.leave == outline.place(stop.entry).leave
+      and stop.leave == outline.places[stop.entry].leave
       and is_opening(
         open[at],
-        outline.entry(stop.entry).node,
-        outline.place(stop.entry).depth,
+        outline.entries[stop.entry].node,
+        outline.places[stop.entry].depth,
         stop.turn,
       )
   }
