@@ -141,9 +141,44 @@ pub inline fn Outline.sift(self, start: Int, is_wanted: fn(Int) -> Bool) -> u64 
 pub fn Outline.merged(take self, take found: Outline<Node>, stretch: Stretch) -> Outline<Node> {
   from self, found
 
+  // It has each node of both, in order, and nothing else.
+  spec fits = fits_below(old found.places, old @places, stretch)
+
+  claim if fits {
+    result.places.size == @places.size + found.places.size and are_in_order(result.places)
+  }
+
+  claim if fits {
+    every at, place in @places { result.has_moved(@entries[at].node, place, stretch) }
+  }
+
+  claim if fits {
+    every at, place in found.places { result.has(found.entries[at].node, place) }
+  }
+
   var all = Outline<Node>.new(), next = 0, cursor = stretch.cursor()
   all.entries.reserve_exact(@size() + found.size())
   for index in 0..@size() {
+    invariant all.places.size == index + next
+      and 0 <= next <= found.places.size
+      and cursor.stretch == stretch
+    invariant if fits {
+      are_in_order(all.places)
+        and all.has_first(self, index, stretch)
+        and all.has_found(found, next)
+    }
+
+    invariant if fits and @places.get(index) is some(coming) {
+      cursor.at <= coming.enter
+        and every place in all.places { place.enter < stretch.moved(coming.enter) }
+    }
+
+    invariant if fits {
+      every later in next..found.places.size {
+        is_below_any(found.places[later], @places, index, stretch)
+      }
+    }
+
     before = @place(index)
     place = Place {
       ..before,
@@ -152,9 +187,34 @@ pub fn Outline.merged(take self, take found: Outline<Node>, stretch: Stretch) ->
       is_cut: before.is_cut and not cursor.is_at_insertion(before.enter),
     }
 
-    all.set_place(all.add(@entries[index].node), place)
+    prove if fits { is_moved(before, stretch, place) }
+    proof if fits { later_nodes_stay_later(@places, index, stretch) }
+    all.append(@entries[index].node, place)
     while before.is_cut and next < found.size() and found.place(next).enter < place.leave {
-      all.set_place(all.add(found.entries[next].node), found.place(next))
+      invariant all.places.size == index + 1 + next and 0 <= next <= found.places.size
+      invariant if fits {
+        are_in_order(all.places)
+          and all.has_first(self, index + 1, stretch)
+          and all.has_found(found, next)
+      }
+
+      invariant if fits {
+        every done in all.places {
+          done.enter <= place.enter or (before.is_cut and done.enter < place.leave)
+        }
+      }
+
+      invariant if fits and found.places.get(next) is some(coming) {
+        every done in all.places { done.enter < coming.enter }
+      }
+
+      invariant if fits {
+        every later in next..found.places.size {
+          is_below_any(found.places[later], @places, index, stretch)
+        }
+      }
+
+      all.append(found.entries[next].node, found.place(next))
       next += 1
     }
   }
@@ -162,11 +222,73 @@ pub fn Outline.merged(take self, take found: Outline<Node>, stretch: Stretch) ->
   all
 }
 
+inline fn Outline.append(edit self, take node: read Node, place: Place) {
+  claim @places == old @places + [place] and @has(node, place)
+  claim keeps_nodes(old self, self)
+
+  @set_place(@add(node), place)
+}
+
 // The claims above are written in terms of these definitions, which are never compiled.
 
 pub spec fn keeps_nodes<Node>(before: Outline<Node>, after: Outline<Node>) -> Bool {
   before.entries.size <= after.entries.size
     and every at, entry in before.entries { identical(after.entries[at].node, entry.node) }
+}
+
+spec fn Outline.has(self, node: Node, place: Place) -> Bool {
+  any at in 0..@places.size { @places[at] == place and identical(@entries[at].node, node) }
+}
+
+spec fn Outline.has_first(self, other: Outline<Node>, count: Int, stretch: Stretch) -> Bool {
+  every at, place in other.places {
+    if at < count { @has_moved(other.entries[at].node, place, stretch) }
+  }
+}
+
+spec fn Outline.has_found(self, found: Outline<Node>, count: Int) -> Bool {
+  every at, place in found.places {
+    if at < count { @has(found.entries[at].node, place) }
+  }
+}
+
+// A node's place after a pass has read below some cut ones. It stays cut unless it was one of them.
+spec fn is_moved(before: Place, stretch: Stretch, after: Place) -> Bool {
+  after.enter == stretch.moved(before.enter)
+    and after.leave == stretch.moved(before.leave)
+    and after.depth == before.depth
+    and after.kind == before.kind
+    and after.is_cut == (before.is_cut and not stretch.inserts_after(before.enter))
+}
+
+spec fn Outline.has_moved(self, node: Node, place: Place, stretch: Stretch) -> Bool {
+  any at in 0..@places.size {
+    is_moved(place, stretch, @places[at]) and identical(@entries[at].node, node)
+  }
+}
+
+spec fn are_in_order(places: [Place]) -> Bool {
+  every later, place in places {
+    every earlier in 0..later { places[earlier].enter < place.enter }
+  }
+}
+
+// What the walk is meant to give `merged`: two outlines in order, with each node that was found
+// below a cut one, which had no events inside it.
+spec fn fits_below(found: [Place], places: [Place], stretch: Stretch) -> Bool {
+  are_in_order(places)
+    and are_in_order(found)
+    and (every place in places {
+      place.enter < place.leave and (not place.is_cut or place.leave == place.enter + 1)
+    })
+    and every place in found { is_below_any(place, places, 0, stretch) }
+}
+
+// It's below one of the cut nodes from this index on.
+spec fn is_below_any(place: Place, places: [Place], start: Int, stretch: Stretch) -> Bool {
+  any at, cut in places {
+    at >= start and cut.is_cut and stretch.moved(cut.enter) < place.enter < stretch.moved(cut.leave)
+  }
 }
 
 spec fn stands_for(code: Int, large: [Place], place: Place) -> Bool {
@@ -188,6 +310,18 @@ spec fn bits_of(code: Int, low: Int, high: Int) -> Int {
   require 0 <= low <= high
 
   (code >> low) & ((1 << (high - low)) - 1)
+}
+
+proof fn later_nodes_stay_later(places: [Place], index: Int, stretch: Stretch) {
+  require are_in_order(places), 0 <= index < places.size
+  claim every later in index + 1..places.size {
+    stretch.moved(places[index].enter)
+      < stretch.moved(places[index].enter + 1)
+      <= stretch.moved(places[later].enter)
+  } by {
+    stretches.order_is_kept(stretch, places[index].enter, places[index].enter + 1)
+    stretches.order_is_kept(stretch, places[index].enter + 1, places[later].enter)
+  }
 }
 
 proof fn no_bit_is_set(a: Int, b: Int, c: Int, d: Int) {
