@@ -86,8 +86,11 @@ pub fn Visit.final_state(self, name: Name) -> read State fails Undeclared<Name> 
   from self
   claim succeeds == @may_read(name, :final_state)
 
-  // Whenever the read is allowed, the state is there.
+  // Whenever the read is allowed, the state is there, in the prerequisite's own slot.
   claim never panics
+  claim if succeeds {
+    @findings.final_states[@sources[name].slot] is some(state) and identical(result, state)
+  }
 
   source = @source(name, :final_state)
   @findings.final_states[source.slot] else panic("a check that's waited for is in an earlier pass")

@@ -78,15 +78,39 @@ fn Plan.end_pass<Name, Kind, State, Node, Result: Owned>(
   claim @has_final_states(pass + 1, caller.findings.final_states)
   claim is_same_path(old caller, caller)
 
+  // Each slot gets the state of its own check, and no other slot changes.
+  claim have_moved(
+    old caller.states,
+    @passes[pass].awaited,
+    @needed,
+    old caller.findings.final_states,
+    caller.findings.final_states,
+  )
+
+  // Results that a later pass needs are kept.
+  claim caller.findings.journals.size == old caller.findings.journals.size
+  claim every slot, journal in old caller.findings.journals {
+    @passes[pass].expiring.has(slot) or identical(caller.findings.journals[slot], journal)
+  }
+
   roster = @passes[pass]
 
   // A state can't be read in the map while another is edited, so it's moved out until the end.
   for at, slot in roster.awaited {
-    invariant caller.findings.final_states.size == @needed.size
-    invariant every other, state in old caller.findings.final_states {
-      if state is not none or roster.awaited[..at].has(other) {
-        caller.findings.final_states[other] is not none
-      }
+    invariant have_moved(
+      old caller.states,
+      roster.awaited[..at],
+      @needed,
+      old caller.findings.final_states,
+      caller.findings.final_states,
+    )
+    invariant caller.states.size == old caller.states.size
+    invariant every later in roster.awaited[at..] {
+      @needed[later] >= caller.states.size
+        or identical(
+          caller.states.value_at(@needed[later]),
+          (old caller.states).value_at(@needed[later]),
+        )
     }
 
     number = @needed[slot]
@@ -103,6 +127,24 @@ spec fn Plan.has_final_states(self, pass: Int, final_states: [State?]) -> Bool {
   final_states.size == @needed.size and every slot, number in @needed {
     if @pass_of.get(number) is some(own) and own < pass and is_waited_for(@needs, number) {
       final_states[slot] is not none
+    }
+  }
+}
+
+spec fn have_moved<Name: Key, State>(
+  states: Map<Name, State>,
+  slots: [Size],
+  needed: [Size],
+  before: [State?],
+  after: [State?],
+) -> Bool {
+  after.size == before.size and needed.size == before.size and every slot, number in needed {
+    if slots.has(slot) {
+      number < states.size
+        and after[slot] is some(state)
+        and identical(state, states.value_at(number))
+    } else {
+      identical(after[slot], before[slot])
     }
   }
 }
