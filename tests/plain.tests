@@ -11,8 +11,16 @@ data Node { kind: Int, parent: Int?, children: List<Int> = [] }
 type RandomCheck = Check<Int, Int, Int>
 
 // `trunk` nodes begin the tree in a single line. A check skips one time in `skip_odds`, and has a
-// need for the whole tree one time in `wait_odds`.
-data Shape { nodes: Int, trunk: Int = 1, checks: Int, kinds: Int, skip_odds: Int, wait_odds: Int }
+// need for the whole tree one time in `wait_odds`. The `skippers` always skip node 1 as well.
+data Shape {
+  nodes: Int,
+  trunk: Int = 1,
+  checks: Int,
+  kinds: Int,
+  skip_odds: Int,
+  wait_odds: Int,
+  skippers: List<Int> = [],
+}
 
 // One call of a function that the run was given. `digest` is the check's state after the call.
 type Call = kind_of(Int) | child_at(Int, Int) | dispatch(Told)
@@ -61,8 +69,10 @@ fn mix_all(edit digest: Int, numbers: [Int]) {
   for number in numbers { mix(edit digest, number) }
 }
 
-fn reply_for(digest: Int, shape: Shape) -> Reply<Int> {
-  match (digest % shape.skip_odds == 0, digest / 1000 % 3 > 0) {
+fn reply_for(told: Told, shape: Shape) -> Reply<Int> {
+  digest = told.digest
+  skips = digest % shape.skip_odds == 0 or (told.node == 1 and shape.skippers.has(told.check))
+  match (skips, digest / 1000 % 3 > 0) {
     (true, true) => :give_and_skip(digest)
     (true, false) => :skip
     (false, true) => :give(digest)
@@ -130,7 +140,7 @@ fn logged_run(checks: [RandomCheck], tree: [Node], shape: Shape, last: Told?) ->
       told = Told { check: visit.check, node: visit.node, is_leaving, digest }
       CallLog.add(:dispatch(told))
       if told == last { fail Halt { at: told } }
-      reply_for(digest, shape)
+      reply_for(told, shape)
     },
   )
 
@@ -188,8 +198,9 @@ fn Model.tell(edit self, check: Int, node: Int, is_leaving: Bool) -> Bool {
   }
 
   @trace.states[check] = digest
-  @trace.calls.push(:dispatch(Told { check, node, is_leaving, digest }))
-  reply = reply_for(digest, @shape)
+  told = Told { check, node, is_leaving, digest }
+  @trace.calls.push(:dispatch(told))
+  reply = reply_for(told, @shape)
   if reply is :give(result) | :give_and_skip(result) {
     edit given = @given[check]
     if is_leaving { given[node].leaving = result } else { given[node].entering = result }
@@ -327,4 +338,54 @@ test "dispatch can fail on entering or leaving, in any pass, branch or row of ch
 
   // That's every site, since the first pass has only new nodes.
   expect sites.size == 12
+}
+
+// Whether the runs agree on a root with two children, of which the first, node 1, has `size`
+// leaves. Only the skippers skip anything.
+fn agree_around_branch(checks: [RandomCheck], size: Int, take skippers: List<Int>) -> Bool {
+  var tree: List<Node> = [Node { kind: 0, parent: none }]
+  for parent in [0, 0].list() + List.filled(size, 1) {
+    tree[parent].children.push(tree.size)
+    tree.push(Node { kind: 0, parent })
+  }
+
+  shape = Shape {
+    nodes: tree.size,
+    checks: checks.size,
+    kinds: 1,
+    skip_odds: 1 << 40,
+    wait_odds: 1,
+    skippers,
+  }
+
+  real_run(checks, tree, shape) == plain_run(checks, tree, shape)
+}
+
+fn seeing_all(name: Int, take needs: List<Need<Int>>) -> RandomCheck {
+  Check { name, kinds: :all_kinds, needs, start: name }
+}
+
+// A later pass goes through its notes 64 at a time, and passes over those in a skipped branch.
+test "a skip in a later pass hides nothing after its branch, whatever the branch's size" {
+  checks = [seeing_all(0, []), seeing_all(1, [:whole_tree(0)])]
+  expect agree_around_branch(checks, each(0..200), [1])
+}
+
+test "any one check in a later pass has a branch read that all the others skip" {
+  checks =
+    List.filled_by(131, name => seeing_all(name, if name == 0 { [] } else { [:whole_tree(0)] }))
+  watcher = each(1, 64, 65, 128, 129, 130)
+  skippers = checks.map(check => check.name).filter(name => name != watcher)
+  expect agree_around_branch(checks, 2, skippers)
+}
+
+test "a later pass can be the first to read a branch of thousands of nodes" {
+  checks = [
+    seeing_all(0, []),
+    seeing_all(1, [:whole_tree(0)]),
+    seeing_all(2, [:descendants(1), :ancestors(1)]),
+    seeing_all(3, [:whole_tree(0), :whole_tree(2)]),
+  ]
+
+  expect agree_around_branch(checks, 5000, [0])
 }
