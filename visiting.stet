@@ -100,6 +100,9 @@ pub fn Visit.final_state(self, name: Name) -> read State fails Undeclared<Name> 
 inline fn Visit.source(self, name: Name, reading: Reading) -> Source fails Undeclared<Name> {
   claim succeeds == @may_read(name, reading)
   claim if succeeds { @sources.get(name) == result }
+  claim if fails Undeclared(refusal) {
+    refusal.check == @check and refusal.other == name and refusal.reading == reading
+  }
 
   is_first = @sources.size > 0 and @sources.key_at(0) == name
   position = if is_first { 0 } else { @sources.position(name) else @refuse(name, reading) }
