@@ -318,7 +318,8 @@ inline fn Caller.call<Name, Node, State, Result, E>(
   while waiting != 0 {
     invariant waiting & ~told == 0 and turn.told == told and turn.skipped & ~told == 0
     invariant visit.event == event and identical(visit.node, node) and visit.depth == depth
-    invariant turn.skipped & waiting == 0
+    invariant identical(visit.findings.final_states, @findings.final_states)
+    invariant is_same_pass(old self, self) and turn.skipped & waiting == 0
     invariant every bit in 0..64 {
       has_bit(waiting, bit) == (has_bit(told, bit) and bit >= waiting.trailing_zeros())
     }
@@ -336,6 +337,10 @@ inline fn Caller.call<Name, Node, State, Result, E>(
     spec so_far = Turn { told: told & ~waiting, skipped: turn.skipped }
     proof lowest_bit(waiting, told, turn.skipped)
     seat = seats[waiting.trailing_zeros()]
+
+    // The caller's claim says that this seat's waits are over, and the visit's claim needs that.
+    prove identical(seat, @roster.seats[row * row_size + at])
+    prove have_finished(seat.sources, @findings.final_states)
     visit.check = seat.name
     visit.sources = seat.sources
     reply = dispatch(visit, edit @states.value_at(seat.number))
