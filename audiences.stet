@@ -86,7 +86,6 @@ pub fn Audiences.finish(edit self, kind_count: Size) {
   size = min(kind_count, 64 * (@by_kind.size + 1))
   @front_table = List.filled(size, front_of(@for_other_kinds))
   for kind, groups in @by_kind {
-    invariant @front_table.size == size
     invariant every other, seats in @front_table {
       seats == seats_in(
         if _rest.has(other) { @for_other_kinds } else { @by_kind.get(other) else @for_other_kinds },

@@ -169,8 +169,6 @@ simd fn Caller.enter_back_rows<Name, Node, State, Result, E>(
   for at, group in groups {
     spec next_row = if at < groups.size { Int(groups[at].row) } else { @skips.row_count() }
 
-    invariant is_same_pass(old self, self) and identical(@open, old @open)
-    invariant @back_starts == old @back_starts + [start]
     invariant (old @back_turns).is_prefix_of(@back_turns)
       and are_back_turns(@back_turns[start..], next_row)
     invariant @skips.row_count() == (old @skips).row_count()
@@ -183,8 +181,6 @@ simd fn Caller.enter_back_rows<Name, Node, State, Result, E>(
         @skips.watching(row),
       )
     }
-
-    invariant @has_called(old @calls, @back_turns[start..], :enter, node, depth)
 
     if group.seats & @skips.watching(group.row) == 0 { continue }
     spec before = @calls
@@ -228,11 +224,7 @@ simd fn Caller.leave_back_rows<Name, Node, State, Result, E>(
 
   start = @back_starts.pop() else panic("only a node that was entered is left")
   for at in start..@back_turns.size {
-    invariant is_same_pass(old self, self) and identical(@open, old @open)
-    invariant @back_starts == (old @back_starts)[..old @back_starts.size - 1]
-      and @back_turns == old @back_turns
     invariant have_resumed(old @skips, turns[..at - start], @skips)
-    invariant @has_called(old @calls, turns[..at - start], :leave, node, depth)
 
     (row, turn) = @back_turns[at]
     spec before = @calls
@@ -339,8 +331,10 @@ inline fn Caller.call<Name, Node, State, Result, E>(
     seat = seats[waiting.trailing_zeros()]
 
     // The caller's claim says that this seat's waits are over, and the visit's claim needs that.
-    prove identical(seat, @roster.seats[row * row_size + at])
-    prove have_finished(seat.sources, @findings.final_states)
+    prove have_finished(seat.sources, @findings.final_states) by {
+      prove identical(seat, @roster.seats[row * row_size + at])
+    }
+
     visit.check = seat.name
     visit.sources = seat.sources
     reply = dispatch(visit, edit @states.value_at(seat.number))

@@ -43,7 +43,6 @@ fn Plan.describe(self, at: Size) -> Pass<Name> {
 
   seats = @passes[at].seats
   reasons = seats.flat_map(seat => @reasons_for(seat.name, seat.number))
-  prove every seat in seats { @pass_of[seat.number] == at }
   prove every seat in seats {
     if at > 0 {
       any reason in reasons { reason.check == seat.name }

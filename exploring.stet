@@ -80,10 +80,6 @@ simd fn Plan.explore<Name, Kind, State, Node, Result: Owned, E>(
 
     // Goes up until there's a next child.
     loop {
-      invariant caller.is_nested() and is_same_pass(old caller, caller)
-      invariant is_below(above, explorer.path, top_depth, caller.open)
-        and depth == top_depth + explorer.path.size
-
       edit parent = explorer.path.last() else return now
       if child_at(parent.node, parent.next_child) is some(child) {
         parent.next_child += 1

@@ -217,7 +217,5 @@ proof fn count_is_kept(before: [Tick], stretch: Stretch, after: [Tick], tick: In
     ticks.is_stretched(before, stretch, after)
   claim count_below(after, stretch.moved(tick)) == count_below(before, tick)
 
-  prove every at, other in before { (after[at] < stretch.moved(tick)) == (other < tick) } by {
-    stretches.order_is_kept(stretch, min(other, tick), max(other, tick))
-  }
+  prove every at, other in before { (after[at] < stretch.moved(tick)) == (other < tick) }
 }

@@ -80,7 +80,6 @@ inline fn packed(place: Place) -> Int? {
     length >> (enter_shift - length_shift),
     place.enter >> (code_width - enter_shift),
   )
-  proof fields_read_back(place.is_cut, place.kind, place.depth, length, place.enter)
   Int(place.is_cut)
     | (place.kind << kind_shift)
     | (place.depth << depth_shift)
@@ -187,31 +186,17 @@ pub fn Outline.merged(take self, take found: Outline<Node>, stretch: Stretch) ->
       is_cut: before.is_cut and not cursor.is_at_insertion(before.enter),
     }
 
-    prove if fits { is_moved(before, stretch, place) }
     proof if fits { later_nodes_stay_later(@places, index, stretch) }
     all.append(@entries[index].node, place)
     while before.is_cut and next < found.size() and found.place(next).enter < place.leave {
-      invariant all.places.size == index + 1 + next and 0 <= next <= found.places.size
       invariant if fits {
         are_in_order(all.places)
           and all.has_first(self, index + 1, stretch)
           and all.has_found(found, next)
       }
 
-      invariant if fits {
-        every done in all.places {
-          done.enter <= place.enter or (before.is_cut and done.enter < place.leave)
-        }
-      }
-
       invariant if fits and found.places.get(next) is some(coming) {
         every done in all.places { done.enter < coming.enter }
-      }
-
-      invariant if fits {
-        every later in next..found.places.size {
-          is_below_any(found.places[later], @places, index, stretch)
-        }
       }
 
       all.append(found.entries[next].node, found.place(next))
@@ -318,9 +303,6 @@ proof fn later_nodes_stay_later(places: [Place], index: Int, stretch: Stretch) {
     stretch.moved(places[index].enter)
       < stretch.moved(places[index].enter + 1)
       <= stretch.moved(places[later].enter)
-  } by {
-    stretches.order_is_kept(stretch, places[index].enter, places[index].enter + 1)
-    stretches.order_is_kept(stretch, places[index].enter + 1, places[later].enter)
   }
 }
 
@@ -328,23 +310,4 @@ proof fn no_bit_is_set(a: Int, b: Int, c: Int, d: Int) {
   require every n in [a, b, c, d] { Int.min_value() <= n <= Int.max_value() }
   require a | b | c | d == 0
   claim a == 0 and b == 0 and c == 0 and d == 0 by bits
-}
-
-proof fn fields_read_back(is_cut: Bool, kind: Int, depth: Int, length: Int, enter: Int) {
-  spec code = Int(is_cut)
-    | (kind << kind_shift)
-    | (depth << depth_shift)
-    | (length << length_shift)
-    | (enter << enter_shift)
-
-  require 0 <= kind < 1 << (depth_shift - kind_shift),
-    0 <= depth < 1 << (length_shift - depth_shift)
-  require 0 <= length < 1 << (enter_shift - length_shift),
-    0 <= enter < 1 << (code_width - enter_shift)
-
-  claim code & large_flag == 0 and (code & cut_flag != 0) == is_cut by bits
-  claim bits_of(code, kind_shift, depth_shift) == kind by bits
-  claim bits_of(code, depth_shift, length_shift) == depth by bits
-  claim bits_of(code, length_shift, enter_shift) == length by bits
-  claim bits_of(code, enter_shift, code_width) == enter by bits
 }

@@ -102,7 +102,6 @@ pub fn Plan.new(take checks: List<Check<Name, Kind, State>>) -> Plan<Name, Kind,
   var needs = List<List<Dependency>>()
   for number, check in checks {
     invariant needs.size == number
-    invariant every done in 0..number { is_numbered(declared[done], needs[done], starts) }
 
     needs.push(dependencies(check.name, check.needs, starts))
   }
@@ -121,10 +120,6 @@ pub fn Plan.new(take checks: List<Check<Name, Kind, State>>) -> Plan<Name, Kind,
       identical(roster.seats, seated[done])
         and roster.awaited == awaited[done]
         and roster.expiring == expiring[done]
-    }
-
-    invariant every roster in passes {
-      tells_rightly(roster.audiences, roster.seats, checks, kinds)
     }
 
     audiences = audiences_of(seats, checks, kinds)
@@ -165,9 +160,7 @@ fn dependencies<Name: Key + Copy + Owned, State>(
   }
 
   var found = List<Dependency>()
-  for at, need in needs {
-    invariant is_numbered(needs[..at], found, starts)
-
+  for need in needs {
     name = need.prerequisite()
     prerequisite = starts.position(name) else fail :missing(check, name)
     found.push(Dependency { prerequisite, waits: need is :whole_tree(_) })
@@ -176,7 +169,7 @@ fn dependencies<Name: Key + Copy + Owned, State>(
   found
 }
 
-// Schedules the checks, and says of a circle what their names are.
+// Schedules the checks, and names those in a circle. Only the proof reads `_starts`.
 fn schedule_by_name<Name: Key + Copy + Owned, Kind, State>(
   checks: [Check<Name, Kind, State>],
   needs: [List<Dependency>],
@@ -208,7 +201,6 @@ fn schedule_by_name<Name: Key + Copy + Owned, Kind, State>(
       need_has_names(checks, needs, _starts, circle.checks[at - 1], circle.checks[at])
     }
 
-    proof need_has_names(checks, needs, _starts, circle.checks[names.size - 1], circle.checks[0])
     fail :circular(names)
   }
 }
@@ -235,7 +227,8 @@ fn demands_of(needs: [List<Dependency>], pass_of: [Size]) -> Map<Size, Demand> {
   demands
 }
 
-// For each pass, the slots that are awaited from it, and those that expire with it.
+// For each pass, the slots that are awaited from it, and those that expire with it. Only the proof
+// reads `_needs`.
 fn slots_by_pass(
   _needs: [List<Dependency>],
   pass_of: [Size],
@@ -252,7 +245,6 @@ fn slots_by_pass(
 
   var awaited = List.filled(pass_count, List<Size>()), expiring = copy awaited
   for slot in 0..demands.size {
-    invariant awaited.size == pass_count and expiring.size == pass_count
     invariant every pass, slots in awaited {
       slots.all_distinct(it => it) and every other: Size {
         slots.has(other)
@@ -260,10 +252,6 @@ fn slots_by_pass(
             and demands.value_at(other).is_awaited
             and pass_of.get(needed[other]) == pass)
       }
-    }
-
-    invariant every pass, slots in expiring {
-      every other in slots { other < slot and demands.value_at(other).last_pass == pass }
     }
 
     demand = demands.value_at(slot)
@@ -305,15 +293,11 @@ fn seats_by_pass<Name: Key + Copy + Owned, State>(
     }
 
     invariant every pass, seats in passes { is_seating(seats, pass, needs, pass_of) }
-    invariant every seats in passes {
-      every seat in seats { is_wired(seat, declared, starts, pass_of, demands.keys()) }
-    }
 
     pass = found.pass_of[number]
     prove pass <= passes.size
     sources = sources_of(declared[number], needs[number], starts, pass, found.pass_of, demands)
     seat = Seat { name: starts.key_at(number), number, slot: slot_of(number, demands), sources }
-    prove is_wired(seat, declared, starts, pass_of, demands.keys())
     passes.grow_to(pass + 1, [])
     passes[pass].push(seat)
   }
@@ -359,9 +343,7 @@ fn kinds_of<Name, Kind: Key + Copy + Owned, State>(
   claim has_named_kinds(checks, result)
 
   var kinds = Map<Kind, ()>()
-  for number, check in checks {
-    invariant has_named_kinds(checks[..number], kinds)
-
+  for check in checks {
     :only(named) = check.kinds else continue
     for kind in named { _ = kinds.position_or_insert(kind, ()) }
   }
@@ -423,12 +405,10 @@ fn last_passes<Name, Kind: Key + Copy + Owned, State>(
   var last_pass_of = List.filled(kinds.size + 1, last_for_all)
   for number, check in checks {
     invariant every last in last_pass_of { last >= last_for_all }
-    invariant notes_enough(last_pass_of, checks[..number], pass_of[..number], kinds)
 
     :only(named) = check.kinds else continue
     spec before = last_pass_of
     for at, kind in named {
-      invariant last_pass_of.size == before.size
       invariant every other, last in last_pass_of { last >= before[other] }
       invariant every done in named[..at] {
         last_pass_of[number_of(done, kinds)] >= pass_of[number]

@@ -31,8 +31,8 @@ simd fn Plan.replay<Name, Kind, State, Node, Result: Owned, E>(
   var path = List<Stop>(), stretch = Stretch.new()
   path.reserve(usual_depth)
   for start in 0..outline.size() by 64 {
-    invariant caller.is_nested() and is_same_pass(old caller, caller) and explorer.path.is_empty()
-    invariant are_open(path, outline, caller.open)
+    // The path has just the open nodes, each with the turn that will end its skips.
+    invariant caller.is_nested() and are_open(path, outline, caller.open)
 
     // These entries can all be passed over if they're in a branch that everyone is skipping.
     if not caller.skips.is_anyone_watching() {
@@ -42,9 +42,6 @@ simd fn Plan.replay<Name, Kind, State, Node, Result: Owned, E>(
 
     var waiting = outline.sift(start, kind => has_back_rows | (audiences.front(kind) != 0))
     while waiting != 0 {
-      invariant caller.is_nested() and is_same_pass(old caller, caller) and explorer.path.is_empty()
-      invariant are_open(path, outline, caller.open)
-
       entry = start + waiting.trailing_zeros()
       waiting &= waiting - 1
       node = outline.entries[entry].node
@@ -66,11 +63,6 @@ simd fn Plan.replay<Name, Kind, State, Node, Result: Owned, E>(
         caller.findings.earlier_span = Span { enter: place.leave, leave: place.leave }
         var now = entered + 1, at = 0
         while child_at(node, at) is some(child) {
-          invariant caller.is_nested()
-            and is_same_pass(old caller, caller)
-            and explorer.path.is_empty()
-          invariant are_open(path, outline, caller.open)
-
           now = @explore(
             edit caller,
             edit explorer,
@@ -110,8 +102,6 @@ inline fn Caller.leave_through<Name, Node, State, Result, E>(
 
   while path.last() is some(stop) and stop.leave <= tick {
     invariant @is_nested() and are_open(path, outline, @open) and is_same_pass(old self, self)
-    invariant path.is_prefix_of(old path)
-      and every left in (old path)[path.size..] { left.leave <= tick }
 
     place = outline.place(stop.entry)
     @findings.span = Span { enter: stop.entered, leave: place.leave + shift }

@@ -67,7 +67,6 @@ fn dependency_order(needs: [List<Dependency>]) -> List<Size> fails Circle {
   var met = List<Size>.filled(needs.size, 0)
   for root in 0..needs.size {
     invariant path.is_empty() and is_searching(needs, marks, met, order, path)
-    invariant every check in 0..root { marks[check] is :ordered }
 
     if marks[root] is :ordered { continue }
     marks[root] = :on_path
@@ -120,7 +119,6 @@ fn earliest_passes(needs: [List<Dependency>], order: [Size]) -> List<Size> {
     invariant is_earliest(needs, pass_of)
 
     pass = first_pass_that_meets(needs[check], pass_of)
-    prove if order[..at].has(check) { pass == pass_of[check] }
     pass_of[check] = pass
   }
 

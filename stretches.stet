@@ -74,14 +74,9 @@ pub inline fn Cursor.advance(edit self, tick: Tick) -> Tick {
   @at = proof_only(max(@at, tick))
   while @ahead is [next, ..] and next.after < tick {
     invariant has_passed(@stretch.insertions, @at, @ahead, @shift)
-    invariant @ahead.is_empty() or @ahead[0].after >= old @at
 
     @shift = next.total
     @ahead = @ahead[1..]
-  }
-
-  proof if tick >= old @at {
-    shift_is(@stretch.insertions, tick, @stretch.insertions.size - @ahead.size)
   }
 
   tick + @shift
@@ -91,14 +86,9 @@ pub inline fn Cursor.advance(edit self, tick: Tick) -> Tick {
 pub inline fn Cursor.peek(self, tick: Tick) -> Tick {
   claim if tick >= @at { result == @stretch.moved(tick) }
 
-  spec passed = @stretch.insertions.size - @ahead.size
-  if @ahead.is_empty() or @ahead[0].after >= tick {
-    proof if tick >= @at { shift_is(@stretch.insertions, tick, passed) }
-    return tick + @shift
-  }
+  if @ahead.is_empty() or @ahead[0].after >= tick { return tick + @shift }
 
   count = @ahead.partition_point(insertion => insertion.after < tick)
-  proof shift_is(@stretch.insertions, tick, passed + count)
   tick + @ahead[count - 1].total
 }
 
@@ -121,8 +111,6 @@ pub proof fn order_is_kept(stretch: Stretch, earlier: Int, later: Int) {
   require earlier <= later
   claim earlier <= stretch.moved(earlier)
   claim stretch.moved(later) - stretch.moved(earlier) >= later - earlier
-
-  shift_grows(stretch.insertions, earlier, later)
 }
 
 spec fn shift_at(insertions: [Insertion], tick: Int) -> Int {
@@ -150,25 +138,4 @@ spec fn has_passed(insertions: [Insertion], tick: Int, ahead: [Insertion], shift
     and ahead == insertions[count..]
     and shift == total_of(insertions, count)
     and (count == 0 or insertions[count - 1].after < tick)
-}
-
-proof fn shift_is(insertions: [Insertion], tick: Int, count: Int) {
-  require are_in_order(insertions), 0 <= count <= insertions.size
-  require count == 0 or insertions[count - 1].after < tick
-  require count == insertions.size or insertions[count].after >= tick
-  claim shift_at(insertions, tick) == total_of(insertions, count)
-
-  if count < insertions.size { shift_is(insertions[..insertions.size - 1], tick, count) }
-}
-
-proof fn shift_grows(insertions: [Insertion], earlier: Int, later: Int) {
-  require are_in_order(insertions), earlier <= later
-  claim 0
-    <= shift_at(insertions, earlier)
-    <= shift_at(insertions, later)
-    <= total_of(insertions, insertions.size)
-
-  if insertions.size > 0 {
-    shift_grows(insertions[..insertions.size - 1], earlier, later)
-  }
 }

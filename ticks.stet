@@ -126,7 +126,6 @@ pub inline fn TickSet.count_before(self, tick: Tick) -> Int {
   if through < 0 { return 0 }
   word = @word_at(through)
   proof word_counts(word, through >> 6, @ticks, through & 63)
-  proof same_count(@ticks, through + 1, tick)
   word.count_through(through & 63)
 }
 

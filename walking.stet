@@ -39,13 +39,12 @@ pub fn Plan.run<Name, Kind, State, Node, Result: Owned, E>(
 
   var outline = explorer.finish()
   for pass in 1..@passes.size {
+    // The earlier passes have set their final states aside, and have left every node.
     invariant @has_final_states(pass, caller.findings.final_states)
     invariant caller.open.is_empty()
       and caller.back_turns.is_empty()
       and caller.back_starts.is_empty()
-    invariant explorer.path.is_empty()
 
-    proof waits_are_over(self, pass, caller.findings.final_states)
     caller.roster = @passes[pass]
     caller.skips = Skips.new(@passes[pass].seats.size)
     explorer.pass = pass

@@ -14,11 +14,6 @@ proof fn need_has_names<Name: Key, Kind, State>(
     schedule.has_need(needs, number, other)
   require is_numbered(checks[number].needs, needs[number], starts)
   claim other < checks.size and has_need(checks, checks[number].name, checks[other].name)
-
-  if needs[number].find_where(need => need.prerequisite == other) is some(at) {
-    prove is_for(checks[number].needs[at], checks[other].name)
-    prove names_any(checks[number].needs, checks[other].name)
-  }
 }
 
 proof fn waits_are_over<Name: Key + Copy + Owned, Kind: Key + Copy + Owned, State: Copy + Owned>(
@@ -28,8 +23,6 @@ proof fn waits_are_over<Name: Key + Copy + Owned, Kind: Key + Copy + Owned, Stat
 ) {
   require 0 <= pass < plan.passes.size, plan.has_final_states(pass, final_states)
   claim every seat in plan.passes[pass].seats { have_finished(seat.sources, final_states) } by {
-    prove is_wired(seat, plan.declared, plan.starts, plan.pass_of, plan.needed)
-    prove plan.pass_of.get(seat.number) == pass
     wired_seat_has_waited(plan, seat, final_states)
   }
 }
@@ -52,20 +45,4 @@ proof fn wired_seat_has_waited<Name: Key + Copy + Owned, Kind: Key + Copy + Owne
     plan.pass_of,
     plan.needed,
   )
-  prove every name, source in seat.sources {
-    if source.access.whole_tree {
-      source.slot < final_states.size and final_states[source.slot] is not none
-    }
-  } by {
-    prove declared.has(:whole_tree(name))
-    other = plan.needed[source.slot]
-    if declared.find(:whole_tree(name)) is some(at) {
-      need = plan.needs[seat.number][at]
-      prove is_numbered(declared, plan.needs[seat.number], plan.starts)
-      prove need.waits and plan.starts.key_at(need.prerequisite) == name
-      prove plan.starts.position(name) == need.prerequisite and plan.starts.position(name) == other
-      prove is_waited_for(plan.needs, other)
-      prove plan.pass_of[other] < plan.pass_of[seat.number]
-    }
-  }
 }

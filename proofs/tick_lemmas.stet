@@ -19,11 +19,6 @@ proof fn same_count(numbers: [Int], a: Int, b: Int) {
   claim count_below(numbers, a) == count_below(numbers, b)
 }
 
-proof fn count_grows(numbers: [Int], a: Int, b: Int) {
-  require a <= b
-  claim count_below(numbers, a) <= count_below(numbers, b)
-}
-
 proof fn word_counts(word: Word, block: Int, numbers: [Int], bit: Int) {
   require is_rising(numbers), describes(word, block, numbers), -1 <= bit < 64
   decreases bit + 1
@@ -42,8 +37,6 @@ proof fn empty_word(count: Int, block: Int, numbers: [Int]) {
   require count == count_below(numbers, block * 64), count <= Int.max_value()
   require every number in numbers { number >> 6 != block }
   claim describes(Word { bits: 0, count_before: count }, block, numbers)
-
-  zero_has_no_bits()
 }
 
 // What a new last number does to the word for its own block, and to one for an earlier block.
@@ -57,20 +50,12 @@ proof fn word_after_push(word: Word, block: Int, numbers: [Int], number: Int) {
       numbers + [number],
     )
   }
-
-  set_bit_if(word.bits, number & 63, true)
-  prove (numbers + [number])[..numbers.size] == numbers
-  prove count_below(numbers + [number], block * 64) == count_below(numbers, block * 64)
 }
 
 // A word for a block after all the numbers is empty.
 proof fn fresh_word(block: Int, numbers: [Int]) {
   require numbers.size <= Int.max_value(), every number in numbers { number < block * 64 }
   claim describes(Word { bits: 0, count_before: numbers.size }, block, numbers)
-
-  prove count_below(numbers, block * 64) == numbers.size
-
-  empty_word(numbers.size, block, numbers)
 }
 
 proof fn tick_is_added(
@@ -95,7 +80,6 @@ proof fn tick_is_added(
 
   claim are_words(new_words, new_numbers, ticks + [tick])
 
-  if is_new { fresh_word(tick >> 6, ticks) }
   prove every at, word in new_words { describes(word, new_numbers[at], ticks + [tick]) } by {
     word_after_push(grown[at], new_numbers[at], ticks, tick)
   }
@@ -124,15 +108,8 @@ proof fn number_is_indexed(
 
   claim is_index(new_head, new_tail, numbers + [number])
 
-  word_after_push(Word { bits: head, count_before: 0 }, 0, numbers, number)
   prove every at, word in new_tail { describes(word, at + 1, numbers + [number]) } by {
     if at >= tail.size { fresh_word(at + 1, numbers) }
-    word_after_push(
-      tail.get(at) else Word { bits: 0, count_before: numbers.size },
-      at + 1,
-      numbers,
-      number,
-    )
   }
 }
 
@@ -159,24 +136,13 @@ proof fn word_is_found(set: TickSet, number: Int) {
 
   word_counts(entry, number >> 6, set.numbers, number & 63)
   count_steps(set.numbers, number)
-  prove at < set.words.size
   prove describes(set.words[at], set.numbers[at], set.ticks)
-  if not is_stored {
-    same_count(set.ticks, number * 64, set.numbers[at] * 64)
-    empty_word(set.words[at].count_before, number, set.ticks)
-  }
+  if not is_stored { same_count(set.ticks, number * 64, set.numbers[at] * 64) }
 }
 
 proof fn whole_word(word: Word, block: Int, numbers: [Int]) {
   require describes(word, block, numbers)
   claim is_rest_of(word.bits, block, numbers, count_below(numbers, block * 64))
-
-  count_grows(numbers, block * 64, block * 64 + 64)
-  prove every bit in 0..64 {
-    count_below(numbers, block * 64) <= count_below(numbers, block * 64 + bit)
-  } by {
-    count_grows(numbers, block * 64, block * 64 + bit)
-  }
 }
 
 proof fn lowest_bit(bits: u64) {
@@ -208,26 +174,13 @@ proof fn next_bit(bits: u64, block: Int, numbers: [Int], next: Int) {
   count_steps(numbers, numbers[next])
   prove count_below(numbers, numbers[next]) == next
   prove block * 64 <= numbers[next] <= number
-  prove has_bit(bits, numbers[next] - block * 64)
-  prove numbers[next] == number
-  prove every bit in 0..64 {
-    has_bit(bits & (bits - 1), bit)
-      == (numbers.has(block * 64 + bit) and count_below(numbers, block * 64 + bit) >= next + 1)
-  } by {
-    count_steps(numbers, block * 64 + bit)
-  }
 }
 
 proof fn no_bits_left(block: Int, numbers: [Int], next: Int) {
   require is_rising(numbers), is_rest_of(0, block, numbers, next)
   claim next == count_below(numbers, block * 64 + 64)
 
-  zero_has_no_bits()
-  if 0 <= next < count_below(numbers, block * 64 + 64) {
-    count_steps(numbers, numbers[next])
-    prove count_below(numbers, numbers[next]) == next
-    prove has_bit(0, numbers[next] - block * 64)
-  }
+  if 0 <= next < count_below(numbers, block * 64 + 64) { count_steps(numbers, numbers[next]) }
 }
 
 // No tick is between one stored word and the next.
@@ -239,8 +192,4 @@ proof fn next_word(set: TickSet, stored: Int) {
     } else {
       set.size
     }
-
-  if set.numbers.get(stored + 1) is some(number) {
-    same_count(set.ticks, set.numbers[stored] * 64 + 64, number * 64)
-  }
 }

@@ -43,7 +43,6 @@ proof fn entering_nests<Name: Key + Copy + Owned, Node, State: Owned, Result: Ow
     opening.turn(row).skipped & ~watchers(before.open, seat_count, row) == 0
   } by {
     watching = before.skips.watching(row)
-    prove watching == watchers(before.open, seat_count, row)
     only_watchers_skip(
       opening.turn(row),
       before.roster.audiences.in_row(kind, row),
@@ -101,7 +100,6 @@ proof fn leaving_nests<Name: Key + Copy + Owned, Node, State: Owned, Result: Own
     skipped = before.open[count].turn(row).skipped
     above = watchers(after.open, seat_count, row)
     prove skipped & ~above == 0
-    prove before.skips.watching(row) == above & ~skipped
     prove (above & ~skipped) | skipped == above
   }
 }
