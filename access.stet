@@ -28,6 +28,14 @@ pub fn Access.allows(self, reading: Reading, is_leaving: Bool) -> Bool {
   claim if @ancestors and reading is :ancestors { result }
   claim if @descendants and reading is :descendants and is_leaving { result }
 
+  // Any need gives the results at the node itself, once they've been given.
+  claim if (@ancestors or @descendants) and reading is :on_entering { result }
+  claim if (@ancestors or @descendants) and reading is :on_leaving and is_leaving { result }
+
+  // A need for ancestors doesn't give descendants, nor the other way around.
+  claim if result and reading is :ancestors { @ancestors or @whole_tree }
+  claim if result and reading is :descendants { @descendants or @whole_tree }
+
   @whole_tree or match reading {
     :ancestors => @ancestors
     :on_entering => @ancestors or @descendants

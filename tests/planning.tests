@@ -54,6 +54,12 @@ test "a name that's used twice, or a need for no check, is refused" {
     == "a needs z, which isn't among the checks"
 }
 
+test "a repeated name is reported before a need for no check, and that before a circle" {
+  faulty = [check("a", [:ancestors("a")]), check("b", [:ancestors("z")]), check("b")].list()
+  expect Plan.new(faulty) fails :duplicate("b")
+  expect Plan.new(copy faulty[..2]) fails :missing("b", "z")
+}
+
 test "an extra pass lists the needs that force it, and no others" {
   plan = Plan.new([
     check("anchors"),

@@ -79,6 +79,16 @@ test "sixty checks take one pass, and one that waits adds another, which reads n
   }
 }
 
+test "a plan with no checks reads no node" {
+  var nodes_read = 0
+  logs = Plan<Text, Kind, Text>.new([]).run(document(), node => {
+    nodes_read += 1
+    node.kind
+  }, child_at, log_event)
+
+  expect logs.is_empty() and nodes_read == 0
+}
+
 data Halt {}
 
 test "a failure of dispatch ends the run" {
