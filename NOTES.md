@@ -13,6 +13,7 @@
 4. My check never reads a result that isn't finished, or one that it didn't declare a need for.
 5. The tree is never walked more often than the needs demand.
 6. Every extra pass is explained by a need that I really declared, and that really forces it.
+7. My check's skip ends exactly at the node where it began, and it can only start one at a node that it's told of.
 
 ## Other rules
 - At each event, prerequisites are called before the checks that need them, on leaving as well as on entering. If no check has needs, they're called in the order given.

@@ -109,19 +109,36 @@ bench/ has a linter's load of sixty checks in three passes. Build one of its pro
 The run on the large document takes about 70 MB beside the tree. On 2.4 million nodes, test/large.stet runs sixty counting checks in about 0.1 s, where sixty hand-written walks take about 0.7 s. The gain comes from sharing a pass, so a long chain of waits is slower than hand-written walks. The first 64 checks in a pass are the cheapest to call.
 
 ## What's proved and what's tested
-These are proved of the scheduler, in which checks are numbers:
-- Every check is ordered after its prerequisites, is in no earlier pass than they are, and is in a later pass than any that it waits for.
-- No schedule that meets the needs runs any check in an earlier pass.
-- Each check outside the first pass has a need that keeps it out of the pass before.
-- Circular needs are never accepted.
+The proofs are about calls that return or fail, so they don't rule out a panic unless they say so. Generic code is proved for the names and kinds that this repository uses, which are numbers, text and variants. `stet prove --list-claims` lists the claims.
 
-These are proved of the parts that the walk consults:
-- The record of skips starts with just the pass's checks watching. Starting or ending some checks' skips changes no other check's, and the record says that nobody is watching exactly when it has no watcher left.
-- The rule for reads allows nothing without a need. Without a need for the whole tree, it never allows a final state, nor descendants or the result on leaving while a node is being entered.
+### Proved of a plan, from the checks as you declared them
+- Circular needs, a repeated name and a need for no check are always refused. Nothing else is, and each refusal is true: in a circle that's reported, each check really needs the next.
+- Every check is in exactly one pass. It comes after its prerequisites, and is in a later pass than any that it waits for.
+- No schedule that meets the needs runs any check in an earlier pass, and no pass is empty.
+- The reasons in `passes()` are all the declared needs that keep a check out of the pass before, and no others. Each check outside the first pass has one. The text of `explain()` is only tested.
+- The plan gives each check just the access that it declared, to the prerequisite that it named, and lists it for just the kinds that it asked for. It never has a check's results dropped before the last pass that needs them.
 
-The rest is only tested:
-- **That each check sees and reads what it would alone.** The walk, its use of the parts above, and the results that it hands out are compared with a model that gives each check its own recursive walk, on random trees, needs and skips (tests/alone.tests).
-- The order of all the calls and which branches are read, against a plain version that walks the tree again in each pass, with up to 300 checks and thousands of nodes or kinds (tests/plain.tests).
-- Turning names into numbers and a schedule into passes, and the reasons that are listed, on random needs.
-- That only real circles are refused, and that the one reported is real, on every set of needs among three checks.
+### Proved of a run
+- **A skip ends exactly when the node where it began is left.** A check is watching unless it skipped a node that's still open, so no other check's skip affects it, and only a watching check can start one. Unless `dispatch` fails, every node that's entered is left, innermost first.
+- On entering a node, `dispatch` is called once for each check that's watching and is listed for the kind that the walk passes in, in the plan's order and with that check's own name and access. On leaving, it's called for the same checks, with the same node and depth.
+- A read succeeds exactly when the table under Needs allows it.
+- Whenever a read of a final state is allowed, the state is there, and the read doesn't panic. The state that's set aside when a pass ends is that of the check it's kept for.
+
+Which nodes a pass enters, and when it leaves each, is only tested.
+
+### Proved of the parts that a run keeps its notes in
+A *tick* is the number of an event in a walk, and a *span* is the ticks of entering and leaving a node.
+- A tick set counts and finds ticks as a plain list would.
+- A journal finds just the results that were given at a span's ends, those given inside it, and those that were open at its start, nearest first. Later events don't change which were open.
+- A stretch moves each tick on by the events that were added before it. A stretched journal has the same results, and the same ones open, at the moved ticks.
+- An outline gives back each node with the place that was set for it, whether or not that fits in its packed form. Sifting it never passes over a node that's wanted or whose children are unread.
+- Merging two outlines keeps every node of both, in order and at the right ticks, and adds none. That's if both are in order and each new node is below one whose children were unread, which is only tested.
+
+That ticks and insertions are added in order, and that a journal has a result to open, is checked on every call, and would panic.
+
+### Only tested
+- **That each check sees and reads what it would alone.** The proofs stop where the walk joins these parts: going through the tree or the outline, numbering the events, choosing the span and the journal for a read, and handing each check its own state. Runs are compared with a model that gives each check its own recursive walk, on random trees, needs and skips (tests/alone.tests).
+- **That a node's kind and each of its children are asked for at most once,** and that a branch isn't read if all the checks skip it. Every call of `kind_of`, `child_at` and `dispatch` is compared, in order, with a plain version's, with up to 300 checks and thousands of nodes or kinds (tests/plain.tests).
+- That a failure of `dispatch` ends the run at once, with that failure. It's tried at every call of small runs: on entering and leaving, in later passes, in branches that a later pass is the first to read, and past the 64th check.
+- Which refusal is reported if several apply.
 - Large inputs: the linter's load, 2.4 million nodes, a tree a million deep, and 100,000 checks.
