@@ -137,7 +137,7 @@ A *tick* is the number of an event in a walk, and a *span* is the ticks of enter
 That ticks and insertions are added in order, and that a journal has a result to open, is checked on every call, and would panic.
 
 ### Only tested
-- **That each check sees and reads what it would alone.** The proofs stop where the walk joins these parts: going through the tree or the outline, numbering the events, choosing the span and the journal for a read, and handing each check its own state. Runs are compared with a model that gives each check its own recursive walk, on random trees, needs and skips (tests/alone.tests).
+- **That each check sees and reads what it would alone.** The proofs stop where the walk joins these parts: running the passes in turn, going through the tree or the outline, numbering the events, choosing the span and the journal for a read, and handing each check its own state. Runs are compared with a model that gives each check its own recursive walk, on random trees, needs and skips (tests/alone.tests).
 - **That a node's kind and each of its children are asked for at most once,** and that a branch isn't read if all the checks skip it. Every call of `kind_of`, `child_at` and `dispatch` is compared, in order, with a plain version's, with up to 300 checks and thousands of nodes or kinds (tests/plain.tests).
 - That a failure of `dispatch` ends the run at once, with that failure. It's tried at every call of small runs: on entering and leaving, in later passes, in branches that a later pass is the first to read, and past the 64th check.
 - Which refusal is reported if several apply.
