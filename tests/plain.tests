@@ -11,7 +11,9 @@ data Node { kind: Int, parent: Int?, children: List<Int> = [] }
 type RandomCheck = Check<Int, Int, Int>
 
 // `trunk` nodes begin the tree in a single line. A check skips one time in `skip_odds`, and has a
-// need for the whole tree one time in `wait_odds`. The `skippers` always skip node 1 as well.
+// need for the whole tree one time in `wait_odds`. The `skippers` always skip node 1 as well, and
+// the `idlers` skip the root. Unlike a check with no kinds, an idler lets a pass leave branches
+// out.
 data Shape {
   nodes: Int,
   trunk: Int = 1,
@@ -20,6 +22,7 @@ data Shape {
   skip_odds: Int,
   wait_odds: Int,
   skippers: List<Int> = [],
+  idlers: Set<Int> = Set(),
 }
 
 // One call of a function that the run was given. `digest` is the check's state after the call.
@@ -71,7 +74,9 @@ fn mix_all(edit digest: Int, numbers: [Int]) {
 
 fn reply_for(told: Told, shape: Shape) -> Reply<Int> {
   digest = told.digest
-  skips = digest % shape.skip_odds == 0 or (told.node == 1 and shape.skippers.has(told.check))
+  skips = digest % shape.skip_odds == 0
+    or (told.node == 1 and shape.skippers.has(told.check))
+    or shape.idlers.has(told.check)
   match (skips, digest / 1000 % 3 > 0) {
     (true, true) => :give_and_skip(digest)
     (true, false) => :skip
@@ -290,17 +295,19 @@ fn fail_at_each_call(
 ) -> Set<Site> {
   passes = Plan.new(checks).passes()
   calls = plain_run(checks, tree, shape).calls
-  var sites = Set<Site>(), first_pass_of = Map<Int, Int>()
+  var sites = Set<Site>(), new_nodes = Set<Int>(), last_pass = 0
   for at, call in calls {
+    if call is :kind_of(node) { new_nodes.add(node) }
     :dispatch(told) = call else continue
     pass = passes.find_where(it => it.checks.has(told.check)) else panic("it has a pass")
-    first_pass = first_pass_of.get_or_insert(told.node, pass)
+    if pass != last_pass { new_nodes.clear() }
+    last_pass = pass
     if not failing.has(told.check) { continue }
     expect real_run(checks, tree, shape, told) == Trace { calls: calls[..=at] }
     sites.add(Site {
       is_leaving: told.is_leaving,
       is_later_pass: pass > 0,
-      is_new_node: first_pass == pass,
+      is_new_node: new_nodes.has(told.node),
       is_past_64th: not passes[pass].checks.first_items(64).has(told.check),
     })
   }
@@ -316,24 +323,26 @@ test "a failure of any call of dispatch ends the run there, with that failure" (
   _ = fail_at_each_call(checks, tree, shape, checks.map(check => check.name))
 }
 
-// Checks 0 to 64 share the first pass, and 65 to 129 the second. Only the first and last of each
-// pass see anything, and they see every node that they don't skip.
+// Checks 0 to 64 share the first pass, and 65 to 129 the second.
 fn two_wide_passes() -> List<RandomCheck> {
   List.filled_by(130, name => Check {
     name,
-    kinds: if name % 65 is 0 | 64 { :all_kinds } else { :only([]) },
+    kinds: :all_kinds,
     needs: if name < 65 { [] } else { [:whole_tree(0)] },
     start: name,
   })
 }
 
 test "dispatch can fail on entering or leaving, in any pass, branch or row of checks" {
-  shape = Shape { nodes: 12, trunk: 3, checks: 130, kinds: 1, skip_odds: 3, wait_odds: 1 }
+  // Only the first and last of each pass go below the root.
+  busy = [0, 64, 65, 129]
+  idlers = Set.of(two_wide_passes().map(check => check.name).filter(name => not busy.has(name)))
+  shape = Shape { nodes: 12, trunk: 3, checks: 130, kinds: 1, skip_odds: 3, wait_odds: 1, idlers }
   var sites = Set<Site>()
   for seed in 0..8 {
     var rng = random.new(seed)
     tree = random_tree(edit rng, shape)
-    sites.add_all(fail_at_each_call(two_wide_passes(), tree, shape, [0, 64, 65, 129]))
+    sites.add_all(fail_at_each_call(two_wide_passes(), tree, shape, busy))
   }
 
   // That's every site, since the first pass has only new nodes.
