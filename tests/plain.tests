@@ -283,6 +283,41 @@ test "thousands of kinds" {
   expect runs_agree(shape, u32(each(0..4)))
 }
 
+// Passes of `width` checks, which are declared in any order, and the checks that are to be idlers.
+// Each waits for one in the pass before. So few are busy that they often all skip a branch.
+fn wide_passes(edit rng: random.Rng, pass_count: Int, width: Int) -> (List<RandomCheck>, Set<Int>) {
+  var names = List.filled_by(pass_count * width, name => name)
+  rng.shuffle(edit names)
+  var checks = List<RandomCheck>(), busy = List<Int>(), idlers = Set<Int>()
+  for at, name in names {
+    var check = seeing_all(name, if at < width { [] } else { [:whole_tree(names[at - width])] })
+    if at % width == width - 1 or rng.below(width) < 2 {
+      if rng.below(3) == 0 { check.kinds = :only([rng.below(2)]) }
+      for other in busy {
+        is_earlier = names[..at - at % width].has(other)
+        needs = [Need<Int>.ancestors(other), :descendants(other), :whole_tree(other)]
+        check.needs.push(needs[rng.below(if is_earlier { 3 } else { 2 })])
+      }
+
+      busy.push(name)
+    } else {
+      idlers.add(name)
+    }
+
+    checks.push(check)
+  }
+
+  (checks.sorted_by(check => check.name), idlers)
+}
+
+test "wide passes leave branches out, and later ones are the first to read them" (seed: u32) {
+  var rng = random.new(seed)
+  (checks, idlers) = wide_passes(edit rng, 3 + rng.below(2), 65 + rng.below(100))
+  shape = Shape { nodes: 30, checks: checks.size, kinds: 2, skip_odds: 3, wait_odds: 1, idlers }
+  tree = random_tree(edit rng, shape)
+  expect real_run(checks, tree, shape) == plain_run(checks, tree, shape)
+}
+
 // Where a call of dispatch is. A node is new if no earlier pass has read it.
 data Site { is_leaving: Bool, is_later_pass: Bool, is_new_node: Bool, is_past_64th: Bool }
 
