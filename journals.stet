@@ -64,7 +64,9 @@ pub inline fn Journal.close(edit self, now: Tick) {
       == if tick > now { without_last((old self).open_now()) } else { (old self).open_at(tick) }
   }
 
-  change = ~@opened_by(@opened_by(@changes.size) - 1)
+  innermost = @opened_by(@changes.size)
+  if innermost == 0 { panic("only a result that's open is closed") }
+  change = ~@opened_by(innermost - 1)
   @changes.push(change)
   @changed_at.push(now)
   proof change_is_added(old @changes, change)

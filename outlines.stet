@@ -204,6 +204,7 @@ pub fn Outline.merged(take self, take found: Outline<Node>, stretch: Stretch) ->
     }
   }
 
+  if next < found.size() { panic("each node that was found is below a cut one") }
   all
 }
 
