@@ -109,7 +109,7 @@ bench/ has a linter's load of sixty checks in three passes. Build one of its pro
 The run on the large document takes about 70 MB beside the tree. On 2.4 million nodes, test/large.stet runs sixty counting checks in about 0.1 s, where sixty hand-written walks take about 0.7 s. The gain comes from sharing a pass, so a long chain of waits is slower than hand-written walks. The first 64 checks in a pass are the cheapest to call.
 
 ## What's proved and what's tested
-The proofs are about calls that return or fail, so they don't rule out a panic unless they say so. Generic code is proved for the names and kinds that this repository uses, which are numbers, text and variants. `stet prove --list-claims` lists the claims.
+The proofs are about calls that return or fail, so they don't rule out a panic unless they say so. Generic code is proved only for the types that this repository's programs give it. So all of it is proved for names and kinds that are numbers, and most of it for text and variants. `stet prove --list-claims` lists the claims.
 
 ### Proved of a plan, from the checks as you declared them
 - Circular needs, a repeated name and a need for no check are always refused. Nothing else is, and each refusal is true: in a circle that's reported, each check really needs the next.
@@ -119,12 +119,12 @@ The proofs are about calls that return or fail, so they don't rule out a panic u
 - The plan gives each check just the access that it declared, to the prerequisite that it named, and lists it for just the kinds that it asked for. It never has a check's results dropped before the last pass that needs them.
 
 ### Proved of a run
-- **A skip ends exactly when the node where it began is left.** A check is watching unless it skipped a node that's still open, so no other check's skip affects it, and only a watching check can start one. Unless `dispatch` fails, every node that's entered is left, innermost first.
-- On entering a node, `dispatch` is called once for each check that's watching and is listed for the kind that the walk passes in, in the plan's order and with that check's own name and access. On leaving, it's called for the same checks, with the same node and depth.
+- **A skip ends exactly when the node where it began is left.** A check is watching unless it skipped a node that's still open, so no other check's skip stops it watching, and only a watching check can start one. Unless `dispatch` fails, every node that's entered is left, innermost first.
+- On entering a node, one `Visit` is made for each check that's watching and is listed for the kind that the walk passes in, in the plan's order and with that check's own name and access. On leaving, one is made for each of the same checks, with the same node and depth. That each goes to `dispatch` exactly once is only tested.
 - A read succeeds exactly when the table under Needs allows it.
 - Whenever a read of a final state is allowed, the state is there, and the read doesn't panic. The state that's set aside when a pass ends is that of the check it's kept for.
 
-Which nodes a pass enters, and when it leaves each, is only tested.
+Which nodes a pass enters, and when it leaves each, is only tested. So **it's only tested that one check's skip never hides a branch from another**: no claim makes the walk go below a node while a check is still watching.
 
 ### Proved of the parts that a run keeps its notes in
 A *tick* is the number of an event in a walk, and a *span* is the ticks of entering and leaving a node.
@@ -134,11 +134,12 @@ A *tick* is the number of an event in a walk, and a *span* is the ticks of enter
 - An outline gives back each node with the place that was set for it, whether or not that fits in its packed form. Sifting it never passes over a node that's wanted or whose children are unread.
 - Merging two outlines keeps every node of both, in order and at the right ticks, and adds none. That's if both are in order and each new node is below one whose children were unread, which is only tested.
 
-That ticks and insertions are added in order, and that a journal has a result to open, is checked on every call, and would panic.
+That ticks and insertions are added in order, that a journal has a result to open or close, and that merging leaves no node out, is checked on every call, and would panic.
 
 ### Only tested
-- **That each check sees and reads what it would alone.** The proofs stop where the walk joins these parts: running the passes in turn, going through the tree or the outline, numbering the events, choosing the span and the journal for a read, and handing each check its own state. Runs are compared with a model that gives each check its own recursive walk, on random trees, needs and skips (tests/alone.tests).
-- **That a node's kind and each of its children are asked for at most once,** and that a branch isn't read if all the checks skip it. Every call of `kind_of`, `child_at` and `dispatch` is compared, in order, with a plain version's, with up to 300 checks and thousands of nodes or kinds (tests/plain.tests).
+- **That each check sees and reads what it would alone.** The proofs stop where the walk joins these parts: running the passes in turn, going through the tree or the outline, numbering the events, putting each result in its check's journal and opening it there, stretching the journals between passes, choosing the span and the journal for a read, handing each check its own state, and returning the final states under the right names. Runs are compared with a model that gives each check its own recursive walk, on random trees, needs and skips (tests/alone.tests).
+- **That a node's kind and each of its children are asked for at most once,** and that a branch isn't read if all the checks skip it. Every call of `kind_of`, `child_at` and `dispatch` is compared, in order, with a plain version's, with hundreds of checks and thousands of nodes or kinds (tests/plain.tests).
 - That a failure of `dispatch` ends the run at once, with that failure. It's tried at every call of small runs: on entering and leaving, in later passes, in branches that a later pass is the first to read, and past the 64th check.
 - Which refusal is reported if several apply.
+- Nodes that are variants, and states and results that are optional (tests/types.tests).
 - Large inputs: the linter's load, 2.4 million nodes, a tree a million deep, and 100,000 checks.

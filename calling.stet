@@ -24,7 +24,8 @@ type Caller<Name: Key + Copy + Owned, Node, State: Owned, Result: Owned> {
   back_starts: List<Size> = [],
   // The nodes that have been entered and not yet left, from the top down.
   open: ProofOnly<List<Opening<Node>>> = proof_only([]),
-  // Every call of dispatch so far.
+  // Every call of dispatch so far. A claim can't see the calls of a function parameter, so `call`
+  // notes each one here, and only tests show that the two agree.
   calls: ProofOnly<List<Call<Name, Node>>> = proof_only([]),
 }
   claim every seat in @roster.seats { have_finished(seat.sources, @findings.final_states) }
