@@ -68,7 +68,7 @@ demo/main.stet is a longer example, with skips and results from descendants.
 | `plan.passes()` | Lists each pass's checks, and the needs that keep each of them out of the earlier passes. |
 | `plan.explain()` | Says the same as text. |
 
-A check's `kinds` is `:only([…])` or `:all_kinds`. The tree is your own: a node can be a record, a variant or an id in an arena, at any depth. `child_at(node, index)` returns each child in turn and then none, and the tree that it and `kind_of` describe mustn't change during a run. All checks share one type of state and one type of result, so use a variant where they differ. If `dispatch` is a closure, write its parameters' types.
+A check's `kinds` is `:only([…])` or `:all_kinds`. The tree is your own: a node can be a record, a variant or an id in an arena, at any depth. `child_at(node, index)` returns each child in turn and then none, and the tree that it and `kind_of` describe mustn't change during a run. It can return a borrow or a plain value such as an id, but not a newly built node that owns memory. If your tree has several types of node, walk it through a variant of borrows, as tests/types.tests does. All checks share one type of state and one type of result, so use a variant where they differ. If `dispatch` is a closure, write its parameters' types.
 
 ## Replies
 `dispatch` is called on entering and on leaving each node of a check's kinds, and returns one of these.
@@ -95,7 +95,7 @@ A check reads from its prerequisites through the `Visit`. A read that its needs 
 A prerequisite gives nothing in a branch that it skipped, though the checks that need it still see that branch.
 
 ## Cost
-A run asks for each node's kind and children at most once. The first pass does one lookup by kind for each node, and then work only for the checks that care about that kind. It notes the nodes that later passes care about, usually in 16 bytes each, and those passes go through the notes. They only return to the tree for a branch that all the earlier passes skipped.
+A run asks for each node's kind and children at most once. The first pass does one lookup by kind for each node, and then work only for the checks that care about that kind. It notes the nodes that later passes care about, and those whose children it left out, usually in 16 bytes each, and those passes go through the notes. They only return to the tree for a branch that all the earlier passes skipped.
 
 A read takes constant time, and copies no results. A check's results are kept only if another needs it, and only until the last pass that does. Each run copies every check's `start`, and copies it twice if another check waits for that one.
 
@@ -107,6 +107,14 @@ bench/ has a linter's load of sixty checks in three passes. Build one of its pro
 | Text | 0.81 s | 0.66 s | 0.75 s |
 
 The run on the large document takes about 70 MB beside the tree. On 2.4 million nodes, test/large.stet runs sixty counting checks in about 0.1 s, where sixty hand-written walks take about 0.7 s. The gain comes from sharing a pass, so a long chain of waits is slower than hand-written walks. The first 64 checks in a pass are the cheapest to call.
+
+Three costs grow as a product, which shows with thousands of checks:
+
+| What | Grows with | For example |
+|-|-|-|
+| Making a plan | A pass's `:all_kinds` checks, times the kinds that its other checks name | 20,000 of each take 1.2 s and 300 MB |
+| Finding results | The checks whose results are kept, times the nodes, even if they give few | Up to 16 KB a check for each million nodes |
+| Going through the notes | The later passes, times the noted nodes, even those that they skip | 10,000 passes that each skip a million nodes take 1 s |
 
 ## What's proved and what's tested
 The proofs are about calls that return or fail, so they don't rule out a panic unless they say so. Generic code is proved only for the types that this repository's programs give it. So all of it is proved for names and kinds that are numbers, and most of it for text and variants. `stet prove --list-claims` lists the claims.

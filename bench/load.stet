@@ -1,6 +1,6 @@
-// The linter's load in TICKET.md: sixty checks in three passes, and documents of three sizes. The
-// programs beside this one name the same checks and kinds in different ways, and so get the same
-// answers. Build one with `stet build`, and give it a number of rounds.
+// A linter's load: sixty checks in three passes, and documents of three sizes. The programs beside
+// this one name the same checks and kinds in different ways, and so get the same answers. Build one
+// with `stet build`, and give it a number of rounds.
 import onewalk { Check, Kinds, Need, Plan, Reply, Visit }
 import random
 
