@@ -31,8 +31,8 @@ type Caller<Name: Key + Copy + Owned, Node, State: Owned, Result: Owned> {
   claim every seat in @roster.seats { have_finished(seat.sources, @findings.final_states) }
   claim every method { is_same_pass(old self, self) }
 
-// The seats in one row that were told of entering a node, those that skipped it, and those that
-// gave a result there that's kept.
+// The seats in one row that are told of a node unless they've ended, those that skipped it, and
+// those that gave a result on entering it that's kept.
 type Turn { told: Seats, skipped: Seats = 0, gave: Seats = 0 }
 
 // Enters a node, and returns the front row's turn, which the walk keeps until it leaves.
@@ -287,7 +287,7 @@ inline fn Caller.leave_row<Name, Node, State, Result, E>(
   _ = @call(row, turn.told, :leave, node, depth, dispatch)
 }
 
-// Calls each of these seats in order.
+// Calls each of these seats in order, apart from those that have ended.
 inline fn Caller.call<Name, Node, State, Result, E>(
   edit self,
   row: Size,
@@ -303,7 +303,7 @@ inline fn Caller.call<Name, Node, State, Result, E>(
 
   roster = @roster
   seats = roster.seats[row * row_size..]
-  var turn = Turn { told }, waiting = told
+  var turn = Turn { told }, waiting = told & ~@skips.ended(row)
   if waiting == 0 { return turn }
 
   // Only two fields of the visit change from one check to the next.
@@ -344,8 +344,12 @@ inline fn Caller.call<Name, Node, State, Result, E>(
     if reply is not :go_on {
       bit = waiting & ~(waiting - 1)
       if reply is :skip | :give_and_skip(_) { turn.skipped |= bit }
+      if reply is :done | :give_and_done(_) {
+        _ = @skips.end(row * row_size + bit.trailing_zeros())
+      }
+
       if seats[bit.trailing_zeros()].slot is some(slot)
-          and take reply is :give(result) | :give_and_skip(result) {
+          and take reply is :give(result) | :give_and_skip(result) | :give_and_done(result) {
         now = if event is :enter { @findings.span.enter } else { @findings.span.leave }
         @findings.journals[slot].add(now, result)
         turn.gave |= bit

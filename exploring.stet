@@ -54,7 +54,7 @@ simd fn Plan.explore<Name, Kind, State, Node, Result: Owned, E>(
     kind = number_of(kind_of(node), @kinds)
     caller.findings.span = Span { enter: now, leave: now + 1 }
     turn = caller.enter(node, kind, depth, dispatch)
-    is_cut = not caller.skips.is_anyone_watching()
+    is_cut = not caller.skips.is_anyone_active()
     is_wanted = @last_pass_of[kind] > explorer.pass
     if is_cut {
       // A later pass may find children here, which will have this node's results above them.

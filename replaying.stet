@@ -34,8 +34,10 @@ simd fn Plan.replay<Name, Kind, State, Node, Result: Owned, E>(
     // The path has just the open nodes, each with the turn that will end its skips.
     invariant caller.is_nested() and are_open(path, outline, caller.open)
 
+    if caller.skips.remaining == 0 { break }
+
     // These entries can all be passed over if they're in a branch that everyone is skipping.
-    if not caller.skips.is_anyone_watching() {
+    if not caller.skips.is_anyone_active() {
       last = outline.place(min(start + 64, outline.size()) - 1)
       if last.enter < path[path.size - 1].leave { continue }
     }
@@ -59,7 +61,7 @@ simd fn Plan.replay<Name, Kind, State, Node, Result: Owned, E>(
 
       caller.descend(turn)
       path.push(Stop { entry, entered, leave: place.leave, turn })
-      if place.is_cut and caller.skips.is_anyone_watching() {
+      if place.is_cut and caller.skips.is_anyone_active() {
         caller.findings.earlier_span = Span { enter: place.leave, leave: place.leave }
         var now = entered + 1, at = 0
         while child_at(node, at) is some(child) {

@@ -1,10 +1,21 @@
-// Tracks which checks in a pass are skipping the branch that the walk is in. Each check has its own
-// bit, and the walk leaves a branch out only when nobody is watching.
+// Tracks which checks in a pass are skipping the branch that the walk is in, and which have ended.
+// Each check has its own bit for each. It's *watching* unless it's skipping, and *active* if it's
+// watching and hasn't ended. The walk leaves a branch out only when nobody is active.
 import ./audiences { Seats, row_size }
 
-// The seats that are watching, by row. The front row is kept apart, as it's nearly always alone.
-pub type Skips { front: Seats, back: List<Seats>, watching_back_rows: Size }
-  claim @watching_back_rows == @back.count(seats => seats != 0)
+// The front row is kept apart, as it's nearly always alone.
+pub type Skips {
+  front: Row,
+  back: List<Row>,
+  active_back_rows: Size,
+  // How many seats haven't ended.
+  pub readonly remaining: Size,
+}
+  claim @active_back_rows == @back.count(row => row.is_active())
+
+type Row { watching: Seats, ended: Seats = 0 }
+
+inline fn Row.is_active(self) -> Bool { @watching & ~@ended != 0 }
 
 pub fn Skips.new(seat_count: Size) -> Skips {
   claim result.row_count() == rows_for(seat_count)
@@ -15,10 +26,11 @@ pub fn Skips.new(seat_count: Size) -> Skips {
   }
 
   back = List.filled_by(max(seat_count - 1, 0) / row_size, row => {
-    first_seats(seat_count - (row + 1) * row_size)
+    Row { watching: first_seats(seat_count - (row + 1) * row_size) }
   })
 
-  Skips { front: first_seats(seat_count), back, watching_back_rows: back.size }
+  front = Row { watching: first_seats(seat_count) }
+  Skips { front, back, active_back_rows: back.size, remaining: seat_count }
 }
 
 fn first_seats(count: Size) -> Seats {
@@ -27,14 +39,17 @@ fn first_seats(count: Size) -> Seats {
 
 pub fn Skips.row_count(self) -> Size { @back.size + 1 }
 
-pub inline fn Skips.watching(self, row: Size) -> Seats {
+inline fn Skips.row(self, row: Size) -> Row {
   if row == 0 { @front } else { @back[row - 1] }
 }
 
-pub inline fn Skips.is_anyone_watching(self) -> Bool {
-  claim result == any row in 0..@row_count() { @watching(row) != 0 }
+pub inline fn Skips.watching(self, row: Size) -> Seats { @row(row).watching }
+pub inline fn Skips.ended(self, row: Size) -> Seats { @row(row).ended }
 
-  @front != 0 or @watching_back_rows > 0
+pub inline fn Skips.is_anyone_active(self) -> Bool {
+  claim result == any row in 0..@row_count() { @watching(row) & ~@ended(row) != 0 }
+
+  @front.is_active() or @active_back_rows > 0
 }
 
 // Has these seats skip the children of the node that they've just entered.
@@ -42,7 +57,7 @@ pub inline fn Skips.skip(edit self, row: Size, seats: Seats) {
   claim @watching(row) == (old self).watching(row) & ~seats
   claim leaves_other_rows_alone(old self, self, row)
 
-  @set(row, @watching(row) & ~seats)
+  @set(row, Row { ..@row(row), watching: @watching(row) & ~seats })
 }
 
 // Ends the skips that began at the node that's being left.
@@ -50,14 +65,24 @@ pub inline fn Skips.resume(edit self, row: Size, seats: Seats) {
   claim @watching(row) == (old self).watching(row) | seats
   claim leaves_other_rows_alone(old self, self, row)
 
-  @set(row, @watching(row) | seats)
+  @set(row, Row { ..@row(row), watching: @watching(row) | seats })
 }
 
-inline fn Skips.set(edit self, row: Size, seats: Seats) {
+// Takes a seat out of the rest of the pass. Returns false if it had ended already.
+pub fn Skips.end(edit self, seat: Size) -> Bool {
+  row = seat / row_size
+  bit = u64(1) << (seat % row_size)
+  if @ended(row) & bit != 0 { return false }
+  @set(row, Row { ..@row(row), ended: @ended(row) | bit })
+  @remaining -= 1
+  true
+}
+
+inline fn Skips.set(edit self, row: Size, seats: Row) {
   if row == 0 {
     @front = seats
   } else if seats != @back[row - 1] {
-    @watching_back_rows += Int(seats != 0) - Int(@back[row - 1] != 0)
+    @active_back_rows += Int(seats.is_active()) - Int(@back[row - 1].is_active())
     @back[row - 1] = seats
   }
 }

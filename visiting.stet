@@ -6,8 +6,15 @@ pub type Event = enter | leave
 
 // What a check does about an event. `skip` hides the node's descendants from this check alone, and
 // the check still leaves the node. On leaving, there's nothing left to skip. `give` attaches a
-// result to the node, for the checks that need this one.
-pub type Reply<Result> = go_on | skip | give(Result) | give_and_skip(Result)
+// result to the node, for the checks that need this one. After `done`, the check counts as
+// finished and is never called again, not even to leave the nodes that it has entered.
+pub type Reply<Result> =
+  | go_on
+  | skip
+  | done
+  | give(Result)
+  | give_and_skip(Result)
+  | give_and_done(Result)
 
 // One event, for one check, and its way to read what its prerequisites found. A read that the
 // check's needs don't cover fails, even if the answer happens to be ready, so that the way checks

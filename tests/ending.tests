@@ -1,0 +1,95 @@
+// Checks that end early, on the tree r(a(a1, a2), b(b1), c). A node is its own kind.
+import onewalk { Check, Need, Plan, Reply, Visit }
+
+type Node = r | a | a1 | a2 | b | b1 | c
+
+fn children_of(node: Node) -> List<Node> {
+  match node {
+    :r => [:a, :b, :c]
+    :a => [:a1, :a2]
+    :b => [:b1]
+    :a1 | :a2 | :b1 | :c => []
+  }
+}
+
+const all_fourteen = "+r +a +a1 -a1 +a2 -a2 -a +b +b1 -b1 -b +c -c -r"
+
+// A check's state is the events that it was told of.
+type Events = List<Text>
+type NodeVisit = Visit<Text, Node, Events, Int>
+
+fn check(name: Str, take needs: List<Need<Text>> = []) -> Check<Text, Node, Events> {
+  Check { name, kinds: :all_kinds, needs, start: [] }
+}
+
+// Adds the event to the check's state, and returns it with the check's name, as in "A +a1".
+fn note(visit: NodeVisit, edit events: Events) -> Text {
+  event = "{if visit.event is :enter { "+" } else { "-" }}{visit.node}"
+  events.push(event)
+  "{visit.check} {event}"
+}
+
+// What a run has asked about the tree: "a" for the kind of a, and "a.0" for its first child.
+port Questions {
+  add(question: Str)
+}
+
+type QuestionList { asked: List<Text> = [] }
+
+QuestionList is Questions {
+  fn add(edit self, question: Str) { @asked.push(question) }
+}
+
+with Questions = QuestionList {}
+
+fn kind_of(node: Node) -> Node {
+  Questions.add("{node}")
+  node
+}
+
+fn child_at(node: Node, at: Int) -> Node? {
+  Questions.add("{node}.{at}")
+  children_of(node).get(at)
+}
+
+// Runs the checks in the way that ends at the first failure, and returns their events.
+fn run<E>(
+  take checks: List<Check<Text, Node, Events>>,
+  reply: fn(Str, NodeVisit) -> Reply<Int> fails E,
+) -> List<Text> {
+  states = Plan.new(checks)
+    .run(Node.r, kind_of, child_at, (visit: NodeVisit, edit events: Events) => {
+      reply(note(visit, edit events), visit)
+    })
+
+  states.map((_, events) => events.join(" "))
+}
+
+test "a check that's done at any event is never called again, and the others go on" {
+  events = all_fourteen.words().list()
+  last = each(0..14)
+  states = run([check("A"), check("B")], (call, _) => {
+    if call == "A {events[last]}" { :done } else { :go_on }
+  })
+
+  expect states == [events[..=last].join(" "), all_fourteen]
+}
+
+// A gives 1 at +r, and at +a gives 2 and is done. B and C say what they should read of that.
+fn give_and_be_done(call: Str, visit: NodeVisit) -> Reply<Int> {
+  match call {
+    "A +r" => return :give(1)
+    "A +a" => return :give_and_done(2)
+    "B +a2" | "C +a2" => expect visit.ancestors("A").map(result => Int(result)) == [2, 1]
+    "B +b1" | "C +b1" => expect visit.ancestors("A").map(result => Int(result)) == [1]
+    "C +r" => expect visit.final_state("A") == ["+r", "+a"]
+    else => {}
+  }
+
+  :go_on
+}
+
+test "a check that's done has its results and its final state read as usual" {
+  checks = [check("A"), check("B", [:ancestors("A")]), check("C", [:whole_tree("A")])].list()
+  expect run(checks, give_and_be_done) == ["+r +a", all_fourteen, all_fourteen]
+}
