@@ -78,10 +78,12 @@ simd fn Plan.explore<Name, Kind, State, Node, Result: Owned, E>(
     caller.leave(turn, node, depth, dispatch)
     now += 2
 
-    // Goes up until there's a next child.
+    // Goes up until there's a next child, and a check that wants it.
     loop {
       edit parent = explorer.path.last() else return now
-      if child_at(parent.node, parent.next_child) is some(child) {
+      if not caller.skips.is_anyone_active() {
+        now = explorer.found.add_rest(parent.node, depth - 1, parent.next_child, now)
+      } else if child_at(parent.node, parent.next_child) is some(child) {
         parent.next_child += 1
         node = child
         break

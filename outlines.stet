@@ -2,9 +2,21 @@
 import ./stretches { Stretch }
 import ./ticks { Tick }
 
-// All that a pass has to know of a node. It's *cut* if every pass so far has skipped its children,
-// so that nothing is known of them.
-pub data Place { enter: Tick, leave: Tick, depth: Int, kind: Int, is_cut: Bool }
+// All that a pass has to know of a node. It's *cut* if no pass so far has read its children, so
+// that nothing is known of them.
+//
+// A pass may also stop partway through a node's children. The *rest* of them, from `first_child`
+// on, then get a cut place of their own, with two ticks that stand for no event.
+pub data Place {
+  enter: Tick,
+  leave: Tick,
+  depth: Int,
+  kind: Int,
+  is_cut: Bool,
+  first_child: Int = 0,
+}
+
+pub inline fn Place.is_rest(self) -> Bool { @first_child != 0 }
 
 // Nodes in the order that they're entered. The few places that don't fit in a code are in `large`.
 pub type Outline<Node> {
@@ -64,6 +76,20 @@ pub inline fn Outline.set_place(edit self, index: Int, place: Place) {
   @places = proof_only(@places.with_item_at(index, place))
 }
 
+// Leaves a node's children from `first_child` on for a later pass, and returns the next tick.
+pub fn Outline.add_rest(
+  edit self,
+  take node: read Node,
+  depth: Int,
+  first_child: Int,
+  now: Tick,
+) -> Tick {
+  require first_child > 0
+
+  @append(node, Place { enter: now, leave: now + 1, depth, kind: 0, is_cut: true, first_child })
+  now + 2
+}
+
 // A place's code, if its fields all fit.
 inline fn packed(place: Place) -> Int? {
   claim if result is some(code) { not is_large(code) and holds(code, place) }
@@ -73,7 +99,7 @@ inline fn packed(place: Place) -> Int? {
     | (place.depth >> (length_shift - depth_shift))
     | (length >> (enter_shift - length_shift))
     | (place.enter >> (code_width - enter_shift))
-  if overflow != 0 { return none }
+  if overflow != 0 or place.is_rest() { return none }
   proof no_bit_is_set(
     place.kind >> (depth_shift - kind_shift),
     place.depth >> (length_shift - depth_shift),
@@ -244,6 +270,7 @@ spec fn is_moved(before: Place, stretch: Stretch, after: Place) -> Bool {
     and after.leave == stretch.moved(before.leave)
     and after.depth == before.depth
     and after.kind == before.kind
+    and after.first_child == before.first_child
     and after.is_cut == (before.is_cut and not stretch.inserts_after(before.enter))
 }
 
@@ -286,6 +313,7 @@ spec fn is_large(code: Int) -> Bool { code & large_flag != 0 }
 spec fn holds(code: Int, place: Place) -> Bool {
   opaque
   place.is_cut == (code & cut_flag != 0)
+    and place.first_child == 0
     and place.kind == bits_of(code, kind_shift, depth_shift)
     and place.depth == bits_of(code, depth_shift, length_shift)
     and place.leave - place.enter == bits_of(code, length_shift, enter_shift)

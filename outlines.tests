@@ -17,6 +17,7 @@ test "a place comes back as it was, on either side of each field's limit" {
     depth: each(0, 255, 256),
     kind: each(0, 2047, 2048),
     is_cut: each(true, false),
+    first_child: each(0, 1),
   }
 
   outline = outline_of([(7, Place { ..place, depth: 1000 }), (8, place)])

@@ -1,5 +1,5 @@
 // Runs a pass after the first, from the outline that the earlier ones left. It only goes back to
-// the tree for a branch that they all skipped.
+// the tree for a branch that they all skipped, or that they ended before.
 
 part of onewalk
 
@@ -51,19 +51,22 @@ simd fn Plan.replay<Name, Kind, State, Node, Result: Owned, E>(
       caller.leave_through(place.enter - 1, outline, edit path, stretch.total, dispatch)
 
       entered = place.enter + stretch.total
-      caller.findings.span = Span { enter: entered, leave: entered + 1 }
-      caller.findings.earlier_span = Span { enter: place.enter, leave: place.leave }
-      turn = caller.enter(node, place.kind, place.depth, dispatch)
-      if place.leave == place.enter + 1 and not place.is_cut {
-        caller.leave(turn, node, place.depth, dispatch)
-        continue
+      if not place.is_rest() {
+        caller.findings.span = Span { enter: entered, leave: entered + 1 }
+        caller.findings.earlier_span = Span { enter: place.enter, leave: place.leave }
+        turn = caller.enter(node, place.kind, place.depth, dispatch)
+        if place.leave == place.enter + 1 and not place.is_cut {
+          caller.leave(turn, node, place.depth, dispatch)
+          continue
+        }
+
+        caller.descend(turn)
+        path.push(Stop { entry, entered, leave: place.leave, turn })
       }
 
-      caller.descend(turn)
-      path.push(Stop { entry, entered, leave: place.leave, turn })
       if place.is_cut and caller.skips.is_anyone_active() {
         caller.findings.earlier_span = Span { enter: place.leave, leave: place.leave }
-        var now = entered + 1, at = 0
+        var now = entered + 1, at = place.first_child
         while child_at(node, at) is some(child) {
           now = @explore(
             edit caller,
@@ -76,6 +79,10 @@ simd fn Plan.replay<Name, Kind, State, Node, Result: Owned, E>(
             dispatch,
           )
           at += 1
+          if not caller.skips.is_anyone_active() {
+            now = explorer.found.add_rest(node, place.depth, at, now)
+            break
+          }
         }
 
         stretch.insert(place.enter, now - (entered + 1))

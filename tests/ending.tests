@@ -93,3 +93,43 @@ test "a check that's done has its results and its final state read as usual" {
   checks = [check("A"), check("B", [:ancestors("A")]), check("C", [:whole_tree("A")])].list()
   expect run(checks, give_and_be_done) == ["+r +a", all_fourteen, all_fourteen]
 }
+
+fn asked() -> Text { Questions.asked.join(" ") }
+
+const every_question = "r r.0 a a.0 a1 a1.0 a.1 a2 a2.0 a.2 r.1 b b.0 b1 b1.0 b.1 r.2 c c.0 r.3"
+
+fn done_at_a1(call: Str, _visit: NodeVisit) -> Reply<Int> {
+  if call == "A +a1" { :done } else { :go_on }
+}
+
+test "a pass asks nothing more once all its checks have ended" {
+  expect run([Check { ..check("A"), kinds: :only([:a1]) }], done_at_a1) == ["+a1"]
+  expect asked() == "r r.0 a a.0 a1"
+}
+
+test "a later pass reads on from where an earlier one ended, and asks nothing twice" {
+  checks = [Check { ..check("A"), kinds: :only([:a1]) }, check("B", [:whole_tree("A")])].list()
+  expect run(checks, done_at_a1) == ["+a1", all_fourteen]
+  expect asked() == every_question
+}
+
+test "the rest of a branch isn't read if all the remaining checks skip it" {
+  states = run([check("A"), check("B")], (call, visit) => {
+    if call == "B +a" { :skip } else { done_at_a1(call, visit) }
+  })
+
+  expect states == ["+r +a +a1", "+r +a -a +b +b1 -b1 -b +c -c -r"]
+  expect asked() == "r r.0 a a.0 a1 r.1 b b.0 b1 b1.0 b.1 r.2 c c.0 r.3"
+}
+
+test "each of three passes reads on from wherever the others ended" {
+  events = all_fourteen.words().list()
+  (first, second) = (each(0..14), each(0..14))
+  checks = [check("A"), check("B", [:whole_tree("A")]), check("C", [:whole_tree("B")])].list()
+  states = run(checks, (call, _) => {
+    if call == "A {events[first]}" or call == "B {events[second]}" { :done } else { :go_on }
+  })
+
+  expect states == [events[..=first].join(" "), events[..=second].join(" "), all_fourteen]
+  expect asked() == every_question
+}
