@@ -19,6 +19,9 @@ type Caller<Name: Key + Copy + Owned, Node, State: Owned, Result: Owned> {
   states: Map<Name, State>,
   findings: Findings<State, Result>,
   skips: Skips,
+  endings: Endings = Endings.new(),
+  // Those that the pass hasn't reached yet, with the soonest last.
+  cutoffs: List<Cutoff> = [],
   // The turns of the back rows at all the open nodes, and where each node's begin.
   back_turns: List<(Size, Turn)> = [],
   back_starts: List<Size> = [],
@@ -341,22 +344,27 @@ inline fn Caller.call<Name, Node, State, Result, E>(
     reply = dispatch(visit, edit @states.value_at(seat.number))
     spec call = call_of(row, at, visit, reply)
     @calls = proof_only(@calls + [call])
-    if reply is not :go_on {
+    if reply is not some(:go_on) {
       bit = waiting & ~(waiting - 1)
-      if reply is :skip | :give_and_skip(_) { turn.skipped |= bit }
-      if reply is :done | :give_and_done(_) {
-        _ = @skips.end(row * row_size + bit.trailing_zeros())
+      now = if event is :enter { @findings.span.enter } else { @findings.span.leave }
+      match reply {
+        some(:go_on | :give(_)) => {}
+        some(:skip | :give_and_skip(_)) => turn.skipped |= bit
+        some(:done | :give_and_done(_)) => @set_done(row * row_size + bit.trailing_zeros())
+        none => {
+          @set_failed(row * row_size + bit.trailing_zeros(), now)
+          waiting &= bit | ~@skips.ended(row)
+        }
       }
 
       if seats[bit.trailing_zeros()].slot is some(slot)
-          and take reply is :give(result) | :give_and_skip(result) | :give_and_done(result) {
-        now = if event is :enter { @findings.span.enter } else { @findings.span.leave }
+          and take reply is some(:give(result) | :give_and_skip(result) | :give_and_done(result)) {
         @findings.journals[slot].add(now, result)
         turn.gave |= bit
-
-        // The old visit borrowed the findings that have just changed.
-        visit = @findings.visit(seats[0], event, node, depth)
       }
+
+      // The old visit borrowed the findings, which may have just changed.
+      visit = @findings.visit(seats[0], event, node, depth)
     }
 
     waiting &= waiting - 1

@@ -27,7 +27,7 @@ spec fn call_of<Name: Key + Copy + Owned, Node, State: Owned, Result: Owned>(
   row: Size,
   bit: Int,
   visit: Visit<Name, Node, State, Result>,
-  reply: Reply<Result>,
+  reply: Reply<Result>?,
 ) -> Call<Name, Node> {
   Call {
     row,
@@ -37,7 +37,7 @@ spec fn call_of<Name: Key + Copy + Owned, Node, State: Owned, Result: Owned>(
     event: visit.event,
     node: visit.node,
     depth: visit.depth,
-    skips: reply is :skip | :give_and_skip(_),
+    skips: reply is some(:skip | :give_and_skip(_)),
   }
 }
 

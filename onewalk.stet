@@ -1,7 +1,7 @@
 // Runs many independent checks over a tree in shared walks.
 //
 // Declare each check as a `Check`, and group them into passes with `Plan.new`. `Plan.explain` says
-// why each extra pass is needed, and `Plan.run` walks a tree.
+// why each extra pass is needed, and `Plan.run` or `Plan.run_keeping_going` walks a tree.
 
 pub module
 
@@ -11,13 +11,16 @@ part explaining
 part visiting
 part calling
 part calling_terms
+part cutting_short
 part exploring
 part replaying
 part walking
+part keeping_going
 part proofs/plan_lemmas, proofs/walk_lemmas
 
 import ./access { Access }
 import ./audiences { Audiences, Seats, row_size }
+import ./endings { Endings }
 import ./journals { Journal }
 import ./outlines { Outline, Place }
 import ./schedule { Dependency }

@@ -49,6 +49,8 @@ type Roster<Name: Key + Copy + Owned> {
   awaited: List<Size>,
   // The slots whose results no pass after this one reads.
   expiring: List<Size>,
+  // The seats that need each check here, by that check's slot.
+  dependents: Map<Size, List<Size>>,
 }
 
 // All that the walk has to know to call a check. If it has no slot, its results aren't kept.
@@ -123,7 +125,14 @@ pub fn Plan.new(take checks: List<Check<Name, Kind, State>>) -> Plan<Name, Kind,
     }
 
     audiences = audiences_of(seats, checks, kinds)
-    passes.push(Roster { seats, audiences, awaited: awaited[pass], expiring: expiring[pass] })
+    dependents = dependents_of(seats)
+    passes.push(Roster {
+      seats,
+      audiences,
+      awaited: awaited[pass],
+      expiring: expiring[pass],
+      dependents,
+    })
   }
 
   last_pass_of = last_passes(checks, found.pass_of, kinds)
@@ -335,6 +344,17 @@ fn sources_of<Name: Key + Copy + Owned, State>(
   }
 
   sources
+}
+
+fn dependents_of<Name: Key + Copy + Owned>(seats: [Seat<Name>]) -> Map<Size, List<Size>> {
+  var dependents = Map<Size, List<Size>>()
+  for at, seat in seats {
+    for _, source in seat.sources {
+      if not source.is_earlier { dependents.get_or_insert(source.slot, []).push(at) }
+    }
+  }
+
+  dependents
 }
 
 fn kinds_of<Name, Kind: Key + Copy + Owned, State>(

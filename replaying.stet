@@ -49,6 +49,7 @@ simd fn Plan.replay<Name, Kind, State, Node, Result: Owned, E>(
       node = outline.entries[entry].node
       place = outline.place(entry)
       caller.leave_through(place.enter - 1, outline, edit path, stretch.total, dispatch)
+      caller.reach(place.enter)
 
       entered = place.enter + stretch.total
       if not place.is_rest() {
@@ -56,6 +57,7 @@ simd fn Plan.replay<Name, Kind, State, Node, Result: Owned, E>(
         caller.findings.earlier_span = Span { enter: place.enter, leave: place.leave }
         turn = caller.enter(node, place.kind, place.depth, dispatch)
         if place.leave == place.enter + 1 and not place.is_cut {
+          caller.reach(place.leave)
           caller.leave(turn, node, place.depth, dispatch)
           continue
         }
@@ -115,6 +117,7 @@ inline fn Caller.leave_through<Name, Node, State, Result, E>(
     place = outline.place(stop.entry)
     @findings.span = Span { enter: stop.entered, leave: place.leave + shift }
     @findings.earlier_span = Span { enter: place.enter, leave: place.leave }
+    @reach(place.leave)
     @ascend(stop.turn)
     @leave(stop.turn, outline.entries[stop.entry].node, place.depth, dispatch)
     path.truncate(path.size - 1)

@@ -19,7 +19,27 @@ pub fn Plan.run<Name, Kind, State, Node, Result: Owned, E>(
   child_at: fn(Node, Int) -> read Node?,
   dispatch: fn(Visit<Name, Node, State, Result>, edit State) -> Reply<Result> fails E,
 ) -> Map<Name, State> fails E {
-  first = @passes.first() else return Map()
+  (states, _) = @walk(
+    root,
+    kind_of,
+    child_at,
+    (visit: Visit<Name, Node, State, Result>, edit state: State) => {
+      some(dispatch(visit, edit state))
+    },
+  )
+
+  states
+}
+
+// Runs the passes in turn, and returns each check's state, and which of them ended early.
+fn Plan.walk<Name, Kind, State, Node, Result: Owned, E>(
+  self,
+  root: Node,
+  kind_of: fn(Node) -> Kind,
+  child_at: fn(Node, Int) -> read Node?,
+  dispatch: Dispatch<Name, Node, State, Result, E>,
+) -> (Map<Name, State>, Endings) fails E {
+  first = @passes.first() else return (Map(), Endings.new())
   journals = @needed.map(_ => Journal<Result>.new())
   final_states = List<State?>.filled(@needed.size, none)
   proof waits_are_over(self, 0, final_states)
@@ -35,6 +55,7 @@ pub fn Plan.run<Name, Kind, State, Node, Result: Owned, E>(
   var explorer = Explorer<Node> { pass: 0, found: Outline.new(), path: [] }
   explorer.path.reserve(usual_depth)
   _ = @explore(edit caller, edit explorer, root, 0, 0, kind_of, child_at, dispatch)
+  caller.settle(@needs)
   @end_pass(0, edit caller)
 
   var outline = explorer.finish()
@@ -47,8 +68,11 @@ pub fn Plan.run<Name, Kind, State, Node, Result: Owned, E>(
 
     caller.roster = @passes[pass]
     caller.skips = Skips.new(@passes[pass].seats.size)
+    caller.plan_cutoffs(@needs)
     explorer.pass = pass
     stretch = @replay(edit caller, edit explorer, edit outline, kind_of, child_at, dispatch)
+    if not stretch.is_empty() { caller.endings.stretch(stretch, pass, @pass_of) }
+    caller.settle(@needs)
     @end_pass(pass, edit caller)
 
     // The passes that are left need all that's known so far to be in the same ticks.
@@ -65,7 +89,7 @@ pub fn Plan.run<Name, Kind, State, Node, Result: Owned, E>(
     if take final_state is some(state) { states.value_at(@needed[slot]) = state }
   }
 
-  states
+  (states, take caller.endings)
 }
 
 fn Plan.end_pass<Name, Kind, State, Node, Result: Owned>(

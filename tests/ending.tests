@@ -133,3 +133,142 @@ test "each of three passes reads on from wherever the others ended" {
   expect states == [events[..=first].join(" "), events[..=second].join(" "), all_fourteen]
   expect asked() == every_question
 }
+
+// It holds the call that failed, so that one failure can be told from another.
+data BadLink { call: Text }
+
+BadLink is Shown {
+  fn text(self) -> Text { "bad link" }
+}
+
+// The calls at which checks fail, skip and are done.
+data Script { fail_at: List<Text> = [], skip_at: List<Text> = [], done_at: List<Text> = [] }
+
+fn Script.reply(self, call: Str) -> Reply<Int> {
+  if @fail_at.has(call) { fail BadLink { call } }
+  if @skip_at.has(call) { :skip } else if @done_at.has(call) { :done } else { :go_on }
+}
+
+// Runs the checks in the way that keeps going, and returns each one's outcome and events.
+fn keep_going(take checks: List<Check<Text, Node, Events>>, script: Script) -> List<Text> {
+  plan = Plan.new(checks)
+  reports = plan.run_keeping_going(
+    Node.r,
+    kind_of,
+    child_at,
+    (visit: NodeVisit, edit events: Events) => { script.reply(note(visit, edit events)) },
+  )
+
+  for name, report in reports {
+    if report.outcome is :failed(failure) {
+      expect failure.call == "{name} {report.state[report.state.size - 1]}"
+    }
+  }
+
+  reports.map((name, report) => "{name} {report.outcome} [{report.state.join(" ")}]")
+}
+
+test "a failure ends only its own check, if the run keeps going" {
+  checks = [check("A"), check("B")].list()
+  script = Script { fail_at: ["A +a2"] }
+  expect keep_going(checks, script)
+    == ["A failed: bad link [+r +a +a1 -a1 +a2]", "B finished [{all_fourteen}]"]
+  expect run(checks, (call, _) => script.reply(call)) fails BadLink { call: "A +a2" }
+}
+
+test "a failure cuts short the checks that need it, directly or through others" {
+  checks = [
+    check("A"),
+    check("B", [:ancestors("A")]),
+    check("C", [:descendants("B")]),
+    check("D", [:whole_tree("A")]),
+    check("E", [:ancestors("D")]),
+  ].list()
+
+  expect keep_going(checks, Script { fail_at: ["A -a"] }) == [
+    "A failed: bad link [+r +a +a1 -a1 +a2 -a2 -a]",
+    "B cut short because A failed [+r +a +a1 -a1 +a2 -a2]",
+    "C cut short because A failed [+r +a +a1 -a1 +a2 -a2]",
+    "D cut short because A failed []",
+    "E cut short because A failed []",
+  ]
+
+  expect asked() == "r r.0 a a.0 a1 a1.0 a.1 a2 a2.0 a.2"
+}
+
+test "a check is cut short at the same event in any pass, even if it's skipping" {
+  checks = [
+    check("A"),
+    check("W"),
+    check("B", [:ancestors("A"), :whole_tree("W")]),
+    check("C", [:whole_tree("W")]),
+    check("D", [:descendants("A"), :whole_tree("C")]),
+    check("S", [:ancestors("A")]),
+  ].list()
+
+  expect keep_going(checks, Script { fail_at: ["A +b1"], skip_at: ["A +a", "W +r", "S +r"] }) == [
+    "A failed: bad link [+r +a -a +b +b1]",
+    "W finished [+r -r]",
+    "B cut short because A failed [+r +a +a1 -a1 +a2 -a2 -a +b]",
+    "C finished [{all_fourteen}]",
+    "D cut short because A failed [+r +a +a1 -a1 +a2 -a2 -a +b]",
+    "S cut short because A failed [+r]",
+  ]
+}
+
+test "a check that's done counts as finished, and each run starts afresh" {
+  plan = Plan.new([check("A"), check("B", [:ancestors("A")]), check("C", [:whole_tree("A")])])
+  for is_broken in [false, true, false] {
+    reports = plan.run_keeping_going(
+      Node.r,
+      kind_of,
+      child_at,
+      (visit: NodeVisit, edit events: Events) => {
+        call = note(visit, edit events)
+        if is_broken { fail BadLink { call } }
+        give_and_be_done(call, visit)
+      },
+    )
+
+    expect reports.all((_, report) => (report.outcome is :finished) != is_broken)
+    states = reports.map((_, report) => report.state.join(" "))
+    expect states == if is_broken { ["+r", "", ""] } else { ["+r +a", all_fourteen, all_fourteen] }
+  }
+}
+
+test "a check that was done or had failed before its prerequisite failed keeps that outcome" {
+  checks = [
+    check("A"),
+    check("B", [:ancestors("A")]),
+    check("C", [:whole_tree("B")]),
+    check("D", [:ancestors("A")]),
+  ].list()
+
+  expect keep_going(checks, Script { fail_at: ["A +b", "D +a"], done_at: ["B -a1"] }) == [
+    "A failed: bad link [+r +a +a1 -a1 +a2 -a2 -a +b]",
+    "B finished [+r +a +a1 -a1]",
+    "C finished [{all_fourteen}]",
+    "D failed: bad link [+r +a]",
+  ]
+}
+
+test "the failure to blame is the one that cuts a check short soonest, and then the first given" {
+  checks = [
+    check("X"),
+    check("Y"),
+    check("Z"),
+    check("B", [:ancestors("Y"), :ancestors("X")]),
+    check("C", [:ancestors("X"), :ancestors("Z")]),
+    check("D", [:ancestors("Z"), :whole_tree("Y")]),
+  ].list()
+
+  expect keep_going(checks, Script { fail_at: ["X +b", "Y +b", "Z +a"] })[3..] == [
+    "B cut short because X failed [+r +a +a1 -a1 +a2 -a2 -a]",
+    "C cut short because Z failed [+r]",
+    "D cut short because Y failed []",
+  ]
+}
+
+test "a plan with no checks has no reports" {
+  expect keep_going([], Script {}).is_empty() and asked() == ""
+}

@@ -1,0 +1,64 @@
+// Runs a plan so that a failure ends only the check that failed, and those that depend on it.
+
+part of onewalk
+
+// How a check ended.
+pub type Outcome<Name, Failure> =
+  // It reached the end of the tree, or said that it was done.
+  | finished
+  // Dispatch gave this failure when it was called for the check.
+  | failed(Failure)
+  // It needs the named check, directly or through others, and that one failed.
+  | cut_short(Name)
+
+pub Outcome<Name: Shown, Failure: Shown> is Shown {
+  fn text(self) -> Text {
+    match self {
+      :finished => "finished"
+      :failed(failure) => "failed: {failure}"
+      :cut_short(name) => "cut short because {name} failed"
+    }
+  }
+}
+
+// A check's state as dispatch last left it, and how the check ended.
+pub data Report<Name, State, Failure> { state: State, outcome: Outcome<Name, Failure> }
+
+// Is like `run`, but goes on when `dispatch` fails, and returns a report for every check.
+//
+// A check that needs the whole tree of one that failed or was cut short is never called. One that
+// needs it only from ancestors or descendants is cut short at the same event of the tree.
+pub fn Plan.run_keeping_going<Name, Kind, State, Node, Result: Owned, E>(
+  self,
+  root: Node,
+  kind_of: fn(Node) -> Kind,
+  child_at: fn(Node, Int) -> read Node?,
+  dispatch: fn(Visit<Name, Node, State, Result>, edit State) -> Reply<Result> fails E,
+) -> Map<Name, Report<Name, State, E>> {
+  var failures = Map<Name, E>()
+  (states, endings) = @walk(
+    root,
+    kind_of,
+    child_at,
+    (visit: Visit<Name, Node, State, Result>, edit state: State) => {
+      some(dispatch(visit, edit state)) catch failure {
+        failures[visit.check] = failure
+        none
+      }
+    },
+  )
+
+  var reports = Map<Name, Report<Name, State, E>>()
+  reports.reserve(states.size)
+  for number, (name, state) in states.into_list() {
+    outcome: Outcome<Name, E> = match endings.fault_of(number) {
+      none => :finished
+      some(fault) if fault.culprit != number => :cut_short(@starts.key_at(fault.culprit))
+      some(_) => :failed(failures.swap_remove(name) else panic("each failure is kept"))
+    }
+
+    _ = reports.put(name, Report { state, outcome })
+  }
+
+  reports
+}
