@@ -1,10 +1,11 @@
 // Compares shared walks with a plain model, in which each check has a recursive walk to itself
 // after its prerequisites have had theirs. The model calls nothing of the package's.
-import onewalk { Check, Kinds, Need, Plan, Reply, Visit }
+import onewalk { Check, Kinds, Need, Outcome, Plan, Reply, Visit }
 import random
 
 // A node's path has a letter for each step down from the root, so an ancestor's is a prefix of it.
-data Node { path: Text, kind: Int, children: List<Node> }
+// At a trap, checks often fail or are done, so that several end at one event.
+data Node { path: Text, kind: Int, children: List<Node>, is_trap: Bool = false }
 
 // A check's state is a line for each event, with all that it could read there.
 type Lines = List<Text>
@@ -22,6 +23,11 @@ fn random_tree(edit rng: random.Rng, path: Str, levels: Int) -> Node {
   }
 
   Node { path, kind: rng.below(kind_count), children }
+}
+
+fn set_traps(edit rng: random.Rng, edit node: Node, odds: Int) {
+  node.is_trap = rng.below(odds) == 0
+  for edit child in node.children { set_traps(edit rng, edit child, odds) }
 }
 
 // The checks are named 0, 1, 2 and so on. Each needs only lower ones, so there's no circle.
@@ -44,10 +50,21 @@ fn random_checks(edit rng: random.Rng) -> List<RandomCheck> {
   checks
 }
 
+data Trapped { line: Text }
+
 // What a check does depends on all that it has seen, so one wrong read changes its later skips.
-fn respond(edit lines: Lines, take line: Text) -> Reply<Int> {
+fn respond(edit lines: Lines, take line: Text, is_trap: Bool) -> Reply<Int> {
   lines.push(line)
   choice = fingerprint(lines.last_items(2)) + lines.size
+  if is_trap {
+    match choice % 7 {
+      0 | 1 => fail Trapped { line }
+      2 => return :done
+      3 => return :give_and_done(choice)
+      else => {}
+    }
+  }
+
   match choice % 10 {
     0 => :skip
     1 => :give_and_skip(choice)
@@ -76,11 +93,24 @@ fn dispatch(visit: Visit<Int, Node, Lines, Int>, edit lines: Lines) -> Reply<Int
     line.add(("<{fingerprint(visit.final_state(other))}>") catch _ { "x" })
   }
 
-  respond(edit lines, line)
+  respond(edit lines, line, visit.node.is_trap)
 }
 
 data Given { path: Text, is_leaving: Bool, result: Int }
-data Solo { lines: Lines, given: List<Given> = [] }
+
+// Every event of the tree has a number, from 0, whoever skips it. Before the root is -1.
+data Blame { event: Int, culprit: Int }
+
+data Solo {
+  lines: Lines,
+  given: List<Given> = [],
+  event: Int = -1,
+  // When the check will be cut short, unless it has ended by then.
+  doom: Blame? = none,
+  // These are set as it ends early. One that's done has no blame.
+  outcome: Outcome<Int, Trapped>? = none,
+  blame: Blame? = none,
+}
 
 fn is_above(upper: Str, lower: Str) -> Bool { lower.starts_with(upper) and lower != upper }
 
@@ -114,20 +144,36 @@ fn model_line(check: RandomCheck, node: Node, is_leaving: Bool, done: [Solo]) ->
 // Gives the check one event, if it cares, and returns whether it skips.
 fn Solo.tell(edit self, check: RandomCheck, node: Node, is_leaving: Bool, done: [Solo]) -> Bool {
   if check.kinds is :only(kinds) and not kinds.has(node.kind) { return false }
-  reply = respond(edit @lines, model_line(check, node, is_leaving, done))
-  if reply is :give(result) | :give_and_skip(result) {
+  line = model_line(check, node, is_leaving, done)
+  reply = respond(edit @lines, line, node.is_trap) catch failure {
+    @outcome = :failed(failure)
+    @blame = Blame { event: @event, culprit: check.name }
+    return false
+  }
+
+  if reply is :done | :give_and_done(_) { @outcome = :finished }
+  if reply is :give(result) | :give_and_skip(result) | :give_and_done(result) {
     @given.push(Given { path: node.path, is_leaving, result })
   }
 
   reply is :skip | :give_and_skip(_)
 }
 
-fn Solo.walk(edit self, check: RandomCheck, node: Node, done: [Solo]) {
-  if not @tell(check, node, false, done) {
-    for child in node.children { @walk(check, child, done) }
+// Moves on to the tree's next event, and returns whether the check is still going.
+fn Solo.advance(edit self) -> Bool {
+  @event += 1
+  if @outcome is none and @doom is some(doom) and doom.event <= @event {
+    @outcome = :cut_short(doom.culprit)
+    @blame = doom
   }
 
-  _ = @tell(check, node, true, done)
+  @outcome is none
+}
+
+fn Solo.walk(edit self, check: RandomCheck, node: Node, done: [Solo], is_hidden: Bool = false) {
+  skips = @advance() and not is_hidden and @tell(check, node, false, done)
+  for child in node.children { @walk(check, child, done, is_hidden or skips) }
+  if @advance() and not is_hidden { _ = @tell(check, node, true, done) }
 }
 
 test "every check sees and reads what it would alone, after its prerequisites" (seed: u32) {
@@ -145,6 +191,43 @@ test "every check sees and reads what it would alone, after its prerequisites" (
     Plan.new(checks).run(tree, node => node.kind, (node, at) => node.children.get(at), dispatch)
   expect states.size == done.size
   for name, solo in done { expect states[name] == solo.lines }
+}
+
+// `order` has the checks' names in the order given.
+fn doom_of(check: RandomCheck, done: [Solo], order: [Int]) -> Blame? {
+  var dooms = List<Blame>()
+  for other, solo in done {
+    blame = solo.blame else continue
+    if check.needs.has(:whole_tree(other)) { dooms.push(Blame { ..blame, event: -1 }) }
+    if check.needs.has(:ancestors(other)) or check.needs.has(:descendants(other)) {
+      dooms.push(blame)
+    }
+  }
+
+  dooms.min_by(doom => (doom.event, order.find(doom.culprit) else panic("it was given")))
+}
+
+test "every check ends as it would alone, when checks fail and are done" (seed: u32) {
+  var rng = random.new(seed), tree = random_tree(edit rng, "", 4)
+  odds = 2 + rng.below(12)
+  set_traps(edit rng, edit tree, odds)
+  checks = random_checks(edit rng)
+  var order = checks.map(check => check.name), done = List<Solo>()
+  rng.shuffle(edit order)
+  for check in checks {
+    var solo = Solo { lines: check.start, doom: doom_of(check, done, order) }
+    solo.walk(check, tree, done)
+    done.push(solo)
+  }
+
+  plan = Plan.new(order.map(name => checks[name]))
+  reports =
+    plan.run_keeping_going(tree, node => node.kind, (node, at) => node.children.get(at), dispatch)
+  expect reports.keys() == order
+  for name, solo in done {
+    expect reports[name].state == solo.lines
+    expect reports[name].outcome == (solo.outcome else :finished)
+  }
 }
 
 // The most needs for the whole tree along any chain of needs from this check.
