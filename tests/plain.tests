@@ -9,11 +9,12 @@ data Node { kind: Int, parent: Int?, children: List<Int> = [] }
 
 // A check's name is its index, and its state is a digest of all that it has seen and read.
 type RandomCheck = Check<Int, Int, Int>
+type NodeVisit = Visit<Int, Int, Int, Int>
 
 // `trunk` nodes begin the tree in a single line. A check skips one time in `skip_odds`, and has a
 // need for the whole tree one time in `wait_odds`. The `skippers` always skip node 1 as well, and
 // the `idlers` skip the root. Unlike a check with no kinds, an idler lets a pass leave branches
-// out.
+// out. At the nodes in `traps`, checks often fail or are done.
 data Shape {
   nodes: Int,
   trunk: Int = 1,
@@ -23,6 +24,7 @@ data Shape {
   wait_odds: Int,
   skippers: List<Int> = [],
   idlers: Set<Int> = Set(),
+  traps: List<Int> = [],
 }
 
 // One call of a function that the run was given. `digest` is the check's state after the call.
@@ -30,7 +32,7 @@ type Call = kind_of(Int) | child_at(Int, Int) | dispatch(Told)
 data Told { check: Int, node: Int, is_leaving: Bool, digest: Int }
 
 // What a run did, in order, and how it ended.
-data Trace { calls: List<Call> = [], states: List<Int> = [] }
+data Trace { calls: List<Call> = [], states: List<Int> = [], unfinished: Set<Int> = Set() }
 
 fn random_tree(edit rng: random.Rng, shape: Shape) -> List<Node> {
   var tree: List<Node> = [Node { kind: rng.below(shape.kinds), parent: none }]
@@ -72,8 +74,18 @@ fn mix_all(edit digest: Int, numbers: [Int]) {
   for number in numbers { mix(edit digest, number) }
 }
 
-fn reply_for(told: Told, shape: Shape) -> Reply<Int> {
+// Returns none if the check is to fail.
+fn reply_for(told: Told, shape: Shape) -> Reply<Int>? {
   digest = told.digest
+  if shape.traps.has(told.node) {
+    match digest / 10 % 7 {
+      0 => return none
+      1 => return :done
+      2 => return :give_and_done(digest)
+      else => {}
+    }
+  }
+
   skips = digest % shape.skip_odds == 0
     or (told.node == 1 and shape.skippers.has(told.check))
     or shape.idlers.has(told.check)
@@ -86,7 +98,7 @@ fn reply_for(told: Told, shape: Shape) -> Reply<Int> {
 }
 
 // Reads all that a check's needs allow.
-fn digest_visit(visit: Visit<Int, Int, Int, Int>, needs: [Need<Int>], edit digest: Int) {
+fn digest_visit(visit: NodeVisit, needs: [Need<Int>], edit digest: Int) {
   is_leaving = visit.event is :leave
   mix_all(edit digest, [visit.node, visit.depth, Int(is_leaving)])
   for need in needs {
@@ -128,28 +140,71 @@ fn real_run(checks: [RandomCheck], tree: [Node], shape: Shape, last: Told? = non
   Trace { calls: log.calls, states }
 }
 
+fn logged_kind(tree: [Node], node: Int) -> Int {
+  CallLog.add(:kind_of(node))
+  tree[node].kind
+}
+
+fn logged_child(tree: [Node], node: Int, at: Int) -> read Int? {
+  CallLog.add(:child_at(node, at))
+  tree[node].children.get(at)
+}
+
+fn logged_dispatch(
+  visit: NodeVisit,
+  edit digest: Int,
+  checks: [RandomCheck],
+  shape: Shape,
+  last: Told?,
+) -> Reply<Int> {
+  digest_visit(visit, checks[visit.check].needs, edit digest)
+  is_leaving = visit.event is :leave
+  told = Told { check: visit.check, node: visit.node, is_leaving, digest }
+  CallLog.add(:dispatch(told))
+  if told == last { fail Halt { at: told } }
+  reply_for(told, shape) else fail Halt { at: told }
+}
+
 fn logged_run(checks: [RandomCheck], tree: [Node], shape: Shape, last: Told?) -> List<Int> {
   states = Plan.new(checks).run(
     0,
-    node => {
-      CallLog.add(:kind_of(node))
-      tree[node].kind
-    },
-    (node, at) => {
-      CallLog.add(:child_at(node, at))
-      tree[node].children.get(at)
-    },
-    (visit: Visit<Int, Int, Int, Int>, edit digest: Int) => {
-      digest_visit(visit, checks[visit.check].needs, edit digest)
-      is_leaving = visit.event is :leave
-      told = Told { check: visit.check, node: visit.node, is_leaving, digest }
-      CallLog.add(:dispatch(told))
-      if told == last { fail Halt { at: told } }
-      reply_for(told, shape)
-    },
+    node => logged_kind(tree, node),
+    (node, at) => logged_child(tree, node, at),
+    (visit: NodeVisit, edit digest: Int) => logged_dispatch(
+      visit,
+      edit digest,
+      checks,
+      shape,
+      last,
+    ),
   )
 
   states.values()
+}
+
+fn real_run_keeping_going(checks: [RandomCheck], tree: [Node], shape: Shape) -> Trace {
+  var log = CallList {}
+  reports = with CallLog = edit log {
+    Plan.new(checks).run_keeping_going(
+      0,
+      node => logged_kind(tree, node),
+      (node, at) => logged_child(tree, node, at),
+      (visit: NodeVisit, edit digest: Int) => logged_dispatch(
+        visit,
+        edit digest,
+        checks,
+        shape,
+        none,
+      ),
+    )
+  }
+
+  unfinished = reports.keys().filter(check => reports[check].outcome is not :finished)
+  Trace {
+    calls: log.calls,
+    states: reports.map((_, it) => it.state),
+    unfinished: Set.of(unfinished),
+  }
 }
 
 // What one check gave at one node, and all that it gave below it.
@@ -163,6 +218,40 @@ type Model {
   given: List<List<Given>>,
   trace: Trace,
   asked: Set<Call> = Set(),
+  // The numbers of the events of entering and leaving each node, in a walk of the whole tree.
+  events: List<(Int, Int)>,
+  // The checks in the current pass.
+  pass: List<Int> = [],
+  done: Set<Int> = Set(),
+  // The event at which each check failed or was cut short. Before the root is -1.
+  lost_at: Map<Int, Int> = Map(),
+}
+
+// Returns the number after the last event in this branch.
+fn number_events(tree: [Node], node: Int, first: Int, edit events: [(Int, Int)]) -> Int {
+  var next = first + 1
+  for child in tree[node].children { next = number_events(tree, child, next, edit events) }
+  events[node] = (first, next)
+  next + 1
+}
+
+fn Model.event_at(self, node: Int, is_leaving: Bool) -> Int {
+  if is_leaving { @events[node].1 } else { @events[node].0 }
+}
+
+fn Model.is_going(self, check: Int) -> Bool { not @done.has(check) and not @lost_at.has(check) }
+
+// Cuts short each check in the pass that's due by this event, whether or not it's skipping.
+fn Model.catch_up(edit self, event: Int) {
+  if @lost_at.is_empty() { return }
+  for check in @pass.filter(check => @is_going(check)) {
+    losses = @checks[check].needs.filter_map(need => {
+      lost_at = try @lost_at.get(need.prerequisite())
+      some(if need is :whole_tree(_) { -1 } else { lost_at })
+    })
+
+    if losses.min() is some(first) and first <= event { @lost_at[check] = first }
+  }
 }
 
 // The model walks the tree again in each pass, but a run should only ask each question once.
@@ -182,6 +271,7 @@ fn Model.ancestors_of(self, node: Int) -> List<Int> {
 
 // Gives a check one event, and returns whether it skips.
 fn Model.tell(edit self, check: Int, node: Int, is_leaving: Bool) -> Bool {
+  if not @is_going(check) { return false }
   if @checks[check].kinds is :only(kinds) and not kinds.has(@tree[node].kind) { return false }
   ancestors = @ancestors_of(node)
   var digest = @trace.states[check]
@@ -205,8 +295,14 @@ fn Model.tell(edit self, check: Int, node: Int, is_leaving: Bool) -> Bool {
   @trace.states[check] = digest
   told = Told { check, node, is_leaving, digest }
   @trace.calls.push(:dispatch(told))
-  reply = reply_for(told, @shape)
-  if reply is :give(result) | :give_and_skip(result) {
+  reply = reply_for(told, @shape) else {
+    @lost_at[check] = @event_at(node, is_leaving)
+    @catch_up(@event_at(node, is_leaving))
+    return false
+  }
+
+  if reply is :done | :give_and_done(_) { @done.add(check) }
+  if reply is :give(result) | :give_and_skip(result) | :give_and_done(result) {
     edit given = @given[check]
     if is_leaving { given[node].leaving = result } else { given[node].entering = result }
     for above in ancestors { given[above].below.push(result) }
@@ -217,29 +313,34 @@ fn Model.tell(edit self, check: Int, node: Int, is_leaving: Bool) -> Bool {
 
 fn Model.walk(edit self, watching: [Int], node: Int) {
   @ask(:kind_of(node))
+  @catch_up(@event_at(node, false))
   var staying = List<Int>()
   for check in watching {
     if not @tell(check, node, false) { staying.push(check) }
   }
 
-  if not staying.is_empty() {
-    for at, child in copy @tree[node].children {
-      @ask(:child_at(node, at))
-      @walk(staying, child)
-    }
-
-    @ask(:child_at(node, @tree[node].children.size))
+  for at in 0..=@tree[node].children.size {
+    if not staying.any(check => @is_going(check)) { break }
+    @ask(:child_at(node, at))
+    if @tree[node].children.get(at) is some(child) { @walk(staying, child) }
   }
 
+  @catch_up(@event_at(node, true))
   for check in watching { _ = @tell(check, node, true) }
 }
 
 fn plain_run(checks: [RandomCheck], tree: [Node], shape: Shape) -> Trace {
   given = List.filled(checks.size, List.filled(tree.size, Given {}))
   trace = Trace { states: checks.map(check => check.start) }
-  var plain = Model { checks, tree, shape, given, trace }
-  for pass in Plan.new(checks).passes() { plain.walk(pass.checks, 0) }
-  plain.trace
+  var events = List.filled(tree.size, (0, 0))
+  _ = number_events(tree, 0, 0, edit events)
+  var plain = Model { checks, tree, shape, given, trace, events }
+  for pass in Plan.new(checks).passes() {
+    plain.pass = pass.checks
+    plain.walk(pass.checks, 0)
+  }
+
+  Trace { ..plain.trace, unfinished: Set.of(plain.lost_at.keys()) }
 }
 
 fn runs_agree(shape: Shape, seed: u32) -> Bool {
@@ -316,6 +417,34 @@ test "wide passes leave branches out, and later ones are the first to read them"
   shape = Shape { nodes: 30, checks: checks.size, kinds: 2, skip_odds: 3, wait_odds: 1, idlers }
   tree = random_tree(edit rng, shape)
   expect real_run(checks, tree, shape) == plain_run(checks, tree, shape)
+}
+
+// Whether the runs agree on a random tree with this many traps, when they keep going.
+fn agree_on_endings(edit rng: random.Rng, checks: [RandomCheck], base: Shape, traps: Size) -> Bool {
+  shape = Shape { ..base, traps: List.filled_by(traps, _ => rng.below(base.nodes)) }
+  tree = random_tree(edit rng, shape)
+  real_run_keeping_going(checks, tree, shape) == plain_run(checks, tree, shape)
+}
+
+test "passes stop reading as their checks end, and later ones read on" (seed: u32) {
+  var rng = random.new(seed)
+  shape = Shape { nodes: 150, checks: 8, kinds: 3, skip_odds: 3 + rng.below(30), wait_odds: 3 }
+  checks = random_checks(edit rng, shape)
+  expect agree_on_endings(edit rng, checks, shape, seed % 12)
+}
+
+test "checks end in any row of a pass with over 64" {
+  var rng = random.new(each(0..8))
+  shape = Shape { nodes: 40, checks: each(65, 200), kinds: 3, skip_odds: 9, wait_odds: 40 }
+  checks = random_checks(edit rng, shape)
+  expect agree_on_endings(edit rng, checks, shape, each(1, 20))
+}
+
+test "wide passes stop reading when their few busy checks end" (seed: u32) {
+  var rng = random.new(seed)
+  (checks, idlers) = wide_passes(edit rng, 3, 65 + rng.below(100))
+  shape = Shape { nodes: 30, checks: checks.size, kinds: 2, skip_odds: 6, wait_odds: 1, idlers }
+  expect agree_on_endings(edit rng, checks, shape, 1 + seed % 6)
 }
 
 // Where a call of dispatch is. A node is new if no earlier pass has read it.
