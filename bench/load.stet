@@ -60,6 +60,8 @@ fn checks<Name: Copy + Owned, Kind: Copy + Owned>(
   })
 }
 
+pub fn Tally.sum(self) -> Int { @seen + @total }
+
 pub fn Tally.count(edit self, is_entering: Bool, weight: Int, skips: Bool) -> Reply<Int> {
   if not is_entering { return :go_on }
   @seen += 1
@@ -121,6 +123,20 @@ pub fn time<Name: Key + Copy + Owned, Kind: Key + Copy + Owned, E>(
   rounds: Int,
   lint: fn(Plan<Name, Kind, Tally>, Node<Kind>) -> Map<Name, Tally> fails E,
 ) {
+  time_sums(names, kinds, rounds, (plan, document) => {
+    var sum = 0
+    for _, tally in lint(plan, document) { sum += tally.sum() }
+    sum
+  })
+}
+
+// The same, for a `lint` that returns the sum of its final states.
+pub fn time_sums<Name: Key + Copy + Owned, Kind: Key + Copy + Owned, E>(
+  names: [Name],
+  kinds: [Kind],
+  rounds: Int,
+  lint: fn(Plan<Name, Kind, Tally>, Node<Kind>) -> Int fails E,
+) {
   plan = Plan.new(checks(names, kinds))
   var rng = random.new(1)
   for batch in Batch.all {
@@ -129,10 +145,7 @@ pub fn time<Name: Key + Copy + Owned, Kind: Key + Copy + Owned, E>(
     for _ in 0..rounds {
       start = Clock.monotonic()
       var sum = 0
-      for document in documents {
-        for _, tally in lint(plan, document) { sum += tally.seen + tally.total }
-      }
-
+      for document in documents { sum += lint(plan, document) }
       times.push(Clock.monotonic() - start)
       if sum != batch.sum { fail WrongSum { size: batch.size, sum } }
     }

@@ -43,4 +43,22 @@ pub fn time(rounds: Int) {
   })
 }
 
-fn main() { time(load.rounds_asked()) }
+pub fn time_keeping_going(rounds: Int) {
+  Console.print("Keeping going:")
+  load.time_sums(lints, kinds, rounds, (plan, document) => {
+    var sum = 0
+    reports = plan.run_keeping_going(
+      document,
+      node => node.kind,
+      (node, at) => node.children.get(at),
+      dispatch,
+    )
+    for _, report in reports { sum += report.state.sum() }
+    sum
+  })
+}
+
+fn main() {
+  time(load.rounds_asked())
+  time_keeping_going(load.rounds_asked())
+}

@@ -1,14 +1,16 @@
 // Runs the package at real sizes, checks the answers and prints how long each case takes.
-import onewalk { Check, Need, Plan, Reply, Visit }
+import onewalk { Check, Need, Plan, Reply, Report, Visit }
 
 data Node { kind: Int, children: List<Node> }
 data WrongAnswer { case: Text }
+data BadNode {}
 
 const kind_count = 30
 const check_count = 60
 const levels = 7
 const fan_out = 8  // With `levels`, this makes 2.4 million nodes.
 const chain_size = 1_000_000
+const leaf_count = 999_999
 
 // allow(deep-input): The depth is the constant `levels`.
 fn grow(levels_left: Size, edit count: Int) -> Node {
@@ -42,6 +44,12 @@ fn count_nodes(visit: Visit<Int, Node, Int, Int>, edit count: Int) -> Reply<Int>
   :give(count)
 }
 
+// A run that keeps going takes a dispatch that could fail, though this one never does.
+fn count_known_nodes(visit: Visit<Int, Node, Int, Int>, edit count: Int) -> Reply<Int> {
+  if visit.node.kind >= kind_count { fail BadNode {} }
+  count_nodes(visit, edit count)
+}
+
 // The same check, as one would write it without the package.
 fn count_alone(node: Node, counted: Int, skipped: Int) -> Int {
   if node.kind == skipped { return 0 }
@@ -68,6 +76,12 @@ fn wide_tree() {
     plan.run(tree, kind_of, child_at, count_nodes).values() == expected
   })
 
+  timed("the same pass, keeping going", () => {
+    plan = Plan.new(List.filled_by(check_count, name => counter(name, [])))
+    reports = plan.run_keeping_going(tree, kind_of, child_at, count_known_nodes)
+    reports.map((_, report) => report.state) == expected
+  })
+
   timed("the same checks, each waiting for the last", () => {
     plan = Plan.new(List.filled_by(check_count, name => counter(name, wait_for_last(name))))
     plan.run(tree, kind_of, child_at, count_nodes).values() == expected
@@ -90,6 +104,10 @@ fn read_chain(visit: Visit<Int, Int, Int, Int>, edit count: Int) -> Reply<Int> {
   :go_on
 }
 
+fn next_in_chain(node: Int, at: Int) -> Int? {
+  if at == 0 and node + 1 < chain_size { node + 1 } else { none }
+}
+
 fn deep_tree() -> Bool {
   plan = Plan<Int, Int, Int>.new([
     Check { name: 0, kinds: :all_kinds, start: 0 },
@@ -97,12 +115,7 @@ fn deep_tree() -> Bool {
     Check { name: 2, kinds: :all_kinds, needs: [:whole_tree(0)], start: 0 },
   ])
 
-  counts = plan.run(
-    0,
-    _ => 0,
-    (node, at) => if at == 0 and node + 1 < chain_size { node + 1 } else { none },
-    read_chain,
-  )
+  counts = plan.run(0, _ => 0, next_in_chain, read_chain)
   counts.values() == [0, chain_size, chain_size]
 }
 
@@ -113,8 +126,65 @@ fn many_checks(count: Size) -> Bool {
     and counts.values().sum() == count.ceil_div(kind_count)
 }
 
+// The root is 0, and its leaves are numbered from 1.
+fn leaf_at(node: Int, at: Int) -> Int? {
+  if node == 0 and at < leaf_count { at + 1 } else { none }
+}
+
+fn count_or_end(visit: Visit<Int, Int, Int, Int>, edit count: Int) -> Reply<Int> {
+  if visit.event is :leave { return :go_on }
+  if visit.check == 8 and visit.node == leaf_count { fail BadNode {} }
+  count += 1
+  if visit.check == 70 and visit.node == 3 { :done } else { :go_on }
+}
+
+fn seeing_all(name: Int, take needs: List<Need<Int>>) -> Check<Int, Int, Int> {
+  Check { name, kinds: :all_kinds, needs, start: 0 }
+}
+
+fn two_end_early() -> Bool {
+  plan = Plan.new(List.filled_by(100, at => seeing_all(at + 1, [])))
+  reports = plan.run_keeping_going(0, _ => 0, leaf_at, count_or_end)
+  reports[8] == Report { state: 999_999, outcome: :failed(BadNode {}) }
+    and reports[70] == Report { state: 4, outcome: :finished }
+    and reports.count((_, report) => report == Report { state: 1_000_000, outcome: :finished })
+      == 98
+}
+
+// Each check gets further down than the last, so each pass leaves much of the path half read.
+fn stop_partway_down(visit: Visit<Int, Int, Int, Int>, edit count: Int) -> Reply<Int> {
+  count += 1
+  if visit.node + 1 == (visit.check + 1) * chain_size / 2 { :done } else { :go_on }
+}
+
+fn deep_endings() -> Bool {
+  plan = Plan.new(List.filled_by(3, name => seeing_all(name, wait_for_last(name))))
+  counts = plan.run(0, _ => 0, next_in_chain, stop_partway_down)
+  counts.values() == [chain_size / 2, chain_size, 2 * chain_size]
+}
+
+fn fail_at_once(_visit: Visit<Int, Int, Int, Int>, edit _count: Int) -> Reply<Int> {
+  fail BadNode {}
+}
+
+// Each check needs the last. Half of them share the first pass, and the rest have one each.
+fn many_cut_short(count: Size) -> Bool {
+  plan = Plan.new(List.filled_by(count, name => {
+    seeing_all(
+      name,
+      if 0 < name < count / 2 { [:ancestors(name - 1)] } else { wait_for_last(name) },
+    )
+  }))
+
+  reports = plan.run_keeping_going(0, _ => 0, leaf_at, fail_at_once)
+  reports.count((_, report) => report.outcome is :cut_short(0)) == count - 1
+}
+
 fn main() {
   wide_tree()
   timed("results read along a tree {chain_size.with_commas()} deep", deep_tree)
   timed("100,000 checks, each waiting for the last", () => many_checks(100_000))
+  timed("100 checks on 1,000,000 nodes, of which one fails and one is done", two_end_early)
+  timed("passes that end partway down a tree {chain_size.with_commas()} deep", deep_endings)
+  timed("100,000 checks, cut short by the first", () => many_cut_short(100_000))
 }
