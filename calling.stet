@@ -51,7 +51,7 @@ inline fn Caller.enter<Name, Node, State, Result, E>(
   claim if succeeds { identical(@open[..@open.size - 1], old @open) }
   claim if succeeds { is_opening(@open[@open.size - 1], node, depth, result) }
 
-  // Just those that care and are watching are told, and only they can start a skip.
+  // Just those that care and are watching get a turn, and only they can start a skip.
   claim if succeeds {
     every row in 0..@skips.row_count() {
       has_entered(
@@ -64,18 +64,18 @@ inline fn Caller.enter<Name, Node, State, Result, E>(
   }
 
   claim if succeeds {
-    @has_called(old @calls, @open[@open.size - 1].turns(), :enter, node, depth)
+    @has_called((old self).history(), @open[@open.size - 1].turns(), :enter, node, depth)
   }
 
   turn = @enter_row(0, @roster.audiences.front(kind), node, depth, dispatch)
-  spec after_front = @calls
+  spec after_front = @history()
   if @has_back_rows() { @enter_back_rows(node, kind, depth, dispatch) }
   spec back = @back_turns[old @back_turns.size..]
   proof calls_join(
     @roster.seats,
-    old @calls,
+    (old self).history(),
     after_front,
-    @calls,
+    @history(),
     [(0, turn)],
     back,
     :enter,
@@ -103,21 +103,21 @@ inline fn Caller.leave<Name, Node, State, Result, E>(
     @is_nested() and identical(@open, (old @open)[..old @open.size - 1])
   }
 
-  // The checks that are told are those that were told of entering it.
+  // The checks that are told are those that were told of entering it, unless they've ended.
   claim if succeeds {
-    @has_called(old @calls, (old @open)[@open.size].turns(), :leave, node, depth)
+    @has_called((old self).history(), (old @open)[@open.size].turns(), :leave, node, depth)
   }
 
   proof innermost_is_stacked(self)
   @leave_row(0, turn, node, depth, dispatch)
-  spec after_front = @calls
+  spec after_front = @history()
   if @has_back_rows() { @leave_back_rows(node, depth, dispatch) }
   spec back = @open[@open.size - 1].back
   proof calls_join(
     @roster.seats,
-    old @calls,
+    (old self).history(),
     after_front,
-    @calls,
+    @history(),
     [(0, turn)],
     back,
     :leave,
@@ -164,7 +164,7 @@ simd fn Caller.enter_back_rows<Name, Node, State, Result, E>(
   }
 
   claim if succeeds {
-    @has_called(old @calls, @back_turns[start..], :enter, node, depth)
+    @has_called((old self).history(), @back_turns[start..], :enter, node, depth)
   }
 
   roster = @roster
@@ -187,13 +187,13 @@ simd fn Caller.enter_back_rows<Name, Node, State, Result, E>(
     }
 
     if group.seats & @skips.watching(group.row) == 0 { continue }
-    spec before = @calls
+    spec before = @history()
     turn = @enter_row(group.row, group.seats, node, depth, dispatch)
     proof calls_join(
       roster.seats,
-      old @calls,
+      (old self).history(),
       before,
-      @calls,
+      @history(),
       @back_turns[start..],
       [(group.row, turn)],
       :enter,
@@ -224,20 +224,22 @@ simd fn Caller.leave_back_rows<Name, Node, State, Result, E>(
 
   claim if succeeds { @back_turns == (old @back_turns)[..first] }
   claim if succeeds { have_resumed(old @skips, turns, @skips) }
-  claim if succeeds { @has_called(old @calls, turns, :leave, node, depth) }
+  claim if succeeds {
+    @has_called((old self).history(), turns, :leave, node, depth)
+  }
 
   start = @back_starts.pop() else panic("only a node that was entered is left")
   for at in start..@back_turns.size {
     invariant have_resumed(old @skips, turns[..at - start], @skips)
 
     (row, turn) = @back_turns[at]
-    spec before = @calls
+    spec before = @history()
     @leave_row(row, turn, node, depth, dispatch)
     proof calls_join(
       @roster.seats,
-      old @calls,
+      (old self).history(),
       before,
-      @calls,
+      @history(),
       turns[..at - start],
       [(row, turn)],
       :leave,
@@ -264,7 +266,7 @@ inline fn Caller.enter_row<Name, Node, State, Result, E>(
   }
 
   claim if succeeds {
-    @has_called(old @calls, [(row, result)], :enter, node, depth)
+    @has_called((old self).history(), [(row, result)], :enter, node, depth)
   }
 
   turn = @call(row, audience & @skips.watching(row), :enter, node, depth, dispatch)
@@ -284,7 +286,9 @@ inline fn Caller.leave_row<Name, Node, State, Result, E>(
   claim is_same_path(old self, self)
   claim skips.leaves_other_rows_alone(old @skips, @skips, row)
   claim @skips.watching(row) == (old @skips).watching(row) | turn.skipped
-  claim if succeeds { @has_called(old @calls, [(row, turn)], :leave, node, depth) }
+  claim if succeeds {
+    @has_called((old self).history(), [(row, turn)], :leave, node, depth)
+  }
 
   @skips.resume(row, turn.skipped)
   _ = @call(row, turn.told, :leave, node, depth, dispatch)
@@ -300,28 +304,37 @@ inline fn Caller.call<Name, Node, State, Result, E>(
   depth: Size,
   dispatch: Dispatch<Name, Node, State, Result, E>,
 ) -> Turn fails E {
-  claim is_same_path(old self, self) and identical(@skips, old @skips)
+  claim is_same_path(old self, self) and skips.has_same_watchers(old @skips, @skips)
   claim if succeeds { result.told == told and result.skipped & ~told == 0 }
-  claim if succeeds { @has_called(old @calls, [(row, result)], event, node, depth) }
+  claim if succeeds {
+    @has_called((old self).history(), [(row, result)], event, node, depth)
+  }
 
-  roster = @roster
-  seats = roster.seats[row * row_size..]
   var turn = Turn { told }, waiting = told & ~@skips.ended(row)
   if waiting == 0 { return turn }
+  roster = @roster
+  seats = roster.seats[row * row_size..]
 
-  // Only two fields of the visit change from one check to the next.
+  // Only two fields of the visit change from one check to the next. It borrows the findings, so
+  // it's made again after any step that may edit them, and for speed, only then.
   var visit = @findings.visit(seats[0], event, node, depth)
+  spec var next = 0
   while waiting != 0 {
     invariant waiting & ~told == 0 and turn.told == told and turn.skipped & ~told == 0
     invariant visit.event == event and identical(visit.node, node) and visit.depth == depth
     invariant identical(visit.findings.final_states, @findings.final_states)
     invariant is_same_pass(old self, self) and turn.skipped & waiting == 0
     invariant every bit in 0..64 {
-      has_bit(waiting, bit) == (has_bit(told, bit) and bit >= waiting.trailing_zeros())
+      has_bit(waiting, bit)
+        == (has_bit(told, bit) and bit >= next and not @skips.ended_seats.has(row * row_size + bit))
     }
 
+    invariant old @calls.size <= @calls.size
+      and every made in old @calls.size..@calls.size { @calls[made].bit < next }
+    invariant skips.has_same_watchers(old @skips, @skips) and is_same_path(old self, self)
+
     invariant @has_called(
-      old @calls,
+      (old self).history(),
       [(row, Turn { told: told & ~waiting, skipped: turn.skipped })],
       event,
       node,
@@ -329,7 +342,7 @@ inline fn Caller.call<Name, Node, State, Result, E>(
     )
 
     spec at = waiting.trailing_zeros()
-    spec before = @calls
+    spec before = @history()
     spec so_far = Turn { told: told & ~waiting, skipped: turn.skipped }
     proof lowest_bit(waiting, told, turn.skipped)
     seat = seats[waiting.trailing_zeros()]
@@ -342,39 +355,48 @@ inline fn Caller.call<Name, Node, State, Result, E>(
     visit.check = seat.name
     visit.sources = seat.sources
     reply = dispatch(visit, edit @states.value_at(seat.number))
-    spec call = call_of(row, at, visit, reply)
+    spec call = call_of(row, at, visit, reply, @skips.ended_seats)
     @calls = proof_only(@calls + [call])
     if reply is not some(:go_on) {
       bit = waiting & ~(waiting - 1)
-      now = if event is :enter { @findings.span.enter } else { @findings.span.leave }
       match reply {
         some(:go_on | :give(_)) => {}
         some(:skip | :give_and_skip(_)) => turn.skipped |= bit
-        some(:done | :give_and_done(_)) => @set_done(row * row_size + bit.trailing_zeros())
+        some(:done | :give_and_done(_)) => {
+          @set_done(row * row_size + bit.trailing_zeros())
+          visit = @findings.visit(seats[0], event, node, depth)
+        }
         none => {
-          @set_failed(row * row_size + bit.trailing_zeros(), now)
+          @set_failed(row * row_size + bit.trailing_zeros(), @findings.now(event))
+          proof lowest_bit_stays(waiting, @skips.ended(row))
           waiting &= bit | ~@skips.ended(row)
+          proof lowest_bit(waiting, told, turn.skipped)
+          visit = @findings.visit(seats[0], event, node, depth)
         }
       }
 
-      if seats[bit.trailing_zeros()].slot is some(slot)
-          and take reply is some(:give(result) | :give_and_skip(result) | :give_and_done(result)) {
-        @findings.journals[slot].add(now, result)
+      if take reply is some(:give(result) | :give_and_skip(result) | :give_and_done(result))
+          and seats[bit.trailing_zeros()].slot is some(slot) {
+        @findings.journals[slot].add(@findings.now(event), result)
         turn.gave |= bit
+        visit = @findings.visit(seats[0], event, node, depth)
       }
-
-      // The old visit borrowed the findings, which may have just changed.
-      visit = @findings.visit(seats[0], event, node, depth)
     }
 
     waiting &= waiting - 1
-    proof one_more_call(roster.seats, old @calls, before, call, so_far, Turn {
+    spec next = at + 1
+    proof one_more_reply((old self).history(), before, @history(), call)
+    proof one_more_call(roster.seats, (old self).history(), before, @history(), call, so_far, Turn {
       told: told & ~waiting,
       skipped: turn.skipped,
     })
   }
 
   turn
+}
+
+inline fn Findings.now(self, event: Event) -> Tick {
+  if event is :enter { @span.enter } else { @span.leave }
 }
 
 inline fn Findings.visit<State, Result, Name: Key + Copy + Owned, Node>(

@@ -11,7 +11,7 @@ spec fn Opening.turn(self, row: Int) -> Turn {
 
 spec fn Opening.turns(self) -> [(Size, Turn)] { [(Size(0), @front)] + @back }
 
-// What dispatch was given for the seat at this bit of a row, and whether it replied with a skip.
+// What dispatch was given for the seat at this bit of a row, and how it replied.
 spec data Call<Name: Key + Copy + Owned, Node> {
   row: Size,
   bit: Int,
@@ -20,7 +20,10 @@ spec data Call<Name: Key + Copy + Owned, Node> {
   event: Event,
   node: Node,
   depth: Int,
+  had_ended: Bool,
   skips: Bool,
+  is_done: Bool,
+  is_failure: Bool,
 }
 
 spec fn call_of<Name: Key + Copy + Owned, Node, State: Owned, Result: Owned>(
@@ -28,6 +31,7 @@ spec fn call_of<Name: Key + Copy + Owned, Node, State: Owned, Result: Owned>(
   bit: Int,
   visit: Visit<Name, Node, State, Result>,
   reply: Reply<Result>?,
+  ended: [Int],
 ) -> Call<Name, Node> {
   Call {
     row,
@@ -37,51 +41,92 @@ spec fn call_of<Name: Key + Copy + Owned, Node, State: Owned, Result: Owned>(
     event: visit.event,
     node: visit.node,
     depth: visit.depth,
+    had_ended: ended.has(row * row_size + bit),
     skips: reply is some(:skip | :give_and_skip(_)),
+    is_done: reply is some(:done | :give_and_done(_)),
+    is_failure: reply is none,
   }
+}
+
+// The calls so far, and the seats of this pass that have ended.
+spec data History<Name: Key + Copy + Owned, Node> {
+  calls: List<Call<Name, Node>>,
+  ended: List<Int>,
+}
+
+spec fn Caller.history(self) -> History<Name, Node> {
+  History { calls: @calls, ended: @skips.ended_seats }
 }
 
 spec fn Caller.has_called(
   self,
-  before: [Call<Name, Node>],
+  before: History<Name, Node>,
   turns: [(Size, Turn)],
   event: Event,
   node: Node,
   depth: Int,
 ) -> Bool {
-  adds_calls(@roster.seats, before, @calls, turns, event, node, depth)
+  adds_calls(@roster.seats, before, @history(), turns, event, node, depth)
+    and ends_rightly(before, @history())
 }
 
-// There's one new call for each seat that these turns told, in the order of the seats. It has that
-// seat's name and access, and on entering, the turn says that it skipped just if it did.
+// There's one new call for each seat that these turns told, unless it has ended, in the order of
+// the seats. It has that seat's name and access, and on entering, the turn says that it skipped
+// just if it did.
 spec fn adds_calls<Name: Key + Copy + Owned, Node>(
   seats: [Seat<Name>],
-  before: [Call<Name, Node>],
-  after: [Call<Name, Node>],
+  before: History<Name, Node>,
+  after: History<Name, Node>,
   turns: [(Size, Turn)],
   event: Event,
   node: Node,
   depth: Int,
 ) -> Bool {
   opaque
-  start = before.size
-  start <= after.size
-    and identical(after[..start], before)
-    and (every later in start..after.size {
-      every earlier in start..later { after[earlier].seat() < after[later].seat() }
+  start = before.calls.size
+  calls = after.calls
+  start <= calls.size
+    and identical(calls[..start], before.calls)
+    and (every later in start..calls.size {
+      every earlier in start..later { calls[earlier].seat() < calls[later].seat() }
     })
-    and (every at in start..after.size {
-      after[at].is_about(seats, event, node, depth)
-        and any turn in turns { after[at].is_in(turn.0, turn.1) }
+    and (every at in start..calls.size {
+      calls[at].is_about(seats, event, node, depth)
+        and any turn in turns { calls[at].is_in(turn.0, turn.1) }
     })
     and every turn in turns {
       every bit in 0..row_size {
-        if has_bit(turn.1.told, bit) {
-          any at in start..after.size { after[at].row == turn.0 and after[at].bit == bit }
+        if has_bit(turn.1.told, bit) and not after.ended.has(turn.0 * row_size + bit) {
+          any at in start..calls.size { calls[at].row == turn.0 and calls[at].bit == bit }
         }
       }
     }
 }
+
+// No new call is for a seat that had ended. A seat ends for good when it's done or fails, and
+// otherwise only when another fails.
+spec fn ends_rightly<Name: Key + Copy + Owned, Node>(
+  before: History<Name, Node>,
+  after: History<Name, Node>,
+) -> Bool {
+  opaque
+  start = before.calls.size
+  calls = after.calls
+  (every at in start..calls.size {
+    not calls[at].had_ended
+      and if calls[at].is_done or calls[at].is_failure {
+        after.ended.has(calls[at].seat())
+      } else {
+        true
+      }
+  })
+    and (every seat in before.ended { after.ended.has(seat) })
+    and every seat in after.ended {
+      before.ended.has(seat) or any at in start..calls.size { calls[at].may_end(seat) }
+    }
+}
+
+spec fn Call.may_end(self, seat: Int) -> Bool { @is_failure or (@is_done and @seat() == seat) }
 
 spec fn Call.seat(self) -> Int { @row * row_size + @bit }
 

@@ -1,4 +1,5 @@
 // Notes the nodes that later passes will want, so that those passes needn't walk the tree again.
+import hint
 import ./stretches { Stretch }
 import ./ticks { Tick }
 
@@ -31,7 +32,7 @@ pub type Outline<Node> {
 pub type Entry<Node> { pub readonly node: read Node, code: Int }
 
 // A code has these fields, from the lowest bit up. If it's large, the rest after the kind is an
-// index into `large`.
+// index into `large`, and both flags are set, so that sifting only has to look at the first.
 const cut_flag = 1
 const large_flag = 2
 const kind_shift = 2
@@ -114,16 +115,20 @@ inline fn packed(place: Place) -> Int? {
 }
 
 inline fn large_code(index: Size) -> Int {
-  claim is_large(result) and result >> depth_shift == index
+  claim is_large(result) and result & cut_flag != 0 and result >> depth_shift == index
 
-  large_flag | (index << depth_shift)
+  cut_flag | large_flag | (index << depth_shift)
 }
 
 pub inline fn Outline.place(self, index: Int) -> Place {
   claim @places.get(index) == result
 
   code = @entries[index].code
-  if code & large_flag != 0 { return @large[code >> depth_shift] }
+  if code & large_flag != 0 {
+    hint.cold_path()
+    return @large[code >> depth_shift]
+  }
+
   enter = field(code, enter_shift, code_width)
   Place {
     enter,
@@ -155,8 +160,8 @@ pub inline fn Outline.sift(self, start: Int, is_wanted: fn(Int) -> Bool) -> u64 
       }
     }
 
-    is_flagged = entry.code & (cut_flag | large_flag) != 0
-    bits = (bits <<% 1) | u64(is_flagged | is_wanted(field(entry.code, kind_shift, depth_shift)))
+    kind = field(entry.code, kind_shift, depth_shift)
+    bits = (bits <<% 1) | u64(entry.code & cut_flag) | u64(is_wanted(kind))
   }
 
   bits
@@ -305,7 +310,11 @@ spec fn is_below_any(place: Place, places: [Place], start: Int, stretch: Stretch
 }
 
 spec fn stands_for(code: Int, large: [Place], place: Place) -> Bool {
-  if is_large(code) { large.get(code >> depth_shift) == place } else { holds(code, place) }
+  if is_large(code) {
+    code & cut_flag != 0 and large.get(code >> depth_shift) == place
+  } else {
+    holds(code, place)
+  }
 }
 
 spec fn is_large(code: Int) -> Bool { code & large_flag != 0 }

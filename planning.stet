@@ -32,6 +32,7 @@ pub type Plan<Name: Key + Copy + Owned, Kind: Key + Copy + Owned, State: Copy + 
   claim every roster in @passes {
     every seat in roster.seats { is_wired(seat, @declared, @starts, @pass_of, @needed) }
   }
+  claim every roster in @passes { lists_dependents(roster.dependents, roster.seats) }
   // A final state is set aside when its check's pass ends, and results outlive their readers.
   claim @needed.all_distinct(number => number)
   claim every pass, roster in @passes {
@@ -118,6 +119,7 @@ pub fn Plan.new(take checks: List<Check<Name, Kind, State>>) -> Plan<Name, Kind,
   var passes = List<Roster<Name>>()
   for pass, seats in take seating {
     invariant passes.size == pass
+    invariant every roster in passes { lists_dependents(roster.dependents, roster.seats) }
     invariant every done, roster in passes {
       identical(roster.seats, seated[done])
         and roster.awaited == awaited[done]
@@ -347,9 +349,22 @@ fn sources_of<Name: Key + Copy + Owned, State>(
 }
 
 fn dependents_of<Name: Key + Copy + Owned>(seats: [Seat<Name>]) -> Map<Size, List<Size>> {
+  claim lists_dependents(result, seats)
+
   var dependents = Map<Size, List<Size>>()
   for at, seat in seats {
+    invariant lists_dependents(dependents, seats[..at])
+
+    spec before = dependents
     for _, source in seat.sources {
+      invariant every slot: Size, other: Size {
+        is_dependent(dependents, slot, other)
+          == (is_dependent(before, slot, other)
+            or (other == at and any name, done in seat.sources {
+              not _rest.has(name) and done.slot == slot and not done.is_earlier
+            }))
+      }
+
       if not source.is_earlier { dependents.get_or_insert(source.slot, []).push(at) }
     }
   }

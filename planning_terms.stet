@@ -262,3 +262,20 @@ spec fn have_expired(
     }
   }
 }
+
+spec fn is_dependent(dependents: Map<Size, List<Size>>, slot: Size, seat: Size) -> Bool {
+  dependents.get(slot) is some(seats) and seats.has(seat)
+}
+
+// A slot lists just the seats that need its check, if that's in their own pass.
+spec fn lists_dependents<Name: Key + Copy + Owned>(
+  dependents: Map<Size, List<Size>>,
+  seats: [Seat<Name>],
+) -> Bool {
+  opaque
+  every slot: Size, at: Size {
+    is_dependent(dependents, slot, at)
+      == (seats.get(at) is some(seat)
+        and any _, source in seat.sources { source.slot == slot and not source.is_earlier })
+  }
+}

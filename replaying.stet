@@ -42,7 +42,12 @@ simd fn Plan.replay<Name, Kind, State, Node, Result: Owned, E>(
       if last.enter < path[path.size - 1].leave { continue }
     }
 
-    var waiting = outline.sift(start, kind => has_back_rows | (audiences.front(kind) != 0))
+    var waiting = if has_back_rows {
+      outline.sift(start, _ => true)
+    } else {
+      outline.sift(start, kind => audiences.front(kind) != 0)
+    }
+
     while waiting != 0 {
       entry = start + waiting.trailing_zeros()
       waiting &= waiting - 1

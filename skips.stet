@@ -10,7 +10,10 @@ pub type Skips {
   active_back_rows: Size,
   // How many seats haven't ended.
   pub readonly remaining: Size,
+  pub readonly ended_seats: ProofOnly<List<Int>> = proof_only([]),
 }
+  claim are_listed(@front.ended, 0, @ended_seats)
+  claim every at, row in @back { are_listed(row.ended, at + 1, @ended_seats) }
   claim @active_back_rows == @back.count(row => row.is_active())
 
 type Row { watching: Seats, ended: Seats = 0 }
@@ -18,6 +21,7 @@ type Row { watching: Seats, ended: Seats = 0 }
 inline fn Row.is_active(self) -> Bool { @watching & ~@ended != 0 }
 
 pub fn Skips.new(seat_count: Size) -> Skips {
+  claim result.ended_seats.is_empty()
   claim result.row_count() == rows_for(seat_count)
   claim result.row_count() * row_size >= seat_count
   claim every row in 0..result.row_count() { result.watching(row) == everyone(seat_count, row) }
@@ -44,7 +48,12 @@ inline fn Skips.row(self, row: Size) -> Row {
 }
 
 pub inline fn Skips.watching(self, row: Size) -> Seats { @row(row).watching }
-pub inline fn Skips.ended(self, row: Size) -> Seats { @row(row).ended }
+
+pub inline fn Skips.ended(self, row: Size) -> Seats {
+  claim are_listed(result, row, @ended_seats)
+
+  @row(row).ended
+}
 
 pub inline fn Skips.is_anyone_active(self) -> Bool {
   claim result == any row in 0..@row_count() { @watching(row) & ~@ended(row) != 0 }
@@ -55,40 +64,68 @@ pub inline fn Skips.is_anyone_active(self) -> Bool {
 // Has these seats skip the children of the node that they've just entered.
 pub inline fn Skips.skip(edit self, row: Size, seats: Seats) {
   claim @watching(row) == (old self).watching(row) & ~seats
+  claim @ended_seats == old @ended_seats
   claim leaves_other_rows_alone(old self, self, row)
 
-  @set(row, Row { ..@row(row), watching: @watching(row) & ~seats })
+  @set(row, @watching(row) & ~seats)
 }
 
 // Ends the skips that began at the node that's being left.
 pub inline fn Skips.resume(edit self, row: Size, seats: Seats) {
   claim @watching(row) == (old self).watching(row) | seats
+  claim @ended_seats == old @ended_seats
   claim leaves_other_rows_alone(old self, self, row)
 
-  @set(row, Row { ..@row(row), watching: @watching(row) | seats })
+  @set(row, @watching(row) | seats)
 }
 
 // Takes a seat out of the rest of the pass. Returns false if it had ended already.
 pub fn Skips.end(edit self, seat: Size) -> Bool {
+  claim result == not (old @ended_seats).has(seat)
+  claim @ended_seats == if result { old @ended_seats + [Int(seat)] } else { old @ended_seats }
+  claim has_same_watchers(old self, self)
+
   row = seat / row_size
   bit = u64(1) << (seat % row_size)
   if @ended(row) & bit != 0 { return false }
-  @set(row, Row { ..@row(row), ended: @ended(row) | bit })
+  if row == 0 {
+    @front.ended |= bit
+  } else {
+    was_active = @back[row - 1].is_active()
+    @back[row - 1].ended |= bit
+    if was_active and not @back[row - 1].is_active() { @active_back_rows -= 1 }
+  }
+
+  @ended_seats = proof_only(@ended_seats + [Int(seat)])
   @remaining -= 1
   true
 }
 
-inline fn Skips.set(edit self, row: Size, seats: Row) {
+inline fn Skips.set(edit self, row: Size, seats: Seats) {
   if row == 0 {
-    @front = seats
-  } else if seats != @back[row - 1] {
-    @active_back_rows += Int(seats.is_active()) - Int(@back[row - 1].is_active())
-    @back[row - 1] = seats
+    @front.watching = seats
+  } else {
+    edit back = @back[row - 1]
+    was_active = back.is_active()
+    back.watching = seats
+    if back.is_active() != was_active {
+      @active_back_rows += if was_active { -1 } else { 1 }
+    }
   }
 }
 
 spec fn Skips.is_watching(self, seat: Size) -> Bool {
   (@watching(seat / row_size) >> (seat % row_size)) & 1 == 1
+}
+
+// The row has a bit for just those of these seats that are in it.
+pub spec fn are_listed(bits: Seats, row: Int, seats: [Int]) -> Bool {
+  every bit in 0..row_size { has_bit(bits, bit) == seats.has(row * row_size + bit) }
+}
+
+pub spec fn has_same_watchers(before: Skips, after: Skips) -> Bool {
+  after.row_count() == before.row_count()
+    and every row in 0..before.row_count() { after.watching(row) == before.watching(row) }
 }
 
 pub spec fn leaves_other_rows_alone(before: Skips, after: Skips, row: Int) -> Bool {

@@ -134,42 +134,66 @@ proof fn lowest_bit(waiting: Seats, told: Seats, skipped: Seats) {
   claim if skipped & waiting == 0 { not has_bit(skipped, at) }
 }
 
+// What's left of a row when its lowest seat fails.
+proof fn lowest_bit_stays(waiting: Seats, ended: Seats) {
+  spec at = waiting.trailing_zeros()
+  spec left = waiting & ((waiting & ~(waiting - 1)) | ~ended)
+
+  require waiting != 0
+
+  claim left != 0 and left.trailing_zeros() == at
+  claim every bit in 0..64 {
+    has_bit(left, bit) == (has_bit(waiting, bit) and (bit == at or not has_bit(ended, bit)))
+  }
+}
+
 proof fn one_more_call<Name: Key + Copy + Owned, Node>(
   seats: [Seat<Name>],
-  first: [Call<Name, Node>],
-  before: [Call<Name, Node>],
+  first: History<Name, Node>,
+  before: History<Name, Node>,
+  after: History<Name, Node>,
   call: Call<Name, Node>,
   so_far: Turn,
   turn: Turn,
 ) {
   require adds_calls(seats, first, before, [(call.row, so_far)], call.event, call.node, call.depth)
+  require identical(after.calls, before.calls + [call])
+  require every seat in before.ended { after.ended.has(seat) }
   require call.is_about(seats, call.event, call.node, call.depth), call.is_in(call.row, turn)
+  require every at in first.calls.size..before.calls.size { before.calls[at].bit < call.bit }
   require every bit in 0..64 {
-    has_bit(turn.told, bit) == (has_bit(so_far.told, bit) or bit == call.bit)
-  }
-
-  require every bit in 0..64 {
-    if has_bit(so_far.told, bit) {
-      bit < call.bit and has_bit(turn.skipped, bit) == has_bit(so_far.skipped, bit)
+    if has_bit(turn.told, bit) and not after.ended.has(call.row * row_size + bit) {
+      has_bit(so_far.told, bit) or bit == call.bit
     }
   }
 
-  claim adds_calls(
-    seats,
-    first,
-    before + [call],
-    [(call.row, turn)],
-    call.event,
-    call.node,
-    call.depth,
-  )
+  require every bit in 0..call.bit {
+    has_bit(turn.told, bit) == has_bit(so_far.told, bit)
+      and has_bit(turn.skipped, bit) == has_bit(so_far.skipped, bit)
+  }
+
+  claim adds_calls(seats, first, after, [(call.row, turn)], call.event, call.node, call.depth)
+}
+
+proof fn one_more_reply<Name: Key + Copy + Owned, Node>(
+  first: History<Name, Node>,
+  before: History<Name, Node>,
+  after: History<Name, Node>,
+  call: Call<Name, Node>,
+) {
+  require ends_rightly(first, before), first.calls.size <= before.calls.size
+  require identical(after.calls, before.calls + [call]), not call.had_ended
+  require if call.is_done or call.is_failure { after.ended.has(call.seat()) }
+  require every seat in before.ended { after.ended.has(seat) }
+  require every seat in after.ended { before.ended.has(seat) or call.may_end(seat) }
+  claim ends_rightly(first, after)
 }
 
 proof fn calls_join<Name: Key + Copy + Owned, Node>(
   seats: [Seat<Name>],
-  first: [Call<Name, Node>],
-  middle: [Call<Name, Node>],
-  last: [Call<Name, Node>],
+  first: History<Name, Node>,
+  middle: History<Name, Node>,
+  last: History<Name, Node>,
   earlier: [(Size, Turn)],
   later: [(Size, Turn)],
   event: Event,
@@ -178,9 +202,19 @@ proof fn calls_join<Name: Key + Copy + Owned, Node>(
 ) {
   require adds_calls(seats, first, middle, earlier, event, node, depth)
   require adds_calls(seats, middle, last, later, event, node, depth)
+  require ends_rightly(first, middle), ends_rightly(middle, last)
   require every a in earlier {
     every b in later { a.0 < b.0 }
   }
 
   claim adds_calls(seats, first, last, earlier + later, event, node, depth)
+  claim ends_rightly(first, last)
+}
+
+proof fn ending_nests<Name: Key + Copy + Owned, Node, State: Owned, Result: Owned>(
+  before: Caller<Name, Node, State, Result>,
+  after: Caller<Name, Node, State, Result>,
+) {
+  require before.is_nested(), is_same_pass(before, after), only_ends_seats(before, after)
+  claim after.is_nested()
 }
