@@ -1,5 +1,5 @@
 // Checks that end early, on the tree r(a(a1, a2), b(b1), c). A node is its own kind.
-import onewalk { Check, Need, Plan, Reply, Visit }
+import onewalk { Check, Need, Plan, Reply, Undeclared, Visit }
 
 type Node = r | a | a1 | a2 | b | b1 | c
 
@@ -271,4 +271,39 @@ test "the failure to blame is the one that cuts a check short soonest, and then 
 
 test "a plan with no checks has no reports" {
   expect keep_going([], Script {}).is_empty() and asked() == ""
+}
+
+test "a failure isn't blamed through a check that another had already cut short" {
+  checks = [
+    check("X"),
+    check("Z"),
+    check("B", [:ancestors("X"), :ancestors("Z")]),
+    check("D", [:whole_tree("B")]),
+  ].list()
+  expect keep_going(checks, Script { fail_at: ["X +b", "Z +a"] })[3]
+    == "D cut short because Z failed []"
+}
+
+test "a check that cares about no node is cut short even by a failure at the last event" {
+  needs: List<Need<Text>> = if each(true, false) { [:whole_tree("W")] } else { [] }
+  idle = Check { ..check("B", needs + [:ancestors("A")]), kinds: :only([]) }
+  expect keep_going([idle, check("A"), check("W")], Script { fail_at: ["A -r"] })[0]
+    == "B cut short because A failed []"
+}
+
+test "a refused read is a failure of the check that made it" {
+  plan = Plan.new([check("A"), check("B")])
+  reports = plan.run_keeping_going(
+    Node.r,
+    kind_of,
+    child_at,
+    (visit: NodeVisit, edit events: Events) => {
+      if note(visit, edit events) == "B +a" { _ = visit.final_state("A") }
+      :go_on
+    },
+  )
+
+  expect reports["A"].outcome is :finished
+  expect reports["B"].outcome
+    == :failed(Undeclared<Text> { check: "B", other: "A", reading: :final_state })
 }
