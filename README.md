@@ -2,7 +2,8 @@
 Runs many independent checks over a tree in shared walks. Sixty checks take one walk, and there's an extra pass only when one check needs another's finished results.
 
 - Every check sees the same events, in the same order, as it would running alone after its prerequisites.
-- One check skipping a branch never hides it from another. A branch that all the checks in a pass skip isn't read.
+- One check skipping a branch never hides it from another. A branch that all the remaining checks in a pass skip isn't read.
+- One check can be done early, or fail, while the others go on.
 - Circular needs are refused when the plan is made, before any node is visited.
 
 Add it to your program with `stet add PATH/TO/onewalk local/onewalk`.
@@ -65,6 +66,7 @@ demo/main.stet is a longer example, with skips and results from descendants.
 |-|-|
 | `Plan.new(checks)` | Groups the checks into the fewest passes. It fails with a `Refusal` if needs are circular, a name is used twice, or a need names no check. |
 | `plan.run(root, kind_of, child_at, dispatch)` | Walks a tree, and returns a Map from each check's name to its final state. A plan can be run many times. If `dispatch` fails, the run ends with that failure. |
+| `plan.run_keeping_going(root, kind_of, child_at, dispatch)` | The same, but a failure of `dispatch` ends only that check and those that need it. Returns a Map from each check's name to a `Report`, which has its `state` and its `outcome`. |
 | `plan.passes()` | Lists each pass's checks, and the needs that keep each of them out of the earlier passes. |
 | `plan.explain()` | Says the same as text. |
 
@@ -79,6 +81,8 @@ A check's `kinds` is `:only([…])` or `:all_kinds`. The tree is your own: a nod
 | `:skip` | Hides the node's descendants from this check. The check still leaves the node. |
 | `:give(result)` | Attaches a result to the node, for the checks that need this one. |
 | `:give_and_skip(result)` | Both. |
+| `:done` | Finishes this check. It's never called again in this run, not even to leave the nodes that it has entered. |
+| `:give_and_done(result)` | Gives a last result, and finishes. |
 
 ## Needs
 A check reads from its prerequisites through the `Visit`. A read that its needs don't cover fails with `Undeclared`.
@@ -94,8 +98,84 @@ A check reads from its prerequisites through the `Visit`. A read that its needs 
 
 A prerequisite gives nothing in a branch that it skipped, though the checks that need it still see that branch.
 
+## Ending early
+A check that has its answer replies `:done`, in either way of running. Its state is then final, and the checks that need it go on, and read its results just where they would have. With `run_keeping_going`, a check can also fail without costing you the others' findings. This example is demo/endings.stet.
+
+```stet
+import local/onewalk { Check, Plan, Reply, Visit }
+
+data Item { name: Text, price: Text = "0", parts: List<Item> = [] }
+type Job = count | find_tea | prices | total
+
+data BadPrice { item: Text }
+
+BadPrice is Shown {
+  fn text(self) -> Text { "{@item} has a bad price" }
+}
+
+fn dispatch(visit: Visit<Job, Item, Int, Int>, edit tally: Int) -> Reply<Int> {
+  if visit.event is :leave { return :go_on }
+  item = visit.node
+  match visit.check {
+    :count => tally += 1
+    :find_tea => {
+      if item.name == "tea" { return :done }
+      tally += 1
+    }
+    :prices => return :give(item.price.to_int() else fail BadPrice { item: item.name })
+    :total => if visit.on_entering(:prices) is some(price) { tally += price }
+  }
+
+  :go_on
+}
+
+fn main() {
+  plan = Plan<Job, Int, Int>.new([
+    Check { name: :count, kinds: :all_kinds, start: 0 },
+    Check { name: :find_tea, kinds: :all_kinds, start: 0 },
+    Check { name: :prices, kinds: :all_kinds, start: 0 },
+    Check { name: :total, kinds: :all_kinds, needs: [:ancestors(:prices)], start: 0 },
+  ])
+
+  basket = Item {
+    name: "basket",
+    parts: [
+      Item { name: "tea", price: "3" },
+      Item { name: "jam", price: "?" },
+      Item { name: "bag" },
+    ],
+  }
+
+  reports = plan.run_keeping_going(basket, _ => 0, (item, at) => item.parts.get(at), dispatch)
+  for job, report in reports { Console.print("{job} = {report.state}, {report.outcome}") }
+}
+```
+```text
+count = 4, finished
+find_tea = 1, finished
+prices = 0, failed: jam has a bad price
+total = 3, cut short because prices failed
+```
+The reports are in the order that the checks were given, and each has the state as `dispatch` last left it. An `Outcome` can be printed, as above, if your names and failures can.
+
+| Outcome | What it means |
+|-|-|
+| `:finished` | The check reached the end, or was done. |
+| `:failed(failure)` | `dispatch` gave this failure when it was called for the check. |
+| `:cut_short(name)` | It needs the named check, directly or through others, and that one failed. |
+
+When a check fails or is cut short at some event of the tree:
+- A check that needs its whole tree is cut short before the root. It's never called, and keeps its starting state.
+- A check that needs it only from ancestors or descendants is told of the events before that one, and of no more. That's so in any pass, and even if it's skipping that branch or doesn't care about that node.
+- A check that was done or had failed at an earlier event keeps that outcome.
+- If several failures would cut a check short, the soonest to do so is blamed, and of those the first in the order given.
+
+Panics aren't caught. `run_keeping_going` takes its type of failure from `dispatch`, so for one that can't fail, use `run`, or list a failure in its signature.
+
 ## Cost
-A run asks for each node's kind and children at most once. The first pass does one lookup by kind for each node, and then work only for the checks that care about that kind. It notes the nodes that later passes care about, and those whose children it left out, usually in 16 bytes each, and those passes go through the notes. They only return to the tree for a branch that all the earlier passes skipped.
+A run asks for each node's kind and children at most once. The first pass does one lookup by kind for each node, and then work only for the checks that care about that kind. It notes the nodes that later passes care about, and those whose children it left out, usually in 16 bytes each, and those passes go through the notes. They only return to the tree for what the earlier passes left unread. Once all of a pass's checks have ended, it asks nothing more, and a later pass reads on from there.
+
+When nothing fails, keeping going takes about 5% longer than `run` on the load below.
 
 A read takes constant time, and copies no results. A check's results are kept only if another needs it, and only until the last pass that does. Each run copies every check's `start`, and copies it twice if another check waits for that one.
 
@@ -128,11 +208,13 @@ The proofs are about calls that return or fail, so they don't rule out a panic u
 
 ### Proved of a run
 - **A skip ends exactly when the node where it began is left.** A check is watching unless it skipped a node that's still open, so no other check's skip stops it watching, and only a watching check can start one. Unless `dispatch` fails, every node that's entered is left, innermost first.
-- On entering a node, one `Visit` is made for each check that's watching and is listed for the kind that the walk passes in, in the plan's order and with that check's own name and access. On leaving, one is made for each of the same checks, with the same node and depth. That each goes to `dispatch` exactly once is only tested.
+- On entering a node, one `Visit` is made for each check that's watching, hasn't ended and is listed for the kind that the walk passes in, in the plan's order and with that check's own name and access. On leaving, one is made for each of the same checks that hasn't ended, with the same node and depth. That each goes to `dispatch` exactly once is only tested.
+- A check that's done or fails is marked as ended at once, and no `Visit` is made for one that's marked. As an event is told, no mark is taken away, and no other check is marked unless one fails.
+- The step that handles a failure marks every check in the same pass that needs the failed one, directly or through others that hadn't ended. Each other check that it marks needs one that it marked.
 - A read succeeds exactly when the table under Needs allows it.
 - Whenever a read of a final state is allowed, the state is there, and the read doesn't panic. The state that's set aside when a pass ends is that of the check it's kept for.
 
-Which nodes a pass enters, and when it leaves each, is only tested. So **it's only tested that one check's skip never hides a branch from another**: no claim makes the walk go below a node while a check is still watching.
+Which nodes a pass enters, and when it leaves each, is only tested. So **it's only tested that one check's skip never hides a branch from another**: no claim makes the walk go below a node while a check still wants it.
 
 ### Proved of the parts that a run keeps its notes in
 A *tick* is the number of an event in a walk, and a *span* is the ticks of entering and leaving a node.
@@ -141,13 +223,15 @@ A *tick* is the number of an event in a walk, and a *span* is the ticks of enter
 - A stretch moves each tick on by the events that were added before it. A stretched journal has the same results, and the same ones open, at the moved ticks.
 - An outline gives back each node with the place that was set for it, whether or not that fits in its packed form. Sifting it never passes over a node that's wanted or whose children are unread.
 - Merging two outlines keeps every node of both, in order and at the right ticks, and adds none. That's if both are in order and each new node is below one whose children were unread, which is only tested.
+- From the endings that were recorded, a check that hasn't ended is found to be cut short exactly if a prerequisite failed or was cut short. That's at the soonest tick that its needs give, which is before the root for a need for the whole tree. Of the checks to blame at that tick it names the first given, and it only ever names one that's recorded as failing itself. A check that had ended keeps its ending.
 
-That ticks and insertions are added in order, that a journal has a result to open or close, and that merging leaves no node out, is checked on every call, and would panic.
+That no check's ending is recorded twice, that ticks and insertions are added in order, that a journal has a result to open or close, and that merging leaves no node out, is checked on every call, and would panic.
 
 ### Only tested
 - **That each check sees and reads what it would alone.** The proofs stop where the walk joins these parts: running the passes in turn, going through the tree or the outline, numbering the events, putting each result in its check's journal and opening it there, stretching the journals between passes, choosing the span and the journal for a read, handing each check its own state, and returning the final states under the right names. Runs are compared with a model that gives each check its own recursive walk, on random trees, needs and skips (tests/alone.tests).
-- **That a node's kind and each of its children are asked for at most once,** and that a branch isn't read if all the checks skip it. Every call of `kind_of`, `child_at` and `dispatch` is compared, in order, with a plain version's, with hundreds of checks and thousands of nodes or kinds (tests/plain.tests).
-- That a failure of `dispatch` ends the run at once, with that failure. It's tried at every call of small runs: on entering and leaving, in later passes, in branches that a later pass is the first to read, and past the 64th check.
+- **That checks end independently:** that one's ending changes nothing for a check that doesn't need it, that no check's events or outcome depend on its pass, and that none reads the final state of one that failed or was cut short. The proofs stop short of recording each ending at its tick, moving those ticks between passes, cutting a check short in a later pass, and making the reports. The same model covers these, with random failures, and tests/ending.tests has worked cases.
+- **That a node's kind and each of its children are asked for at most once,** and that a branch isn't read if all the checks skip it or have ended. Every call of `kind_of`, `child_at` and `dispatch` is compared, in order, with a plain version's, with hundreds of checks and thousands of nodes or kinds (tests/plain.tests).
+- That a failure of `dispatch` ends `run` at once, with that failure. It's tried at every call of small runs: on entering and leaving, in later passes, in branches that a later pass is the first to read, and past the 64th check.
 - Which refusal is reported if several apply.
 - Nodes that are variants, and states and results that are optional (tests/types.tests).
-- Large inputs: the linter's load, 2.4 million nodes, a tree a million deep, and 100,000 checks.
+- Large inputs: the linter's load, 2.4 million nodes, a tree a million deep, and 100,000 checks. Checks also end early in the last two, and on a root with 999,999 leaves.

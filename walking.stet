@@ -11,7 +11,7 @@ const usual_depth = 32
 // `kind_of` are asked about a node only in the first pass that needs the answer, so the tree
 // mustn't change during the run. `dispatch` is called for each check on entering and on leaving
 // each node that the check cares about, with that check's own state. If it fails, the run ends
-// there with that failure.
+// there with that failure, and `run_keeping_going` is the way to go on.
 pub fn Plan.run<Name, Kind, State, Node, Result: Owned, E>(
   self,
   root: Node,
