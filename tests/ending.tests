@@ -307,3 +307,21 @@ test "a refused read is a failure of the check that made it" {
   expect reports["B"].outcome
     == :failed(Undeclared<Text> { check: "B", other: "A", reading: :final_state })
 }
+
+test "failures in two passes are compared by their events, though only one pass read a branch" {
+  events = all_fourteen.words().list()
+  (x, y) = (each(6..14), each(0..14))
+  needs: List<Need<Text>> = if each(true, false) { [:whole_tree("V")] } else { [] }
+  checks = [
+    check("B", needs + [:ancestors("Y"), :ancestors("X")]),
+    check("X"),
+    check("W"),
+    check("Y", [:whole_tree("W")]),
+    check("V", [:whole_tree("W")]),
+  ].list()
+
+  script = Script { fail_at: ["X {events[x]}", "Y {events[y]}"], skip_at: ["X +a", "W +r", "V +r"] }
+  culprit = if x <= y { "X" } else { "Y" }
+  expect keep_going(checks, script)[0]
+    == "B cut short because {culprit} failed [{events[..min(x, y)].join(" ")}]"
+}
