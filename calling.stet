@@ -331,6 +331,8 @@ inline fn Caller.call<Name, Node, State, Result, E>(
 
     invariant old @calls.size <= @calls.size
       and every made in old @calls.size..@calls.size { @calls[made].bit < next }
+
+    // Seats may end on the way, but that starts no skip and leaves no node.
     invariant skips.has_same_watchers(old @skips, @skips) and is_same_path(old self, self)
 
     invariant @has_called(

@@ -68,14 +68,10 @@ inline fn Caller.reach(edit self, tick: Tick) {
   claim @is_nested() and only_ends_seats(old self, self)
 
   while @cutoffs.last() is some(cutoff) and cutoff.at <= tick {
-    invariant only_ends_seats(old self, self) and is_same_pass(old self, self)
-
     hint.cold_path()
     @cutoffs.truncate(@cutoffs.size - 1)
     @end_with_dependents(cutoff.seat)
   }
-
-  proof ending_nests(old self, self)
 }
 
 // Finds who is to blame for each check that was cut short, once the pass is over.

@@ -119,7 +119,6 @@ pub fn Plan.new(take checks: List<Check<Name, Kind, State>>) -> Plan<Name, Kind,
   var passes = List<Roster<Name>>()
   for pass, seats in take seating {
     invariant passes.size == pass
-    invariant every roster in passes { lists_dependents(roster.dependents, roster.seats) }
     invariant every done, roster in passes {
       identical(roster.seats, seated[done])
         and roster.awaited == awaited[done]

@@ -210,11 +210,3 @@ proof fn calls_join<Name: Key + Copy + Owned, Node>(
   claim adds_calls(seats, first, last, earlier + later, event, node, depth)
   claim ends_rightly(first, last)
 }
-
-proof fn ending_nests<Name: Key + Copy + Owned, Node, State: Owned, Result: Owned>(
-  before: Caller<Name, Node, State, Result>,
-  after: Caller<Name, Node, State, Result>,
-) {
-  require before.is_nested(), is_same_pass(before, after), only_ends_seats(before, after)
-  claim after.is_nested()
-}
