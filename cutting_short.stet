@@ -68,7 +68,6 @@ inline fn Caller.reach(edit self, tick: Tick) {
   claim @is_nested() and only_ends_seats(old self, self)
 
   while @cutoffs.last() is some(cutoff) and cutoff.at <= tick {
-    hint.cold_path()
     @cutoffs.truncate(@cutoffs.size - 1)
     @end_with_dependents(cutoff.seat)
   }

@@ -18,7 +18,6 @@ part walking
 part keeping_going
 part proofs/plan_lemmas, proofs/walk_lemmas
 
-import hint
 import ./access { Access }
 import ./audiences { Audiences, Seats, row_size }
 import ./endings { Endings }

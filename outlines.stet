@@ -1,5 +1,4 @@
 // Notes the nodes that later passes will want, so that those passes needn't walk the tree again.
-import hint
 import ./stretches { Stretch }
 import ./ticks { Tick }
 
@@ -124,11 +123,7 @@ pub inline fn Outline.place(self, index: Int) -> Place {
   claim @places.get(index) == result
 
   code = @entries[index].code
-  if code & large_flag != 0 {
-    hint.cold_path()
-    return @large[code >> depth_shift]
-  }
-
+  if code & large_flag != 0 { return @large[code >> depth_shift] }
   enter = field(code, enter_shift, code_width)
   Place {
     enter,
