@@ -1,56 +1,11 @@
-// Checks that end early, on the tree r(a(a1, a2), b(b1), c). A node is its own kind.
-import onewalk { Check, Need, Plan, Reply, Undeclared, Visit }
-
-type Node = r | a | a1 | a2 | b | b1 | c
-
-fn children_of(node: Node) -> List<Node> {
-  match node {
-    :r => [:a, :b, :c]
-    :a => [:a1, :a2]
-    :b => [:b1]
-    :a1 | :a2 | :b1 | :c => []
-  }
-}
-
-const all_fourteen = "+r +a +a1 -a1 +a2 -a2 -a +b +b1 -b1 -b +c -c -r"
-
-// A check's state is the events that it was told of.
-type Events = List<Text>
-type NodeVisit = Visit<Text, Node, Events, Int>
-
-fn check(name: Str, take needs: List<Need<Text>> = []) -> Check<Text, Node, Events> {
-  Check { name, kinds: :all_kinds, needs, start: [] }
-}
-
-// Adds the event to the check's state, and returns it with the check's name, as in "A +a1".
-fn note(visit: NodeVisit, edit events: Events) -> Text {
-  event = "{if visit.event is :enter { "+" } else { "-" }}{visit.node}"
-  events.push(event)
-  "{visit.check} {event}"
-}
-
-// What a run has asked about the tree: "a" for the kind of a, and "a.0" for its first child.
-port Questions {
-  add(question: Str)
-}
-
-type QuestionList { asked: List<Text> = [] }
-
-QuestionList is Questions {
-  fn add(edit self, question: Str) { @asked.push(question) }
-}
+// Checks that end early, on the tree r(a(a1, a2), b(b1), c).
+import onewalk { Check, Need, Plan, Reply, Undeclared }
+import ./seven_nodes { BadLink, Events, Node, NodeVisit, QuestionList, Questions, Script }
+import ./seven_nodes { all_fourteen, check, child_at, every_question, kind_of, note }
 
 with Questions = QuestionList {}
 
-fn kind_of(node: Node) -> Node {
-  Questions.add("{node}")
-  node
-}
-
-fn child_at(node: Node, at: Int) -> Node? {
-  Questions.add("{node}.{at}")
-  children_of(node).get(at)
-}
+fn asked() -> Text { Questions.asked.join(" ") }
 
 // Runs the checks in the way that ends at the first failure, and returns their events.
 fn run<E>(
@@ -94,10 +49,6 @@ test "a check that's done has its results and its final state read as usual" {
   expect run(checks, give_and_be_done) == ["+r +a", all_fourteen, all_fourteen]
 }
 
-fn asked() -> Text { Questions.asked.join(" ") }
-
-const every_question = "r r.0 a a.0 a1 a1.0 a.1 a2 a2.0 a.2 r.1 b b.0 b1 b1.0 b.1 r.2 c c.0 r.3"
-
 fn done_at_a1(call: Str, _visit: NodeVisit) -> Reply<Int> {
   if call == "A +a1" { :done } else { :go_on }
 }
@@ -132,21 +83,6 @@ test "each of three passes reads on from wherever the others ended" {
 
   expect states == [events[..=first].join(" "), events[..=second].join(" "), all_fourteen]
   expect asked() == every_question
-}
-
-// It holds the call that failed, so that one failure can be told from another.
-data BadLink { call: Text }
-
-BadLink is Shown {
-  fn text(self) -> Text { "bad link" }
-}
-
-// The calls at which checks fail, skip and are done.
-data Script { fail_at: List<Text> = [], skip_at: List<Text> = [], done_at: List<Text> = [] }
-
-fn Script.reply(self, call: Str) -> Reply<Int> {
-  if @fail_at.has(call) { fail BadLink { call } }
-  if @skip_at.has(call) { :skip } else if @done_at.has(call) { :done } else { :go_on }
 }
 
 // Runs the checks in the way that keeps going, and returns each one's outcome and events.
