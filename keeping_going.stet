@@ -37,6 +37,7 @@ pub fn Plan.run_keeping_going<Name, Kind, State, Node, Result: Owned, E>(
 ) -> Map<Name, Report<Name, State, E>> {
   var failures = Map<Name, E>()
   (states, endings) = @walk(
+    [],
     root,
     kind_of,
     child_at,

@@ -16,6 +16,7 @@ part exploring
 part replaying
 part walking
 part keeping_going
+part switching_off
 part proofs/plan_lemmas, proofs/walk_lemmas
 
 import ./access { Access }

@@ -19,7 +19,39 @@ pub fn Plan.run<Name, Kind, State, Node, Result: Owned, E>(
   child_at: fn(Node, Int) -> read Node?,
   dispatch: fn(Visit<Name, Node, State, Result>, edit State) -> Reply<Result> fails E,
 ) -> Map<Name, State> fails E {
+  @walk_until_failure([], root, kind_of, child_at, dispatch)
+}
+
+// Is like `run`, but the checks named in `off` aren't called or returned. Before it asks anything
+// about the tree, it refuses a name that no check has, or that a check which is left on needs.
+pub fn Plan.run_without<Name, Kind, State, Node, Result: Owned, E>(
+  self,
+  off: [Name],
+  root: Node,
+  kind_of: fn(Node) -> Kind,
+  child_at: fn(Node, Int) -> read Node?,
+  dispatch: fn(Visit<Name, Node, State, Result>, edit State) -> Reply<Result> fails E,
+) -> Map<Name, State> fails E | CannotSwitchOff<Name> {
+  is_off = @switches(off)
+  var states = @walk_until_failure(is_off, root, kind_of, child_at, dispatch), number = -1
+  states.retain((_, _) => {
+    number += 1
+    not is_off[number]
+  })
+
+  states
+}
+
+fn Plan.walk_until_failure<Name, Kind, State, Node, Result: Owned, E>(
+  self,
+  is_off: [Bool],
+  root: Node,
+  kind_of: fn(Node) -> Kind,
+  child_at: fn(Node, Int) -> read Node?,
+  dispatch: fn(Visit<Name, Node, State, Result>, edit State) -> Reply<Result> fails E,
+) -> Map<Name, State> fails E {
   (states, _) = @walk(
+    is_off,
     root,
     kind_of,
     child_at,
@@ -31,9 +63,11 @@ pub fn Plan.run<Name, Kind, State, Node, Result: Owned, E>(
   states
 }
 
-// Runs the passes in turn, and returns each check's state, and which of them ended early.
+// Runs the passes in turn, and returns each check's state, and which of them ended early. `is_off`
+// has a flag for each check by number, or is empty if all are on. One that's off keeps its start.
 fn Plan.walk<Name, Kind, State, Node, Result: Owned, E>(
   self,
+  is_off: [Bool],
   root: Node,
   kind_of: fn(Node) -> Kind,
   child_at: fn(Node, Int) -> read Node?,
@@ -54,6 +88,10 @@ fn Plan.walk<Name, Kind, State, Node, Result: Owned, E>(
 
   var explorer = Explorer<Node> { pass: 0, found: Outline.new(), path: [] }
   explorer.path.reserve(usual_depth)
+  caller.switch_off(is_off)
+
+  // Every later check needs one in the first pass, so if those are all off, so are the rest.
+  if caller.skips.remaining == 0 { return (take caller.states, Endings.new()) }
   _ = @explore(edit caller, edit explorer, root, 0, 0, kind_of, child_at, dispatch)
   caller.settle(@needs)
   @end_pass(0, edit caller)
@@ -68,6 +106,7 @@ fn Plan.walk<Name, Kind, State, Node, Result: Owned, E>(
 
     caller.roster = @passes[pass]
     caller.skips = Skips.new(@passes[pass].seats.size)
+    caller.switch_off(is_off)
     caller.plan_cutoffs(@needs)
     explorer.pass = pass
     stretch = @replay(edit caller, edit explorer, edit outline, kind_of, child_at, dispatch)
