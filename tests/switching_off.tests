@@ -1,5 +1,5 @@
 // Runs with some checks switched off, on the tree r(a(a1, a2), b(b1), c).
-import onewalk { Check, Need, Plan, Reply, Visit }
+import onewalk { CannotSwitchOff, Check, Need, Plan, Reply, Visit }
 import ./seven_nodes { BadLink, Events, Node, NodeVisit, QuestionList, Questions, Script }
 import ./seven_nodes { all_fourteen, check, child_at, every_question, kind_of, note }
 
@@ -9,76 +9,124 @@ fn asked() -> Text { Questions.asked.join(" ") }
 
 type EventPlan = Plan<Text, Node, Events>
 
-// Returns each check's name and events. A check that's off mustn't be called.
-fn run(plan: EventPlan, off: [Text], script: Script = Script {}) -> List<Text> {
-  states = plan.run_without(
+type Way = until_failure | keeping_going
+
+// A check that's off mustn't be called.
+fn dispatch(visit: NodeVisit, edit events: Events, off: [Text], script: Script) -> Reply<Int> {
+  expect not off.has(visit.check)
+  script.reply(note(visit, edit events))
+}
+
+// Returns each check's name and events, and its outcome unless it finished.
+fn Way.run(self, plan: EventPlan, off: [Text], script: Script = Script {}) -> List<Text> {
+  if self is :until_failure {
+    states = plan.run_without(
+      off,
+      Node.r,
+      kind_of,
+      child_at,
+      (visit: NodeVisit, edit events: Events) => { dispatch(visit, edit events, off, script) },
+    )
+
+    return states.map((name, events) => "{name} {events.join(" ")}")
+  }
+
+  reports = plan.run_keeping_going_without(
     off,
     Node.r,
     kind_of,
     child_at,
-    (visit: NodeVisit, edit events: Events) => {
-      expect not off.has(visit.check)
-      script.reply(note(visit, edit events))
-    },
+    (visit: NodeVisit, edit events: Events) => { dispatch(visit, edit events, off, script) },
   )
 
-  states.map((name, events) => "{name} {events.join(" ")}")
+  reports.map((name, report) => {
+    line = "{name} {report.state.join(" ")}"
+    if report.outcome is :finished { line } else { "{line}, {report.outcome}" }
+  })
 }
 
 fn seeing_all(names: [Text]) -> List<Text> { names.map(name => "{name} {all_fourteen}") }
 
 test "checks that are off aren't called or returned, and are back in the next run" {
+  way = each(Way.all)
   plan = Plan.new([check("A"), check("B"), check("C")])
-  expect run(plan, ["B"]) == seeing_all(["A", "C"])
-  expect run(plan, ["C", "A", "C"]) == seeing_all(["B"])
-  expect run(plan, []) == seeing_all(["A", "B", "C"])
+  expect way.run(plan, ["B"]) == seeing_all(["A", "C"])
+  expect way.run(plan, ["C", "A", "C"]) == seeing_all(["B"])
+  expect way.run(plan, []) == seeing_all(["A", "B", "C"])
 }
 
 test "a branch isn't read for a check that's off" {
+  way = each(Way.all)
   plan = Plan.new([check("A"), check("B")])
-  expect run(plan, ["B"], Script { skip_at: ["A +a"] }) == ["A +r +a -a +b +b1 -b1 -b +c -c -r"]
+  expect way.run(plan, ["B"], Script { skip_at: ["A +a"] }) == ["A +r +a -a +b +b1 -b1 -b +c -c -r"]
   expect asked() == "r r.0 a r.1 b b.0 b1 b1.0 b.1 r.2 c c.0 r.3"
 }
 
 test "a later pass whose checks are off asks nothing, and stays in the plan" {
+  way = each(Way.all)
   plan = Plan.new([check("A"), check("B", [:whole_tree("A")])])
   (passes, explanation) = (plan.passes(), plan.explain())
-  expect run(plan, ["B"], Script { skip_at: ["A +r"] }) == ["A +r -r"]
+  expect way.run(plan, ["B"], Script { skip_at: ["A +r"] }) == ["A +r -r"]
   expect asked() == "r"
   expect passes.size == 2 and plan.passes() == passes and plan.explain() == explanation
 }
 
 test "a run with every check off asks nothing" {
+  way = each(Way.all)
   plan = Plan.new([check("A"), check("B", [:whole_tree("A")])])
   (passes, explanation) = (plan.passes(), plan.explain())
-  expect run(plan, ["A", "B"]).is_empty() and asked() == ""
+  expect way.run(plan, ["A", "B"]).is_empty() and asked() == ""
   expect passes.size == 2 and plan.passes() == passes and plan.explain() == explanation
 }
 
 test "a check with no kinds doesn't have the tree read when it's off" {
+  way = each(Way.all)
   plan = Plan.new([Check { ..check("A"), kinds: :only([]) }, check("B")])
-  expect run(plan, ["A"], Script { done_at: ["B +a"] }) == ["B +r +a"]
+  expect way.run(plan, ["A"], Script { done_at: ["B +a"] }) == ["B +r +a"]
   expect asked() == "r r.0 a"
 }
 
 test "a check that would fail can be switched off, along with one that needs it" {
+  way = each(Way.all)
   plan = Plan.new([check("A"), check("B", [:ancestors("A")]), check("C")])
   script = Script { fail_at: ["A +a2"] }
-  expect run(plan, ["A", "B"], script) == seeing_all(["C"])
+  expect way.run(plan, ["A", "B"], script) == seeing_all(["C"])
   expect asked() == every_question
-  expect run(plan, ["B"], script) fails BadLink { call: "A +a2" }
 }
 
-// Returns what the refusal prints as. No check may be called, and nothing may be asked.
+test "a failure doesn't bring back a check that's off, as one that was cut short" {
+  need = each(Need<Text>.ancestors("A"), :whole_tree("A"))
+  plan = Plan.new([check("A"), check("B", [need]), check("C")])
+  script = Script { fail_at: ["A +a2"] }
+  expect Way.keeping_going.run(plan, ["B"], script)
+    == ["A +r +a +a1 -a1 +a2, failed: bad link", "C {all_fourteen}"]
+  expect Way.until_failure.run(plan, ["B"], script) fails BadLink { call: "A +a2" }
+}
+
+test "outcomes and blame stay with their checks when an earlier one is off" {
+  plan = Plan.new([check("X"), check("A"), check("B", [:ancestors("A")]), check("C")])
+  expect Way.keeping_going.run(plan, ["X"], Script { fail_at: ["A +a"] })
+    == ["A +r +a, failed: bad link", "B +r, cut short because A failed", "C {all_fourteen}"]
+}
+
+fn never_called(visit: NodeVisit, edit _events: Events) -> Reply<Int> fails BadLink {
+  panic("{visit.check} was called")
+}
+
+// Returns what the refusal prints as. It has to be the same in both ways, and to come first.
 fn refusal(plan: EventPlan, off: [Text]) -> Text {
-  _ = plan.run_without(off, Node.r, kind_of, child_at, (visit: NodeVisit, edit _: Events) => {
-    panic("{visit.check} was called")
-  }) catch refused {
-    expect asked() == ""
-    return "{refused}"
+  _ = plan.run_keeping_going_without(off, Node.r, kind_of, child_at, never_called) catch refused {
+    _ = plan.run_without(
+      off, Node.r, kind_of, child_at, never_called,
+    ) catch CannotSwitchOff(again) {
+      expect again == refused and asked() == ""
+      return "{refused}"
+    }
+
+    return "only refused when keeping going"
   }
 
-  "not refused"
+  "not refused when keeping going"
 }
 
 test "the first name that isn't among the checks is refused" {
@@ -87,18 +135,20 @@ test "the first name that isn't among the checks is refused" {
 }
 
 test "a plan with no checks refuses any name, and runs without any" {
+  way = each(Way.all)
   plan = EventPlan.new([])
   expect refusal(plan, ["A"]) == "can't switch off A, which isn't among the checks"
-  expect run(plan, []).is_empty() and asked() == ""
+  expect way.run(plan, []).is_empty() and asked() == ""
 }
 
 test "a check can't be switched off while one that needs it is on" {
+  way = each(Way.all)
   need = each(Need<Text>.ancestors("A"), :descendants("A"), :whole_tree("A"))
   plan = Plan.new([check("B", [need]), check("A"), check("C", [:ancestors("B")])])
   expect refusal(plan, ["A"]) == "can't switch off A, which B needs"
   expect refusal(plan, ["A", "C"]) == "can't switch off A, which B needs"
   expect refusal(plan, ["A", "B"]) == "can't switch off B, which C needs"
-  expect run(plan, ["B", "C"]) == seeing_all(["A"])
+  expect way.run(plan, ["B", "C"]) == seeing_all(["A"])
 }
 
 test "an unknown name is refused first, and then the first need of the first check that's on" {
@@ -114,7 +164,7 @@ test "an unknown name is refused first, and then the first need of the first che
   expect refusal(plan, ["B", "A"]) == "can't switch off B, which C needs"
 }
 
-fn count_entered(visit: Visit<Int, Node, Int, Int>, edit count: Int) -> Reply<Int> {
+fn count_entered(visit: Visit<Int, Node, Int, Int>, edit count: Int) -> Reply<Int> fails BadLink {
   if visit.event is :enter { count += 1 }
   :go_on
 }
@@ -123,7 +173,11 @@ test "checks can be off on either side of the 64th" {
   names = List.filled_by(100, at => at + 1)
   plan = Plan<Int, Node, Int>.new(names.map(name => Check { name, kinds: :all_kinds, start: 0 }))
   off = [1, 64, 65, 100]
-  counts = plan.run_without(off, Node.r, kind_of, child_at, count_entered)
-  expect counts.size == 96
-  expect counts.into_list() == names.filter(name => not off.has(name)).map(name => (name, 7))
+  expected = names.filter(name => not off.has(name)).map(name => (name, 7))
+  expect expected.size == 96
+  expect plan.run_without(off, Node.r, kind_of, child_at, count_entered).into_list() == expected
+
+  reports = plan.run_keeping_going_without(off, Node.r, kind_of, child_at, count_entered)
+  expect reports.map((name, report) => (name, report.state)) == expected
+  expect reports.all((_, report) => report.outcome is :finished)
 }
