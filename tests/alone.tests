@@ -1,6 +1,6 @@
 // Compares shared walks with a plain model, in which each check has a recursive walk to itself
 // after its prerequisites have had theirs. The model calls nothing of the package's.
-import onewalk { Check, Kinds, Need, Outcome, Plan, Reply, Visit }
+import onewalk { CannotSwitchOff, Check, Kinds, Need, Outcome, Plan, Reply, Visit }
 import random
 
 // A node's path has a letter for each step down from the root, so an ancestor's is a prefix of it.
@@ -207,19 +207,25 @@ fn doom_of(check: RandomCheck, done: [Solo], order: [Int]) -> Blame? {
   dooms.min_by(doom => (doom.event, order.find(doom.culprit) else panic("it was given")))
 }
 
-test "every check ends as it would alone, when checks fail and are done" (seed: u32) {
-  var rng = random.new(seed), tree = random_tree(edit rng, "", 4)
-  odds = 2 + rng.below(12)
-  set_traps(edit rng, edit tree, odds)
-  checks = random_checks(edit rng)
-  var order = checks.map(check => check.name), done = List<Solo>()
-  rng.shuffle(edit order)
+fn run_each_alone(checks: [RandomCheck], tree: Node, order: [Int]) -> List<Solo> {
+  var done = List<Solo>()
   for check in checks {
     var solo = Solo { lines: check.start, doom: doom_of(check, done, order) }
     solo.walk(check, tree, done)
     done.push(solo)
   }
 
+  done
+}
+
+test "every check ends as it would alone, when checks fail and are done" (seed: u32) {
+  var rng = random.new(seed), tree = random_tree(edit rng, "", 4)
+  odds = 2 + rng.below(12)
+  set_traps(edit rng, edit tree, odds)
+  checks = random_checks(edit rng)
+  var order = checks.map(check => check.name)
+  rng.shuffle(edit order)
+  done = run_each_alone(checks, tree, order)
   plan = Plan.new(order.map(name => checks[name]))
   reports =
     plan.run_keeping_going(tree, node => node.kind, (node, at) => node.children.get(at), dispatch)
@@ -227,6 +233,48 @@ test "every check ends as it would alone, when checks fail and are done" (seed: 
   for name, solo in done {
     expect reports[name].state == solo.lines
     expect reports[name].outcome == (solo.outcome else :finished)
+  }
+}
+
+fn refusal_of(checks: [RandomCheck], order: [Int], off: [Int]) -> CannotSwitchOff<Int>? {
+  if off.first_where(name => not order.has(name)) is some(name) { return :unknown(name) }
+  for name in order.filter(name => not off.has(name)) {
+    need = checks[name].needs.first_where(need => off.has(need.prerequisite())) else continue
+    return :needed(need.prerequisite(), name)
+  }
+
+  none
+}
+
+test "whatever is off in this run or was in the last, the others end as they would alone" (
+  seed: u32,
+) {
+  var rng = random.new(seed), tree = random_tree(edit rng, "", 3)
+  set_traps(edit rng, edit tree, 10)
+  checks = random_checks(edit rng)
+  var order = checks.map(check => check.name)
+  rng.shuffle(edit order)
+  done = run_each_alone(checks, tree, order)
+  plan = Plan.new(order.map(name => checks[name]))
+  for count in [1, 3, 0, 2, 6, 1, 0] {
+    off = List.filled_by(count, _ => rng.below(checks.size + 1))
+    reports = plan.run_keeping_going_without(
+      off,
+      tree,
+      node => node.kind,
+      (node, at) => node.children.get(at),
+      dispatch,
+    ) catch refusal {
+      expect refusal == refusal_of(checks, order, off)
+      continue
+    }
+
+    expect refusal_of(checks, order, off) is none
+    expect reports.keys() == order.filter(name => not off.has(name))
+    for name, report in reports {
+      expect report.state == done[name].lines
+      expect report.outcome == (done[name].outcome else :finished)
+    }
   }
 }
 

@@ -14,7 +14,8 @@ type NodeVisit = Visit<Int, Int, Int, Int>
 // `trunk` nodes begin the tree in a single line. A check skips one time in `skip_odds`, and has a
 // need for the whole tree one time in `wait_odds`. The `skippers` always skip node 1 as well, and
 // the `idlers` skip the root. Unlike a check with no kinds, an idler lets a pass leave branches
-// out. At the nodes in `traps`, checks often fail or are done.
+// out. At the nodes in `traps`, checks often fail or are done. With an `off`, even an empty one,
+// the run is given that list to switch off.
 data Shape {
   nodes: Int,
   trunk: Int = 1,
@@ -25,6 +26,7 @@ data Shape {
   skippers: List<Int> = [],
   idlers: Set<Int> = Set(),
   traps: List<Int> = [],
+  off: List<Int>? = none,
 }
 
 // One call of a function that the run was given. `digest` is the check's state after the call.
@@ -166,37 +168,55 @@ fn logged_dispatch(
 }
 
 fn logged_run(checks: [RandomCheck], tree: [Node], shape: Shape, last: Told?) -> List<Int> {
-  states = Plan.new(checks).run(
-    0,
-    node => logged_kind(tree, node),
-    (node, at) => logged_child(tree, node, at),
-    (visit: NodeVisit, edit digest: Int) => logged_dispatch(
-      visit,
-      edit digest,
-      checks,
-      shape,
-      last,
-    ),
-  )
+  plan = Plan.new(checks)
+  states = if shape.off is some(off) {
+    plan.run_without(
+      off,
+      0,
+      node => logged_kind(tree, node),
+      (node, at) => logged_child(tree, node, at),
+      (visit: NodeVisit, edit digest: Int) => {
+        logged_dispatch(visit, edit digest, checks, shape, last)
+      },
+    )
+  } else {
+    plan.run(
+      0,
+      node => logged_kind(tree, node),
+      (node, at) => logged_child(tree, node, at),
+      (visit: NodeVisit, edit digest: Int) => {
+        logged_dispatch(visit, edit digest, checks, shape, last)
+      },
+    )
+  }
 
   states.values()
 }
 
 fn real_run_keeping_going(checks: [RandomCheck], tree: [Node], shape: Shape) -> Trace {
+  plan = Plan.new(checks)
   var log = CallList {}
   reports = with CallLog = edit log {
-    Plan.new(checks).run_keeping_going(
-      0,
-      node => logged_kind(tree, node),
-      (node, at) => logged_child(tree, node, at),
-      (visit: NodeVisit, edit digest: Int) => logged_dispatch(
-        visit,
-        edit digest,
-        checks,
-        shape,
-        none,
-      ),
-    )
+    if shape.off is some(off) {
+      plan.run_keeping_going_without(
+        off,
+        0,
+        node => logged_kind(tree, node),
+        (node, at) => logged_child(tree, node, at),
+        (visit: NodeVisit, edit digest: Int) => {
+          logged_dispatch(visit, edit digest, checks, shape, none)
+        },
+      )
+    } else {
+      plan.run_keeping_going(
+        0,
+        node => logged_kind(tree, node),
+        (node, at) => logged_child(tree, node, at),
+        (visit: NodeVisit, edit digest: Int) => {
+          logged_dispatch(visit, edit digest, checks, shape, none)
+        },
+      )
+    }
   }
 
   unfinished = reports.keys().filter(check => reports[check].outcome is not :finished)
@@ -335,12 +355,17 @@ fn plain_run(checks: [RandomCheck], tree: [Node], shape: Shape) -> Trace {
   var events = List.filled(tree.size, (0, 0))
   _ = number_events(tree, 0, 0, edit events)
   var plain = Model { checks, tree, shape, given, trace, events }
+  on = checks
+    .map(check => check.name)
+    .filter(name => not (shape.off is some(off) and off.has(name)))
   for pass in Plan.new(checks).passes() {
-    plain.pass = pass.checks
-    plain.walk(pass.checks, 0)
+    going = pass.checks.filter(name => on.has(name))
+    plain.pass = going
+    if not going.is_empty() { plain.walk(going, 0) }
   }
 
-  Trace { ..plain.trace, unfinished: Set.of(plain.lost_at.keys()) }
+  states = on.map(name => plain.trace.states[name])
+  Trace { ..plain.trace, states, unfinished: Set.of(plain.lost_at.keys()) }
 }
 
 fn runs_agree(shape: Shape, seed: u32) -> Bool {
@@ -445,6 +470,60 @@ test "wide passes stop reading when their few busy checks end" (seed: u32) {
   (checks, idlers) = wide_passes(edit rng, 3, 65 + rng.below(100))
   shape = Shape { nodes: 30, checks: checks.size, kinds: 2, skip_odds: 6, wait_odds: 1, idlers }
   expect agree_on_endings(edit rng, checks, shape, 1 + seed % 6)
+}
+
+// Up to `most` checks in any order, with repeats, and then all those that need them.
+fn random_off(edit rng: random.Rng, checks: [RandomCheck], most: Size) -> List<Int> {
+  count = rng.below(most + 1)
+  var off = List.filled_by(count, _ => rng.below(checks.size))
+  while checks.first_where(check => {
+    not off.has(check.name) and check.needs.any(need => off.has(need.prerequisite()))
+  }) is some(check) {
+    off.push(check.name)
+  }
+
+  off
+}
+
+// Whether the runs agree with some checks off, in both ways of running.
+fn agree_without_some(
+  edit rng: random.Rng,
+  checks: [RandomCheck],
+  base: Shape,
+  most: Size,
+) -> Bool {
+  shape = Shape { ..base, off: random_off(edit rng, checks, most) }
+  tree = random_tree(edit rng, shape)
+  real_run(checks, tree, shape) == plain_run(checks, tree, shape)
+    and agree_on_endings(edit rng, checks, shape, 4)
+}
+
+test "nothing is called or asked for a check that's off" (seed: u32) {
+  var rng = random.new(seed)
+  shape = Shape { nodes: 80, checks: 8, kinds: 3, skip_odds: 2 + rng.below(8), wait_odds: 2 }
+  checks = random_checks(edit rng, shape)
+  expect agree_without_some(edit rng, checks, shape, 4)
+}
+
+test "checks can be off in any row of a wide pass, even all of a row" (seed: u32) {
+  var rng = random.new(seed)
+  (checks, idlers) = wide_passes(edit rng, 3, 65 + rng.below(70))
+  shape = Shape { nodes: 20, checks: checks.size, kinds: 2, skip_odds: 6, wait_odds: 1, idlers }
+  expect agree_without_some(edit rng, checks, shape, if seed % 2 == 0 { 10 } else { 1000 })
+}
+
+test "with an empty list, a run makes the calls and gives the answers of an ordinary one" (
+  seed: u32,
+) {
+  var rng = random.new(seed)
+  shape = Shape { nodes: 60, checks: 8, kinds: 3, skip_odds: 6, wait_odds: 3, traps: [seed % 90] }
+  tree = random_tree(edit rng, shape)
+  checks = random_checks(edit rng, shape)
+  expect real_run_keeping_going(checks, tree, Shape { ..shape, off: some([]) })
+    == real_run_keeping_going(checks, tree, shape)
+
+  calm = Shape { ..shape, traps: [] }
+  expect real_run(checks, tree, Shape { ..calm, off: some([]) }) == real_run(checks, tree, calm)
 }
 
 // Where a call of dispatch is. A node is new if no earlier pass has read it.
