@@ -39,7 +39,7 @@ fn kinds_of(check: Int) -> Kinds<Int> {
   :only(kinds)
 }
 
-fn checks<Name: Copy + Owned, Kind: Copy + Owned>(
+pub fn checks<Name: Copy + Owned, Kind: Copy + Owned>(
   names: [Name],
   kinds: [Kind],
 ) -> List<Check<Name, Kind, Tally>> {
@@ -84,7 +84,7 @@ pub fn Tally.note(edit self, found: Int, weight: Int) -> Reply<Int> {
 
 // An uneven tree with exactly `size` nodes, of which three in five have a common kind.
 // allow(may-not-terminate): Each child has fewer nodes, and the depth is at most `deepest`.
-fn grow<Kind: Copy + Owned>(
+pub fn grow<Kind: Copy + Owned>(
   edit rng: random.Rng,
   kinds: [Kind],
   size: Int,

@@ -2,13 +2,13 @@
 import onewalk { Reply }
 import ./load { LintVisit, Tally }
 
-const kinds = List.filled_by(load.kind_count, number => number)
-const lints = List.filled_by(load.check_count, number => number)
+pub const kinds = List.filled_by(load.kind_count, number => number)
+pub const lints = List.filled_by(load.check_count, number => number)
 const roles = lints.map(load.role_of)
 
 type Visit = LintVisit<Int, Int>
 
-fn dispatch(visit: Visit, edit tally: Tally) -> Reply<Int> {
+pub fn dispatch(visit: Visit, edit tally: Tally) -> Reply<Int> {
   node = visit.node
   is_entering = visit.event is :enter
   match roles[visit.check] {

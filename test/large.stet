@@ -82,6 +82,11 @@ fn wide_tree() {
     reports.map((_, report) => report.state) == expected
   })
 
+  timed("the same pass, with the first three checks off", () => {
+    plan = Plan.new(List.filled_by(check_count, name => counter(name, [])))
+    plan.run_without([0, 1, 2], tree, kind_of, child_at, count_nodes).values() == expected[3..]
+  })
+
   timed("the same checks, each waiting for the last", () => {
     plan = Plan.new(List.filled_by(check_count, name => counter(name, wait_for_last(name))))
     plan.run(tree, kind_of, child_at, count_nodes).values() == expected
@@ -180,6 +185,27 @@ fn many_cut_short(count: Size) -> Bool {
   reports.count((_, report) => report.outcome is :cut_short(0)) == count - 1
 }
 
+// Half of the checks share the first pass, and the rest have one each. The odd ones of the first
+// half are off, and so is the last quarter.
+fn many_off(count: Size) -> Bool {
+  plan = Plan.new(List.filled_by(count, name => {
+    needs: List<Need<Int>> = if name == count / 2 { [:whole_tree(0)] } else { wait_for_last(name) }
+    counter(name, if name < count / 2 { [] } else { needs })
+  }))
+
+  names = List.filled_by(count, name => name)
+  off = Set.of(names.filter(name => {
+    if name < count / 2 { name % 2 == 1 } else { name >= count * 3 / 4 }
+  }))
+
+  on = names.filter(name => not off.has(name))
+  expected = on.map(name => (name, Int(counted_kind(name) == 0)))
+  leaf = Node { kind: 0, children: [] }
+  counts = plan.run_without(off.keys(), leaf, kind_of, child_at, count_nodes)
+  reports = plan.run_keeping_going_without(off.keys(), leaf, kind_of, child_at, count_known_nodes)
+  counts.into_list() == expected and reports.map((name, report) => (name, report.state)) == expected
+}
+
 fn main() {
   wide_tree()
   timed("results read along a tree {chain_size.with_commas()} deep", deep_tree)
@@ -187,4 +213,5 @@ fn main() {
   timed("100 checks on 1,000,000 nodes, of which one fails and one is done", two_end_early)
   timed("passes that end partway down a tree {chain_size.with_commas()} deep", deep_endings)
   timed("100,000 checks, cut short by the first", () => many_cut_short(100_000))
+  timed("100,000 checks, of which half are off", () => many_off(100_000))
 }
