@@ -47,6 +47,8 @@ pub fn Plan.run_keeping_going_without<Name, Kind, State, Node, Result: Owned, E>
   child_at: fn(Node, Int) -> read Node?,
   dispatch: fn(Visit<Name, Node, State, Result>, edit State) -> Reply<Result> fails E,
 ) -> Map<Name, Report<Name, State, E>> fails CannotSwitchOff<Name> {
+  claim succeeds == @can_switch_off(off)
+
   @walk_keeping_going(@switches(off), root, kind_of, child_at, dispatch)
 }
 

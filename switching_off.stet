@@ -20,15 +20,41 @@ pub CannotSwitchOff<Name: Shown> is Shown {
 
 // Whether each check is off, by number.
 fn Plan.switches(self, off: [Name]) -> List<Bool> fails CannotSwitchOff<Name> {
-  var is_off = List.filled(@starts.size, false)
-  for name in off {
-    is_off[@starts.position(name) else fail :unknown(name)] = true
+  claim succeeds == @can_switch_off(off)
+
+  // Just the checks that are named are off, whatever the list's order or repeats.
+  claim if succeeds { are_flagged(off, @starts, result) }
+
+  // No check is left to read the results of one that never runs.
+  claim if succeeds {
+    every number, needs in @needs {
+      result[number] or every need in needs { not result[need.prerequisite] }
+    }
   }
 
+  // Every refusal is true, and the first unknown name is the one that's given.
+  claim if fails :unknown(name) { off.first_where(it => not @starts.has(it)) == name }
+  claim if fails :needed(name, check) {
+    off.all(it => @starts.has(it))
+      and off.has(name)
+      and not off.has(check)
+      and @starts.position(check) is some(number)
+      and names_any(@declared[number], name)
+  }
+
+  is_off = flags_for(off, @starts)
   for number, needs in @needs {
+    invariant every done in 0..number {
+      is_off[done] or every need in @needs[done] { not is_off[need.prerequisite] }
+    }
+
     if is_off[number] { continue }
-    for need in needs {
+    for at, need in needs {
       if is_off[need.prerequisite] {
+        prove names_any(@declared[number], @starts.key_at(need.prerequisite)) by {
+          prove is_for(@declared[number][at], @starts.key_at(need.prerequisite))
+        }
+
         fail :needed(@starts.key_at(need.prerequisite), @starts.key_at(number))
       }
     }
@@ -37,11 +63,61 @@ fn Plan.switches(self, off: [Name]) -> List<Bool> fails CannotSwitchOff<Name> {
   is_off
 }
 
+fn flags_for<Name: Key + Copy + Owned, State>(names: [Name], starts: Map<Name, State>) -> List<Bool>
+    fails CannotSwitchOff<Name> {
+  claim succeeds == every name in names { starts.has(name) }
+  claim if succeeds { are_flagged(names, starts, result) }
+  claim if fails { fails :unknown(_) }
+  claim if fails :unknown(name) { names.first_where(it => not starts.has(it)) == name }
+
+  var flags = List.filled(starts.size, false)
+  for at, name in names {
+    invariant are_flagged(names[..at], starts, flags)
+    invariant every done in names[..at] { starts.has(done) }
+
+    flags[starts.position(name) else fail :unknown(name)] = true
+  }
+
+  flags
+}
+
 // Ends the seats of the checks that are off, before their pass begins. Like any that have ended,
 // they aren't called, and don't keep the pass reading.
 fn Caller.switch_off(edit self, is_off: [Bool]) {
+  claim only_ends_seats(old self, self)
+
+  // Each check that's off is marked as ended, and no other is.
+  claim every at: Size {
+    @skips.ended_seats.has(at)
+      == ((old @skips.ended_seats).has(at) or is_switched_off(@roster.seats, at, is_off))
+  }
+
   if is_off.is_empty() { return }
   for at, seat in @roster.seats {
     if is_off[seat.number] { _ = @skips.end(at) }
   }
+}
+
+spec fn are_flagged<Name: Key, State>(
+  names: [Name],
+  starts: Map<Name, State>,
+  flags: [Bool],
+) -> Bool {
+  flags.size == starts.size
+    and every number, flag in flags { flag == names.has(starts.key_at(number)) }
+}
+
+// Each name is a check's, and no check that's left on has declared a need for any of them.
+spec fn Plan.can_switch_off(self, off: [Name]) -> Bool {
+  (every name in off { @starts.has(name) }) and every number, needs in @declared {
+    off.has(@starts.key_at(number)) or every name in off { not names_any(needs, name) }
+  }
+}
+
+spec fn is_switched_off<Name: Key + Copy + Owned>(
+  seats: [Seat<Name>],
+  at: Int,
+  is_off: [Bool],
+) -> Bool {
+  seats.get(at) is some(seat) and is_off.get(seat.number) == true
 }

@@ -32,6 +32,8 @@ pub fn Plan.run_without<Name, Kind, State, Node, Result: Owned, E>(
   child_at: fn(Node, Int) -> read Node?,
   dispatch: fn(Visit<Name, Node, State, Result>, edit State) -> Reply<Result> fails E,
 ) -> Map<Name, State> fails E | CannotSwitchOff<Name> {
+  claim if succeeds { @can_switch_off(off) }
+
   is_off = @switches(off)
   var states = @walk_until_failure(is_off, root, kind_of, child_at, dispatch), number = -1
   states.retain((_, _) => {
