@@ -350,9 +350,7 @@ inline fn Caller.call<Name, Node, State, Result, E>(
     seat = seats[waiting.trailing_zeros()]
 
     // The caller's claim says that this seat's waits are over, and the visit's claim needs that.
-    prove have_finished(seat.sources, @findings.final_states) by {
-      prove identical(seat, @roster.seats[row * row_size + at])
-    }
+    prove have_finished(seat.sources, @findings.final_states)
 
     visit.check = seat.name
     visit.sources = seat.sources

@@ -47,6 +47,7 @@ simd fn Plan.explore<Name, Kind, State, Node, Result: Owned, E>(
 
   var node: read Node = top, depth = top_depth, now = start
   loop {
+    // The skips match the open nodes, which are those above the branch and those on the path.
     invariant caller.is_nested() and is_same_pass(old caller, caller)
     invariant is_below(above, explorer.path, top_depth, caller.open)
       and depth == top_depth + explorer.path.size

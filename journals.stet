@@ -69,7 +69,6 @@ pub inline fn Journal.close(edit self, now: Tick) {
   change = ~@opened_by(innermost - 1)
   @changes.push(change)
   @changed_at.push(now)
-  proof change_is_added(old @changes, change)
 }
 
 pub fn Journal.stretch(edit self, stretch: Stretch) {

@@ -441,9 +441,7 @@ fn last_passes<Name, Kind: Key + Copy + Owned, State>(
     invariant every last in last_pass_of { last >= last_for_all }
 
     :only(named) = check.kinds else continue
-    spec before = last_pass_of
     for at, kind in named {
-      invariant every other, last in last_pass_of { last >= before[other] }
       invariant every done in named[..at] {
         last_pass_of[number_of(done, kinds)] >= pass_of[number]
       }

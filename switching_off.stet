@@ -44,10 +44,6 @@ fn Plan.switches(self, off: [Name]) -> List<Bool> fails CannotSwitchOff<Name> {
 
   is_off = flags_for(off, @starts)
   for number, needs in @needs {
-    invariant every done in 0..number {
-      is_off[done] or every need in @needs[done] { not is_off[need.prerequisite] }
-    }
-
     if is_off[number] { continue }
     for at, need in needs {
       if is_off[need.prerequisite] {
@@ -71,12 +67,7 @@ fn flags_for<Name: Key + Copy + Owned, State>(names: [Name], starts: Map<Name, S
   claim if fails :unknown(name) { names.first_where(it => not starts.has(it)) == name }
 
   var flags = List.filled(starts.size, false)
-  for at, name in names {
-    invariant are_flagged(names[..at], starts, flags)
-    invariant every done in names[..at] { starts.has(done) }
-
-    flags[starts.position(name) else fail :unknown(name)] = true
-  }
+  for name in names { flags[starts.position(name) else fail :unknown(name)] = true }
 
   flags
 }

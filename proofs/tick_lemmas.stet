@@ -52,12 +52,6 @@ proof fn word_after_push(word: Word, block: Int, numbers: [Int], number: Int) {
   }
 }
 
-// A word for a block after all the numbers is empty.
-proof fn fresh_word(block: Int, numbers: [Int]) {
-  require numbers.size <= Int.max_value(), every number in numbers { number < block * 64 }
-  claim describes(Word { bits: 0, count_before: numbers.size }, block, numbers)
-}
-
 proof fn tick_is_added(
   words: [Word],
   numbers: [Int],
@@ -108,9 +102,7 @@ proof fn number_is_indexed(
 
   claim is_index(new_head, new_tail, numbers + [number])
 
-  prove every at, word in new_tail { describes(word, at + 1, numbers + [number]) } by {
-    if at >= tail.size { fresh_word(at + 1, numbers) }
-  }
+  prove every at, word in new_tail { describes(word, at + 1, numbers + [number]) }
 }
 
 // The index leads to the word with this number, or else to the next, which has the same count.
