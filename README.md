@@ -4,6 +4,7 @@ Runs many independent checks over a tree in shared walks. Sixty checks take one 
 - Every check sees the same events, in the same order, as it would running alone after its prerequisites.
 - One check skipping a branch never hides it from another. A branch that all the remaining checks in a pass skip isn't read.
 - One check can be done early, or fail, while the others go on.
+- Checks can be switched off for one run, without a new plan.
 - Circular needs are refused when the plan is made, before any node is visited.
 
 Add it to your program with `stet add PATH/TO/onewalk local/onewalk`.
@@ -67,6 +68,7 @@ demo/main.stet is a longer example, with skips and results from descendants.
 | `Plan.new(checks)` | Groups the checks into the fewest passes. It fails with a `Refusal` if needs are circular, a name is used twice, or a need names no check. |
 | `plan.run(root, kind_of, child_at, dispatch)` | Walks a tree, and returns a Map from each check's name to its final state. A plan can be run many times. If `dispatch` fails, the run ends with that failure. |
 | `plan.run_keeping_going(root, kind_of, child_at, dispatch)` | The same, but a failure of `dispatch` ends only that check and those that need it. Returns a Map from each check's name to a `Report`, which has its `state` and its `outcome`. |
+| `plan.run_without(off, root, …)` and `plan.run_keeping_going_without(off, root, …)` | The same two, with the checks that are named in the list `off` switched off for this run. |
 | `plan.passes()` | Lists each pass's checks, and the needs that keep each of them out of the earlier passes. |
 | `plan.explain()` | Says the same as text. |
 
@@ -172,10 +174,68 @@ When a check fails or is cut short at some event of the tree:
 
 Panics aren't caught. `run_keeping_going` takes its type of failure from `dispatch`, so for one that can't fail, use `run`, or list a failure in its signature.
 
+## Switching checks off
+`run_without` and `run_keeping_going_without` take a list of names first, in any order and with any repeats. Those checks aren't called, nothing is asked about the tree for them, and they're left out of what's returned. The others are returned in the order given. The plan doesn't change, so its passes, its explanation and its other runs stay as they are. This example is demo/switching_off.stet.
+
+```stet
+import local/onewalk { Check, Plan, Reply, Visit }
+
+data Node { text: Text, children: List<Node> = [] }
+
+fn dispatch(visit: Visit<Text, Node, Int, Int>, edit count: Int) -> Reply<Int> {
+  if visit.event is :leave { return :go_on }
+  match visit.check {
+    "words" => count += visit.node.text.words().count()
+    "todos" => count += visit.node.text.count("TODO")
+    "too_long" => count = Int(visit.final_state("words") > 3)
+    else => panic("every check has an arm")
+  }
+
+  :go_on
+}
+
+fn main() {
+  plan = Plan<Text, Int, Int>.new([
+    Check { name: "words", kinds: :all_kinds, start: 0 },
+    Check { name: "todos", kinds: :all_kinds, start: 0 },
+    Check { name: "too_long", kinds: :all_kinds, needs: [:whole_tree("words")], start: 0 },
+  ])
+
+  tree = Node { text: "Manual", children: [Node { text: "TODO write this" }] }
+  settings: List<List<Text>> = [["todos"], ["too_long", "words"], ["typos"], ["words"]]
+  for off in settings {
+    counts = plan.run_without(
+      off,
+      tree,
+      _ => 0,
+      (node, at) => node.children.get(at),
+      dispatch,
+    ) catch e {
+      Console.print("{e}")
+      continue
+    }
+
+    Console.print(counts.map((name, count) => "{name} = {count}").join(", "))
+  }
+}
+```
+```text
+words = 4, too_long = 1
+todos = 1
+can't switch off typos, which isn't among the checks
+can't switch off words, which too_long needs
+```
+Both calls fail with a `CannotSwitchOff` if the list is wrong, before they ask anything about the tree.
+
+| Refusal | What it means |
+|-|-|
+| `:unknown(name)` | This is the first name in the list that no check has. |
+| `:needed(name, check)` | `check` is left on, and needs `name`. To switch a check off, also list those that need it, directly or through others. |
+
 ## Cost
 A run asks for each node's kind and children at most once. The first pass does one lookup by kind for each node, and then work only for the checks that care about that kind. It notes the nodes that later passes care about, and those whose children it left out, usually in 16 bytes each, and those passes go through the notes. They only return to the tree for what the earlier passes left unread. Once all of a pass's checks have ended, it asks nothing more, and a later pass reads on from there.
 
-When nothing fails, keeping going takes about 5% longer than `run` on the load below.
+When nothing fails, keeping going takes about 5% longer than `run` on the load below. Switching three of its sixty checks off adds about 0.3 µs to a run, which is 5% on a document of 50 nodes. A new plan for each such document would double the time (bench/switches.stet).
 
 A read takes constant time, and copies no results. A check's results are kept only if another needs it, and only until the last pass that does. Each run copies every check's `start`, and copies it twice if another check waits for that one.
 
@@ -211,6 +271,8 @@ The proofs are about calls that return or fail, so they don't rule out a panic u
 - On entering a node, one `Visit` is made for each check that's watching, hasn't ended and is listed for the kind that the walk passes in, in the plan's order and with that check's own name and access. On leaving, one is made for each of the same checks that hasn't ended, with the same node and depth. That each goes to `dispatch` exactly once is only tested.
 - A check that's done or fails is marked as ended at once, and no `Visit` is made for one that's marked. As an event is told, no mark is taken away, and no other check is marked unless one fails.
 - The step that handles a failure marks every check in the same pass that needs the failed one, directly or through others that hadn't ended. Each other check that it marks needs one that it marked.
+- The step that reads a list of checks to switch off accepts it exactly if each name is a check's and no check that's left on needs one of them. It then flags just the named checks. Each refusal is true, and an unknown name that's reported is the first. A run never returns an answer for a list that should be refused.
+- The step that switches checks off in a pass marks just the flagged ones as ended.
 - A read succeeds exactly when the table under Needs allows it.
 - Whenever a read of a final state is allowed, the state is there, and the read doesn't panic. The state that's set aside when a pass ends is that of the check it's kept for.
 
@@ -231,7 +293,8 @@ That no check's ending is recorded twice, that ticks and insertions are added in
 - **That each check sees and reads what it would alone.** The proofs stop where the walk joins these parts: running the passes in turn, going through the tree or the outline, numbering the events, putting each result in its check's journal and opening it there, stretching the journals between passes, choosing the span and the journal for a read, handing each check its own state, and returning the final states under the right names. Runs are compared with a model that gives each check its own recursive walk, on random trees, needs and skips (tests/alone.tests).
 - **That checks end independently:** that one's ending changes nothing for a check that doesn't need it, that no check's events or outcome depend on its pass, and that none reads the final state of one that failed or was cut short. The proofs stop short of recording each ending at its tick, moving those ticks between passes, cutting a check short in a later pass, and making the reports. The same model covers these, with random failures, and tests/ending.tests has worked cases.
 - **That a node's kind and each of its children are asked for at most once,** and that a branch isn't read if all the checks skip it or have ended. Every call of `kind_of`, `child_at` and `dispatch` is compared, in order, with a plain version's, with hundreds of checks and thousands of nodes or kinds (tests/plain.tests).
+- **That a run with checks off is right as a whole:** that those checks aren't called or returned, that nothing is asked for them or before a refusal, that the others end as they would alone, and that an empty list or an earlier run changes nothing. The proofs stop short of switching them off as each pass begins, and of leaving them out of the answer. Both models cover these, with random lists, and tests/switching_off.tests has worked cases.
 - That a failure of `dispatch` ends `run` at once, with that failure. It's tried at every call of small runs: on entering and leaving, in later passes, in branches that a later pass is the first to read, and past the 64th check.
 - Which refusal is reported if several apply.
 - Nodes that are variants, and states and results that are optional (tests/types.tests).
-- Large inputs: the linter's load, 2.4 million nodes, a tree a million deep, and 100,000 checks. Checks also end early in the last two, and on a root with 999,999 leaves.
+- Large inputs: the linter's load, 2.4 million nodes, a tree a million deep, and 100,000 checks. Checks also end early in the last two, and on a root with 999,999 leaves. They're switched off on the linter's small documents, on the 2.4 million nodes and among 100,000.
