@@ -257,43 +257,39 @@ Three costs grow as a product, which shows with thousands of checks:
 | Going through the notes | The later passes, times the noted nodes, even those that they skip | 10,000 passes that each skip a million nodes take 1 s |
 
 ## What's proved and what's tested
-The proofs are about calls that return or fail, so they don't rule out a panic unless they say so. Generic code is proved only for the types that this repository's programs give it. So all of it is proved for names and kinds that are numbers, and most of it for text and variants. `stet prove --list-claims` lists the claims.
+Planning is proved, and so are many single steps of a run. **A run as a whole is only tested.** That includes the main promises: that each check sees and reads what it would alone, and that one check's skip never hides a branch from another.
 
-### Proved of a plan, from the checks as you declared them
+The proofs don't rule out a panic unless they say so. They were made for the types and `dispatch` functions that this repository's programs use, and not for yours. Those have numbers for names and kinds, and for most of the proofs, text and variants too. `stet prove --list-claims` lists the claims.
+
+### Proved of a plan
 - Circular needs, a repeated name and a need for no check are always refused. Nothing else is, and each refusal is true: in a circle that's reported, each check really needs the next.
-- Every check is in exactly one pass. It comes after its prerequisites, and is in a later pass than any that it waits for.
-- No schedule that meets the needs runs any check in an earlier pass, and no pass is empty.
-- The reasons in `passes()` are all the declared needs that keep a check out of the pass before, and no others. Each check outside the first pass has one. The text of `explain()` is only tested.
-- The plan gives each check just the access that it declared, to the prerequisite that it named, and lists it for just the kinds that it asked for. It never has a check's results dropped before the last pass that needs them.
+- Every check is in exactly one pass. It comes after its prerequisites, and is in a later pass than any whose whole tree it needs.
+- No check could run in an earlier pass, and no pass is empty.
+- The reasons in `passes()` are just the declared needs that keep a check out of the pass before. Each check outside the first pass has one. The text of `explain()` is only tested.
+- The plan records just the kinds and the needs that each check declared. It keeps a check's results until the last pass that needs them.
 
-### Proved of a run
-- **A skip ends exactly when the node where it began is left.** A check is watching unless it skipped a node that's still open, so no other check's skip stops it watching, and only a watching check can start one. Unless `dispatch` fails, every node that's entered is left, innermost first.
-- On entering a node, one `Visit` is made for each check that's watching, hasn't ended and is listed for the kind that the walk passes in, in the plan's order and with that check's own name and access. On leaving, one is made for each of the same checks that hasn't ended, with the same node and depth. That each goes to `dispatch` exactly once is only tested.
-- A check that's done or fails is marked as ended at once, and no `Visit` is made for one that's marked. As an event is told, no mark is taken away, and no other check is marked unless one fails.
-- The step that handles a failure marks every check in the same pass that needs the failed one, directly or through others that hadn't ended. Each other check that it marks needs one that it marked.
-- The step that reads a list of checks to switch off accepts it exactly if each name is a check's and no check that's left on needs one of them. It then flags just the named checks. Each refusal is true, and an unknown name that's reported is the first. A run never returns an answer for a list that should be refused.
-- The step that switches checks off in a pass marks just the flagged ones as ended.
-- A read succeeds exactly when the table under Needs allows it.
-- Whenever a read of a final state is allowed, the state is there, and the read doesn't panic. The state that's set aside when a pass ends is that of the check it's kept for.
+### Proved of single steps in a run
+- **Skips.** A check's skip ends exactly when the walk leaves the node where it began. No other check's skip starts or ends it. Which nodes the walk goes to, and when it leaves each, is only tested.
+- **Who is told of a node.** On entering, one `Visit` is made for each check in the pass that cares about the node's kind, isn't skipping and hasn't ended. They're made in the plan's order, each with its check's own name and needs. On leaving, the same checks get one for the same node, unless they've ended. Looking up the node's kind, and handing each `Visit` to `dispatch` just once, are only tested.
+- **Reads.** A read succeeds exactly when the table under Needs allows it. If a final state may be read, it's there, and the read doesn't panic. A final state is stored for the right check when its pass ends. That a read returns the right results is only tested.
+- **Ending early.** Once the walk learns that a check is done or has failed, it marks the check as ended, and makes no `Visit` for a marked check. Being done ends no other check. The step that handles a failure also ends just those in the same pass that need the failed check, directly or through others that hadn't ended. That the walk learns of each reply and failure, and that a mark lasts from one event to the next, is only tested.
+- **Blame.** A check that hasn't ended is counted as cut short exactly if a prerequisite is found to have failed or been cut short. The soonest failure to cut it short is blamed, and of those the first given. Only a check that's recorded as failing is ever blamed, and one that had ended keeps its outcome. Recording the failures, finding them again and taking this step for each check are only tested.
+- **Switching off.** A list is accepted exactly if each name is a check's, and no check that's left on needs one of them. Each refusal is true, and an unknown name that's reported is the first. A run never returns an answer for a list that should be refused. The steps that switch checks off mark just the named ones as ended. Taking those steps in each pass is only tested.
 
-Which nodes a pass enters, and when it leaves each, is only tested. So **it's only tested that one check's skip never hides a branch from another**: no claim makes the walk go below a node while a check still wants it.
+### Proved of the notes that a run keeps
+A run numbers its events. It keeps each check's results under those numbers, and notes the nodes that later passes will want. That it writes the right notes is only tested.
+- Given a node's numbers, a lookup finds just the stored results at that node, below it, or above it, nearest first.
+- When a later pass reads a branch that the earlier ones left out, renumbering the events keeps every result, in order and with the same results above it.
+- A noted node is read back just as it was written. The filter that a later pass uses never drops a node of a wanted kind, or one whose children are unread.
+- Adding a pass's new nodes to the notes keeps all the old and new ones, in order, and adds no others. This assumes that both lists are in order, and that each new node is below one whose children were unread, which is only tested.
 
-### Proved of the parts that a run keeps its notes in
-A *tick* is the number of an event in a walk, and a *span* is the ticks of entering and leaving a node.
-- A tick set counts and finds ticks as a plain list would.
-- A journal finds just the results that were given at a span's ends, those given inside it, and those that were open at its start, nearest first. Later events don't change which were open.
-- A stretch moves each tick on by the events that were added before it. A stretched journal has the same results, and the same ones open, at the moved ticks.
-- An outline gives back each node with the place that was set for it, whether or not that fits in its packed form. Sifting it never passes over a node that's wanted or whose children are unread.
-- Merging two outlines keeps every node of both, in order and at the right ticks, and adds none. That's if both are in order and each new node is below one whose children were unread, which is only tested.
-- From the endings that were recorded, a check that hasn't ended is found to be cut short exactly if a prerequisite failed or was cut short. That's at the soonest tick that its needs give, which is before the root for a need for the whole tree. Of the checks to blame at that tick it names the first given, and it only ever names one that's recorded as failing itself. A check that had ended keeps its ending.
-
-That no check's ending is recorded twice, that ticks and insertions are added in order, that a journal has a result to open or close, and that merging leaves no node out, is checked on every call, and would panic.
+A few more rules are checked on every call, and would panic if broken: no check's ending is recorded twice, results and newly read branches are numbered in order, and no new node is left out of the notes.
 
 ### Only tested
-- **That each check sees and reads what it would alone.** The proofs stop where the walk joins these parts: running the passes in turn, going through the tree or the outline, numbering the events, putting each result in its check's journal and opening it there, stretching the journals between passes, choosing the span and the journal for a read, handing each check its own state, and returning the final states under the right names. Runs are compared with a model that gives each check its own recursive walk, on random trees, needs and skips (tests/alone.tests).
-- **That checks end independently:** that one's ending changes nothing for a check that doesn't need it, that no check's events or outcome depend on its pass, and that none reads the final state of one that failed or was cut short. The proofs stop short of recording each ending at its tick, moving those ticks between passes, cutting a check short in a later pass, and making the reports. The same model covers these, with random failures, and tests/ending.tests has worked cases.
+- **That each check sees and reads what it would alone.** No proof joins the steps above into a whole run, or shows that each check is handed its own state and returned under its own name. Runs are compared with a model that gives each check its own recursive walk, on random trees, needs and skips (tests/alone.tests).
+- **That checks end independently:** that one's ending changes nothing for a check that doesn't need it, that one which has ended is never called again, that no check's events or outcome depend on its pass, and that none reads the final state of one that failed or was cut short. Cutting a check short in a later pass, and making the reports, have no proof either. The same model covers these, with random failures, and tests/ending.tests has worked cases.
 - **That a node's kind and each of its children are asked for at most once,** and that a branch isn't read if all the checks skip it or have ended. Every call of `kind_of`, `child_at` and `dispatch` is compared, in order, with a plain version's, with hundreds of checks and thousands of nodes or kinds (tests/plain.tests).
-- **That a run with checks off is right as a whole:** that those checks aren't called or returned, that nothing is asked for them or before a refusal, that the others end as they would alone, and that an empty list or an earlier run changes nothing. The proofs stop short of switching them off as each pass begins, and of leaving them out of the answer. Both models cover these, with random lists, and tests/switching_off.tests has worked cases.
+- **That a run with checks off is right as a whole:** that those checks aren't called or returned, that nothing is asked for them or before a refusal, that the others end as they would alone, and that an empty list or an earlier run changes nothing. Both models cover these, with random lists, and tests/switching_off.tests has worked cases.
 - That a failure of `dispatch` ends `run` at once, with that failure. It's tried at every call of small runs: on entering and leaving, in later passes, in branches that a later pass is the first to read, and past the 64th check.
 - Which refusal is reported if several apply.
 - Nodes that are variants, and states and results that are optional (tests/types.tests).
