@@ -49,3 +49,22 @@ None of these is counted as a bug.
 Two slips were tried in a copy. Each made a sentence false, and the file that was then proved still passed. README.md now calls both jobs only tested.
 - `walk_keeping_going` hands a failure on as `:go_on`, so a check that fails isn't marked as ended (`stet prove demo/endings.stet`).
 - `Endings.fault_of` overlooks a failure at one tick, so nobody is blamed on it (`stet prove endings.stet`). The claims on blame share that lookup with the code.
+
+## 2027-01-08, a second review, at 973e605
+No new bug was found. The code hasn't changed since the review above, so its bug and its questions still stand.
+
+### What was tried
+This review looked where the first didn't, through callers that aren't committed. Every answer was right.
+- **Other builds.** 66 of the tests in tests/, including those against both models, pass as optimized code, as JavaScript and as Wasm. The other 15 only run in a plain `stet test`. A caller was released as a Python library, and called from four threads, and `stet prove deps` passes in its project.
+- **One plan, shared.** It was a `const`, used for 200,000 runs on several cores and by 500 tasks that wait inside `dispatch`, with five different lists of checks off. It was also run again after a deadline had stopped one run, and after `kind_of` had panicked in another.
+- **Over 2^32 events.** A tree of 2.3 billion nodes, whose answers were known, took three passes and 17 s. It had skipped branches that a later pass read, reads from above and below, and a failure near the end that cut short a check in the last pass. The same program was right as JavaScript on 14 million nodes.
+- **More types.** Nodes were `json.Node`s, borrowed rows of an arena, and 13 kinds of small value, such as floats, i128s, ranged and distinct ids and a record of 70 Ints. One `child_at` listed folders as it went. Arrays work as names, kinds, states and results, and inside a node that's borrowed. Results with a `cleanup` were each dropped once.
+- **Odd plans.** With 200,000 checks, one needed all the others, all needed one, or they made a chain of either sort. One need and one kind were each listed a million times. Planning, explaining and running each took under 0.3 s.
+- **Odd lists.** A name that's empty, in the wrong case or followed by a newline is refused. A refusal from a run inside `dispatch` is that check's failure.
+
+### For the owner to decide
+These are costs, and neither is counted as a bug.
+- **Keeping going copies every final state, which can double a run's memory.** README.md's list of copies leaves this out, and its "about 5%" doesn't hold for checks that collect many findings. With sixty checks that each keep a line of text for each of 100,000 nodes, `run` took 0.3 to 0.5 s and 450 MB. `run_keeping_going` took 0.7 to 1.0 s and 860 MB, though nothing failed.
+- **Switching off a costly check can save far less than filtering the list did.** The ticket only asks for the cost of an ordinary run, but the old way can be much cheaper.
+  - A check that's off still has its `start` copied. With sixty checks, one of which starts with a set of 50,000 words, 2,000 documents of 50 nodes took 0.91 s with all on, and 0.83 s with that one off. Making a new plan without it for each document took 0.02 s.
+  - Results and notes are still kept for a check that's off. A gives a short text at each of 10 million nodes, and B needs its whole tree. With B off, the run took 860 MB, where a plan of just A took 13 MB.
