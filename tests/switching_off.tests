@@ -17,28 +17,23 @@ fn dispatch(visit: NodeVisit, edit events: Events, off: [Text], script: Script) 
   script.reply(note(visit, edit events))
 }
 
-// Returns each check's name and events, and its outcome unless it finished.
 fn Way.run(self, plan: EventPlan, off: [Text], script: Script = Script {}) -> List<Text> {
-  if self is :until_failure {
-    states = plan.run_without(
-      off,
-      Node.r,
-      kind_of,
-      child_at,
-      (visit: NodeVisit, edit events: Events) => { dispatch(visit, edit events, off, script) },
-    )
+  @run_with(plan, off, (visit, edit events) => dispatch(visit, edit events, off, script))
+}
 
+// Returns each check's name and events, and its outcome unless it finished.
+fn Way.run_with<E: Shown>(
+  self,
+  plan: EventPlan,
+  off: [Text],
+  reply: fn(NodeVisit, edit Events) -> Reply<Int> fails E,
+) -> List<Text> {
+  if self is :until_failure {
+    states = plan.run_without(off, Node.r, kind_of, child_at, reply)
     return states.map((name, events) => "{name} {events.join(" ")}")
   }
 
-  reports = plan.run_keeping_going_without(
-    off,
-    Node.r,
-    kind_of,
-    child_at,
-    (visit: NodeVisit, edit events: Events) => { dispatch(visit, edit events, off, script) },
-  )
-
+  reports = plan.run_keeping_going_without(off, Node.r, kind_of, child_at, reply)
   reports.map((name, report) => {
     line = "{name} {report.state.join(" ")}"
     if report.outcome is :finished { line } else { "{line}, {report.outcome}" }
@@ -180,4 +175,32 @@ test "checks can be off on either side of the 64th" {
   reports = plan.run_keeping_going_without(off, Node.r, kind_of, child_at, count_entered)
   expect reports.map((name, report) => (name, report.state)) == expected
   expect reports.all((_, report) => report.outcome is :finished)
+}
+
+fn names_of(results: [Int]) -> Text { results.map(result => "{Node.all[result]}").join(" ") }
+
+// A gives each node on entering it. B and C keep only what they read at one event.
+fn give_and_read(visit: NodeVisit, edit events: Events) -> Reply<Int> {
+  is_entering = visit.event is :enter
+  match (visit.check, visit.node) {
+    ("A", node) => {
+      _ = note(visit, edit events)
+      if is_entering { return :give(Int(node)) }
+    }
+    ("B", :a) if is_entering => events.push(names_of(visit.descendants("A")))
+    ("C", :a1) if is_entering => events.push(names_of(visit.ancestors("A").map(it => it)))
+    else => {}
+  }
+
+  :go_on
+}
+
+test "a check's results are still there for those that are left on" {
+  way = each(Way.all)
+  plan = Plan.new([check("A"), check("B", [:whole_tree("A")]), check("C", [:ancestors("A")])])
+  (a, b, c) = ("A {all_fourteen}", "B a1 a2", "C a r")
+  expect way.run_with(plan, ["B"], give_and_read) == [a, c]
+  expect way.run_with(plan, ["C"], give_and_read) == [a, b]
+  expect way.run_with(plan, ["B", "C"], give_and_read) == [a]
+  expect way.run_with(plan, [], give_and_read) == [a, b, c]
 }

@@ -1,0 +1,57 @@
+// Checks the peak memory of large runs. A peak never falls, so the smallest cases come first.
+import onewalk { Check, Need, Plan, Reply, Visit }
+import unix { Process }
+
+data WrongAnswer { case: Text }
+data TooLarge { case: Text, megabytes: Int, limit: Int }
+data BadNode {}
+
+fn peak_megabytes() -> Int {
+  :ok(_, _, bytes) = Process.resource_usage() else panic("a process can measure itself")
+  bytes / 1_000_000
+}
+
+fn check_peak(case: Str, is_right: Bool, limit: Int) {
+  if not is_right { fail WrongAnswer { case } }
+  megabytes = peak_megabytes()
+  Console.print("{case}: {megabytes} MB")
+  if megabytes > limit { fail TooLarge { case, megabytes, limit } }
+}
+
+// The root is 0, and its leaves are numbered from 1.
+fn leaf_at(node: Int, at: Int, size: Int) -> Int? {
+  if node == 0 and at + 1 < size { at + 1 } else { none }
+}
+
+fn count_and_name(visit: Visit<Int, Int, Int, Text>, edit count: Int) -> Reply<Text> fails BadNode {
+  if visit.event is :leave { return :go_on }
+  count += 1
+  :give("node {visit.node}")
+}
+
+fn only_reader_off(take need: Need<Int>, limit: Int) {
+  size = 10_000_000
+  plan = Plan<Int, Int, Int>.new([
+    Check { name: 0, kinds: :all_kinds, start: 0 },
+    Check { name: 1, kinds: :all_kinds, needs: [need], start: 0 },
+  ])
+
+  case = "{size.with_commas()} nodes, with the check that needs {need} off"
+  counts = plan.run_without([1], 0, _ => 0, (node, at) => leaf_at(node, at, size), count_and_name)
+  check_peak(case, counts.values() == [size], limit)
+  reports = plan.run_keeping_going_without(
+    [1],
+    0,
+    _ => 0,
+    (node, at) => leaf_at(node, at, size),
+    count_and_name,
+  )
+
+  check_peak("the same, keeping going", reports.map((_, report) => report.state) == [size], limit)
+}
+
+fn main() {
+  limit = peak_megabytes() + 4
+  only_reader_off(:whole_tree(0), limit)
+  only_reader_off(:ancestors(0), limit)
+}
