@@ -1,5 +1,6 @@
 // What a run asks the heap for. test/memory.stet has the largest cases, on the built program.
-import onewalk { Check, Need, Plan, Reply, Visit }
+import onewalk { Check, Kinds, Need, Plan, Reply, Visit }
+import random
 import sim
 
 data Halt {}
@@ -48,4 +49,105 @@ test "nothing is kept at each node for a check that's off" {
   }
 
   expect costs[1] == costs[0]
+}
+
+type Counter = Check<Int, Int, Int>
+
+// Up to eight checks, each of which needs only lower ones, and a list that can be switched off.
+fn random_checks(edit rng: random.Rng) -> (List<Counter>, List<Int>) {
+  var checks = List<Counter>(), off = List<Int>()
+  for name in 0..2 + rng.below(7) {
+    needs = List.filled_by(min(name, rng.below(3)), _ => {
+      other = rng.below(name)
+      [Need<Int>.ancestors(other), :descendants(other), :whole_tree(other)][rng.below(3)]
+    })
+
+    listed = List.filled_by(rng.below(5), _ => rng.below(10))
+    kinds: Kinds<Int> = if rng.below(2) == 0 { :all_kinds } else { :only(listed) }
+    checks.push(Check { name, kinds, needs, start: 0 })
+    if rng.below(4) == 0 or needs.any(need => off.has(need.prerequisite())) { off.push(name) }
+  }
+
+  (checks, off)
+}
+
+// The nodes are numbered level by level, and each has `width` children until there are `size`.
+fn child_in(node: Int, at: Int, width: Int, size: Int) -> Int? {
+  child = node * width + at + 1
+  if at < width and child < size { child } else { none }
+}
+
+// Some checks skip nothing, and the others skip the nodes of one kind.
+fn give_or_skip(visit: Visit<Int, Int, Int, Int>, edit count: Int) -> Reply<Int> fails Halt {
+  count += 1
+  if visit.node % 10 == visit.check * 7 % 15 + 1 { :give_and_skip(count) } else { :give(count) }
+}
+
+// What a run takes on a large document, beyond what it takes on a lone root.
+fn Way.growth(self, checks: [Counter], off: [Int], width: Int) -> Int {
+  plan = Plan.new(checks)
+  costs = [1, 500].map(size => sim.bytes_allocated(() => {
+    _ = @run(plan, off, (node, at) => child_in(node, at, width, size), give_or_skip)
+  }))
+
+  costs[1] - costs[0]
+}
+
+test "a document costs as much with checks off as it does a plan of the others" (seed: u32) {
+  var rng = random.new(seed)
+  (checks, off) = random_checks(edit rng)
+  others = checks.filter(check => not off.has(check.name))
+  for way in Way.all {
+    for width in [1, 3, 500] {
+      expect way.growth(checks, off, width) == way.growth(others, [], width)
+    }
+  }
+}
+
+// A pass that's wide at all takes a word for each level, so that's in both of these.
+test "whole rows of checks that are off cost nothing at each level of a deep document" {
+  way = each(Way.all)
+  checks = List.filled_by(300, name => Counter { name, kinds: :all_kinds, start: 0 })
+  off = checks.map(check => check.name).filter(name => name != 2)
+  expect way.growth(checks, off, 1) == way.growth(checks[..65], off[..64], 1)
+}
+
+// Lists the check that gave each result which hasn't been dropped.
+port Givers {
+  add(check: Int)
+  remove(check: Int)
+  list() -> List<Int>
+}
+
+type GiverList { checks: List<Int> = [] }
+
+GiverList is Givers {
+  fn add(edit self, check: Int) { @checks.push(check) }
+  fn remove(edit self, check: Int) { @checks.retain(other => other != check) }
+  fn list(self) -> List<Int> { @checks }
+}
+
+unique type Token { check: Int } cleanup Givers.remove(check)
+
+test "results are held only while a check that's on may still read them" (seed: u32)
+    with Givers = GiverList {} {
+  var rng = random.new(seed)
+  (checks, off) = random_checks(edit rng)
+  plan = Plan.new(checks)
+  passes = plan.passes().map(pass => pass.checks.filter(name => not off.has(name)))
+  for way in Way.all {
+    _ = way.run(
+      plan,
+      off,
+      (_, _) => none,
+      (visit: Visit<Int, Int, Int, Token>, edit _state: Int) => {
+        pass = passes.find_where(names => names.has(visit.check)) else fail Halt {}
+        needs = passes[pass..].flat_map(names => names).flat_map(name => checks[name].needs)
+        expect Givers.list().all(giver => needs.any(need => need.prerequisite() == giver))
+        if visit.event is :leave { return :go_on }
+        Givers.add(visit.check)
+        :give(Token { check: visit.check })
+      },
+    )
+  }
 }
