@@ -16,6 +16,7 @@ type Findings<State: Owned, Result: Owned> {
 // The checks of one run, in one of its passes.
 type Caller<Name: Key + Copy + Owned, Node, State: Owned, Result: Owned> {
   roster: read Roster<Name>,
+  lineup: read Lineup,
   states: Map<Name, State>,
   findings: Findings<State, Result>,
   skips: Skips,
@@ -25,6 +26,8 @@ type Caller<Name: Key + Copy + Owned, Node, State: Owned, Result: Owned> {
   // The turns of the back rows at all the open nodes, and where each node's begin.
   back_turns: List<(Size, Turn)> = [],
   back_starts: List<Size> = [],
+  // The seats in each row that were watching when the pass began.
+  starters: ProofOnly<List<Seats>>,
   // The nodes that have been entered and not yet left, from the top down.
   open: ProofOnly<List<Opening<Node>>> = proof_only([]),
   // Every call of dispatch so far. A claim can't see the calls of a function parameter, so `call`
@@ -376,7 +379,8 @@ inline fn Caller.call<Name, Node, State, Result, E>(
       }
 
       if take reply is some(:give(result) | :give_and_skip(result) | :give_and_done(result))
-          and seats[bit.trailing_zeros()].slot is some(slot) {
+          and seat.slot is some(slot)
+          and @lineup.demands[seat.number].last_pass != no_pass {
         @findings.journals[slot].add(@findings.now(event), result)
         turn.gave |= bit
         visit = @findings.visit(seats[0], event, node, depth)

@@ -145,48 +145,49 @@ spec fn Call.is_in(self, row: Int, turn: Turn) -> Bool {
     and (@event is :leave or @skips == has_bit(turn.skipped, @bit))
 }
 
-// The rule for skips: a check is watching unless it skipped a node that's still open.
-spec fn watchers<Node>(open: [Opening<Node>], seat_count: Int, row: Int) -> Seats {
-  last = open.last() else return skips.everyone(seat_count, row)
-  watchers(open[..open.size - 1], seat_count, row) & ~last.turn(row).skipped
+// The rule for skips: a check that began the pass watching still is, unless it skipped a node
+// that's still open.
+spec fn watchers<Node>(open: [Opening<Node>], starters: [Seats], row: Int) -> Seats {
+  last = open.last() else return starters.get(row) else 0
+  watchers(open[..open.size - 1], starters, row) & ~last.turn(row).skipped
 }
 
 // The record of skips follows that rule, and the turns that will end them are kept.
 spec fn Caller.is_nested(self) -> Bool {
   opaque
-  seat_count = @roster.audiences.seat_count
-  @skips.row_count() == skips.rows_for(seat_count)
+  @skips.row_count() == skips.rows_for(@roster.audiences.seat_count)
+    and @skips.row_count() == @starters.size
     and (every row in 0..@skips.row_count() {
-      @skips.watching(row) == watchers(@open, seat_count, row)
+      @skips.watching(row) == watchers(@open, @starters, row)
     })
-    and are_stacked(@open, seat_count, @back_turns, @back_starts)
+    and are_stacked(@open, @starters, @back_turns, @back_starts)
 }
 
 // Only watchers skipped each of these nodes, and the two lists hold the back rows' turns there.
 spec fn are_stacked<Node>(
   open: [Opening<Node>],
-  seat_count: Int,
+  starters: [Seats],
   back_turns: [(Size, Turn)],
   back_starts: [Size],
 ) -> Bool {
   last = open.last() else return back_turns.is_empty() and back_starts.is_empty()
   above = open[..open.size - 1]
-  row_count = skips.rows_for(seat_count)
+  row_count = starters.size
   if any row in 0..row_count {
-    last.turn(row).skipped & ~watchers(above, seat_count, row) != 0
+    last.turn(row).skipped & ~watchers(above, starters, row) != 0
   } {
     return false
   }
 
   if row_count == 1 {
-    return last.back.is_empty() and are_stacked(above, seat_count, back_turns, back_starts)
+    return last.back.is_empty() and are_stacked(above, starters, back_turns, back_starts)
   }
 
   start = back_starts.last() else return false
   start <= back_turns.size
     and back_turns[start..] == last.back
     and are_back_turns(last.back, row_count)
-    and are_stacked(above, seat_count, back_turns[..start], back_starts[..back_starts.size - 1])
+    and are_stacked(above, starters, back_turns[..start], back_starts[..back_starts.size - 1])
 }
 
 spec fn is_opening<Node>(opening: Opening<Node>, node: Node, depth: Int, front: Turn) -> Bool {
@@ -228,6 +229,8 @@ spec fn is_same_pass<Name: Key + Copy + Owned, Node, State: Owned, Result: Owned
   after: Caller<Name, Node, State, Result>,
 ) -> Bool {
   identical(after.roster, before.roster)
+    and identical(after.lineup, before.lineup)
+    and after.starters == before.starters
     and identical(after.findings.final_states, before.findings.final_states)
 }
 

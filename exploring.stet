@@ -45,6 +45,7 @@ simd fn Plan.explore<Name, Kind, State, Node, Result: Owned, E>(
     caller.is_nested() and identical(caller.open, above) and explorer.path.is_empty()
   }
 
+  lineup = caller.lineup
   var node: read Node = top, depth = top_depth, now = start
   loop {
     // The skips match the open nodes, which are those above the branch and those on the path.
@@ -56,7 +57,7 @@ simd fn Plan.explore<Name, Kind, State, Node, Result: Owned, E>(
     caller.findings.span = Span { enter: now, leave: now + 1 }
     turn = caller.enter(node, kind, depth, dispatch)
     is_cut = not caller.skips.is_anyone_active()
-    is_wanted = @last_pass_of[kind] > explorer.pass
+    is_wanted = lineup.last_pass_of[kind] > explorer.pass
     if is_cut {
       // A later pass may find children here, which will have this node's results above them.
       caller.descend(turn)
@@ -71,7 +72,7 @@ simd fn Plan.explore<Name, Kind, State, Node, Result: Owned, E>(
       continue
     }
 
-    if is_wanted or (is_cut and explorer.pass + 1 < @passes.size) {
+    if is_wanted or (is_cut and explorer.pass < lineup.last_pass) {
       place = Place { enter: now, leave: now + 1, depth, kind, is_cut }
       explorer.found.set_place(explorer.found.add(node), place)
     }

@@ -35,7 +35,7 @@ pub fn Plan.run_keeping_going<Name, Kind, State, Node, Result: Owned, E>(
   child_at: fn(Node, Int) -> read Node?,
   dispatch: fn(Visit<Name, Node, State, Result>, edit State) -> Reply<Result> fails E,
 ) -> Map<Name, Report<Name, State, E>> {
-  @walk_keeping_going([], root, kind_of, child_at, dispatch)
+  @walk_keeping_going(@all_on, root, kind_of, child_at, dispatch)
 }
 
 // Is like `run_keeping_going`, but switches checks off, and refuses names, as `run_without` does.
@@ -49,12 +49,12 @@ pub fn Plan.run_keeping_going_without<Name, Kind, State, Node, Result: Owned, E>
 ) -> Map<Name, Report<Name, State, E>> fails CannotSwitchOff<Name> {
   claim succeeds == @can_switch_off(off)
 
-  @walk_keeping_going(@switches(off), root, kind_of, child_at, dispatch)
+  @walk_keeping_going(@lineup_without(off), root, kind_of, child_at, dispatch)
 }
 
 fn Plan.walk_keeping_going<Name, Kind, State, Node, Result: Owned, E>(
   self,
-  is_off: [Bool],
+  lineup: Lineup,
   root: Node,
   kind_of: fn(Node) -> Kind,
   child_at: fn(Node, Int) -> read Node?,
@@ -62,7 +62,7 @@ fn Plan.walk_keeping_going<Name, Kind, State, Node, Result: Owned, E>(
 ) -> Map<Name, Report<Name, State, E>> {
   var failures = Map<Name, E>()
   (states, endings) = @walk(
-    is_off,
+    lineup,
     root,
     kind_of,
     child_at,
@@ -77,7 +77,7 @@ fn Plan.walk_keeping_going<Name, Kind, State, Node, Result: Owned, E>(
   var reports = Map<Name, Report<Name, State, E>>()
   reports.reserve(states.size)
   for number, (name, state) in states.into_list() {
-    if not is_off.is_empty() and is_off[number] { continue }
+    if not is_on(lineup.is_off, number) { continue }
     outcome: Outcome<Name, E> = match endings.fault_of(number) {
       none => :finished
       some(fault) if fault.culprit != number => :cut_short(@starts.key_at(fault.culprit))

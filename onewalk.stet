@@ -8,6 +8,7 @@ pub module
 
 part planning
 part planning_terms
+part lineups
 part explaining
 part visiting
 part calling

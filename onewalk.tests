@@ -1,4 +1,4 @@
-// Nothing that a check can see shows when results are dropped, so this looks inside the plan.
+// This looks inside the plan, and tests/costs.tests watches the results of real runs.
 test "a check's results are dropped after the last pass that needs them" {
   plan = Plan<Int, Int, Int>.new([
     Check { name: 0, kinds: :all_kinds, start: 0 },
@@ -8,6 +8,10 @@ test "a check's results are dropped after the last pass that needs them" {
     Check { name: 4, kinds: :all_kinds, needs: [:whole_tree(3), :descendants(0)], start: 0 },
   ])
 
-  dropped = plan.passes.map(roster => roster.expiring.map(slot => plan.needed[slot]).sorted())
+  dropped = List.filled_by(plan.passes.size, pass => {
+    prerequisites = plan.passes[pass].prerequisites.map(slot => plan.needed[slot])
+    prerequisites.filter(number => plan.all_on.demands[number].last_pass == pass).sorted()
+  })
+
   expect dropped == [[1], [2], [0, 3]]
 }

@@ -13,10 +13,11 @@ pub type Plan<Name: Key + Copy + Owned, Kind: Key + Copy + Owned, State: Copy + 
   passes: List<Roster<Name>>,
   // The kinds that any check names, which are numbered in this order from 1. All others are 0.
   kinds: Map<Kind, ()>,
-  // The last pass that cares about each kind, by number.
-  last_pass_of: List<Size>,
+  // Each check's kinds, with numbers in their place.
+  wanted: List<Kinds<Int>>,
   // The numbers of the checks that others need. Only these have a slot in a run's findings.
   needed: List<Size>,
+  all_on: Lineup,
 }
   // The needs that were scheduled are those that were declared.
   claim are_numbered(@declared, @needs, @starts)
@@ -27,20 +28,21 @@ pub type Plan<Name: Key + Copy + Owned, Kind: Key + Copy + Owned, State: Copy + 
     pass < @passes.size and is_seated(@passes[pass].seats, number)
   }
   claim every pass, roster in @passes { is_seating(roster.seats, pass, @needs, @pass_of) }
-  claim every roster in @passes { roster.audiences.seat_count == roster.seats.size }
+  // A check is told of just the kinds that it asked for.
+  claim every roster in @passes { tells_rightly(roster.audiences, roster.seats, @wanted) }
   // Each seat has its check's name, and just the access that the check declared.
   claim every roster in @passes {
     every seat in roster.seats { is_wired(seat, @declared, @starts, @pass_of, @needed) }
   }
   claim every roster in @passes { lists_dependents(roster.dependents, roster.seats) }
-  // A final state is set aside when its check's pass ends, and results outlive their readers.
+  // A final state is set aside when its check's pass ends.
   claim @needed.all_distinct(number => number)
   claim every pass, roster in @passes {
     are_awaited(roster.awaited, pass, @needs, @pass_of, @needed)
   }
-  claim every pass, roster in @passes {
-    have_expired(roster.expiring, pass, @needs, @pass_of, @needed)
-  }
+  // Results outlive their readers, and earlier passes note the kinds that later ones care about.
+  claim @all_on.last_pass_of.size == @kinds.size + 1
+  claim @all_on.is_off.is_empty() and @all_on.keeps_enough(@needs, @wanted, @pass_of)
 
 // The checks that share a pass. Seats are called in order at each event.
 type Roster<Name: Key + Copy + Owned> {
@@ -48,8 +50,8 @@ type Roster<Name: Key + Copy + Owned> {
   audiences: Audiences,
   // The slots of the checks here that a later pass waits for.
   awaited: List<Size>,
-  // The slots whose results no pass after this one reads.
-  expiring: List<Size>,
+  // The slots of the checks that those here need.
+  prerequisites: List<Size>,
   // The seats that need each check here, by that check's slot.
   dependents: Map<Size, List<Size>>,
 }
@@ -65,9 +67,6 @@ type Seat<Name: Key + Copy + Owned> {
 // A prerequisite, as the check that needs it sees it. It's earlier unless they share a pass.
 type Source { slot: Size, is_earlier: Bool, access: Access = Access {} }
 
-// What the other checks, taken together, want from one that they need.
-type Demand { last_pass: Size = 0, is_awaited: Bool = false }
-
 // Groups the checks into as few passes as their needs allow. They can be given in any order.
 pub fn Plan.new(take checks: List<Check<Name, Kind, State>>) -> Plan<Name, Kind, State>
     fails Refusal<Name> {
@@ -76,16 +75,8 @@ pub fn Plan.new(take checks: List<Check<Name, Kind, State>>) -> Plan<Name, Kind,
     every number, check in checks { result.declared[number] == check.needs }
   }
 
-  // A check is told of just the kinds that it asked for, and earlier passes note those for it.
-  claim if succeeds {
-    every roster in result.passes {
-      tells_rightly(roster.audiences, roster.seats, checks, result.kinds)
-    }
-  }
-
-  claim if succeeds {
-    notes_enough(result.last_pass_of, checks, result.pass_of, result.kinds)
-  }
+  // Each check's kinds are recorded just as it gave them.
+  claim if succeeds { are_wanted(checks, result.wanted, result.kinds) }
 
   // Checks that could only wait on one another are never accepted.
   claim every group: List<Name> {
@@ -110,34 +101,28 @@ pub fn Plan.new(take checks: List<Check<Name, Kind, State>>) -> Plan<Name, Kind,
   }
 
   found = schedule_by_name(checks, needs, starts)
-  demands = demands_of(needs, found.pass_of)
-  needed = demands.keys()
+  slots = slots_of(needs)
+  needed = slots.keys()
   kinds = kinds_of(checks)
-  seating = seats_by_pass(declared, needs, starts, found, demands)
-  (awaited, expiring) = slots_by_pass(needs, found.pass_of, seating.size, demands)
+  wanted = wanted_by(checks, kinds)
+  all_on = lineup_of([], needs, wanted, found.pass_of, kinds.size + 1)
+  seating = seats_by_pass(declared, needs, starts, found, slots)
+  awaited = awaited_by_pass(needs, found.pass_of, seating.size, needed, all_on.demands)
   spec seated = seating
   var passes = List<Roster<Name>>()
   for pass, seats in take seating {
     invariant passes.size == pass
     invariant every done, roster in passes {
-      identical(roster.seats, seated[done])
-        and roster.awaited == awaited[done]
-        and roster.expiring == expiring[done]
+      identical(roster.seats, seated[done]) and roster.awaited == awaited[done]
     }
 
-    audiences = audiences_of(seats, checks, kinds)
+    audiences = audiences_of(seats, wanted, kinds.size + 1)
     dependents = dependents_of(seats)
-    passes.push(Roster {
-      seats,
-      audiences,
-      awaited: awaited[pass],
-      expiring: expiring[pass],
-      dependents,
-    })
+    prerequisites = prerequisites_of(seats)
+    passes.push(Roster { seats, audiences, awaited: awaited[pass], prerequisites, dependents })
   }
 
-  last_pass_of = last_passes(checks, found.pass_of, kinds)
-  Plan { starts, declared, needs, pass_of: found.pass_of, passes, kinds, last_pass_of, needed }
+  Plan { starts, declared, needs, pass_of: found.pass_of, passes, kinds, wanted, needed, all_on }
 }
 
 fn starts_of<Name: Key + Copy + Owned, Kind, State: Copy + Owned>(
@@ -215,61 +200,44 @@ fn schedule_by_name<Name: Key + Copy + Owned, Kind, State>(
   }
 }
 
-// The demand on each check that's needed, by number. Its position in this map is its slot.
-fn demands_of(needs: [List<Dependency>], pass_of: [Size]) -> Map<Size, Demand> {
-  proved require pass_of.size == needs.size
-  claim every number, list in needs { are_demanded(list, pass_of[number], result) }
-
-  var demands = Map<Size, Demand>()
-  for number, list in needs {
-    invariant every done in 0..number { are_demanded(needs[done], pass_of[done], demands) }
-
-    for at, need in list {
-      invariant every done in 0..number { are_demanded(needs[done], pass_of[done], demands) }
-      invariant are_demanded(list[..at], pass_of[number], demands)
-
-      edit demand = demands.get_or_insert(need.prerequisite, Demand {})
-      demand.last_pass = max(demand.last_pass, pass_of[number])
-      if need.waits { demand.is_awaited = true }
-    }
+// The numbers of the checks that are needed. Each one's position in this map is its slot.
+fn slots_of(needs: [List<Dependency>]) -> Map<Size, ()> {
+  var slots = Map<Size, ()>()
+  for list in needs {
+    for need in list { _ = slots.position_or_insert(need.prerequisite, ()) }
   }
 
-  demands
+  slots
 }
 
-// For each pass, the slots that are awaited from it, and those that expire with it. Only the proof
-// reads `_needs`.
-fn slots_by_pass(
+// For each pass, the slots that are awaited from it. Only the proof reads `_needs`.
+fn awaited_by_pass(
   _needs: [List<Dependency>],
   pass_of: [Size],
   pass_count: Size,
-  demands: Map<Size, Demand>,
-) -> (List<List<Size>>, List<List<Size>>) {
-  spec needed = demands.keys()
-
+  needed: [Size],
+  demands: [Demand],
+) -> List<List<Size>> {
   proved require pass_of.size == _needs.size
   proved require every number, list in _needs { are_demanded(list, pass_of[number], demands) }
-  claim result.0.size == pass_count and result.1.size == pass_count
-  claim every pass, slots in result.0 { are_awaited(slots, pass, _needs, pass_of, needed) }
-  claim every pass, slots in result.1 { have_expired(slots, pass, _needs, pass_of, needed) }
+  claim result.size == pass_count
+  claim every pass, slots in result { are_awaited(slots, pass, _needs, pass_of, needed) }
 
-  var awaited = List.filled(pass_count, List<Size>()), expiring = copy awaited
-  for slot in 0..demands.size {
+  var awaited = List.filled(pass_count, List<Size>())
+  for slot, number in needed {
     invariant every pass, slots in awaited {
       slots.all_distinct(it => it) and every other: Size {
         slots.has(other)
           == (other < slot
-            and demands.value_at(other).is_awaited
+            and demands.get(needed[other])?.is_awaited == true
             and pass_of.get(needed[other]) == pass)
       }
     }
 
-    demand = demands.value_at(slot)
-    expiring[demand.last_pass].push(slot)
-    if demand.is_awaited { awaited[pass_of[demands.key_at(slot)]].push(slot) }
+    if demands[number].is_awaited { awaited[pass_of[number]].push(slot) }
   }
 
-  (awaited, expiring)
+  awaited
 }
 
 // Gives each check a seat in its pass, in the schedule's order.
@@ -278,7 +246,7 @@ fn seats_by_pass<Name: Key + Copy + Owned, State>(
   needs: [List<Dependency>],
   starts: Map<Name, State>,
   found: schedule.Schedule,
-  demands: Map<Size, Demand>,
+  slots: Map<Size, ()>,
 ) -> List<List<Seat<Name>>> {
   spec pass_of = found.pass_of
 
@@ -289,7 +257,7 @@ fn seats_by_pass<Name: Key + Copy + Owned, State>(
   claim every number, pass in pass_of { pass < result.size and is_seated(result[pass], number) }
   claim every pass, seats in result { is_seating(seats, pass, needs, pass_of) }
   claim every seats in result {
-    every seat in seats { is_wired(seat, declared, starts, pass_of, demands.keys()) }
+    every seat in seats { is_wired(seat, declared, starts, pass_of, slots.keys()) }
   }
 
   var passes = List<List<Seat<Name>>>()
@@ -306,8 +274,8 @@ fn seats_by_pass<Name: Key + Copy + Owned, State>(
 
     pass = found.pass_of[number]
     prove pass <= passes.size
-    sources = sources_of(declared[number], needs[number], starts, pass, found.pass_of, demands)
-    seat = Seat { name: starts.key_at(number), number, slot: slot_of(number, demands), sources }
+    sources = sources_of(declared[number], needs[number], starts, pass, found.pass_of, slots)
+    seat = Seat { name: starts.key_at(number), number, slot: slot_of(number, slots), sources }
     passes.grow_to(pass + 1, [])
     passes[pass].push(seat)
   }
@@ -315,7 +283,7 @@ fn seats_by_pass<Name: Key + Copy + Owned, State>(
   passes
 }
 
-fn slot_of(number: Size, demands: Map<Size, Demand>) -> Size? { try demands.position(number) }
+fn slot_of(number: Size, slots: Map<Size, ()>) -> Size? { try slots.position(number) }
 
 // Finds a check's source for each prerequisite.
 fn sources_of<Name: Key + Copy + Owned, State>(
@@ -324,17 +292,17 @@ fn sources_of<Name: Key + Copy + Owned, State>(
   starts: Map<Name, State>,
   pass: Size,
   pass_of: [Size],
-  demands: Map<Size, Demand>,
+  slots: Map<Size, ()>,
 ) -> Map<Name, Source> {
   proved require is_numbered(declared, needs, starts), pass_of.size == starts.size
-  claim are_sources(result, declared, pass, starts, pass_of, demands.keys())
+  claim are_sources(result, declared, pass, starts, pass_of, slots.keys())
 
   var sources = Map<Name, Source>()
   for at, need in declared {
-    invariant are_sources(sources, declared[..at], pass, starts, pass_of, demands.keys())
+    invariant are_sources(sources, declared[..at], pass, starts, pass_of, slots.keys())
 
     other = needs[at].prerequisite
-    slot = slot_of(other, demands) else panic("every need makes a demand")
+    slot = slot_of(other, slots) else panic("every check that's needed has a slot")
     is_earlier = pass_of[other] < pass
     edit source = sources.get_or_insert(starts.key_at(other), Source { slot, is_earlier })
     match need {
@@ -345,6 +313,15 @@ fn sources_of<Name: Key + Copy + Owned, State>(
   }
 
   sources
+}
+
+fn prerequisites_of<Name: Key + Copy + Owned>(seats: [Seat<Name>]) -> List<Size> {
+  var slots = Set<Size>()
+  for seat in seats {
+    for _, source in seat.sources { slots.add(source.slot) }
+  }
+
+  slots.keys()
 }
 
 fn dependents_of<Name: Key + Copy + Owned>(seats: [Seat<Name>]) -> Map<Size, List<Size>> {
@@ -396,60 +373,43 @@ fn kind_numbers<Kind: Key>(named: [Kind], kinds: Map<Kind, ()>) -> List<Int> {
   named.map(kind => number_of(kind, kinds))
 }
 
-fn audiences_of<Name: Key + Copy + Owned, Kind: Key + Copy + Owned, State>(
-  seats: [Seat<Name>],
+fn wanted_by<Name, Kind: Key, State>(
   checks: [Check<Name, Kind, State>],
   kinds: Map<Kind, ()>,
-) -> Audiences {
+) -> List<Kinds<Int>> {
   proved require has_named_kinds(checks, kinds)
-  claim tells_rightly(result, seats, checks, kinds)
+  claim are_wanted(checks, result, kinds)
+
+  var wanted = List<Kinds<Int>>()
+  for number, check in checks {
+    invariant are_wanted(checks[..number], wanted, kinds)
+
+    wanted.push(match check.kinds {
+      :all_kinds => :all_kinds
+      :only(named) => :only(kind_numbers(named, kinds))
+    })
+  }
+
+  wanted
+}
+
+fn audiences_of<Name: Key + Copy + Owned>(
+  seats: [Seat<Name>],
+  wanted: [Kinds<Int>],
+  kind_count: Size,
+) -> Audiences {
+  claim tells_rightly(result, seats, wanted)
 
   var audiences = Audiences.new()
   for at, seat in seats {
-    invariant tells_rightly(audiences, seats[..at], checks, kinds)
+    invariant tells_rightly(audiences, seats[..at], wanted)
 
-    match checks[seat.number].kinds {
+    match wanted[seat.number] {
       :all_kinds => audiences.seat_for_all()
-      :only(named) => audiences.seat_for(kind_numbers(named, kinds))
+      :only(kinds) => audiences.seat_for(kinds)
     }
   }
 
-  audiences.finish(kinds.size + 1)
+  audiences.finish(kind_count)
   audiences
-}
-
-// The last pass that cares about each kind, by number.
-fn last_passes<Name, Kind: Key + Copy + Owned, State>(
-  checks: [Check<Name, Kind, State>],
-  pass_of: [Size],
-  kinds: Map<Kind, ()>,
-) -> List<Size> {
-  proved require has_named_kinds(checks, kinds), pass_of.size == checks.size
-  claim notes_enough(result, checks, pass_of, kinds)
-
-  var last_for_all: Size = 0
-  for number, check in checks {
-    invariant every done in 0..number {
-      if checks[done].kinds is :all_kinds { pass_of[done] <= last_for_all }
-    }
-
-    if check.kinds is :all_kinds { last_for_all = max(last_for_all, pass_of[number]) }
-  }
-
-  var last_pass_of = List.filled(kinds.size + 1, last_for_all)
-  for number, check in checks {
-    invariant every last in last_pass_of { last >= last_for_all }
-
-    :only(named) = check.kinds else continue
-    for at, kind in named {
-      invariant every done in named[..at] {
-        last_pass_of[number_of(done, kinds)] >= pass_of[number]
-      }
-
-      edit last_pass = last_pass_of[number_of(kind, kinds)]
-      last_pass = max(last_pass, pass_of[number])
-    }
-  }
-
-  last_pass_of
 }

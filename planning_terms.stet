@@ -187,43 +187,28 @@ spec fn has_named_kinds<Name, Kind: Key, State>(
   }
 }
 
-// A seat hears of a kind exactly if its check cares about it.
-spec fn tells_rightly<Name: Key + Copy + Owned, Kind: Key, State>(
-  audiences: Audiences,
-  seats: [Seat<Name>],
+// These are each check's kinds, with numbers in their place.
+spec fn are_wanted<Name, Kind: Key, State>(
   checks: [Check<Name, Kind, State>],
+  wanted: [Kinds<Int>],
   kinds: Map<Kind, ()>,
 ) -> Bool {
-  audiences.seat_count == seats.size and every kind: Kind, at: Size {
-    audiences.hears(number_of(kind, kinds), at)
-      == (seats.get(at) is some(seat)
-        and checks.get(seat.number) is some(check)
-        and cares(check.kinds, kind))
+  wanted.size == checks.size and every number, check in checks {
+    every kind: Kind {
+      cares(wanted[number], number_of(kind, kinds)) == cares(check.kinds, kind)
+    }
   }
 }
 
-// No check cares about a kind in a later pass than the one that's listed for it.
-spec fn notes_enough<Name, Kind: Key, State>(
-  last_pass_of: [Size],
-  checks: [Check<Name, Kind, State>],
-  pass_of: [Size],
-  kinds: Map<Kind, ()>,
+// A seat hears of a kind exactly if its check cares about it.
+spec fn tells_rightly<Name: Key + Copy + Owned>(
+  audiences: Audiences,
+  seats: [Seat<Name>],
+  wanted: [Kinds<Int>],
 ) -> Bool {
-  last_pass_of.size == kinds.size + 1
-    and pass_of.size == checks.size
-    and every number, check in checks {
-      every kind: Kind {
-        if cares(check.kinds, kind) { pass_of[number] <= last_pass_of[number_of(kind, kinds)] }
-      }
-    }
-}
-
-// The demands cover these needs of a check in this pass.
-spec fn are_demanded(needs: [Dependency], pass: Int, demands: Map<Size, Demand>) -> Bool {
-  every need in needs {
-    demands.get(need.prerequisite) is some(demand)
-      and demand.last_pass >= pass
-      and (demand.is_awaited or not need.waits)
+  audiences.seat_count == seats.size and every kind: Int, at: Size {
+    audiences.hears(kind, at)
+      == (seats.get(at) is some(seat) and wanted.get(seat.number) is some(own) and cares(own, kind))
   }
 }
 
@@ -245,21 +230,6 @@ spec fn are_awaited(
 spec fn is_waited_for(needs: [List<Dependency>], number: Int) -> Bool {
   any list in needs {
     any need in list { need.waits and need.prerequisite == number }
-  }
-}
-
-// No check after this pass needs the checks that have these slots.
-spec fn have_expired(
-  slots: [Size],
-  pass: Int,
-  needs: [List<Dependency>],
-  pass_of: [Size],
-  needed: [Size],
-) -> Bool {
-  every slot in slots {
-    slot < needed.size and every number, later in pass_of {
-      if later > pass { not schedule.has_need(needs, number, needed[slot]) }
-    }
   }
 }
 

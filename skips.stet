@@ -79,6 +79,16 @@ pub inline fn Skips.resume(edit self, row: Size, seats: Seats) {
   @set(row, @watching(row) | seats)
 }
 
+// Has a seat skip the whole tree, before the pass begins.
+pub fn Skips.leave_out(edit self, seat: Size) {
+  claim @ended_seats == old @ended_seats and @row_count() == (old self).row_count()
+  claim every other in 0..@row_count() * row_size {
+    @is_watching(other) == ((old self).is_watching(other) and other != seat)
+  }
+
+  @skip(seat / row_size, u64(1) << (seat % row_size))
+}
+
 // Takes a seat out of the rest of the pass. Returns false if it had ended already.
 pub fn Skips.end(edit self, seat: Size) -> Bool {
   claim result == not (old @ended_seats).has(seat)
@@ -114,9 +124,12 @@ inline fn Skips.set(edit self, row: Size, seats: Seats) {
   }
 }
 
-spec fn Skips.is_watching(self, seat: Size) -> Bool {
+pub spec fn Skips.is_watching(self, seat: Size) -> Bool {
   (@watching(seat / row_size) >> (seat % row_size)) & 1 == 1
 }
+
+// The seats that are watching in each row.
+pub spec fn Skips.watchers(self) -> [Seats] { [@front.watching] + @back.map(row => row.watching) }
 
 // The row has a bit for just those of these seats that are in it.
 pub spec fn are_listed(bits: Seats, row: Int, seats: [Int]) -> Bool {

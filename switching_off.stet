@@ -18,6 +18,10 @@ pub CannotSwitchOff<Name: Shown> is Shown {
   }
 }
 
+fn Plan.lineup_without(self, off: [Name]) -> Lineup fails CannotSwitchOff<Name> {
+  lineup_of(@switches(off), @needs, @wanted, @pass_of, @kinds.size + 1)
+}
+
 // Whether each check is off, by number.
 fn Plan.switches(self, off: [Name]) -> List<Bool> fails CannotSwitchOff<Name> {
   claim succeeds == @can_switch_off(off)
@@ -72,21 +76,30 @@ fn flags_for<Name: Key + Copy + Owned, State>(names: [Name], starts: Map<Name, S
   flags
 }
 
-// Ends the seats of the checks that are off, before their pass begins. Like any that have ended,
-// they aren't called, and don't keep the pass reading.
-fn Caller.switch_off(edit self, is_off: [Bool]) {
-  claim only_ends_seats(old self, self)
+// How a pass's seats begin. Those of checks that are off have ended, so they aren't called and
+// don't keep the pass reading. They never watch either, or the walk would keep their turn at each
+// node.
+fn Roster.skips_for(self, is_off: [Bool]) -> Skips {
+  claim result.row_count() == skips.rows_for(@seats.size)
 
-  // Each check that's off is marked as ended, and no other is.
+  // Each check that's off is marked as ended, and no other is. All the others are watching.
   claim every at: Size {
-    @skips.ended_seats.has(at)
-      == ((old @skips.ended_seats).has(at) or is_switched_off(@roster.seats, at, is_off))
+    result.ended_seats.has(at) == is_switched_off(@seats, at, is_off)
   }
 
-  if is_off.is_empty() { return }
-  for at, seat in @roster.seats {
-    if is_off[seat.number] { _ = @skips.end(at) }
+  claim every at in 0..@seats.size {
+    result.is_watching(at) == not is_switched_off(@seats, at, is_off)
   }
+
+  var found = Skips.new(@seats.size)
+  if is_off.is_empty() { return found }
+  for at, seat in @seats {
+    if not is_off[seat.number] { continue }
+    found.leave_out(at)
+    _ = found.end(at)
+  }
+
+  found
 }
 
 spec fn are_flagged<Name: Key, State>(

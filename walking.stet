@@ -19,7 +19,7 @@ pub fn Plan.run<Name, Kind, State, Node, Result: Owned, E>(
   child_at: fn(Node, Int) -> read Node?,
   dispatch: fn(Visit<Name, Node, State, Result>, edit State) -> Reply<Result> fails E,
 ) -> Map<Name, State> fails E {
-  @walk_until_failure([], root, kind_of, child_at, dispatch)
+  @walk_until_failure(@all_on, root, kind_of, child_at, dispatch)
 }
 
 // Is like `run`, but the checks named in `off` aren't called or returned. Before it asks anything
@@ -34,11 +34,11 @@ pub fn Plan.run_without<Name, Kind, State, Node, Result: Owned, E>(
 ) -> Map<Name, State> fails E | CannotSwitchOff<Name> {
   claim if succeeds { @can_switch_off(off) }
 
-  is_off = @switches(off)
-  var states = @walk_until_failure(is_off, root, kind_of, child_at, dispatch), number = -1
+  lineup = @lineup_without(off)
+  var states = @walk_until_failure(lineup, root, kind_of, child_at, dispatch), number = -1
   states.retain((_, _) => {
     number += 1
-    not is_off[number]
+    not lineup.is_off[number]
   })
 
   states
@@ -46,14 +46,14 @@ pub fn Plan.run_without<Name, Kind, State, Node, Result: Owned, E>(
 
 fn Plan.walk_until_failure<Name, Kind, State, Node, Result: Owned, E>(
   self,
-  is_off: [Bool],
+  lineup: Lineup,
   root: Node,
   kind_of: fn(Node) -> Kind,
   child_at: fn(Node, Int) -> read Node?,
   dispatch: fn(Visit<Name, Node, State, Result>, edit State) -> Reply<Result> fails E,
 ) -> Map<Name, State> fails E {
   (states, _) = @walk(
-    is_off,
+    lineup,
     root,
     kind_of,
     child_at,
@@ -65,11 +65,11 @@ fn Plan.walk_until_failure<Name, Kind, State, Node, Result: Owned, E>(
   states
 }
 
-// Runs the passes in turn, and returns each check's state, and which of them ended early. `is_off`
-// has a flag for each check by number, or is empty if all are on. One that's off keeps its start.
+// Runs the passes in turn, and returns each check's state, and which of them ended early. One
+// that's off keeps its start.
 fn Plan.walk<Name, Kind, State, Node, Result: Owned, E>(
   self,
-  is_off: [Bool],
+  lineup: Lineup,
   root: Node,
   kind_of: fn(Node) -> Kind,
   child_at: fn(Node, Int) -> read Node?,
@@ -80,17 +80,20 @@ fn Plan.walk<Name, Kind, State, Node, Result: Owned, E>(
   final_states = List<State?>.filled(@needed.size, none)
   proof waits_are_over(self, 0, final_states)
 
+  first_skips = first.skips_for(lineup.is_off)
+
   // Copying the map is much cheaper than building one, so the checks keep their states in it.
   var caller = Caller<Name, Node, State, Result> {
     roster: first,
+    lineup,
     states: copy @starts,
     findings: Findings { journals, final_states },
-    skips: Skips.new(first.seats.size),
+    starters: proof_only(first_skips.watchers()),
+    skips: first_skips,
   }
 
   var explorer = Explorer<Node> { pass: 0, found: Outline.new(), path: [] }
   explorer.path.reserve(usual_depth)
-  caller.switch_off(is_off)
 
   // Every later check needs one in the first pass, so if those are all off, so are the rest.
   if caller.skips.remaining == 0 { return (take caller.states, Endings.new()) }
@@ -107,8 +110,8 @@ fn Plan.walk<Name, Kind, State, Node, Result: Owned, E>(
       and caller.back_starts.is_empty()
 
     caller.roster = @passes[pass]
-    caller.skips = Skips.new(@passes[pass].seats.size)
-    caller.switch_off(is_off)
+    caller.skips = @passes[pass].skips_for(lineup.is_off)
+    caller.starters = proof_only(caller.skips.watchers())
     caller.plan_cutoffs(@needs)
     explorer.pass = pass
     stretch = @replay(edit caller, edit explorer, edit outline, kind_of, child_at, dispatch)
@@ -117,7 +120,7 @@ fn Plan.walk<Name, Kind, State, Node, Result: Owned, E>(
     @end_pass(pass, edit caller)
 
     // The passes that are left need all that's known so far to be in the same ticks.
-    if not stretch.is_empty() and pass + 1 < @passes.size {
+    if not stretch.is_empty() and pass < lineup.last_pass {
       outline = outline.merged(explorer.finish(), stretch)
       for slot, number in @needed {
         if @pass_of[number] < pass { caller.findings.journals[slot].stretch(stretch) }
@@ -154,7 +157,11 @@ fn Plan.end_pass<Name, Kind, State, Node, Result: Owned>(
   // Results that a later pass needs are kept.
   claim caller.findings.journals.size == old caller.findings.journals.size
   claim every slot, journal in old caller.findings.journals {
-    @passes[pass].expiring.has(slot) or identical(caller.findings.journals[slot], journal)
+    if @needed.get(slot) is some(number)
+        and caller.lineup.demands.get(number) is some(demand)
+        and demand.last_pass > pass {
+      identical(caller.findings.journals[slot], journal)
+    }
   }
 
   roster = @passes[pass]
@@ -183,7 +190,11 @@ fn Plan.end_pass<Name, Kind, State, Node, Result: Owned>(
   }
 
   // Results are dropped once nothing can read them, so memory doesn't grow with each pass.
-  for slot in roster.expiring { caller.findings.journals[slot] = Journal.new() }
+  for slot in roster.prerequisites {
+    if caller.lineup.demands[@needed[slot]].last_pass == pass {
+      caller.findings.journals[slot] = Journal.new()
+    }
+  }
 }
 
 // Each check before this pass has its final state in its slot, if another waits for it.

@@ -37,10 +37,10 @@ proof fn entering_nests<Name: Key + Copy + Owned, Node, State: Owned, Result: Ow
 
   claim after.is_nested()
 
-  seat_count = before.roster.audiences.seat_count
+  starters = before.starters
   prove identical(after.open[..after.open.size - 1], before.open)
   prove every row in 0..row_count {
-    opening.turn(row).skipped & ~watchers(before.open, seat_count, row) == 0
+    opening.turn(row).skipped & ~watchers(before.open, starters, row) == 0
   } by {
     watching = before.skips.watching(row)
     only_watchers_skip(
@@ -53,7 +53,7 @@ proof fn entering_nests<Name: Key + Copy + Owned, Node, State: Owned, Result: Ow
 
   prove after.back_turns[..before.back_turns.size] == before.back_turns
   prove after.back_turns[before.back_turns.size..] == opening.back
-  prove are_stacked(after.open, seat_count, after.back_turns, after.back_starts)
+  prove are_stacked(after.open, starters, after.back_turns, after.back_starts)
 }
 
 proof fn innermost_is_stacked<Name: Key + Copy + Owned, Node, State: Owned, Result: Owned>(
@@ -93,12 +93,12 @@ proof fn leaving_nests<Name: Key + Copy + Owned, Node, State: Owned, Result: Own
 
   claim after.is_nested()
 
-  seat_count = before.roster.audiences.seat_count
+  starters = before.starters
   prove every row in 0..row_count {
-    after.skips.watching(row) == watchers(after.open, seat_count, row)
+    after.skips.watching(row) == watchers(after.open, starters, row)
   } by {
     skipped = before.open[count].turn(row).skipped
-    above = watchers(after.open, seat_count, row)
+    above = watchers(after.open, starters, row)
     prove skipped & ~above == 0
     prove (above & ~skipped) | skipped == above
   }

@@ -43,9 +43,12 @@ test "nothing is kept at each node for a check that's off" {
 
   var costs = List<Int>()
   for size in [10, 10_000] {
+    var counts = List<Int>()
     costs.push(sim.bytes_allocated(() => {
-      expect way.run(plan, [1], (node, at) => leaf_at(node, at, size), count_and_give) == [size]
+      counts = way.run(plan, [1], (node, at) => leaf_at(node, at, size), count_and_give)
     }))
+
+    expect counts == [size]
   }
 
   expect costs[1] == costs[0]
