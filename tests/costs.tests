@@ -154,3 +154,30 @@ test "results are held only while a check that's on may still read them" (seed: 
     )
   }
 }
+
+type Words = List<Text>
+
+fn words(count: Size) -> Words { List.filled_by(count, at => "word {at}") }
+
+fn add_word(visit: Visit<Int, Int, Words, Int>, edit kept: Words) -> Reply<Int> fails Halt {
+  if visit.event is :enter and visit.node == 0 { kept.push("new") }
+  :go_on
+}
+
+fn Way.cost(self, plan: Plan<Int, Int, Words>, off: [Int]) -> Int {
+  sim.bytes_allocated(() => {
+    _ = @run(plan, off, (node, at) => leaf_at(node, at, 50), add_word)
+  })
+}
+
+test "the starting state of a check that's off isn't copied, and is there for the next run" {
+  way = each(Way.all)
+  plans = [0, 50_000].map(count => Plan<Int, Int, Words>.new([
+    Check { name: 0, kinds: :all_kinds, start: [] },
+    Check { name: 1, kinds: :all_kinds, start: words(count) },
+  ]))
+
+  expect way.cost(plans[1], [1]) == way.cost(plans[0], [1])
+  states = way.run(plans[1], [], (node, at) => leaf_at(node, at, 50), add_word)
+  expect states.map(state => state.size) == [1, 50_001]
+}
