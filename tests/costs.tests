@@ -181,3 +181,37 @@ test "the starting state of a check that's off isn't copied, and is there for th
   states = way.run(plans[1], [], (node, at) => leaf_at(node, at, 50), add_word)
   expect states.map(state => state.size) == [1, 50_001]
 }
+
+// What a run takes for one check's starting state, beyond what it takes if that's empty.
+fn Way.cost_of_start(self, checks: [Counter], off: [Int], name: Int) -> Int {
+  costs = [0, 20].map(count => {
+    plan = Plan.new(checks.map(check => Check<Int, Int, Words> {
+      name: check.name,
+      kinds: check.kinds,
+      needs: check.needs,
+      start: if check.name == name { words(count) } else { [] },
+    }))
+
+    sim.bytes_allocated(() => {
+      _ = @run(
+        plan,
+        off,
+        (_, _) => none,
+        (_: Visit<Int, Int, Words, Int>, edit _kept: Words) => { Reply<Int>.go_on },
+      )
+    })
+  })
+
+  costs[1] - costs[0]
+}
+
+test "each starting state costs as much with checks off as in a plan of the others" (seed: u32) {
+  var rng = random.new(seed)
+  (checks, off) = random_checks(edit rng)
+  others = checks.filter(check => not off.has(check.name))
+  for way in Way.all {
+    for check in checks {
+      expect way.cost_of_start(checks, off, check.name) <= way.cost_of_start(others, [], check.name)
+    }
+  }
+}
