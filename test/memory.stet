@@ -50,8 +50,42 @@ fn only_reader_off(take need: Need<Int>, limit: Int) {
   check_peak("the same, keeping going", reports.map((_, report) => report.state) == [size], limit)
 }
 
+type Lines = List<Text>
+
+fn keep_line(visit: Visit<Int, Int, Lines, Int>, edit lines: Lines) -> Reply<Int> fails BadNode {
+  if visit.event is :enter {
+    lines.push("check {visit.check} has something to say about {visit.node}")
+  }
+
+  :go_on
+}
+
+// These two return how many checks kept a line for each node, and drop the lines.
+fn keep_lines(plan: Plan<Int, Int, Lines>, size: Int) -> Int {
+  states = plan.run(0, _ => 0, (node, at) => leaf_at(node, at, size), keep_line)
+  states.count((_, lines) => lines.size == size)
+}
+
+fn keep_lines_going(plan: Plan<Int, Int, Lines>, size: Int) -> Int {
+  reports = plan.run_keeping_going(0, _ => 0, (node, at) => leaf_at(node, at, size), keep_line)
+  reports.count((_, report) => report.state.size == size and report.outcome is :finished)
+}
+
+fn many_findings() {
+  size = 100_000
+  plan = Plan<Int, Int, Lines>.new(List.filled_by(60, name => {
+    Check { name, kinds: :all_kinds, start: [] }
+  }))
+
+  is_right = keep_lines(plan, size) == 60
+  limit = peak_megabytes() * 11 / 10
+  check_peak("60 checks that keep {size.with_commas()} lines each", is_right, limit)
+  check_peak("the same, keeping going", keep_lines_going(plan, size) == 60, limit)
+}
+
 fn main() {
   limit = peak_megabytes() + 4
   only_reader_off(:whole_tree(0), limit)
   only_reader_off(:ancestors(0), limit)
+  many_findings()
 }
