@@ -7,7 +7,8 @@ data Halt {}
 
 type Way = until_failure | keeping_going
 
-// Returns the final states. The root is 0, and each node's kind is its number's last digit.
+// Returns copies of the final states. The root is 0, and each node's kind is its number's last
+// digit.
 fn Way.run<State: Copy + Owned, Result: Owned>(
   self,
   plan: Plan<Int, Int, State>,
@@ -182,16 +183,16 @@ test "the starting state of a check that's off isn't copied, and is there for th
   expect states.map(state => state.size) == [1, 50_001]
 }
 
+fn plan_for_words(checks: [Counter], start_of: fn(Int) -> Words) -> Plan<Int, Int, Words> {
+  Plan.new(checks.map(check => {
+    Check { name: check.name, kinds: check.kinds, needs: check.needs, start: start_of(check.name) }
+  }))
+}
+
 // What a run takes for one check's starting state, beyond what it takes if that's empty.
 fn Way.cost_of_start(self, checks: [Counter], off: [Int], name: Int) -> Int {
   costs = [0, 20].map(count => {
-    plan = Plan.new(checks.map(check => Check<Int, Int, Words> {
-      name: check.name,
-      kinds: check.kinds,
-      needs: check.needs,
-      start: if check.name == name { words(count) } else { [] },
-    }))
-
+    plan = plan_for_words(checks, other => words(if other == name { count } else { 0 }))
     sim.bytes_allocated(() => {
       _ = @run(
         plan,
@@ -212,6 +213,43 @@ test "each starting state costs as much with checks off as in a plan of the othe
   for way in Way.all {
     for check in checks {
       expect way.cost_of_start(checks, off, check.name) <= way.cost_of_start(others, [], check.name)
+    }
+  }
+}
+
+// A check keeps a line at each event. Some are done at node 3, and some fail there if they may.
+fn keep_line(
+  visit: Visit<Int, Int, Words, Int>,
+  edit lines: Words,
+  line: Str,
+  may_fail: Bool,
+) -> Reply<Int> fails Halt {
+  lines.push(line)
+  if visit.node != 3 { return :go_on }
+  if may_fail and visit.check % 3 == 0 { fail Halt {} }
+  if visit.check % 3 == 1 { :done } else { :go_on }
+}
+
+test "a run never copies what a check has kept, however that check ends" (seed: u32) {
+  var rng = random.new(seed)
+  (checks, some_off) = random_checks(edit rng)
+  plan = plan_for_words(checks, _ => [])
+  for way in Way.all {
+    for off in [some_off, []] {
+      var states = List<Words>()
+      costs = ["-".repeat(100), "-".repeat(200)].map(line => sim.bytes_allocated(() => {
+        states = way.run(
+          plan,
+          off,
+          (node, at) => leaf_at(node, at, 6),
+          (visit: Visit<Int, Int, Words, Int>, edit lines: Words) => {
+            keep_line(visit, edit lines, line, way is :keeping_going)
+          },
+        )
+      }))
+
+      // Each line is copied once by its check, and once by `Way.run`.
+      expect costs[1] - costs[0] == 2 * 100 * states.sum(lines => lines.size)
     }
   }
 }
