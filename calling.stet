@@ -14,10 +14,13 @@ type Findings<State: Owned, Result: Owned> {
 }
 
 // The checks of one run, in one of its passes.
-type Caller<Name: Key + Copy + Owned, Node, State: Owned, Result: Owned> {
+type Caller<Name: Key + Copy + Owned, Node, State: Owned, Result: Owned, Cell: Owned> {
   roster: read Roster<Name>,
   lineup: read Lineup,
-  states: Map<Name, State>,
+  // The map that the run returns, so a cell is a check's bare state or a report that holds it.
+  cells: Map<Name, Cell>,
+  // The position there of each seat's cell.
+  positions: [Size],
   findings: Findings<State, Result>,
   skips: Skips,
   endings: Endings = Endings.new(),
@@ -34,7 +37,9 @@ type Caller<Name: Key + Copy + Owned, Node, State: Owned, Result: Owned> {
   // notes each one here, and only tests show that the two agree.
   calls: ProofOnly<List<Call<Name, Node>>> = proof_only([]),
 }
-  claim every seat in @roster.seats { have_finished(seat.sources, @findings.final_states) }
+  claim every at, seat in @roster.seats {
+    @skips.ended_seats.has(at) or have_finished(seat.sources, @findings.final_states)
+  }
   claim every method { is_same_pass(old self, self) }
 
 // The seats in one row that are told of a node unless they've ended, those that skipped it, and
@@ -42,12 +47,12 @@ type Caller<Name: Key + Copy + Owned, Node, State: Owned, Result: Owned> {
 type Turn { told: Seats, skipped: Seats = 0, gave: Seats = 0 }
 
 // Enters a node, and returns the front row's turn, which the walk keeps until it leaves.
-inline fn Caller.enter<Name, Node, State, Result, E>(
+inline fn Caller.enter<Name, Node, State, Result, Cell, E>(
   edit self,
   node: Node,
   kind: Int,
   depth: Size,
-  dispatch: Dispatch<Name, Node, State, Result, E>,
+  dispatch: Dispatch<Name, Node, State, Result, Cell, E>,
 ) -> Turn fails E {
   proved require @is_nested()
   claim if succeeds { @is_nested() and @open.size == old @open.size + 1 }
@@ -90,12 +95,12 @@ inline fn Caller.enter<Name, Node, State, Result, E>(
   turn
 }
 
-inline fn Caller.leave<Name, Node, State, Result, E>(
+inline fn Caller.leave<Name, Node, State, Result, Cell, E>(
   edit self,
   turn: Turn,
   node: Node,
   depth: Size,
-  dispatch: Dispatch<Name, Node, State, Result, E>,
+  dispatch: Dispatch<Name, Node, State, Result, Cell, E>,
 ) fails E {
   // Only the innermost open node is left, with the turn that it was entered with.
   proved require @is_nested() and @open.size > 0
@@ -133,12 +138,12 @@ inline fn Caller.leave<Name, Node, State, Result, E>(
 
 inline fn Caller.has_back_rows(self) -> Bool { @skips.row_count() > 1 }
 
-simd fn Caller.enter_back_rows<Name, Node, State, Result, E>(
+simd fn Caller.enter_back_rows<Name, Node, State, Result, Cell, E>(
   edit self,
   node: Node,
   kind: Int,
   depth: Size,
-  dispatch: Dispatch<Name, Node, State, Result, E>,
+  dispatch: Dispatch<Name, Node, State, Result, Cell, E>,
 ) fails E {
   spec start = old @back_turns.size
 
@@ -207,11 +212,11 @@ simd fn Caller.enter_back_rows<Name, Node, State, Result, E>(
   }
 }
 
-simd fn Caller.leave_back_rows<Name, Node, State, Result, E>(
+simd fn Caller.leave_back_rows<Name, Node, State, Result, Cell, E>(
   edit self,
   node: Node,
   depth: Size,
-  dispatch: Dispatch<Name, Node, State, Result, E>,
+  dispatch: Dispatch<Name, Node, State, Result, Cell, E>,
 ) fails E {
   proved require @back_starts.last() is some(first)
     and first <= @back_turns.size
@@ -254,13 +259,13 @@ simd fn Caller.leave_back_rows<Name, Node, State, Result, E>(
   @back_turns.truncate(start)
 }
 
-inline fn Caller.enter_row<Name, Node, State, Result, E>(
+inline fn Caller.enter_row<Name, Node, State, Result, Cell, E>(
   edit self,
   row: Size,
   audience: Seats,
   node: Node,
   depth: Size,
-  dispatch: Dispatch<Name, Node, State, Result, E>,
+  dispatch: Dispatch<Name, Node, State, Result, Cell, E>,
 ) -> Turn fails E {
   claim is_same_path(old self, self)
   claim if succeeds { skips.leaves_other_rows_alone(old @skips, @skips, row) }
@@ -278,13 +283,13 @@ inline fn Caller.enter_row<Name, Node, State, Result, E>(
 }
 
 // Those that entered a node are the ones that leave it, even if they skipped its children.
-inline fn Caller.leave_row<Name, Node, State, Result, E>(
+inline fn Caller.leave_row<Name, Node, State, Result, Cell, E>(
   edit self,
   row: Size,
   turn: Turn,
   node: Node,
   depth: Size,
-  dispatch: Dispatch<Name, Node, State, Result, E>,
+  dispatch: Dispatch<Name, Node, State, Result, Cell, E>,
 ) fails E {
   claim is_same_path(old self, self)
   claim skips.leaves_other_rows_alone(old @skips, @skips, row)
@@ -298,14 +303,14 @@ inline fn Caller.leave_row<Name, Node, State, Result, E>(
 }
 
 // Calls each of these seats in order, apart from those that have ended.
-inline fn Caller.call<Name, Node, State, Result, E>(
+inline fn Caller.call<Name, Node, State, Result, Cell, E>(
   edit self,
   row: Size,
   told: Seats,
   event: Event,
   node: Node,
   depth: Size,
-  dispatch: Dispatch<Name, Node, State, Result, E>,
+  dispatch: Dispatch<Name, Node, State, Result, Cell, E>,
 ) -> Turn fails E {
   claim is_same_path(old self, self) and skips.has_same_watchers(old @skips, @skips)
   claim if succeeds { result.told == told and result.skipped & ~told == 0 }
@@ -316,11 +321,14 @@ inline fn Caller.call<Name, Node, State, Result, E>(
   var turn = Turn { told }, waiting = told & ~@skips.ended(row)
   if waiting == 0 { return turn }
   roster = @roster
-  seats = roster.seats[row * row_size..]
+
+  // These two are the same size, and saying so lets one guard do for both.
+  positions = @positions[row * row_size..]
+  seats = roster.seats[row * row_size..][..positions.size]
 
   // Only two fields of the visit change from one check to the next. It borrows the findings, so
   // it's made again after any step that may edit them, and for speed, only then.
-  var visit = @findings.visit(seats[0], event, node, depth)
+  var visit = @findings.visit(seats[waiting.trailing_zeros()], event, node, depth)
   spec var next = 0
   while waiting != 0 {
     invariant waiting & ~told == 0 and turn.told == told and turn.skipped & ~told == 0
@@ -357,33 +365,34 @@ inline fn Caller.call<Name, Node, State, Result, E>(
 
     visit.check = seat.name
     visit.sources = seat.sources
-    reply = dispatch(visit, edit @states.value_at(seat.number))
+    reply = dispatch(visit, edit @cells.value_at(positions[waiting.trailing_zeros()]))
     spec call = call_of(row, at, visit, reply, @skips.ended_seats)
     @calls = proof_only(@calls + [call])
     if reply is not some(:go_on) {
       bit = waiting & ~(waiting - 1)
+      own = seats[bit.trailing_zeros()]
       match reply {
         some(:go_on | :give(_)) => {}
         some(:skip | :give_and_skip(_)) => turn.skipped |= bit
         some(:done | :give_and_done(_)) => {
           @set_done(row * row_size + bit.trailing_zeros())
-          visit = @findings.visit(seats[0], event, node, depth)
+          visit = @findings.visit(own, event, node, depth)
         }
         none => {
           @set_failed(row * row_size + bit.trailing_zeros(), @findings.now(event))
           proof lowest_bit_stays(waiting, @skips.ended(row))
           waiting &= bit | ~@skips.ended(row)
           proof lowest_bit(waiting, told, turn.skipped)
-          visit = @findings.visit(seats[0], event, node, depth)
+          visit = @findings.visit(own, event, node, depth)
         }
       }
 
       if take reply is some(:give(result) | :give_and_skip(result) | :give_and_done(result))
-          and seat.slot is some(slot)
-          and @lineup.demands[seat.number].last_pass != no_pass {
+          and own.slot is some(slot)
+          and @lineup.demands[own.number].last_pass != no_pass {
         @findings.journals[slot].add(@findings.now(event), result)
         turn.gave |= bit
-        visit = @findings.visit(seats[0], event, node, depth)
+        visit = @findings.visit(own, event, node, depth)
       }
     }
 

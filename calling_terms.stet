@@ -224,9 +224,9 @@ spec fn are_back_turns(turns: [(Size, Turn)], end: Int) -> Bool {
   }
 }
 
-spec fn is_same_pass<Name: Key + Copy + Owned, Node, State: Owned, Result: Owned>(
-  before: Caller<Name, Node, State, Result>,
-  after: Caller<Name, Node, State, Result>,
+spec fn is_same_pass<Name: Key + Copy + Owned, Node, State: Owned, Result: Owned, Cell: Owned>(
+  before: Caller<Name, Node, State, Result, Cell>,
+  after: Caller<Name, Node, State, Result, Cell>,
 ) -> Bool {
   identical(after.roster, before.roster)
     and identical(after.lineup, before.lineup)
@@ -234,9 +234,9 @@ spec fn is_same_pass<Name: Key + Copy + Owned, Node, State: Owned, Result: Owned
     and identical(after.findings.final_states, before.findings.final_states)
 }
 
-spec fn is_same_path<Name: Key + Copy + Owned, Node, State: Owned, Result: Owned>(
-  before: Caller<Name, Node, State, Result>,
-  after: Caller<Name, Node, State, Result>,
+spec fn is_same_path<Name: Key + Copy + Owned, Node, State: Owned, Result: Owned, Cell: Owned>(
+  before: Caller<Name, Node, State, Result, Cell>,
+  after: Caller<Name, Node, State, Result, Cell>,
 ) -> Bool {
   identical(after.open, before.open)
     and after.back_turns == before.back_turns

@@ -82,9 +82,9 @@ fn Caller.settle(edit self, needs: [List<Dependency>]) {
 }
 
 // No call is made, no skip or open node changes, and no seat comes back.
-spec fn only_ends_seats<Name: Key + Copy + Owned, Node, State: Owned, Result: Owned>(
-  before: Caller<Name, Node, State, Result>,
-  after: Caller<Name, Node, State, Result>,
+spec fn only_ends_seats<Name: Key + Copy + Owned, Node, State: Owned, Result: Owned, Cell: Owned>(
+  before: Caller<Name, Node, State, Result, Cell>,
+  after: Caller<Name, Node, State, Result, Cell>,
 ) -> Bool {
   is_same_path(before, after)
     and identical(after.calls, before.calls)

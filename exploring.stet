@@ -24,16 +24,16 @@ fn Explorer.finish(edit self) -> Outline<Node> {
 
 // Walks the branch at `top`, starting at the tick `start`, and returns the tick after it. The path
 // is kept in a list, and not on the call stack, so that no tree is too deep.
-simd fn Plan.explore<Name, Kind, State, Node, Result: Owned, E>(
+simd fn Plan.explore<Name, Kind, State, Node, Result: Owned, Cell: Owned, E>(
   self,
-  edit caller: Caller<Name, Node, State, Result>,
+  edit caller: Caller<Name, Node, State, Result, Cell>,
   edit explorer: Explorer<Node>,
   take top: read Node,
   top_depth: Int,
   start: Tick,
   kind_of: fn(Node) -> Kind,
   child_at: fn(Node, Int) -> read Node?,
-  dispatch: Dispatch<Name, Node, State, Result, E>,
+  dispatch: Dispatch<Name, Node, State, Result, Cell, E>,
 ) -> Tick fails E {
   spec above = old caller.open
 

@@ -49,6 +49,7 @@ pub fn Plan.run_keeping_going_without<Name, Kind, State, Node, Result: Owned, E>
 ) -> Map<Name, Report<Name, State, E>> fails CannotSwitchOff<Name> {
   claim succeeds == @can_switch_off(off)
 
+  if off.is_empty() { return @run_keeping_going(root, kind_of, child_at, dispatch) }
   @walk_keeping_going(@lineup_without(off), root, kind_of, child_at, dispatch)
 }
 
@@ -60,31 +61,27 @@ fn Plan.walk_keeping_going<Name, Kind, State, Node, Result: Owned, E>(
   child_at: fn(Node, Int) -> read Node?,
   dispatch: fn(Visit<Name, Node, State, Result>, edit State) -> Reply<Result> fails E,
 ) -> Map<Name, Report<Name, State, E>> {
-  var failures = Map<Name, E>()
-  (states, endings) = @walk(
+  var (reports, endings) = @walk(
     lineup,
+    @cells(lineup, (take state) => Report<Name, State, E> { state, outcome: :finished }),
+    report => report.state,
+    (edit report, take other) => replace(edit report.state, other),
     root,
     kind_of,
     child_at,
-    (visit: Visit<Name, Node, State, Result>, edit state: State) => {
-      some(dispatch(visit, edit state)) catch failure {
-        failures[visit.check] = failure
+    (visit: Visit<Name, Node, State, Result>, edit report: Report<Name, State, E>) => {
+      some(dispatch(visit, edit report.state)) catch failure {
+        report.outcome = :failed(failure)
         none
       }
     },
   )
 
-  var reports = Map<Name, Report<Name, State, E>>()
-  reports.reserve(states.size)
-  for number, (name, state) in states.into_list() {
-    if not is_on(lineup.is_off, number) { continue }
-    outcome: Outcome<Name, E> = match endings.fault_of(number) {
-      none => :finished
-      some(fault) if fault.culprit != number => :cut_short(@starts.key_at(fault.culprit))
-      some(_) => :failed(failures.swap_remove(name) else panic("each failure is kept"))
+  for number, ending in endings.by_check {
+    if ending is :fault(fault) and fault.culprit != number and is_on(lineup.is_off, number) {
+      edit report = reports.value_at(lineup.position_of[number])
+      report.outcome = :cut_short(@starts.key_at(fault.culprit))
     }
-
-    _ = reports.put(name, Report { state, outcome })
   }
 
   reports

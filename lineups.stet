@@ -7,6 +7,10 @@ part of onewalk
 type Lineup {
   // A flag for each check by number, or empty if all are on.
   is_off: List<Bool>,
+  // The position of each check that's on among the others that are, by number.
+  position_of: List<Size>,
+  // The same for each pass, by seat.
+  seated: List<List<Size>>,
   // The demand on each check, by number.
   demands: List<Demand>,
   // The last pass that cares about each kind, by number.
@@ -23,56 +27,57 @@ const no_pass = -1
 
 inline fn is_on(is_off: [Bool], number: Int) -> Bool { is_off.is_empty() or not is_off[number] }
 
+// `seating` has the numbers of each pass's checks, by seat.
 fn lineup_of(
   take is_off: List<Bool>,
+  seating: [List<Size>],
   needs: [List<Dependency>],
   wanted: [Kinds<Int>],
   pass_of: [Size],
   kind_count: Size,
 ) -> Lineup {
-  demands = demands_of(is_off, needs, pass_of)
-  last_pass_of = last_passes(is_off, wanted, pass_of, kind_count)
-  var last_pass = no_pass
-  for number, pass in pass_of {
-    if is_on(is_off, number) { last_pass = max(last_pass, pass) }
+  var lineup = Lineup {
+    is_off,
+    position_of: List.filled(pass_of.size, 0),
+    seated: [],
+    demands: List.filled(pass_of.size, Demand {}),
+    last_pass_of: List.filled(kind_count, 0),
+    last_pass: no_pass,
   }
 
-  Lineup { is_off, demands, last_pass_of, last_pass }
-}
-
-fn demands_of(is_off: [Bool], needs: [List<Dependency>], pass_of: [Size]) -> List<Demand> {
-  var demands = List.filled(needs.size, Demand {})
-  for number, list in needs {
-    if not is_on(is_off, number) { continue }
-    for need in list {
-      edit demand = demands[need.prerequisite]
-      demand.last_pass = max(demand.last_pass, pass_of[number])
-      if need.waits { demand.is_awaited = true }
-    }
-  }
-
-  demands
-}
-
-// The last pass that cares about each kind, by number.
-fn last_passes(
-  is_off: [Bool],
-  wanted: [Kinds<Int>],
-  pass_of: [Size],
-  kind_count: Size,
-) -> List<Size> {
-  var last_pass_of = List<Size>.filled(kind_count, 0), last_for_all: Size = 0
+  var position: Size = 0, last_for_all: Size = 0
   for number, pass in pass_of {
-    if pass == 0 or not is_on(is_off, number) { continue }
+    if not is_on(lineup.is_off, number) { continue }
+    lineup.position_of[number] = position
+    position += 1
+    lineup.last_pass = max(lineup.last_pass, pass)
+    add_demands(edit lineup.demands, needs[number], pass)
+    if pass == 0 { continue }
     match wanted[number] {
       :all_kinds => last_for_all = max(last_for_all, pass)
-      :only(kinds) => for kind in kinds { last_pass_of[kind] = max(last_pass_of[kind], pass) }
+      :only(kinds) => add_kinds(edit lineup.last_pass_of, kinds, pass)
     }
   }
 
-  for edit last in last_pass_of { last = max(last, last_for_all) }
+  if last_for_all > 0 {
+    for edit last in lineup.last_pass_of { last = max(last, last_for_all) }
+  }
 
-  last_pass_of
+  position_of = lineup.position_of[..]
+  lineup.seated = seating.map(numbers => numbers.map(number => position_of[number]))
+  lineup
+}
+
+inline fn add_demands(edit demands: List<Demand>, needs: [Dependency], pass: Size) {
+  for need in needs {
+    edit demand = demands[need.prerequisite]
+    demand.last_pass = max(demand.last_pass, pass)
+    if need.waits { demand.is_awaited = true }
+  }
+}
+
+inline fn add_kinds(edit last_pass_of: List<Size>, kinds: [Int], pass: Size) {
+  for kind in kinds { last_pass_of[kind] = max(last_pass_of[kind], pass) }
 }
 
 // Each check that's on has what it needs until its pass is over, and has its kinds noted for it.
@@ -105,3 +110,5 @@ spec fn is_noted(kinds: Kinds<Int>, pass: Int, last_pass_of: [Size]) -> Bool {
     if cares(kinds, kind) { pass <= last }
   }
 }
+
+spec fn Lineup.is_awaited(self, number: Int) -> Bool { @demands.get(number)?.is_awaited == true }

@@ -105,8 +105,9 @@ pub fn Plan.new(take checks: List<Check<Name, Kind, State>>) -> Plan<Name, Kind,
   needed = slots.keys()
   kinds = kinds_of(checks)
   wanted = wanted_by(checks, kinds)
-  all_on = lineup_of([], needs, wanted, found.pass_of, kinds.size + 1)
   seating = seats_by_pass(declared, needs, starts, found, slots)
+  numbers = seating.map(seats => seats.map(seat => seat.number))
+  all_on = lineup_of([], numbers, needs, wanted, found.pass_of, kinds.size + 1)
   awaited = awaited_by_pass(needs, found.pass_of, seating.size, needed, all_on.demands)
   spec seated = seating
   var passes = List<Roster<Name>>()

@@ -9,14 +9,14 @@ type Stop { entry: Int, entered: Tick, leave: Tick, turn: Turn }
 
 // Returns how the ticks were stretched by the branches that this pass was the first to read. The
 // outline isn't changed, but only an `edit` parameter's nodes can be kept without borrowing it.
-simd fn Plan.replay<Name, Kind, State, Node, Result: Owned, E>(
+simd fn Plan.replay<Name, Kind, State, Node, Result: Owned, Cell: Owned, E>(
   self,
-  edit caller: Caller<Name, Node, State, Result>,
+  edit caller: Caller<Name, Node, State, Result, Cell>,
   edit explorer: Explorer<Node>,
   edit outline: Outline<Node>,
   kind_of: fn(Node) -> Kind,
   child_at: fn(Node, Int) -> read Node?,
-  dispatch: Dispatch<Name, Node, State, Result, E>,
+  dispatch: Dispatch<Name, Node, State, Result, Cell, E>,
 ) -> Stretch fails E {
   proved require caller.is_nested() and caller.open.is_empty() and explorer.path.is_empty()
   claim is_same_pass(old caller, caller)
@@ -103,13 +103,13 @@ simd fn Plan.replay<Name, Kind, State, Node, Result: Owned, E>(
 
 // Leaves each node on the path that ends by this tick of the outline's. This pass's own ticks
 // are ahead of those by `shift`.
-inline fn Caller.leave_through<Name, Node, State, Result, E>(
+inline fn Caller.leave_through<Name, Node, State, Result, Cell, E>(
   edit self,
   tick: Tick,
   outline: Outline<Node>,
   edit path: List<Stop>,
   shift: Int,
-  dispatch: Dispatch<Name, Node, State, Result, E>,
+  dispatch: Dispatch<Name, Node, State, Result, Cell, E>,
 ) fails E {
   proved require @is_nested() and are_open(path, outline, @open)
   claim if succeeds { @is_nested() and are_open(path, outline, @open) }

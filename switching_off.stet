@@ -19,7 +19,8 @@ pub CannotSwitchOff<Name: Shown> is Shown {
 }
 
 fn Plan.lineup_without(self, off: [Name]) -> Lineup fails CannotSwitchOff<Name> {
-  lineup_of(@switches(off), @needs, @wanted, @pass_of, @kinds.size + 1)
+  // With all of them on, a check's position is its number.
+  lineup_of(@switches(off), @all_on.seated, @needs, @wanted, @pass_of, @kinds.size + 1)
 }
 
 // Whether each check is off, by number.

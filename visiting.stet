@@ -31,8 +31,8 @@ pub type Visit<Name: Key + Copy + Owned, Node, State: Owned, Result: Owned> {
   claim have_finished(@sources, @findings.final_states)
 
 // The user's function as the walk calls it. It returns none for a failure that the run outlives.
-type Dispatch<Name, Node, State, Result, E> =
-  fn(Visit<Name, Node, State, Result>, edit State) -> Reply<Result>? fails E
+type Dispatch<Name, Node, State, Result, Cell, E> =
+  fn(Visit<Name, Node, State, Result>, edit Cell) -> Reply<Result>? fails E
 
 // An iterator over the results that a check gave on entering a node's ancestors, nearest first.
 pub type Ancestors<Result: Owned> = journals.Ancestors<Result>

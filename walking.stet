@@ -34,14 +34,8 @@ pub fn Plan.run_without<Name, Kind, State, Node, Result: Owned, E>(
 ) -> Map<Name, State> fails E | CannotSwitchOff<Name> {
   claim if succeeds { @can_switch_off(off) }
 
-  lineup = @lineup_without(off)
-  var states = @walk_until_failure(lineup, root, kind_of, child_at, dispatch), number = -1
-  states.retain((_, _) => {
-    number += 1
-    not lineup.is_off[number]
-  })
-
-  states
+  if off.is_empty() { return @run(root, kind_of, child_at, dispatch) }
+  @walk_until_failure(@lineup_without(off), root, kind_of, child_at, dispatch)
 }
 
 fn Plan.walk_until_failure<Name, Kind, State, Node, Result: Owned, E>(
@@ -52,8 +46,18 @@ fn Plan.walk_until_failure<Name, Kind, State, Node, Result: Owned, E>(
   child_at: fn(Node, Int) -> read Node?,
   dispatch: fn(Visit<Name, Node, State, Result>, edit State) -> Reply<Result> fails E,
 ) -> Map<Name, State> fails E {
+  // Copying the map is much cheaper than building one, but only a whole one can be copied.
+  starts = if lineup.is_off.is_empty() {
+    copy @starts
+  } else {
+    @cells(lineup, (take start) => start)
+  }
+
   (states, _) = @walk(
     lineup,
+    starts,
+    state => state,
+    (edit state, take other) => replace(edit state, other),
     root,
     kind_of,
     child_at,
@@ -65,28 +69,47 @@ fn Plan.walk_until_failure<Name, Kind, State, Node, Result: Owned, E>(
   states
 }
 
-// Runs the passes in turn, and returns each check's state, and which of them ended early. One
-// that's off keeps its start.
-fn Plan.walk<Name, Kind, State, Node, Result: Owned, E>(
+// A cell for each check that's on, in the order given, with a copy of that check's start.
+fn Plan.cells<Name, Kind, State, Cell: Owned>(
   self,
   lineup: Lineup,
+  cell_of: pure fn(take State) -> Cell,
+) -> Map<Name, Cell> {
+  var cells = Map<Name, Cell>()
+  cells.reserve(@starts.size)
+  for number in 0..@starts.size {
+    if is_on(lineup.is_off, number) {
+      cells[@starts.key_at(number)] = cell_of(@starts.value_at(number))
+    }
+  }
+
+  cells
+}
+
+// Runs the passes in turn, and returns each check's cell, and which of them ended early.
+fn Plan.walk<Name, Kind, State, Node, Result: Owned, Cell: Owned, E>(
+  self,
+  lineup: Lineup,
+  take cells: Map<Name, Cell>,
+  state_of: pure fn(Cell) -> read State,
+  replace_state: pure fn(edit Cell, take State) -> State,
   root: Node,
   kind_of: fn(Node) -> Kind,
   child_at: fn(Node, Int) -> read Node?,
-  dispatch: Dispatch<Name, Node, State, Result, E>,
-) -> (Map<Name, State>, Endings) fails E {
-  first = @passes.first() else return (Map(), Endings.new())
+  dispatch: Dispatch<Name, Node, State, Result, Cell, E>,
+) -> (Map<Name, Cell>, Endings) fails E {
+  first = @passes.first() else return (cells, Endings.new())
   journals = @needed.map(_ => Journal<Result>.new())
   final_states = List<State?>.filled(@needed.size, none)
   proof waits_are_over(self, 0, final_states)
 
   first_skips = first.skips_for(lineup.is_off)
 
-  // Copying the map is much cheaper than building one, so the checks keep their states in it.
-  var caller = Caller<Name, Node, State, Result> {
+  var caller = Caller<Name, Node, State, Result, Cell> {
     roster: first,
     lineup,
-    states: copy @starts,
+    cells,
+    positions: lineup.seated[0],
     findings: Findings { journals, final_states },
     starters: proof_only(first_skips.watchers()),
     skips: first_skips,
@@ -96,10 +119,10 @@ fn Plan.walk<Name, Kind, State, Node, Result: Owned, E>(
   explorer.path.reserve(usual_depth)
 
   // Every later check needs one in the first pass, so if those are all off, so are the rest.
-  if caller.skips.remaining == 0 { return (take caller.states, Endings.new()) }
+  if caller.skips.remaining == 0 { return (take caller.cells, Endings.new()) }
   _ = @explore(edit caller, edit explorer, root, 0, 0, kind_of, child_at, dispatch)
   caller.settle(@needs)
-  @end_pass(0, edit caller)
+  @end_pass(0, edit caller, state_of, replace_state)
 
   var outline = explorer.finish()
   for pass in 1..@passes.size {
@@ -110,6 +133,7 @@ fn Plan.walk<Name, Kind, State, Node, Result: Owned, E>(
       and caller.back_starts.is_empty()
 
     caller.roster = @passes[pass]
+    caller.positions = lineup.seated[pass]
     caller.skips = @passes[pass].skips_for(lineup.is_off)
     caller.starters = proof_only(caller.skips.watchers())
     caller.plan_cutoffs(@needs)
@@ -117,7 +141,7 @@ fn Plan.walk<Name, Kind, State, Node, Result: Owned, E>(
     stretch = @replay(edit caller, edit explorer, edit outline, kind_of, child_at, dispatch)
     if not stretch.is_empty() { caller.endings.stretch(stretch, pass, @pass_of) }
     caller.settle(@needs)
-    @end_pass(pass, edit caller)
+    @end_pass(pass, edit caller, state_of, replace_state)
 
     // The passes that are left need all that's known so far to be in the same ticks.
     if not stretch.is_empty() and pass < lineup.last_pass {
@@ -128,31 +152,39 @@ fn Plan.walk<Name, Kind, State, Node, Result: Owned, E>(
     }
   }
 
-  var states = take caller.states
   for slot, final_state in take caller.findings.final_states {
-    if take final_state is some(state) { states.value_at(@needed[slot]) = state }
+    if take final_state is some(state) {
+      _ = replace_state(edit caller.cells.value_at(lineup.position_of[@needed[slot]]), state)
+    }
   }
 
-  (states, take caller.endings)
+  (take caller.cells, take caller.endings)
 }
 
-fn Plan.end_pass<Name, Kind, State, Node, Result: Owned>(
+// Only the proof reads `_state_of`.
+fn Plan.end_pass<Name, Kind, State, Node, Result: Owned, Cell: Owned>(
   self,
   pass: Size,
-  edit caller: Caller<Name, Node, State, Result>,
+  edit caller: Caller<Name, Node, State, Result, Cell>,
+  _state_of: pure fn(Cell) -> read State,
+  replace_state: pure fn(edit Cell, take State) -> State,
 ) {
   proved require pass < @passes.size and @has_final_states(pass, caller.findings.final_states)
   claim @has_final_states(pass + 1, caller.findings.final_states)
   claim is_same_path(old caller, caller)
 
   // Each slot gets the state of its own check, and no other slot changes.
-  claim have_moved(
-    old caller.states,
-    @passes[pass].awaited,
-    @needed,
-    old caller.findings.final_states,
-    caller.findings.final_states,
-  )
+  claim every slot, number in @needed {
+    if @passes[pass].awaited.has(slot) and caller.lineup.is_awaited(number) {
+      caller.findings.final_states[slot] is some(state)
+        and identical(
+          state,
+          _state_of((old caller).cells.value_at(caller.lineup.position_of[number])),
+        )
+    } else {
+      identical(caller.findings.final_states[slot], (old caller).findings.final_states[slot])
+    }
+  }
 
   // Results that a later pass needs are kept.
   claim caller.findings.journals.size == old caller.findings.journals.size
@@ -167,26 +199,11 @@ fn Plan.end_pass<Name, Kind, State, Node, Result: Owned>(
   roster = @passes[pass]
 
   // A state can't be read in the map while another is edited, so it's moved out until the end.
-  for at, slot in roster.awaited {
-    invariant have_moved(
-      old caller.states,
-      roster.awaited[..at],
-      @needed,
-      old caller.findings.final_states,
-      caller.findings.final_states,
-    )
-    invariant caller.states.size == old caller.states.size
-    invariant every later in roster.awaited[at..] {
-      @needed[later] >= caller.states.size
-        or identical(
-          caller.states.value_at(@needed[later]),
-          (old caller.states).value_at(@needed[later]),
-        )
-    }
-
+  for slot in roster.awaited {
     number = @needed[slot]
-    caller.findings.final_states[slot] =
-      replace(edit caller.states.value_at(number), @starts.value_at(number))
+    if not caller.lineup.demands[number].is_awaited { continue }
+    edit cell = caller.cells.value_at(caller.lineup.position_of[number])
+    caller.findings.final_states[slot] = replace_state(edit cell, @starts.value_at(number))
   }
 
   // Results are dropped once nothing can read them, so memory doesn't grow with each pass.
@@ -202,24 +219,6 @@ spec fn Plan.has_final_states(self, pass: Int, final_states: [State?]) -> Bool {
   final_states.size == @needed.size and every slot, number in @needed {
     if @pass_of.get(number) is some(own) and own < pass and is_waited_for(@needs, number) {
       final_states[slot] is not none
-    }
-  }
-}
-
-spec fn have_moved<Name: Key, State>(
-  states: Map<Name, State>,
-  slots: [Size],
-  needed: [Size],
-  before: [State?],
-  after: [State?],
-) -> Bool {
-  after.size == before.size and needed.size == before.size and every slot, number in needed {
-    if slots.has(slot) {
-      number < states.size
-        and after[slot] is some(state)
-        and identical(state, states.value_at(number))
-    } else {
-      identical(after[slot], before[slot])
     }
   }
 }

@@ -7,9 +7,9 @@ proof fn only_watchers_skip(turn: Turn, audience: Seats, before: Seats, after: S
   claim turn.skipped & ~before == 0
 }
 
-proof fn entering_nests<Name: Key + Copy + Owned, Node, State: Owned, Result: Owned>(
-  before: Caller<Name, Node, State, Result>,
-  after: Caller<Name, Node, State, Result>,
+proof fn entering_nests<Name: Key + Copy + Owned, Node, State: Owned, Result: Owned, Cell: Owned>(
+  before: Caller<Name, Node, State, Result, Cell>,
+  after: Caller<Name, Node, State, Result, Cell>,
   opening: Opening<Node>,
   kind: Int,
 ) {
@@ -56,8 +56,8 @@ proof fn entering_nests<Name: Key + Copy + Owned, Node, State: Owned, Result: Ow
   prove are_stacked(after.open, starters, after.back_turns, after.back_starts)
 }
 
-proof fn innermost_is_stacked<Name: Key + Copy + Owned, Node, State: Owned, Result: Owned>(
-  caller: Caller<Name, Node, State, Result>,
+proof fn innermost_is_stacked<Name: Key + Copy + Owned, Node, State: Owned, Result: Owned, Cell: Owned>(
+  caller: Caller<Name, Node, State, Result, Cell>,
 ) {
   require caller.is_nested(), caller.open.size > 0
   claim if caller.skips.row_count() == 1 { caller.open[caller.open.size - 1].back.is_empty() }
@@ -69,9 +69,9 @@ proof fn innermost_is_stacked<Name: Key + Copy + Owned, Node, State: Owned, Resu
   }
 }
 
-proof fn leaving_nests<Name: Key + Copy + Owned, Node, State: Owned, Result: Owned>(
-  before: Caller<Name, Node, State, Result>,
-  after: Caller<Name, Node, State, Result>,
+proof fn leaving_nests<Name: Key + Copy + Owned, Node, State: Owned, Result: Owned, Cell: Owned>(
+  before: Caller<Name, Node, State, Result, Cell>,
+  after: Caller<Name, Node, State, Result, Cell>,
 ) {
   spec row_count = before.skips.row_count()
   spec count = before.open.size - 1

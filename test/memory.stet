@@ -77,7 +77,8 @@ fn many_findings() {
     Check { name, kinds: :all_kinds, start: [] }
   }))
 
-  is_right = keep_lines(plan, size) == 60
+  // Any run after the first peaks a little higher, on a heap that's been used, so this does two.
+  is_right = keep_lines(plan, size) == 60 and keep_lines(plan, size) == 60
   limit = peak_megabytes() * 11 / 10
   check_peak("60 checks that keep {size.with_commas()} lines each", is_right, limit)
   check_peak("the same, keeping going", keep_lines_going(plan, size) == 60, limit)
