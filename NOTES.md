@@ -1,7 +1,7 @@
 # Notes
 
 ## Open questions about the spec
-- **What if a check is switched off, and one that needs it is left on?** The ticket doesn't say. That check can't run, as it would read results that were never made (rules 1 and 4). We refuse the run, as `Plan.new` refuses the filtered list today, with `can't switch off A, which B needs`. The other way is to switch B off too, but then one setting would silently lose the findings of checks that it didn't name.
+None.
 
 ## Rules that must always hold
 1. My check sees the same events in the same order, and reads the same results, as it would running alone after its prerequisites.
@@ -17,6 +17,7 @@
 11. Once my check is done, has failed or is cut short, it's never called again in that run.
 12. Switching checks off for one run never changes any other run of the same plan.
 13. With an empty list of checks to switch off, a run gives just the answers of an ordinary run.
+14. A check that's off costs me no memory that grows with the document, and no time that grows with its starting state.
 
 ## Other rules
 - Every circle of needs is refused, even one made only of needs from ancestors, or a check that needs itself.
@@ -24,7 +25,7 @@
 - At each event, prerequisites are called before the checks that need them, on leaving as well as on entering. If no check has needs, they're called in the order given.
 - A skip on leaving a node does nothing.
 - A kind or a need that's listed twice counts once, and a check may have several kinds of need for one prerequisite.
-- A check with no kinds sees nothing, and ends with its starting state. It never skips, so its pass reads the whole tree unless it's cut short or switched off. A plan with no checks has no passes, and reads no node.
+- A check with no kinds sees nothing, and ends with its starting state. Nothing is asked about the tree for its sake. It still keeps its pass and can be needed by others, and it's cut short, and passes that on, like any other. A plan with no checks has no passes, and reads no node.
 - When a run keeps going, a refused read that dispatch passes on is a failure like any other, and ends the check that made it.
 - A failure isn't blamed through a check that another failure had already cut short. Say that B needs X and Z from ancestors, Z fails before X does, and D needs B's whole tree. Only Z cut B short, so D blames Z too, even if X was given first.
 - The final states are in the order that the checks were given.
