@@ -1,5 +1,5 @@
 // The tree r(a(a1, a2), b(b1), c), with checks that note their events. A node is its own kind.
-import onewalk { Check, Need, Reply, Visit }
+import onewalk { Check, Need, Plan, Reply, Visit }
 
 pub type Node = r | a | a1 | a2 | b | b1 | c
 
@@ -65,4 +65,37 @@ pub data Script { fail_at: List<Text> = [], skip_at: List<Text> = [], done_at: L
 pub fn Script.reply(self, call: Str) -> Reply<Int> {
   if @fail_at.has(call) { fail BadLink { call } }
   if @skip_at.has(call) { :skip } else if @done_at.has(call) { :done } else { :go_on }
+}
+
+pub type EventPlan = Plan<Text, Node, Events>
+
+pub type Way = until_failure | keeping_going
+
+// A check that's off mustn't be called.
+fn dispatch(visit: NodeVisit, edit events: Events, off: [Text], script: Script) -> Reply<Int> {
+  expect not off.has(visit.check)
+  script.reply(note(visit, edit events))
+}
+
+pub fn Way.run(self, plan: EventPlan, off: [Text], script: Script = Script {}) -> List<Text> {
+  @run_with(plan, off, (visit, edit events) => dispatch(visit, edit events, off, script))
+}
+
+// Returns each check's name and events, and its outcome unless it finished.
+pub fn Way.run_with<E: Shown>(
+  self,
+  plan: EventPlan,
+  off: [Text],
+  reply: fn(NodeVisit, edit Events) -> Reply<Int> fails E,
+) -> List<Text> {
+  if self is :until_failure {
+    states = plan.run_without(off, Node.r, kind_of, child_at, reply)
+    return states.map((name, events) => "{name} {events.join(" ")}")
+  }
+
+  reports = plan.run_keeping_going_without(off, Node.r, kind_of, child_at, reply)
+  reports.map((name, report) => {
+    line = "{name} {report.state.join(" ")}"
+    if report.outcome is :finished { line } else { "{line}, {report.outcome}" }
+  })
 }

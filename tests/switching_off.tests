@@ -1,44 +1,11 @@
 // Runs with some checks switched off, on the tree r(a(a1, a2), b(b1), c).
 import onewalk { CannotSwitchOff, Check, Need, Plan, Reply, Visit }
-import ./seven_nodes { BadLink, Events, Node, NodeVisit, QuestionList, Questions, Script }
-import ./seven_nodes { all_fourteen, check, child_at, every_question, kind_of, note }
+import ./seven_nodes { BadLink, EventPlan, Events, Node, NodeVisit, QuestionList, Questions }
+import ./seven_nodes { Script, Way, all_fourteen, check, child_at, every_question, kind_of, note }
 
 with Questions = QuestionList {}
 
 fn asked() -> Text { Questions.asked.join(" ") }
-
-type EventPlan = Plan<Text, Node, Events>
-
-type Way = until_failure | keeping_going
-
-// A check that's off mustn't be called.
-fn dispatch(visit: NodeVisit, edit events: Events, off: [Text], script: Script) -> Reply<Int> {
-  expect not off.has(visit.check)
-  script.reply(note(visit, edit events))
-}
-
-fn Way.run(self, plan: EventPlan, off: [Text], script: Script = Script {}) -> List<Text> {
-  @run_with(plan, off, (visit, edit events) => dispatch(visit, edit events, off, script))
-}
-
-// Returns each check's name and events, and its outcome unless it finished.
-fn Way.run_with<E: Shown>(
-  self,
-  plan: EventPlan,
-  off: [Text],
-  reply: fn(NodeVisit, edit Events) -> Reply<Int> fails E,
-) -> List<Text> {
-  if self is :until_failure {
-    states = plan.run_without(off, Node.r, kind_of, child_at, reply)
-    return states.map((name, events) => "{name} {events.join(" ")}")
-  }
-
-  reports = plan.run_keeping_going_without(off, Node.r, kind_of, child_at, reply)
-  reports.map((name, report) => {
-    line = "{name} {report.state.join(" ")}"
-    if report.outcome is :finished { line } else { "{line}, {report.outcome}" }
-  })
-}
 
 fn seeing_all(names: [Text]) -> List<Text> { names.map(name => "{name} {all_fourteen}") }
 
