@@ -15,7 +15,7 @@ type Lineup {
   demands: List<Demand>,
   // The last pass that cares about each kind, by number.
   last_pass_of: List<Size>,
-  // The last pass that may read the tree.
+  // The last pass that may read the tree, which is the last to have a check with kinds.
   last_pass: Int,
 }
 
@@ -50,7 +50,7 @@ fn lineup_of(
     if not is_on(lineup.is_off, number) { continue }
     lineup.position_of[number] = position
     position += 1
-    lineup.last_pass = max(lineup.last_pass, pass)
+    if wanted[number] is not :only([]) { lineup.last_pass = max(lineup.last_pass, pass) }
     add_demands(edit lineup.demands, needs[number], pass)
     if pass == 0 { continue }
     match wanted[number] {
@@ -91,7 +91,7 @@ spec fn Lineup.keeps_enough(
     @is_off.get(number) == true
       or (are_demanded(needs[number], pass, @demands)
         and is_noted(wanted[number], pass, @last_pass_of)
-        and pass <= @last_pass)
+        and (wanted[number] is :only([]) or pass <= @last_pass))
   }
 }
 

@@ -30,6 +30,7 @@ pub type Plan<Name: Key + Copy + Owned, Kind: Key + Copy + Owned, State: Copy + 
   claim every pass, roster in @passes { is_seating(roster.seats, pass, @needs, @pass_of) }
   // A check is told of just the kinds that it asked for.
   claim every roster in @passes { tells_rightly(roster.audiences, roster.seats, @wanted) }
+  claim every roster in @passes { lists_idle(roster.idle, roster.seats, @wanted) }
   // Each seat has its check's name, and just the access that the check declared.
   claim every roster in @passes {
     every seat in roster.seats { is_wired(seat, @declared, @starts, @pass_of, @needed) }
@@ -48,6 +49,8 @@ pub type Plan<Name: Key + Copy + Owned, Kind: Key + Copy + Owned, State: Copy + 
 type Roster<Name: Key + Copy + Owned> {
   seats: List<Seat<Name>>,
   audiences: Audiences,
+  // The seats of the checks that have no kinds.
+  idle: List<Size>,
   // The slots of the checks here that a later pass waits for.
   awaited: List<Size>,
   // The slots of the checks that those here need.
@@ -118,9 +121,17 @@ pub fn Plan.new(take checks: List<Check<Name, Kind, State>>) -> Plan<Name, Kind,
     }
 
     audiences = audiences_of(seats, wanted, kinds.size + 1)
+    idle = idle_seats(seats, wanted)
     dependents = dependents_of(seats)
     prerequisites = prerequisites_of(seats)
-    passes.push(Roster { seats, audiences, awaited: awaited[pass], prerequisites, dependents })
+    passes.push(Roster {
+      seats,
+      audiences,
+      idle,
+      awaited: awaited[pass],
+      prerequisites,
+      dependents,
+    })
   }
 
   Plan { starts, declared, needs, pass_of: found.pass_of, passes, kinds, wanted, needed, all_on }
@@ -392,6 +403,19 @@ fn wanted_by<Name, Kind: Key, State>(
   }
 
   wanted
+}
+
+fn idle_seats<Name: Key + Copy + Owned>(seats: [Seat<Name>], wanted: [Kinds<Int>]) -> List<Size> {
+  claim lists_idle(result, seats, wanted)
+
+  var idle = List<Size>()
+  for at, seat in seats {
+    invariant lists_idle(idle, seats[..at], wanted)
+
+    if wanted[seat.number] is :only([]) { idle.push(at) }
+  }
+
+  idle
 }
 
 fn audiences_of<Name: Key + Copy + Owned>(

@@ -194,7 +194,7 @@ spec fn are_wanted<Name, Kind: Key, State>(
   kinds: Map<Kind, ()>,
 ) -> Bool {
   wanted.size == checks.size and every number, check in checks {
-    every kind: Kind {
+    (wanted[number] is :only([])) == (check.kinds is :only([])) and every kind: Kind {
       cares(wanted[number], number_of(kind, kinds)) == cares(check.kinds, kind)
     }
   }
@@ -209,6 +209,17 @@ spec fn tells_rightly<Name: Key + Copy + Owned>(
   audiences.seat_count == seats.size and every kind: Int, at: Size {
     audiences.hears(kind, at)
       == (seats.get(at) is some(seat) and wanted.get(seat.number) is some(own) and cares(own, kind))
+  }
+}
+
+// These are just the seats whose checks have no kinds.
+spec fn lists_idle<Name: Key + Copy + Owned>(
+  idle: [Size],
+  seats: [Seat<Name>],
+  wanted: [Kinds<Int>],
+) -> Bool {
+  every at: Size {
+    idle.has(at) == (seats.get(at) is some(seat) and wanted.get(seat.number) is some(:only([])))
   }
 }
 

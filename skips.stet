@@ -8,7 +8,7 @@ pub type Skips {
   front: Row,
   back: List<Row>,
   active_back_rows: Size,
-  // How many seats haven't ended.
+  // How many seats haven't ended, apart from those that were left out.
   pub readonly remaining: Size,
   pub readonly ended_seats: ProofOnly<List<Int>> = proof_only([]),
 }
@@ -16,7 +16,7 @@ pub type Skips {
   claim every at, row in @back { are_listed(row.ended, at + 1, @ended_seats) }
   claim @active_back_rows == @back.count(row => row.is_active())
 
-type Row { watching: Seats, ended: Seats = 0 }
+type Row { watching: Seats, ended: Seats = 0, left_out: Seats = 0 }
 
 inline fn Row.is_active(self) -> Bool { @watching & ~@ended != 0 }
 
@@ -79,14 +79,18 @@ pub inline fn Skips.resume(edit self, row: Size, seats: Seats) {
   @set(row, @watching(row) | seats)
 }
 
-// Has a seat skip the whole tree, before the pass begins.
+// Has a seat skip the whole tree, before the pass begins. It can still end like any other.
 pub fn Skips.leave_out(edit self, seat: Size) {
   claim @ended_seats == old @ended_seats and @row_count() == (old self).row_count()
   claim every other in 0..@row_count() * row_size {
     @is_watching(other) == ((old self).is_watching(other) and other != seat)
   }
 
-  @skip(seat / row_size, u64(1) << (seat % row_size))
+  row = seat / row_size
+  bit = u64(1) << (seat % row_size)
+  if @is_remaining(row, bit) { @remaining -= 1 }
+  if row == 0 { @front.left_out |= bit } else { @back[row - 1].left_out |= bit }
+  @skip(row, bit)
 }
 
 // Takes a seat out of the rest of the pass. Returns false if it had ended already.
@@ -98,6 +102,7 @@ pub fn Skips.end(edit self, seat: Size) -> Bool {
   row = seat / row_size
   bit = u64(1) << (seat % row_size)
   if @ended(row) & bit != 0 { return false }
+  if @is_remaining(row, bit) { @remaining -= 1 }
   if row == 0 {
     @front.ended |= bit
   } else {
@@ -107,8 +112,11 @@ pub fn Skips.end(edit self, seat: Size) -> Bool {
   }
 
   @ended_seats = proof_only(@ended_seats + [Int(seat)])
-  @remaining -= 1
   true
+}
+
+fn Skips.is_remaining(self, row: Size, bit: Seats) -> Bool {
+  (@row(row).ended | @row(row).left_out) & bit == 0
 }
 
 inline fn Skips.set(edit self, row: Size, seats: Seats) {

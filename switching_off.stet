@@ -77,22 +77,23 @@ fn flags_for<Name: Key + Copy + Owned, State>(names: [Name], starts: Map<Name, S
   flags
 }
 
-// How a pass's seats begin. Those of checks that are off have ended, so they aren't called and
-// don't keep the pass reading. They never watch either, or the walk would keep their turn at each
-// node.
+// How a pass's seats begin. A check that's off or has no kinds never watches, so nothing is read
+// or kept for it. One that's off has also ended, where one with no kinds may yet be cut short.
 fn Roster.skips_for(self, is_off: [Bool]) -> Skips {
   claim result.row_count() == skips.rows_for(@seats.size)
 
-  // Each check that's off is marked as ended, and no other is. All the others are watching.
+  // Each check that's off is marked as ended, and no other is. All the others are watching,
+  // unless they have no kinds.
   claim every at: Size {
     result.ended_seats.has(at) == is_switched_off(@seats, at, is_off)
   }
 
   claim every at in 0..@seats.size {
-    result.is_watching(at) == not is_switched_off(@seats, at, is_off)
+    result.is_watching(at) == not (is_switched_off(@seats, at, is_off) or @idle.has(at))
   }
 
   var found = Skips.new(@seats.size)
+  for at in @idle { found.leave_out(at) }
   if is_off.is_empty() { return found }
   for at, seat in @seats {
     if not is_off[seat.number] { continue }

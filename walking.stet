@@ -98,13 +98,14 @@ fn Plan.walk<Name, Kind, State, Node, Result: Owned, Cell: Owned, E>(
   child_at: fn(Node, Int) -> read Node?,
   dispatch: Dispatch<Name, Node, State, Result, Cell, E>,
 ) -> (Map<Name, Cell>, Endings) fails E {
-  first = @passes.first() else return (cells, Endings.new())
+  // The first pass always asks the root's kind, so there has to be a check that will want it.
+  if lineup.last_pass == no_pass { return (cells, Endings.new()) }
+
+  first = @passes[0]
   journals = @needed.map(_ => Journal<Result>.new())
   final_states = List<State?>.filled(@needed.size, none)
   proof waits_are_over(self, 0, final_states)
-
   first_skips = first.skips_for(lineup.is_off)
-
   var caller = Caller<Name, Node, State, Result, Cell> {
     roster: first,
     lineup,
@@ -117,9 +118,6 @@ fn Plan.walk<Name, Kind, State, Node, Result: Owned, Cell: Owned, E>(
 
   var explorer = Explorer<Node> { pass: 0, found: Outline.new(), path: [] }
   explorer.path.reserve(usual_depth)
-
-  // Every later check needs one in the first pass, so if those are all off, so are the rest.
-  if caller.skips.remaining == 0 { return (take caller.cells, Endings.new()) }
   _ = @explore(edit caller, edit explorer, root, 0, 0, kind_of, child_at, dispatch)
   caller.settle(@needs)
   @end_pass(0, edit caller, state_of, replace_state)

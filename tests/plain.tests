@@ -13,9 +13,8 @@ type NodeVisit = Visit<Int, Int, Int, Int>
 
 // `trunk` nodes begin the tree in a single line. A check skips one time in `skip_odds`, and has a
 // need for the whole tree one time in `wait_odds`. The `skippers` always skip node 1 as well, and
-// the `idlers` skip the root. Unlike a check with no kinds, an idler lets a pass leave branches
-// out. At the nodes in `traps`, checks often fail or are done. With an `off`, even an empty one,
-// the run is given that list to switch off.
+// the `idlers` skip the root. At the nodes in `traps`, checks often fail or are done. With an
+// `off`, even an empty one, the run is given that list to switch off.
 data Shape {
   nodes: Int,
   trunk: Int = 1,
@@ -361,7 +360,11 @@ fn plain_run(checks: [RandomCheck], tree: [Node], shape: Shape) -> Trace {
   for pass in Plan.new(checks).passes() {
     going = pass.checks.filter(name => on.has(name))
     plain.pass = going
-    if not going.is_empty() { plain.walk(going, 0) }
+
+    // Nothing is asked for a check with no kinds, but it can still be cut short.
+    watching = going.filter(name => checks[name].kinds is not :only([]))
+    if not watching.is_empty() { plain.walk(watching, 0) }
+    plain.catch_up(plain.event_at(0, true))
   }
 
   states = on.map(name => plain.trace.states[name])
@@ -428,6 +431,7 @@ fn wide_passes(edit rng: random.Rng, pass_count: Int, width: Int) -> (List<Rando
       busy.push(name)
     } else {
       idlers.add(name)
+      if name % 4 == 0 { check.kinds = :only([]) }
     }
 
     checks.push(check)
