@@ -72,7 +72,7 @@ demo/main.stet is a longer example, with skips and results from descendants.
 | `plan.passes()` | Lists each pass's checks, and the needs that keep each of them out of the earlier passes. |
 | `plan.explain()` | Says the same as text. |
 
-A check's `kinds` is `:only([…])` or `:all_kinds`. The tree is your own: a node can be a record, a variant or an id in an arena, at any depth. `child_at(node, index)` returns each child in turn and then none, and the tree that it and `kind_of` describe mustn't change during a run. It can return a borrow or a plain value such as an id, but not a newly built node that owns memory. If your tree has several types of node, walk it through a variant of borrows, as tests/types.tests does. All checks share one type of state and one type of result, so use a variant where they differ. If `dispatch` is a closure, write its parameters' types.
+A check's `kinds` is `:only([…])` or `:all_kinds`. The tree is your own: a node can be a record, a variant or an id in an arena, at any depth. `child_at(node, index)` returns each child in turn and then none, and the tree that it and `kind_of` describe mustn't change during a run. It can return a borrow of any node, or a new value such as an id, within the limits under [Ids that are arrays](#ids-that-are-arrays). If your tree has several types of node, walk it through a variant of borrows, as tests/types.tests does. All checks share one type of state and one type of result, so use a variant where they differ. If `dispatch` is a closure, write its parameters' types.
 
 ## Replies
 `dispatch` is called on entering and on leaving each node of a check's kinds, and returns one of these.
@@ -232,6 +232,56 @@ Both calls fail with a `CannotSwitchOff` if the list is wrong, before they ask a
 | `:unknown(name)` | This is the first name in the list that no check has. |
 | `:needed(name, check)` | `check` is left on, and needs `name`. To switch a check off, also list those that need it, directly or through others. |
 
+## Ids that are arrays
+A run keeps the nodes that `child_at` returns as borrows, and Stet only lets a new value stand in for a borrow if its type has no array and owns no memory. So there are two kinds of node that `child_at` can borrow but can't build, and that give the error `borrow-escapes`:
+- One that has an array anywhere in it, other than behind a borrow, such as `[u8; 32]`, or a record, tuple, variant, optional or distinct type that holds one.
+- One that owns memory, such as a Text, a List, a Box or a Frozen, or anything that holds one, or that's `unique`.
+
+Numbers, borrows such as a Str or a slice, and tuples, records and variants of those can all be built. To walk a tree of arrays, either borrow each id from where it's stored, or pack it into numbers, such as four u64s for a 32-byte hash. This example is demo/array_ids.stet, and tests/types.tests does both for a hash inside a record.
+
+```stet
+import local/onewalk { Check, Plan, Reply, Visit }
+
+type Id = [u8; 2]
+type Packed = (u8, u8)
+
+fn packed(id: Id) -> Packed { (id[0], id[1]) }
+fn unpacked(node: Packed) -> Id { [node.0, node.1] }
+
+fn child_of(id: Id, at: Int) -> Id? {
+  if id[0] == 0 and at < 2 { [1, u8(at)] } else { none }
+}
+
+fn count<Node>(visit: Visit<Text, Node, Int, Int>, edit nodes: Int) -> Reply<Int> {
+  if visit.event is :enter { nodes += 1 }
+  :go_on
+}
+
+fn main() {
+  plan = Plan<Text, Int, Int>.new([Check { name: "nodes", kinds: :all_kinds, start: 0 }])
+  root: Id = [0, 0]
+
+  // Ids that are stored somewhere can be borrowed from there.
+  children = Map<Id, List<Id>>.of_pairs([(root, [[1, 0], [1, 1]]), ([1, 0], []), ([1, 1], [])])
+  stored = plan.run(root, _ => 0, (id, at) => children[id].get(at), count<Id>)
+  Console.print("stored: {stored["nodes"]}")
+
+  // Ids that are worked out, or read from a file, go through the walk as tuples.
+  worked_out = plan.run(
+    packed(root),
+    _ => 0,
+    (node, at) => packed(try child_of(unpacked(node), at)),
+    count<Packed>,
+  )
+
+  Console.print("worked out: {worked_out["nodes"]}")
+}
+```
+```text
+stored: 3
+worked out: 3
+```
+
 ## Cost
 A run asks for each node's kind and children at most once. The first pass does one lookup by kind for each node, and then work only for the checks that care about that kind. It notes the nodes that later passes care about, and those whose children it left out, usually in 16 bytes each, and those passes go through the notes. They only return to the tree for what the earlier passes left unread. Once all of a pass's checks have ended, it asks nothing more, and a later pass reads on from there.
 
@@ -292,5 +342,5 @@ A few more rules are checked on every call, and would panic if broken: no check'
 - **That a run with checks off is right as a whole:** that those checks aren't called or returned, that nothing is asked for them or before a refusal, that the others end as they would alone, and that an empty list or an earlier run changes nothing. Both models cover these, with random lists, and tests/switching_off.tests has worked cases.
 - That a failure of `dispatch` ends `run` at once, with that failure. It's tried at every call of small runs: on entering and leaving, in later passes, in branches that a later pass is the first to read, and past the 64th check.
 - Which refusal is reported if several apply.
-- Nodes that are variants, and states and results that are optional (tests/types.tests).
+- Nodes that are variants or hold arrays, and states and results that are optional (tests/types.tests).
 - Large inputs: the linter's load, 2.4 million nodes, a tree a million deep, and 100,000 checks. Checks also end early in the last two, and on a root with 999,999 leaves. They're switched off on the linter's small documents, on the 2.4 million nodes and among 100,000.

@@ -82,3 +82,55 @@ test "a state or a result that's none isn't taken for a missing one" {
 
   expect states.values() == [none, none, none]
 }
+
+type Hash = [u8; 32]
+data Link { hash: Hash, level: Int }
+data PackedLink { hash: (u64, u64, u64, u64), level: Int }
+
+fn Link.child(self, at: Int) -> Link? {
+  if @level == 2 or at > @level { return none }
+  var hash = @hash
+  hash[31] += u8(at + 1)
+  Link { hash, level: @level + 1 }
+}
+
+fn Link.packed(self) -> PackedLink {
+  words = [0, 8, 16, 24].map(at => @hash.be64(at) else panic("a hash has four words"))
+  PackedLink { hash: (words[0], words[1], words[2], words[3]), level: @level }
+}
+
+fn PackedLink.unpacked(self) -> Link {
+  var bytes = List<u8>()
+  for word in [@hash.0, @hash.1, @hash.2, @hash.3] { bytes.put_be64(word) }
+  Link { hash: copy bytes[..], level: @level }
+}
+
+test "a record that holds a hash is borrowed from a store, or is packed" {
+  root = Link { hash: [7; 32], level: 0 }
+  expected: List<Text> = ["7()", "7(8())", "7(8(9()10()))"]
+  var store = Map<Link, List<Link>>(), waiting: List<Link> = [root]
+  while waiting.pop() is some(link) {
+    store[link] = [0, 1].filter_map(at => link.child(at))
+    waiting.extend(store[link])
+  }
+
+  borrowed = three_passes<Text>("").run(
+    root,
+    _ => 0,
+    (link, at) => store[link].get(at),
+    (visit: Visit<Int, Link, Text, Int>, edit log: Text) => {
+      log_levels(visit, "{visit.node.hash[31]}", edit log)
+    },
+  )
+
+  packed = three_passes<Text>("").run(
+    root.packed(),
+    _ => 0,
+    (link, at) => (try link.unpacked().child(at)).packed(),
+    (visit: Visit<Int, PackedLink, Text, Int>, edit log: Text) => {
+      log_levels(visit, "{visit.node.unpacked().hash[31]}", edit log)
+    },
+  )
+
+  expect borrowed.values() == expected and packed.values() == expected
+}
