@@ -61,6 +61,8 @@ fn Plan.walk_keeping_going<Name, Kind, State, Node, Result: Owned, E>(
   child_at: fn(Node, Int) -> read Node?,
   dispatch: fn(Visit<Name, Node, State, Result>, edit State) -> Reply<Result> fails E,
 ) -> Map<Name, Report<Name, State, E>> {
+  proved require lineup.keeps_enough(@needs, @wanted, @pass_of)
+
   var (reports, endings) = @walk(
     lineup,
     @cells(lineup, (take state) => Report<Name, State, E> { state, outcome: :finished }),

@@ -18,6 +18,8 @@ type Lineup {
   // The last pass that may read the tree, which is the last to have a check with kinds.
   last_pass: Int,
 }
+  claim @position_of.size == @demands.size and are_apart(@position_of, @is_off)
+  claim every number, demand in @demands { not (demand.is_awaited and is_flagged(@is_off, number)) }
 
 // What the checks that are on, taken together, want from another.
 type Demand { last_pass: Int = no_pass, is_awaited: Bool = false }
@@ -36,40 +38,66 @@ fn lineup_of(
   pass_of: [Size],
   kind_count: Size,
 ) -> Lineup {
-  var lineup = Lineup {
-    is_off,
-    position_of: List.filled(pass_of.size, 0),
-    seated: [],
-    demands: List.filled(pass_of.size, Demand {}),
-    last_pass_of: List.filled(kind_count, 0),
-    last_pass: no_pass,
+  proved require needs.size == pass_of.size, wanted.size == pass_of.size
+  proved require every number, list in needs {
+    is_flagged(is_off, number) or every need in list { not is_flagged(is_off, need.prerequisite) }
   }
 
-  var position: Size = 0, last_for_all: Size = 0
+  claim result.is_off == old is_off and result.last_pass_of.size == kind_count
+  claim result.keeps_enough(needs, wanted, pass_of)
+  claim result.keeps_no_more(needs, wanted, pass_of)
+
+  var position_of = List<Size>.filled(pass_of.size, 0), position: Size = 0
+  var demands = List.filled(pass_of.size, Demand {})
+  var last_pass_of = List<Size>.filled(kind_count, 0), last_for_all: Size = 0, last_pass = no_pass
   for number, pass in pass_of {
-    if not is_on(lineup.is_off, number) { continue }
-    lineup.position_of[number] = position
+    invariant are_apart(position_of[..number], is_off)
+    invariant every done in 0..number {
+      is_flagged(is_off, done)
+        or (position_of[done] < position
+          and are_demanded(needs[done], pass_of[done], demands)
+          and (wanted[done] is :only([]) or pass_of[done] <= last_pass)
+          and if wanted[done] is :all_kinds {
+            pass_of[done] <= last_for_all
+          } else {
+            is_noted(wanted[done], pass_of[done], last_pass_of)
+          })
+    }
+
+    invariant are_real(demands, is_off, needs, pass_of)
+    invariant are_cared_for(last_pass_of, is_off, wanted, pass_of)
+    invariant last_pass == no_pass or reads_in(last_pass, is_off, wanted, pass_of)
+    invariant last_for_all == 0 or any done in 0..number {
+      not is_flagged(is_off, done) and pass_of[done] == last_for_all and wanted[done] is :all_kinds
+    }
+
+    if not is_on(is_off, number) { continue }
+    position_of[number] = position
     position += 1
-    if wanted[number] is not :only([]) { lineup.last_pass = max(lineup.last_pass, pass) }
-    add_demands(edit lineup.demands, needs[number], pass)
+    if wanted[number] is not :only([]) { last_pass = max(last_pass, pass) }
+    add_demands(edit demands, needs[number], pass)
     if pass == 0 { continue }
     match wanted[number] {
       :all_kinds => last_for_all = max(last_for_all, pass)
-      :only(kinds) => add_kinds(edit lineup.last_pass_of, kinds, pass)
+      :only(kinds) => add_kinds(edit last_pass_of, kinds, pass)
     }
   }
 
   if last_for_all > 0 {
-    for edit last in lineup.last_pass_of { last = max(last, last_for_all) }
+    for edit last in last_pass_of { last = max(last, last_for_all) }
   }
 
-  position_of = lineup.position_of[..]
-  lineup.seated = seating.map(numbers => numbers.map(number => position_of[number]))
-  lineup
+  seated = seating.map(numbers => numbers.map(number => position_of[number]))
+  Lineup { is_off, position_of, seated, demands, last_pass_of, last_pass }
 }
 
 inline fn add_demands(edit demands: List<Demand>, needs: [Dependency], pass: Size) {
-  for need in needs {
+  claim are_added(old demands, needs, pass, demands) and are_demanded(needs, pass, demands)
+
+  for at, need in needs {
+    invariant are_added(old demands, needs[..at], pass, demands)
+    invariant are_demanded(needs[..at], pass, demands)
+
     edit demand = demands[need.prerequisite]
     demand.last_pass = max(demand.last_pass, pass)
     if need.waits { demand.is_awaited = true }
@@ -77,38 +105,15 @@ inline fn add_demands(edit demands: List<Demand>, needs: [Dependency], pass: Siz
 }
 
 inline fn add_kinds(edit last_pass_of: List<Size>, kinds: [Int], pass: Size) {
-  for kind in kinds { last_pass_of[kind] = max(last_pass_of[kind], pass) }
-}
+  claim last_pass_of.size == old last_pass_of.size and every kind, last in old last_pass_of {
+    last_pass_of[kind] == if kinds.has(kind) { max(last, pass) } else { last }
+  }
 
-// Each check that's on has what it needs until its pass is over, and has its kinds noted for it.
-spec fn Lineup.keeps_enough(
-  self,
-  needs: [List<Dependency>],
-  wanted: [Kinds<Int>],
-  pass_of: [Size],
-) -> Bool {
-  needs.size == pass_of.size and wanted.size == pass_of.size and every number, pass in pass_of {
-    @is_off.get(number) == true
-      or (are_demanded(needs[number], pass, @demands)
-        and is_noted(wanted[number], pass, @last_pass_of)
-        and (wanted[number] is :only([]) or pass <= @last_pass))
+  for at, kind in kinds {
+    invariant every other, last in old last_pass_of {
+      last_pass_of[other] == if kinds[..at].has(other) { max(last, pass) } else { last }
+    }
+
+    last_pass_of[kind] = max(last_pass_of[kind], pass)
   }
 }
-
-// The demands cover these needs of a check in this pass.
-spec fn are_demanded(needs: [Dependency], pass: Int, demands: [Demand]) -> Bool {
-  every need in needs {
-    demands.get(need.prerequisite) is some(demand)
-      and demand.last_pass >= pass
-      and (demand.is_awaited or not need.waits)
-  }
-}
-
-// None of these kinds is listed with an earlier pass than this one.
-spec fn is_noted(kinds: Kinds<Int>, pass: Int, last_pass_of: [Size]) -> Bool {
-  every kind, last in last_pass_of {
-    if cares(kinds, kind) { pass <= last }
-  }
-}
-
-spec fn Lineup.is_awaited(self, number: Int) -> Bool { @demands.get(number)?.is_awaited == true }

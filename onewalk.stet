@@ -9,6 +9,7 @@ pub module
 part planning
 part planning_terms
 part lineups
+part lineup_terms
 part explaining
 part visiting
 part calling

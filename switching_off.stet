@@ -19,6 +19,11 @@ pub CannotSwitchOff<Name: Shown> is Shown {
 }
 
 fn Plan.lineup_without(self, off: [Name]) -> Lineup fails CannotSwitchOff<Name> {
+  claim succeeds == @can_switch_off(off)
+  claim if succeeds { are_flagged(off, @starts, result.is_off) }
+  claim if succeeds { result.keeps_enough(@needs, @wanted, @pass_of) }
+  claim if succeeds { result.keeps_no_more(@needs, @wanted, @pass_of) }
+
   // With all of them on, a check's position is its number.
   lineup_of(@switches(off), @all_on.seated, @needs, @wanted, @pass_of, @kinds.size + 1)
 }

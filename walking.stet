@@ -46,6 +46,8 @@ fn Plan.walk_until_failure<Name, Kind, State, Node, Result: Owned, E>(
   child_at: fn(Node, Int) -> read Node?,
   dispatch: fn(Visit<Name, Node, State, Result>, edit State) -> Reply<Result> fails E,
 ) -> Map<Name, State> fails E {
+  proved require lineup.keeps_enough(@needs, @wanted, @pass_of)
+
   // Copying the map is much cheaper than building one, but only a whole one can be copied.
   starts = if lineup.is_off.is_empty() {
     copy @starts
@@ -98,13 +100,15 @@ fn Plan.walk<Name, Kind, State, Node, Result: Owned, Cell: Owned, E>(
   child_at: fn(Node, Int) -> read Node?,
   dispatch: Dispatch<Name, Node, State, Result, Cell, E>,
 ) -> (Map<Name, Cell>, Endings) fails E {
+  proved require lineup.keeps_enough(@needs, @wanted, @pass_of)
+
   // The first pass always asks the root's kind, so there has to be a check that will want it.
   if lineup.last_pass == no_pass { return (cells, Endings.new()) }
 
   first = @passes[0]
   journals = @needed.map(_ => Journal<Result>.new())
   final_states = List<State?>.filled(@needed.size, none)
-  proof waits_are_over(self, 0, final_states)
+  proof waits_are_over(self, lineup, 0, final_states)
   first_skips = first.skips_for(lineup.is_off)
   var caller = Caller<Name, Node, State, Result, Cell> {
     roster: first,
@@ -125,11 +129,13 @@ fn Plan.walk<Name, Kind, State, Node, Result: Owned, Cell: Owned, E>(
   var outline = explorer.finish()
   for pass in 1..@passes.size {
     // The earlier passes have set their final states aside, and have left every node.
-    invariant @has_final_states(pass, caller.findings.final_states)
+    invariant @has_final_states(pass, lineup, caller.findings.final_states)
+    invariant identical(caller.lineup, lineup)
     invariant caller.open.is_empty()
       and caller.back_turns.is_empty()
       and caller.back_starts.is_empty()
 
+    proof waits_are_over(self, lineup, pass, caller.findings.final_states)
     caller.roster = @passes[pass]
     caller.positions = lineup.seated[pass]
     caller.skips = @passes[pass].skips_for(lineup.is_off)
@@ -167,22 +173,19 @@ fn Plan.end_pass<Name, Kind, State, Node, Result: Owned, Cell: Owned>(
   _state_of: pure fn(Cell) -> read State,
   replace_state: pure fn(edit Cell, take State) -> State,
 ) {
-  proved require pass < @passes.size and @has_final_states(pass, caller.findings.final_states)
-  claim @has_final_states(pass + 1, caller.findings.final_states)
-  claim is_same_path(old caller, caller)
+  proved require pass < @passes.size
+    and @has_final_states(pass, caller.lineup, caller.findings.final_states)
+  claim @has_final_states(pass + 1, caller.lineup, caller.findings.final_states)
+  claim is_same_path(old caller, caller) and identical(caller.lineup, old caller.lineup)
 
   // Each slot gets the state of its own check, and no other slot changes.
-  claim every slot, number in @needed {
-    if @passes[pass].awaited.has(slot) and caller.lineup.is_awaited(number) {
-      caller.findings.final_states[slot] is some(state)
-        and identical(
-          state,
-          _state_of((old caller).cells.value_at(caller.lineup.position_of[number])),
-        )
-    } else {
-      identical(caller.findings.final_states[slot], (old caller).findings.final_states[slot])
-    }
-  }
+  claim have_moved(
+    old caller,
+    @passes[pass].awaited,
+    @needed,
+    _state_of,
+    caller.findings.final_states,
+  )
 
   // Results that a later pass needs are kept.
   claim caller.findings.journals.size == old caller.findings.journals.size
@@ -197,7 +200,21 @@ fn Plan.end_pass<Name, Kind, State, Node, Result: Owned, Cell: Owned>(
   roster = @passes[pass]
 
   // A state can't be read in the map while another is edited, so it's moved out until the end.
-  for slot in roster.awaited {
+  for at, slot in roster.awaited {
+    invariant have_moved(
+      old caller,
+      roster.awaited[..at],
+      @needed,
+      _state_of,
+      caller.findings.final_states,
+    )
+    invariant caller.cells.size == old caller.cells.size
+    invariant every later in roster.awaited[at..] {
+      if caller.lineup.is_awaited(@needed[later]) {
+        is_same_at(caller.lineup.position_of[@needed[later]], old caller.cells, caller.cells)
+      }
+    }
+
     number = @needed[slot]
     if not caller.lineup.demands[number].is_awaited { continue }
     edit cell = caller.cells.value_at(caller.lineup.position_of[number])
@@ -212,11 +229,43 @@ fn Plan.end_pass<Name, Kind, State, Node, Result: Owned, Cell: Owned>(
   }
 }
 
-// Each check before this pass has its final state in its slot, if another waits for it.
-spec fn Plan.has_final_states(self, pass: Int, final_states: [State?]) -> Bool {
+// Each check before this pass has its final state in its slot, if one that's on waits for it.
+spec fn Plan.has_final_states(self, pass: Int, lineup: Lineup, final_states: [State?]) -> Bool {
   final_states.size == @needed.size and every slot, number in @needed {
-    if @pass_of.get(number) is some(own) and own < pass and is_waited_for(@needs, number) {
+    if @pass_of.get(number) is some(own)
+        and own < pass
+        and is_waited_for(@needs, number)
+        and lineup.is_awaited(number) {
       final_states[slot] is not none
     }
   }
+}
+
+spec fn have_moved<Name: Key + Copy + Owned, Node, State: Owned, Result: Owned, Cell: Owned>(
+  before: Caller<Name, Node, State, Result, Cell>,
+  slots: [Size],
+  needed: [Size],
+  state_of: pure fn(Cell) -> read State,
+  after: [State?],
+) -> Bool {
+  after.size == before.findings.final_states.size
+    and needed.size == after.size
+    and every slot, number in needed {
+      if slots.has(slot) and before.lineup.is_awaited(number) {
+        before.lineup.position_of[number] < before.cells.size
+          and after[slot] is some(state)
+          and identical(state, state_of(before.cells.value_at(before.lineup.position_of[number])))
+      } else {
+        identical(after[slot], before.findings.final_states[slot])
+      }
+    }
+}
+
+spec fn is_same_at<Name: Key, Cell>(
+  position: Size,
+  before: Map<Name, Cell>,
+  after: Map<Name, Cell>,
+) -> Bool {
+  position >= before.size
+    or (position < after.size and identical(after.value_at(position), before.value_at(position)))
 }
