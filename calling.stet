@@ -370,29 +370,28 @@ inline fn Caller.call<Name, Node, State, Result, Cell, E>(
     @calls = proof_only(@calls + [call])
     if reply is not some(:go_on) {
       bit = waiting & ~(waiting - 1)
-      own = seats[bit.trailing_zeros()]
       match reply {
         some(:go_on | :give(_)) => {}
         some(:skip | :give_and_skip(_)) => turn.skipped |= bit
         some(:done | :give_and_done(_)) => {
           @set_done(row * row_size + bit.trailing_zeros())
-          visit = @findings.visit(own, event, node, depth)
+          visit = @findings.visit(seats[bit.trailing_zeros()], event, node, depth)
         }
         none => {
           @set_failed(row * row_size + bit.trailing_zeros(), @findings.now(event))
           proof lowest_bit_stays(waiting, @skips.ended(row))
           waiting &= bit | ~@skips.ended(row)
           proof lowest_bit(waiting, told, turn.skipped)
-          visit = @findings.visit(own, event, node, depth)
+          visit = @findings.visit(seats[bit.trailing_zeros()], event, node, depth)
         }
       }
 
       if take reply is some(:give(result) | :give_and_skip(result) | :give_and_done(result))
-          and own.slot is some(slot)
-          and @lineup.demands[own.number].last_pass != no_pass {
+          and seats[bit.trailing_zeros()].slot is some(slot)
+          and @lineup.demands[seats[bit.trailing_zeros()].number].last_pass != no_pass {
         @findings.journals[slot].add(@findings.now(event), result)
         turn.gave |= bit
-        visit = @findings.visit(own, event, node, depth)
+        visit = @findings.visit(seats[bit.trailing_zeros()], event, node, depth)
       }
     }
 
