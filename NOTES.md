@@ -1,7 +1,7 @@
 # Notes
 
 ## Open questions about the spec
-None.
+- **May checks that are off leave the others in costlier places?** Those that are on keep their seats and their kinds' numbers. That costs some bytes for each level of a deep tree if a pass was planned with over 64 checks, and larger notes if the plan names over 2,047 kinds, as README.md's Cost says. We count that as a cost of the checks that are on, and not against rule 14. Seating them afresh in each run would make small documents much slower.
 
 ## Rules that must always hold
 1. My check sees the same events in the same order, and reads the same results, as it would running alone after its prerequisites.

@@ -72,7 +72,7 @@ demo/main.stet is a longer example, with skips and results from descendants.
 | `plan.passes()` | Lists each pass's checks, and the needs that keep each of them out of the earlier passes. |
 | `plan.explain()` | Says the same as text. |
 
-A check's `kinds` is `:only([…])` or `:all_kinds`. The tree is your own: a node can be a record, a variant or an id in an arena, at any depth. `child_at(node, index)` returns each child in turn and then none, and the tree that it and `kind_of` describe mustn't change during a run. It can return a borrow of any node, or a new value such as an id, within the limits under [Ids that are arrays](#ids-that-are-arrays). If your tree has several types of node, walk it through a variant of borrows, as tests/types.tests does. All checks share one type of state and one type of result, so use a variant where they differ. If `dispatch` is a closure, write its parameters' types.
+A check's `kinds` is `:only([…])` or `:all_kinds`. If its list is empty, it's never called, and nothing is asked about the tree for it. The tree is your own: a node can be a record, a variant or an id in an arena, at any depth. `child_at(node, index)` returns each child in turn and then none, and the tree that it and `kind_of` describe mustn't change during a run. It can return a borrow of any node, or a new value such as an id, within the limits under [Ids that are arrays](#ids-that-are-arrays). If your tree has several types of node, walk it through a variant of borrows, as tests/types.tests does. All checks share one type of state and one type of result, so use a variant where they differ. If `dispatch` is a closure, write its parameters' types.
 
 ## Replies
 `dispatch` is called on entering and on leaving each node of a check's kinds, and returns one of these.
@@ -175,7 +175,7 @@ When a check fails or is cut short at some event of the tree:
 Panics aren't caught. `run_keeping_going` takes its type of failure from `dispatch`, so for one that can't fail, use `run`, or list a failure in its signature.
 
 ## Switching checks off
-`run_without` and `run_keeping_going_without` take a list of names first, in any order and with any repeats. Those checks aren't called, nothing is asked about the tree for them, and they're left out of what's returned. The others are returned in the order given. The plan doesn't change, so its passes, its explanation and its other runs stay as they are. This example is demo/switching_off.stet.
+`run_without` and `run_keeping_going_without` take a list of names first, in any order and with any repeats. Those checks aren't called, nothing is asked about the tree or kept for them, their starting states aren't copied, and they're left out of what's returned. The others are returned in the order given. The plan doesn't change, so its passes, its explanation and its other runs stay as they are. This example is demo/switching_off.stet.
 
 ```stet
 import local/onewalk { Check, Plan, Reply, Visit }
@@ -285,9 +285,19 @@ worked out: 3
 ## Cost
 A run asks for each node's kind and children at most once. The first pass does one lookup by kind for each node, and then work only for the checks that care about that kind. It notes the nodes that later passes care about, and those whose children it left out, usually in 16 bytes each, and those passes go through the notes. They only return to the tree for what the earlier passes left unread. Once all of a pass's checks have ended, it asks nothing more, and a later pass reads on from there.
 
-When nothing fails, keeping going takes about 5% longer than `run` on the load below. Switching three of its sixty checks off adds about 0.3 µs to a run, which is 5% on a document of 50 nodes. A new plan for each such document would double the time (bench/switches.stet).
+Keeping going copies no state, and when nothing fails, it takes about the time and memory of `run` on a large document. But `run` copies the Map that it returns from the plan, and the other three calls have to build theirs, which shows on small documents. With sixty checks, keeping going adds up to 1 µs to each run, and switching a few off adds up to 1.5 µs, in either way of running. Here's what that comes to on a document of 50 nodes:
 
-A read takes constant time, and copies no results. A check's results are kept only if another needs it, and only until the last pass that does. Each run copies every check's `start`, and copies it twice if another check waits for that one.
+| The sixty checks | `run` | Keeping going | Three off | Both |
+|-|-|-|-|-|
+| Text names, and each counts one kind in thirty | 1.5 µs | 2.1 µs | 2.6 µs | 2.6 µs |
+| Text names, and each counts every node | 6.8 µs | 7.1 µs | 7.6 µs | 7.1 µs |
+| The linter's load below, with numbers for names | 9.1 µs | 10.0 µs | 10.5 µs | 11.0 µs |
+
+A new plan for each such document would double the linter's time (bench/switches.stet).
+
+A read takes constant time, and copies no results. A check's results are kept only if one that's on needs it, and only until the last pass that does. Nodes are noted only for checks that are on. Each run copies the `start` of every check that's on, and copies it twice if another that's on waits for that one.
+
+So a run with checks off takes the memory of a plan of just the others, except that those others keep their places in the plan. If a pass was planned with over 64 checks, then each level of the tree's depth takes 8 more bytes, and 32 for each further 64 that still has a check on. And if the plan names over 2,047 kinds, a note of a node of a later one takes about 64 bytes, even if the earlier kinds are only named by checks that are off.
 
 bench/ has a linter's load of sixty checks in three passes. Build one of its programs with `stet build`, and run it. On a shared machine, 3 million nodes take about this long:
 
@@ -316,15 +326,16 @@ The proofs don't rule out a panic unless they say so. They were made for the typ
 - Every check is in exactly one pass. It comes after its prerequisites, and is in a later pass than any whose whole tree it needs.
 - No check could run in an earlier pass, and no pass is empty.
 - The reasons in `passes()` are just the declared needs that keep a check out of the pass before. Each check outside the first pass has one. The text of `explain()` is only tested.
-- The plan records just the kinds and the needs that each check declared. It keeps a check's results until the last pass that needs them.
+- The plan records just the kinds and the needs that each check declared.
+- Whichever checks are off, a run is told to keep a check's results until the last pass in which one that's on needs them, and to note the kinds that later checks which are on care about. It's told to keep and note nothing else. That the walk does as it's told is only tested, except that the end of a pass drops no results that a later one needs.
 
 ### Proved of single steps in a run
 - **Skips.** A check's skip ends exactly when the walk leaves the node where it began. No other check's skip starts or ends it. Which nodes the walk goes to, and when it leaves each, is only tested.
 - **Who is told of a node.** On entering, one `Visit` is made for each check in the pass that cares about the node's kind, isn't skipping and hasn't ended. They're made in the plan's order, each with its check's own name and needs. On leaving, the same checks get one for the same node, unless they've ended. Looking up the node's kind, and handing each `Visit` to `dispatch` just once, are only tested.
-- **Reads.** A read succeeds exactly when the table under Needs allows it. If a final state may be read, it's there, and the read doesn't panic. A final state is stored for the right check when its pass ends. That a read returns the right results is only tested.
+- **Reads.** A read succeeds exactly when the table under Needs allows it. If a final state may be read, it's there, and the read doesn't panic. When a pass ends, a final state that's waited for is taken from its check's position among the states, and stored for that check. That a read returns the right results is only tested.
 - **Ending early.** Once the walk learns that a check is done or has failed, it marks the check as ended, and makes no `Visit` for a marked check. Being done ends no other check. The step that handles a failure also ends just those in the same pass that need the failed check, directly or through others that hadn't ended. That the walk learns of each reply and failure, and that a mark lasts from one event to the next, is only tested.
 - **Blame.** A check that hasn't ended is counted as cut short exactly if a prerequisite is found to have failed or been cut short. The soonest failure to cut it short is blamed, and of those the first given. Only a check that's recorded as failing is ever blamed, and one that had ended keeps its outcome. Recording the failures, finding them again and taking this step for each check are only tested.
-- **Switching off.** A list is accepted exactly if each name is a check's, and no check that's left on needs one of them. Each refusal is true, and an unknown name that's reported is the first. A run never returns an answer for a list that should be refused. The steps that switch checks off mark just the named ones as ended. Taking those steps in each pass is only tested.
+- **Switching off.** A list is accepted exactly if each name is a check's, and no check that's left on needs one of them. Each refusal is true, and an unknown name that's reported is the first. A run never returns an answer for a list that should be refused. The step that begins a pass marks just the named ones as ended, and leaves all the others watching, apart from those with no kinds. Taking that step in each pass is only tested.
 
 ### Proved of the notes that a run keeps
 A run numbers its events. It keeps each check's results under those numbers, and notes the nodes that later passes will want. That it writes the right notes is only tested.
@@ -340,6 +351,8 @@ A few more rules are checked on every call, and would panic if broken: no check'
 - **That checks end independently:** that one's ending changes nothing for a check that doesn't need it, that one which has ended is never called again, that no check's events or outcome depend on its pass, and that none reads the final state of one that failed or was cut short. Cutting a check short in a later pass, and making the reports, have no proof either. The same model covers these, with random failures, and tests/ending.tests has worked cases.
 - **That a node's kind and each of its children are asked for at most once,** and that a branch isn't read if all the checks skip it or have ended. Every call of `kind_of`, `child_at` and `dispatch` is compared, in order, with a plain version's, with hundreds of checks and thousands of nodes or kinds (tests/plain.tests).
 - **That a run with checks off is right as a whole:** that those checks aren't called or returned, that nothing is asked for them or before a refusal, that the others end as they would alone, and that an empty list or an earlier run changes nothing. Both models cover these, with random lists, and tests/switching_off.tests has worked cases.
+- **That nothing is asked for a check with no kinds,** and that it's still cut short and passes that on. Both models have such checks, and tests/no_kinds.tests has worked cases.
+- **What a run costs.** On random plans, tests/costs.tests compares the memory of a run with checks off against a plan of the others, and checks that no run copies a check's findings or the start of one that's off. test/memory.stet checks the peak on 10 million nodes, and with 6 million lines of findings. Times are only measured by hand.
 - That a failure of `dispatch` ends `run` at once, with that failure. It's tried at every call of small runs: on entering and leaving, in later passes, in branches that a later pass is the first to read, and past the 64th check.
 - Which refusal is reported if several apply.
 - Nodes that are variants or hold arrays, and states and results that are optional (tests/types.tests).
