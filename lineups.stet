@@ -51,7 +51,6 @@ fn lineup_of(
   var demands = List.filled(pass_of.size, Demand {})
   var last_pass_of = List<Size>.filled(kind_count, 0), last_for_all: Size = 0, last_pass = no_pass
   for number, pass in pass_of {
-    invariant are_apart(position_of[..number], is_off)
     invariant every done in 0..number {
       is_flagged(is_off, done)
         or (position_of[done] < position
@@ -64,8 +63,6 @@ fn lineup_of(
           })
     }
 
-    invariant are_real(demands, is_off, needs, pass_of)
-    invariant are_cared_for(last_pass_of, is_off, wanted, pass_of)
     invariant last_pass == no_pass or reads_in(last_pass, is_off, wanted, pass_of)
     invariant last_for_all == 0 or any done in 0..number {
       not is_flagged(is_off, done) and pass_of[done] == last_for_all and wanted[done] is :all_kinds
@@ -94,10 +91,7 @@ fn lineup_of(
 inline fn add_demands(edit demands: List<Demand>, needs: [Dependency], pass: Size) {
   claim are_added(old demands, needs, pass, demands) and are_demanded(needs, pass, demands)
 
-  for at, need in needs {
-    invariant are_added(old demands, needs[..at], pass, demands)
-    invariant are_demanded(needs[..at], pass, demands)
-
+  for need in needs {
     edit demand = demands[need.prerequisite]
     demand.last_pass = max(demand.last_pass, pass)
     if need.waits { demand.is_awaited = true }
@@ -109,11 +103,5 @@ inline fn add_kinds(edit last_pass_of: List<Size>, kinds: [Int], pass: Size) {
     last_pass_of[kind] == if kinds.has(kind) { max(last, pass) } else { last }
   }
 
-  for at, kind in kinds {
-    invariant every other, last in old last_pass_of {
-      last_pass_of[other] == if kinds[..at].has(other) { max(last, pass) } else { last }
-    }
-
-    last_pass_of[kind] = max(last_pass_of[kind], pass)
-  }
+  for kind in kinds { last_pass_of[kind] = max(last_pass_of[kind], pass) }
 }

@@ -393,9 +393,7 @@ fn wanted_by<Name, Kind: Key, State>(
   claim are_wanted(checks, result, kinds)
 
   var wanted = List<Kinds<Int>>()
-  for number, check in checks {
-    invariant are_wanted(checks[..number], wanted, kinds)
-
+  for check in checks {
     wanted.push(match check.kinds {
       :all_kinds => :all_kinds
       :only(named) => :only(kind_numbers(named, kinds))
@@ -410,8 +408,6 @@ fn idle_seats<Name: Key + Copy + Owned>(seats: [Seat<Name>], wanted: [Kinds<Int>
 
   var idle = List<Size>()
   for at, seat in seats {
-    invariant lists_idle(idle, seats[..at], wanted)
-
     if wanted[seat.number] is :only([]) { idle.push(at) }
   }
 

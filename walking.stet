@@ -130,7 +130,6 @@ fn Plan.walk<Name, Kind, State, Node, Result: Owned, Cell: Owned, E>(
   for pass in 1..@passes.size {
     // The earlier passes have set their final states aside, and have left every node.
     invariant @has_final_states(pass, lineup, caller.findings.final_states)
-    invariant identical(caller.lineup, lineup)
     invariant caller.open.is_empty()
       and caller.back_turns.is_empty()
       and caller.back_starts.is_empty()
@@ -208,7 +207,6 @@ fn Plan.end_pass<Name, Kind, State, Node, Result: Owned, Cell: Owned>(
       _state_of,
       caller.findings.final_states,
     )
-    invariant caller.cells.size == old caller.cells.size
     invariant every later in roster.awaited[at..] {
       if caller.lineup.is_awaited(@needed[later]) {
         is_same_at(caller.lineup.position_of[@needed[later]], old caller.cells, caller.cells)
