@@ -108,6 +108,18 @@ test "a document costs as much with checks off as it does a plan of the others" 
   }
 }
 
+test "a later pass doesn't stop at the nodes that only a check that's off cares about" {
+  way = each(Way.all)
+  on: List<Counter> = [
+    Check { name: 0, kinds: :only([2]), start: 0 },
+    Check { name: 1, kinds: :only([3]), needs: [:whole_tree(0)], start: 0 },
+    Check { name: 2, kinds: :only([0, 1, 2, 8, 9]), needs: [:whole_tree(1)], start: 0 },
+  ]
+
+  late = Counter { name: 3, kinds: :all_kinds, needs: [:whole_tree(0)], start: 0 }
+  expect way.growth(on + [late], [3], 1) == way.growth(on, [], 1)
+}
+
 // A pass that's wide at all takes a word for each level, so that's in both of these.
 test "whole rows of checks that are off cost nothing at each level of a deep document" {
   way = each(Way.all)
