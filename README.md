@@ -297,7 +297,7 @@ A new plan for each such document would double the linter's time (bench/switches
 
 A read takes constant time, and copies no results. A check's results are kept only if one that's on needs it, and only until the last pass that does. Nodes are noted only for checks that are on. Each run copies the `start` of every check that's on, and copies it twice if another that's on waits for that one.
 
-So a run with checks off takes the memory of a plan of just the others, except that those others keep their places in the plan. If a pass was planned with over 64 checks, then each level of the tree's depth takes 8 more bytes, and 32 for each further 64 that still has a check on. And if the plan names over 2,047 kinds, a note of a node of a later one takes about 64 bytes, even if the earlier kinds are only named by checks that are off.
+So a run with checks off takes the memory of a plan of just the others, except that those others keep their places in the plan. If a pass was planned with over 64 checks, then each level of the tree's depth takes 8 more bytes, and 32 for each further 64 that still has a check on, and in a later pass that has such a check, up to 48 more. And if the plan names over 2,047 kinds, a note of a node of a later one takes about 64 bytes, even if the earlier kinds are only named by checks that are off.
 
 bench/ has a linter's load of sixty checks in three passes. Build one of its programs with `stet build`, and run it. On a shared machine, 3 million nodes take about this long:
 

@@ -27,7 +27,10 @@ simd fn Plan.replay<Name, Kind, State, Node, Result: Owned, Cell: Owned, E>(
   }
 
   audiences = @passes[explorer.pass].audiences
-  has_back_rows = caller.has_back_rows()
+
+  // The seats that aren't watching yet never will be, so the pass needn't stop at their kinds.
+  front = caller.skips.watching(0)
+  has_back_rows = caller.skips.has_active_back_rows()
   var path = List<Stop>(), stretch = Stretch.new()
   path.reserve(usual_depth)
   for start in 0..outline.size() by 64 {
@@ -45,7 +48,7 @@ simd fn Plan.replay<Name, Kind, State, Node, Result: Owned, Cell: Owned, E>(
     var waiting = if has_back_rows {
       outline.sift(start, _ => true)
     } else {
-      outline.sift(start, kind => audiences.front(kind) != 0)
+      outline.sift(start, kind => audiences.front(kind) & front != 0)
     }
 
     while waiting != 0 {

@@ -61,6 +61,8 @@ pub inline fn Skips.is_anyone_active(self) -> Bool {
   @front.is_active() or @active_back_rows > 0
 }
 
+pub fn Skips.has_active_back_rows(self) -> Bool { @active_back_rows > 0 }
+
 // Has these seats skip the children of the node that they've just entered.
 pub inline fn Skips.skip(edit self, row: Size, seats: Seats) {
   claim @watching(row) == (old self).watching(row) & ~seats
