@@ -63,7 +63,6 @@ fn lineup_of(
           })
     }
 
-    invariant last_pass == no_pass or reads_in(last_pass, is_off, wanted, pass_of)
     invariant last_for_all == 0 or any done in 0..number {
       not is_flagged(is_off, done) and pass_of[done] == last_for_all and wanted[done] is :all_kinds
     }

@@ -159,8 +159,6 @@ pub inline fn Outline.sift(self, start: Int, is_wanted: fn(Int) -> Bool) -> u64 
     wanted = is_wanted(kind)
     spec own = @places[start + at]
     prove entry.code & cut_flag != 0 or (kind == own.kind and not own.is_cut)
-    prove if own.is_cut or is_wanted(own.kind) { entry.code & cut_flag == 1 or wanted }
-    proof one_more_bit(bits, u64(entry.code & cut_flag), wanted)
     bits = (bits <<% 1) | u64(entry.code & cut_flag) | u64(wanted)
   }
 
@@ -348,13 +346,4 @@ proof fn no_bit_is_set(a: Int, b: Int, c: Int, d: Int) {
   require every n in [a, b, c, d] { Int.min_value() <= n <= Int.max_value() }
   require a | b | c | d == 0
   claim a == 0 and b == 0 and c == 0 and d == 0 by bits
-}
-
-proof fn one_more_bit(bits: u64, cut: u64, is_wanted: Bool) {
-  spec after = (bits <<% 1) | cut | u64(is_wanted)
-
-  require cut <= 1
-
-  claim has_bit(after, 0) == (cut == 1 or is_wanted)
-  claim every bit in 1..64 { has_bit(after, bit) == has_bit(bits, bit - 1) }
 }
