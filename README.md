@@ -66,7 +66,7 @@ demo/main.stet is a longer example, with skips and results from descendants.
 | Call | What it does |
 |-|-|
 | `Plan.new(checks)` | Groups the checks into the fewest passes. It fails with a `Refusal` if needs are circular, a name is used twice, or a need names no check. |
-| `plan.run(root, kind_of, child_at, dispatch)` | Walks a tree, and returns a Map from each check's name to its final state. A plan can be run many times. If `dispatch` fails, the run ends with that failure. |
+| `plan.run(root, kind_of, child_at, dispatch)` | Walks a tree, and returns a Map from each check's name to its final state, in the order that the checks were given. A plan can be run many times. If `dispatch` fails, the run ends with that failure. |
 | `plan.run_keeping_going(root, kind_of, child_at, dispatch)` | The same, but a failure of `dispatch` ends only that check and those that need it. Returns a Map from each check's name to a `Report`, which has its `state` and its `outcome`. |
 | `plan.run_without(off, root, …)` and `plan.run_keeping_going_without(off, root, …)` | The same two, with the checks that are named in the list `off` switched off for this run. |
 | `plan.passes()` | Lists each pass's checks, and the needs that keep each of them out of the earlier passes. |
@@ -80,7 +80,7 @@ A check's `kinds` is `:only([…])` or `:all_kinds`. If its list is empty, it's 
 | Reply | What it does |
 |-|-|
 | `:go_on` | Nothing. |
-| `:skip` | Hides the node's descendants from this check. The check still leaves the node. |
+| `:skip` | Hides the node's descendants from this check. The check still leaves the node. On leaving, a skip does nothing. |
 | `:give(result)` | Attaches a result to the node, for the checks that need this one. |
 | `:give_and_skip(result)` | Both. |
 | `:done` | Finishes this check. It's never called again in this run, not even to leave the nodes that it has entered. |
