@@ -1,5 +1,6 @@
 // Runs the package at real sizes, checks the answers and prints how long each case takes.
 import onewalk { Check, Need, Plan, Reply, Report, Visit }
+import ./trees { leaf_at }
 
 data Node { kind: Int, children: List<Node> }
 data WrongAnswer { case: Text }
@@ -131,11 +132,6 @@ fn many_checks(count: Size) -> Bool {
     and counts.values().sum() == count.ceil_div(kind_count)
 }
 
-// The root is 0, and its leaves are numbered from 1.
-fn leaf_at(node: Int, at: Int) -> Int? {
-  if node == 0 and at < leaf_count { at + 1 } else { none }
-}
-
 fn count_or_end(visit: Visit<Int, Int, Int, Int>, edit count: Int) -> Reply<Int> {
   if visit.event is :leave { return :go_on }
   if visit.check == 8 and visit.node == leaf_count { fail BadNode {} }
@@ -149,7 +145,8 @@ fn seeing_all(name: Int, take needs: List<Need<Int>>) -> Check<Int, Int, Int> {
 
 fn two_end_early() -> Bool {
   plan = Plan.new(List.filled_by(100, at => seeing_all(at + 1, [])))
-  reports = plan.run_keeping_going(0, _ => 0, leaf_at, count_or_end)
+  reports =
+    plan.run_keeping_going(0, _ => 0, (node, at) => leaf_at(node, at, 1 + leaf_count), count_or_end)
   reports[8] == Report { state: 999_999, outcome: :failed(BadNode {}) }
     and reports[70] == Report { state: 4, outcome: :finished }
     and reports.count((_, report) => report == Report { state: 1_000_000, outcome: :finished })
@@ -181,7 +178,8 @@ fn many_cut_short(count: Size) -> Bool {
     )
   }))
 
-  reports = plan.run_keeping_going(0, _ => 0, leaf_at, fail_at_once)
+  reports =
+    plan.run_keeping_going(0, _ => 0, (node, at) => leaf_at(node, at, 1 + leaf_count), fail_at_once)
   reports.count((_, report) => report.outcome is :cut_short(0)) == count - 1
 }
 

@@ -1,6 +1,7 @@
 // Checks the peak memory of large runs. A peak never falls, so the smallest cases come first.
 import onewalk { Check, Need, Plan, Reply, Visit }
 import unix { Process }
+import ./trees { leaf_at }
 
 data WrongAnswer { case: Text }
 data TooLarge { case: Text, megabytes: Int, limit: Int }
@@ -16,11 +17,6 @@ fn check_peak(case: Str, is_right: Bool, limit: Int) {
   megabytes = peak_megabytes()
   Console.print("{case}: {megabytes} MB")
   if megabytes > limit { fail TooLarge { case, megabytes, limit } }
-}
-
-// The root is 0, and its leaves are numbered from 1.
-fn leaf_at(node: Int, at: Int, size: Int) -> Int? {
-  if node == 0 and at + 1 < size { at + 1 } else { none }
 }
 
 fn count_and_name(visit: Visit<Int, Int, Int, Text>, edit count: Int) -> Reply<Text> fails BadNode {

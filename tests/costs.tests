@@ -2,6 +2,7 @@
 import onewalk { Check, Kinds, Need, Plan, Reply, Visit }
 import random
 import sim
+import /test/trees { leaf_at }
 
 data Halt {}
 
@@ -22,10 +23,6 @@ fn Way.run<State: Copy + Owned, Result: Owned>(
 
   reports = plan.run_keeping_going_without(off, 0, node => node % 10, child_at, dispatch)
   reports.map((_, report) => report.state)
-}
-
-fn leaf_at(node: Int, at: Int, size: Int) -> Int? {
-  if node == 0 and at + 1 < size { at + 1 } else { none }
 }
 
 fn count_and_give(visit: Visit<Int, Int, Int, Int>, edit count: Int) -> Reply<Int> fails Halt {

@@ -1,11 +1,9 @@
 // Checks that end early, on the tree r(a(a1, a2), b(b1), c).
 import onewalk { Check, Need, Plan, Reply, Undeclared }
 import ./seven_nodes { BadLink, Events, Node, NodeVisit, QuestionList, Questions, Script }
-import ./seven_nodes { all_fourteen, check, child_at, every_question, kind_of, note }
+import ./seven_nodes { all_fourteen, asked, check, child_at, every_question, kind_of, note }
 
 with Questions = QuestionList {}
-
-fn asked() -> Text { Questions.asked.join(" ") }
 
 // Runs the checks in the way that ends at the first failure, and returns their events.
 fn run<E>(

@@ -1,10 +1,9 @@
 // Checks whose list of kinds is empty, on the tree r(a(a1, a2), b(b1), c).
 import onewalk { Check, Need, Plan, Reply, Visit }
-import ./seven_nodes { Events, Node, NodeVisit, QuestionList, Questions, Script, Way, check, note }
+import ./seven_nodes { Events, Node, NodeVisit, QuestionList, Questions, Script, Way }
+import ./seven_nodes { asked, check, note }
 
 with Questions = QuestionList {}
-
-fn asked() -> Text { Questions.asked.join(" ") }
 
 fn idle(name: Str, take needs: List<Need<Text>> = []) -> Check<Text, Node, Events> {
   Check { ..check(name, needs), kinds: :only([]) }

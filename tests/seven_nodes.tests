@@ -32,13 +32,17 @@ pub fn note(visit: NodeVisit, edit events: Events) -> Text {
 // What a run has asked about the tree: "a" for the kind of a, and "a.0" for its first child.
 pub port Questions {
   add(question: Str)
+  list() -> List<Text>
 }
 
 pub data QuestionList { asked: List<Text> = [] }
 
 pub QuestionList is Questions {
   fn add(edit self, question: Str) { @asked.push(question) }
+  fn list(self) -> List<Text> { @asked }
 }
+
+pub fn asked() -> Text { Questions.list().join(" ") }
 
 pub fn kind_of(node: Node) -> Node {
   Questions.add("{node}")

@@ -1,11 +1,10 @@
 // Runs with some checks switched off, on the tree r(a(a1, a2), b(b1), c).
 import onewalk { CannotSwitchOff, Check, Need, Plan, Reply, Visit }
 import ./seven_nodes { BadLink, EventPlan, Events, Node, NodeVisit, QuestionList, Questions }
-import ./seven_nodes { Script, Way, all_fourteen, check, child_at, every_question, kind_of, note }
+import ./seven_nodes { Script, Way, all_fourteen, asked, check, child_at, every_question }
+import ./seven_nodes { kind_of, note }
 
 with Questions = QuestionList {}
-
-fn asked() -> Text { Questions.asked.join(" ") }
 
 fn seeing_all(names: [Text]) -> List<Text> { names.map(name => "{name} {all_fourteen}") }
 
