@@ -3,13 +3,11 @@ import onewalk { Check, Kinds, Need, Plan, Reply, Visit }
 import random
 import sim
 import /test/trees { leaf_at }
+import ./ways { Way }
 
 data Halt {}
 
-type Way = until_failure | keeping_going
-
-// Returns copies of the final states. The root is 0, and each node's kind is its number's last
-// digit.
+// Returns the final states. The root is 0, and each node's kind is its number's last digit.
 fn Way.run<State: Copy + Owned, Result: Owned>(
   self,
   plan: Plan<Int, Int, State>,
@@ -17,12 +15,10 @@ fn Way.run<State: Copy + Owned, Result: Owned>(
   child_at: fn(Int, Int) -> read Int?,
   dispatch: fn(Visit<Int, Int, State, Result>, edit State) -> Reply<Result> fails Halt,
 ) -> List<State> {
-  if self is :until_failure {
-    return plan.run_without(off, 0, node => node % 10, child_at, dispatch).values()
-  }
-
-  reports = plan.run_keeping_going_without(off, 0, node => node % 10, child_at, dispatch)
-  reports.map((_, report) => report.state)
+  reports = @reports(plan, some(off), 0, node => node % 10, child_at, dispatch)
+  var states = List<State>()
+  for (_, report) in take reports { states.push(take report.state) }
+  states
 }
 
 fn count_and_give(visit: Visit<Int, Int, Int, Int>, edit count: Int) -> Reply<Int> fails Halt {
@@ -257,8 +253,8 @@ test "a run never copies what a check has kept, however that check ends" (seed: 
         )
       }))
 
-      // Each line is copied once by its check, and once by `Way.run`.
-      expect costs[1] - costs[0] == 2 * 100 * states.sum(lines => lines.size)
+      // Each line is copied once, by its check.
+      expect costs[1] - costs[0] == 100 * states.sum(lines => lines.size)
     }
   }
 }

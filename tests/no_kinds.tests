@@ -1,7 +1,8 @@
 // Checks whose list of kinds is empty, on the tree r(a(a1, a2), b(b1), c).
 import onewalk { Check, Need, Plan, Reply, Visit }
-import ./seven_nodes { Events, Node, NodeVisit, QuestionList, Questions, Script, Way }
-import ./seven_nodes { asked, check, note }
+import ./seven_nodes { Events, Node, NodeVisit, QuestionList, Questions, Script }
+import ./seven_nodes { asked, check, note, run, run_with }
+import ./ways { Way }
 
 with Questions = QuestionList {}
 
@@ -13,15 +14,15 @@ test "a check with no kinds doesn't keep the walk going, in any pass" {
   way = each(Way.all)
   needs: List<Need<Text>> = if each(false, true) { [:whole_tree("A")] } else { [] }
   plan = Plan.new([check("A"), idle("B", needs)])
-  expect way.run(plan, [], Script { done_at: ["A +r"] }) == ["A +r", "B "]
+  expect run(way, plan, [], Script { done_at: ["A +r"] }) == ["A +r", "B "]
   expect asked() == "r"
 }
 
 test "nothing is asked if no check that's on has kinds" {
   way = each(Way.all)
-  expect way.run(Plan.new([check("A"), idle("B")]), ["A"]) == ["B "]
-  expect way.run(Plan.new([idle("A"), idle("B", [:whole_tree("A")])]), []) == ["A ", "B "]
-  expect way.run(Plan.new([idle("A"), check("B", [:whole_tree("A")])]), ["B"]) == ["A "]
+  expect run(way, Plan.new([check("A"), idle("B")]), ["A"]) == ["B "]
+  expect run(way, Plan.new([idle("A"), idle("B", [:whole_tree("A")])]), []) == ["A ", "B "]
+  expect run(way, Plan.new([idle("A"), check("B", [:whole_tree("A")])]), ["B"]) == ["A "]
   expect asked() == ""
 }
 
@@ -29,7 +30,7 @@ test "a check with no kinds keeps its pass, and doesn't have a skipped branch re
   way = each(Way.all)
   plan = Plan.new([idle("A"), check("B", [:whole_tree("A")])])
   expect plan.passes().size == 2
-  expect way.run(plan, [], Script { skip_at: ["B +a"] })
+  expect run(way, plan, [], Script { skip_at: ["B +a"] })
     == ["A ", "B +r +a -a +b +b1 -b1 -b +c -c -r"]
   expect asked() == "r r.0 a r.1 b b.0 b1 b1.0 b.1 r.2 c c.0 r.3"
 }
@@ -43,7 +44,7 @@ fn read_final_state(visit: NodeVisit, edit events: Events) -> Reply<Int> {
 test "a check with no kinds ends with its starting state, which others can read" {
   way = each(Way.all)
   plan = Plan.new([Check { ..idle("A"), start: ["start"] }, check("B", [:whole_tree("A")])])
-  expect way.run_with(plan, [], read_final_state) == ["A start", "B +r start"]
+  expect run_with(way, plan, [], read_final_state) == ["A start", "B +r start"]
 }
 
 test "a check with no kinds is cut short, and passes that on" {
@@ -54,7 +55,7 @@ test "a check with no kinds is cut short, and passes that on" {
     check("D", [:whole_tree("B")]),
   ])
 
-  expect Way.keeping_going.run(plan, [], Script { fail_at: ["A +a2"] }) == [
+  expect run(:keeping_going, plan, [], Script { fail_at: ["A +a2"] }) == [
     "A +r +a +a1 -a1 +a2, failed: bad link",
     "B , cut short because A failed",
     "C +r +a +a1 -a1, cut short because A failed",

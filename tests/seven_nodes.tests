@@ -1,5 +1,6 @@
 // The tree r(a(a1, a2), b(b1), c), with checks that note their events. A node is its own kind.
-import onewalk { Check, Need, Plan, Reply, Visit }
+import onewalk { Check, Need, Plan, Reply, Report, Visit }
+import ./ways { Way }
 
 pub type Node = r | a | a1 | a2 | b | b1 | c
 
@@ -73,32 +74,42 @@ pub fn Script.reply(self, call: Str) -> Reply<Int> {
 
 pub type EventPlan = Plan<Text, Node, Events>
 
-pub type Way = until_failure | keeping_going
+// Runs the checks as the script says, and returns their lines. One that's off mustn't be called,
+// and one that fails has to be given its own failure.
+pub fn run(way: Way, plan: EventPlan, off: [Text], script: Script = Script {}) -> List<Text> {
+  reports = way.reports(
+    plan,
+    some(off),
+    Node.r,
+    kind_of,
+    child_at,
+    (visit: NodeVisit, edit events: Events) => {
+      expect not off.has(visit.check)
+      script.reply(note(visit, edit events))
+    },
+  )
 
-// A check that's off mustn't be called.
-fn dispatch(visit: NodeVisit, edit events: Events, off: [Text], script: Script) -> Reply<Int> {
-  expect not off.has(visit.check)
-  script.reply(note(visit, edit events))
+  for (name, report) in reports {
+    if report.outcome is :failed(failure) {
+      expect failure.call == "{name} {report.state[report.state.size - 1]}"
+    }
+  }
+
+  lines_of(reports)
 }
 
-pub fn Way.run(self, plan: EventPlan, off: [Text], script: Script = Script {}) -> List<Text> {
-  @run_with(plan, off, (visit, edit events) => dispatch(visit, edit events, off, script))
-}
-
-// Returns each check's name and events, and its outcome unless it finished.
-pub fn Way.run_with<E: Shown>(
-  self,
+pub fn run_with<E: Shown>(
+  way: Way,
   plan: EventPlan,
   off: [Text],
   reply: fn(NodeVisit, edit Events) -> Reply<Int> fails E,
 ) -> List<Text> {
-  if self is :until_failure {
-    states = plan.run_without(off, Node.r, kind_of, child_at, reply)
-    return states.map((name, events) => "{name} {events.join(" ")}")
-  }
+  lines_of(way.reports(plan, some(off), Node.r, kind_of, child_at, reply))
+}
 
-  reports = plan.run_keeping_going_without(off, Node.r, kind_of, child_at, reply)
-  reports.map((name, report) => {
+// Each check's name and events, and its outcome unless it finished.
+fn lines_of<E: Shown>(reports: [(Text, Report<Text, Events, E>)]) -> List<Text> {
+  reports.map(((name, report)) => {
     line = "{name} {report.state.join(" ")}"
     if report.outcome is :finished { line } else { "{line}, {report.outcome}" }
   })

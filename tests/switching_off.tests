@@ -1,8 +1,9 @@
 // Runs with some checks switched off, on the tree r(a(a1, a2), b(b1), c).
 import onewalk { CannotSwitchOff, Check, Need, Plan, Reply, Visit }
 import ./seven_nodes { BadLink, EventPlan, Events, Node, NodeVisit, QuestionList, Questions }
-import ./seven_nodes { Script, Way, all_fourteen, asked, check, child_at, every_question }
-import ./seven_nodes { kind_of, note }
+import ./seven_nodes { Script, all_fourteen, asked, check, child_at, every_question, kind_of }
+import ./seven_nodes { note, run, run_with }
+import ./ways { Way }
 
 with Questions = QuestionList {}
 
@@ -11,15 +12,16 @@ fn seeing_all(names: [Text]) -> List<Text> { names.map(name => "{name} {all_four
 test "checks that are off aren't called or returned, and are back in the next run" {
   way = each(Way.all)
   plan = Plan.new([check("A"), check("B"), check("C")])
-  expect way.run(plan, ["B"]) == seeing_all(["A", "C"])
-  expect way.run(plan, ["C", "A", "C"]) == seeing_all(["B"])
-  expect way.run(plan, []) == seeing_all(["A", "B", "C"])
+  expect run(way, plan, ["B"]) == seeing_all(["A", "C"])
+  expect run(way, plan, ["C", "A", "C"]) == seeing_all(["B"])
+  expect run(way, plan, []) == seeing_all(["A", "B", "C"])
 }
 
 test "a branch isn't read for a check that's off" {
   way = each(Way.all)
   plan = Plan.new([check("A"), check("B")])
-  expect way.run(plan, ["B"], Script { skip_at: ["A +a"] }) == ["A +r +a -a +b +b1 -b1 -b +c -c -r"]
+  expect run(way, plan, ["B"], Script { skip_at: ["A +a"] })
+    == ["A +r +a -a +b +b1 -b1 -b +c -c -r"]
   expect asked() == "r r.0 a r.1 b b.0 b1 b1.0 b.1 r.2 c c.0 r.3"
 }
 
@@ -27,7 +29,7 @@ test "a later pass whose checks are off asks nothing, and stays in the plan" {
   way = each(Way.all)
   plan = Plan.new([check("A"), check("B", [:whole_tree("A")])])
   (passes, explanation) = (plan.passes(), plan.explain())
-  expect way.run(plan, ["B"], Script { skip_at: ["A +r"] }) == ["A +r -r"]
+  expect run(way, plan, ["B"], Script { skip_at: ["A +r"] }) == ["A +r -r"]
   expect asked() == "r"
   expect passes.size == 2 and plan.passes() == passes and plan.explain() == explanation
 }
@@ -36,14 +38,14 @@ test "a run with every check off asks nothing" {
   way = each(Way.all)
   plan = Plan.new([check("A"), check("B", [:whole_tree("A")])])
   (passes, explanation) = (plan.passes(), plan.explain())
-  expect way.run(plan, ["A", "B"]).is_empty() and asked() == ""
+  expect run(way, plan, ["A", "B"]).is_empty() and asked() == ""
   expect passes.size == 2 and plan.passes() == passes and plan.explain() == explanation
 }
 
 test "a check with no kinds doesn't have the tree read when it's off" {
   way = each(Way.all)
   plan = Plan.new([Check { ..check("A"), kinds: :only([]) }, check("B")])
-  expect way.run(plan, ["A"], Script { done_at: ["B +a"] }) == ["B +r +a"]
+  expect run(way, plan, ["A"], Script { done_at: ["B +a"] }) == ["B +r +a"]
   expect asked() == "r r.0 a"
 }
 
@@ -51,7 +53,7 @@ test "a check that would fail can be switched off, along with one that needs it"
   way = each(Way.all)
   plan = Plan.new([check("A"), check("B", [:ancestors("A")]), check("C")])
   script = Script { fail_at: ["A +a2"] }
-  expect way.run(plan, ["A", "B"], script) == seeing_all(["C"])
+  expect run(way, plan, ["A", "B"], script) == seeing_all(["C"])
   expect asked() == every_question
 }
 
@@ -59,14 +61,14 @@ test "a failure doesn't bring back a check that's off, as one that was cut short
   need = each(Need<Text>.ancestors("A"), :whole_tree("A"))
   plan = Plan.new([check("A"), check("B", [need]), check("C")])
   script = Script { fail_at: ["A +a2"] }
-  expect Way.keeping_going.run(plan, ["B"], script)
+  expect run(:keeping_going, plan, ["B"], script)
     == ["A +r +a +a1 -a1 +a2, failed: bad link", "C {all_fourteen}"]
-  expect Way.until_failure.run(plan, ["B"], script) fails BadLink { call: "A +a2" }
+  expect run(:until_failure, plan, ["B"], script) fails BadLink { call: "A +a2" }
 }
 
 test "outcomes and blame stay with their checks when an earlier one is off" {
   plan = Plan.new([check("X"), check("A"), check("B", [:ancestors("A")]), check("C")])
-  expect Way.keeping_going.run(plan, ["X"], Script { fail_at: ["A +a"] })
+  expect run(:keeping_going, plan, ["X"], Script { fail_at: ["A +a"] })
     == ["A +r +a, failed: bad link", "B +r, cut short because A failed", "C {all_fourteen}"]
 }
 
@@ -99,7 +101,7 @@ test "a plan with no checks refuses any name, and runs without any" {
   way = each(Way.all)
   plan = EventPlan.new([])
   expect refusal(plan, ["A"]) == "can't switch off A, which isn't among the checks"
-  expect way.run(plan, []).is_empty() and asked() == ""
+  expect run(way, plan, []).is_empty() and asked() == ""
 }
 
 test "a check can't be switched off while one that needs it is on" {
@@ -109,7 +111,7 @@ test "a check can't be switched off while one that needs it is on" {
   expect refusal(plan, ["A"]) == "can't switch off A, which B needs"
   expect refusal(plan, ["A", "C"]) == "can't switch off A, which B needs"
   expect refusal(plan, ["A", "B"]) == "can't switch off B, which C needs"
-  expect way.run(plan, ["B", "C"]) == seeing_all(["A"])
+  expect run(way, plan, ["B", "C"]) == seeing_all(["A"])
 }
 
 test "an unknown name is refused first, and then the first need of the first check that's on" {
@@ -165,8 +167,8 @@ test "a check's results are still there for those that are left on" {
   way = each(Way.all)
   plan = Plan.new([check("A"), check("B", [:whole_tree("A")]), check("C", [:ancestors("A")])])
   (a, b, c) = ("A {all_fourteen}", "B a1 a2", "C a r")
-  expect way.run_with(plan, ["B"], give_and_read) == [a, c]
-  expect way.run_with(plan, ["C"], give_and_read) == [a, b]
-  expect way.run_with(plan, ["B", "C"], give_and_read) == [a]
-  expect way.run_with(plan, [], give_and_read) == [a, b, c]
+  expect run_with(way, plan, ["B"], give_and_read) == [a, c]
+  expect run_with(way, plan, ["C"], give_and_read) == [a, b]
+  expect run_with(way, plan, ["B", "C"], give_and_read) == [a]
+  expect run_with(way, plan, [], give_and_read) == [a, b, c]
 }
