@@ -3,6 +3,7 @@
 // plans and trees that are large enough to cross the sizes at which the package changes its ways.
 import onewalk { Check, Kinds, Need, Plan, Reply, Visit }
 import random
+import ./ways { Way }
 
 // Nodes are numbers, and the root is 0.
 data Node { kind: Int, parent: Int?, children: List<Int> = [] }
@@ -13,8 +14,8 @@ type NodeVisit = Visit<Int, Int, Int, Int>
 
 // `trunk` nodes begin the tree in a single line. A check skips one time in `skip_odds`, and has a
 // need for the whole tree one time in `wait_odds`. The `skippers` always skip node 1 as well, and
-// the `idlers` skip the root. At the nodes in `traps`, checks often fail or are done. With an
-// `off`, even an empty one, the run is given that list to switch off.
+// the `root_skippers` skip the root. At the nodes in `traps`, checks often fail or are done. With
+// an `off`, even an empty one, the run is given that list to switch off.
 data Shape {
   nodes: Int,
   trunk: Int = 1,
@@ -23,17 +24,10 @@ data Shape {
   skip_odds: Int,
   wait_odds: Int,
   skippers: List<Int> = [],
-  idlers: Set<Int> = Set(),
+  root_skippers: Set<Int> = Set(),
   traps: List<Int> = [],
   off: List<Int>? = none,
 }
-
-// One call of a function that the run was given. `digest` is the check's state after the call.
-type Call = kind_of(Int) | child_at(Int, Int) | dispatch(Told)
-data Told { check: Int, node: Int, is_leaving: Bool, digest: Int }
-
-// What a run did, in order, and how it ended.
-data Trace { calls: List<Call> = [], states: List<Int> = [], unfinished: Set<Int> = Set() }
 
 fn random_tree(edit rng: random.Rng, shape: Shape) -> List<Node> {
   var tree: List<Node> = [Node { kind: rng.below(shape.kinds), parent: none }]
@@ -41,6 +35,17 @@ fn random_tree(edit rng: random.Rng, shape: Shape) -> List<Node> {
     parent = if node < shape.trunk { node - 1 } else { rng.below(node) }
     tree.push(Node { kind: rng.below(shape.kinds), parent })
     tree[parent].children.push(node)
+  }
+
+  tree
+}
+
+// A root with two children, of which the first, node 1, has `size` leaves.
+fn tree_with_branch(size: Int) -> List<Node> {
+  var tree: List<Node> = [Node { kind: 0, parent: none }]
+  for parent in [0, 0].list() + List.filled(size, 1) {
+    tree[parent].children.push(tree.size)
+    tree.push(Node { kind: 0, parent })
   }
 
   tree
@@ -68,6 +73,68 @@ fn random_checks(edit rng: random.Rng, shape: Shape) -> List<RandomCheck> {
   checks
 }
 
+fn seeing_all(name: Int, take needs: List<Need<Int>>) -> RandomCheck {
+  Check { name, kinds: :all_kinds, needs, start: name }
+}
+
+// Passes of `width` checks, which are declared in any order, and the checks that are to skip the
+// root. Each waits for one in the pass before. So few are busy that they often all skip a branch.
+fn wide_passes(edit rng: random.Rng, pass_count: Int, width: Int) -> (List<RandomCheck>, Set<Int>) {
+  var names = List.filled_by(pass_count * width, name => name)
+  rng.shuffle(edit names)
+  var checks = List<RandomCheck>(), busy = List<Int>(), root_skippers = Set<Int>()
+  for at, name in names {
+    var check = seeing_all(name, if at < width { [] } else { [:whole_tree(names[at - width])] })
+    if at % width == width - 1 or rng.below(width) < 2 {
+      if rng.below(3) == 0 { check.kinds = :only([rng.below(2)]) }
+      for other in busy {
+        is_earlier = names[..at - at % width].has(other)
+        needs = [Need<Int>.ancestors(other), :descendants(other), :whole_tree(other)]
+        check.needs.push(needs[rng.below(if is_earlier { 3 } else { 2 })])
+      }
+
+      busy.push(name)
+    } else {
+      root_skippers.add(name)
+      if name % 4 == 0 { check.kinds = :only([]) }
+    }
+
+    checks.push(check)
+  }
+
+  (checks.sorted_by(check => check.name), root_skippers)
+}
+
+// Checks 0 to 64 share the first pass, and 65 to 129 the second.
+fn two_wide_passes() -> List<RandomCheck> {
+  List.filled_by(130, name => Check {
+    name,
+    kinds: :all_kinds,
+    needs: if name < 65 { [] } else { [:whole_tree(0)] },
+    start: name,
+  })
+}
+
+// Up to `most` checks in any order, with repeats, and then all those that need them.
+fn random_off(edit rng: random.Rng, checks: [RandomCheck], most: Size) -> List<Int> {
+  count = rng.below(most + 1)
+  var off = List.filled_by(count, _ => rng.below(checks.size))
+  while checks.first_where(check => {
+    not off.has(check.name) and check.needs.any(need => off.has(need.prerequisite()))
+  }) is some(check) {
+    off.push(check.name)
+  }
+
+  off
+}
+
+// One call of a function that the run was given. `digest` is the check's state after the call.
+type Call = kind_of(Int) | child_at(Int, Int) | dispatch(Told)
+data Told { check: Int, node: Int, is_leaving: Bool, digest: Int }
+
+// What a run did, in order, and how it ended.
+data Trace { calls: List<Call> = [], states: List<Int> = [], unfinished: Set<Int> = Set() }
+
 fn mix(edit digest: Int, number: Int) { digest = (digest * 31 + number + 7) % 1_000_003 }
 
 fn mix_all(edit digest: Int, numbers: [Int]) {
@@ -89,7 +156,7 @@ fn reply_for(told: Told, shape: Shape) -> Reply<Int>? {
 
   skips = digest % shape.skip_odds == 0
     or (told.node == 1 and shape.skippers.has(told.check))
-    or shape.idlers.has(told.check)
+    or shape.root_skippers.has(told.check)
   match (skips, digest / 1000 % 3 > 0) {
     (true, true) => :give_and_skip(digest)
     (true, false) => :skip
@@ -128,19 +195,6 @@ CallList is CallLog {
 
 data Halt { at: Told }
 
-// If dispatch is called as `last` says, it fails, and the trace has no states.
-fn real_run(checks: [RandomCheck], tree: [Node], shape: Shape, last: Told? = none) -> Trace {
-  var log = CallList {}, states = List<Int>()
-  with CallLog = edit log {
-    states = logged_run(checks, tree, shape, last) catch Halt(halt) {
-      expect halt.at == last
-      []
-    }
-  }
-
-  Trace { calls: log.calls, states }
-}
-
 fn logged_kind(tree: [Node], node: Int) -> Int {
   CallLog.add(:kind_of(node))
   tree[node].kind
@@ -166,64 +220,38 @@ fn logged_dispatch(
   reply_for(told, shape) else fail Halt { at: told }
 }
 
-fn logged_run(checks: [RandomCheck], tree: [Node], shape: Shape, last: Told?) -> List<Int> {
-  plan = Plan.new(checks)
-  states = if shape.off is some(off) {
-    plan.run_without(
-      off,
-      0,
-      node => logged_kind(tree, node),
-      (node, at) => logged_child(tree, node, at),
-      (visit: NodeVisit, edit digest: Int) => {
-        logged_dispatch(visit, edit digest, checks, shape, last)
-      },
-    )
-  } else {
-    plan.run(
-      0,
-      node => logged_kind(tree, node),
-      (node, at) => logged_child(tree, node, at),
-      (visit: NodeVisit, edit digest: Int) => {
-        logged_dispatch(visit, edit digest, checks, shape, last)
-      },
-    )
-  }
-
-  states.values()
-}
-
-fn real_run_keeping_going(checks: [RandomCheck], tree: [Node], shape: Shape) -> Trace {
-  plan = Plan.new(checks)
+// If dispatch is called as `last` says, it fails. If that ends the run, the trace has no states.
+fn real_run(
+  way: Way,
+  checks: [RandomCheck],
+  tree: [Node],
+  shape: Shape,
+  last: Told? = none,
+) -> Trace {
   var log = CallList {}
   reports = with CallLog = edit log {
-    if shape.off is some(off) {
-      plan.run_keeping_going_without(
-        off,
-        0,
-        node => logged_kind(tree, node),
-        (node, at) => logged_child(tree, node, at),
-        (visit: NodeVisit, edit digest: Int) => {
-          logged_dispatch(visit, edit digest, checks, shape, none)
-        },
-      )
-    } else {
-      plan.run_keeping_going(
-        0,
-        node => logged_kind(tree, node),
-        (node, at) => logged_child(tree, node, at),
-        (visit: NodeVisit, edit digest: Int) => {
-          logged_dispatch(visit, edit digest, checks, shape, none)
-        },
-      )
+    way.reports(
+      Plan.new(checks),
+      shape.off,
+      0,
+      node => logged_kind(tree, node),
+      (node, at) => logged_child(tree, node, at),
+      (visit: NodeVisit, edit digest: Int) => {
+        logged_dispatch(visit, edit digest, checks, shape, last)
+      },
+    ) catch Halt(halt) {
+      expect halt.at == last
+      []
     }
   }
 
-  unfinished = reports.keys().filter(check => reports[check].outcome is not :finished)
-  Trace {
-    calls: log.calls,
-    states: reports.map((_, it) => it.state),
-    unfinished: Set.of(unfinished),
+  var trace = Trace { calls: log.calls }
+  for (check, report) in reports {
+    trace.states.push(report.state)
+    if report.outcome is not :finished { trace.unfinished.add(check) }
   }
+
+  trace
 }
 
 // What one check gave at one node, and all that it gave below it.
@@ -371,11 +399,15 @@ fn plain_run(checks: [RandomCheck], tree: [Node], shape: Shape) -> Trace {
   Trace { ..plain.trace, states, unfinished: Set.of(plain.lost_at.keys()) }
 }
 
+fn agree_on(way: Way, checks: [RandomCheck], tree: [Node], shape: Shape) -> Bool {
+  real_run(way, checks, tree, shape) == plain_run(checks, tree, shape)
+}
+
 fn runs_agree(shape: Shape, seed: u32) -> Bool {
   var rng = random.new(seed)
   tree = random_tree(edit rng, shape)
   checks = random_checks(edit rng, shape)
-  real_run(checks, tree, shape) == plain_run(checks, tree, shape)
+  agree_on(:until_failure, checks, tree, shape)
 }
 
 test "a few checks in many passes, which often leave branches out" (seed: u32) {
@@ -386,7 +418,7 @@ test "a run asks for each node's kind and each of its children at most once" (se
   var rng = random.new(seed)
   shape = Shape { nodes: 120, checks: 7, kinds: 3, skip_odds: 2 + rng.below(8), wait_odds: 2 }
   tree = random_tree(edit rng, shape)
-  calls = real_run(random_checks(edit rng, shape), tree, shape).calls
+  calls = real_run(:until_failure, random_checks(edit rng, shape), tree, shape).calls
   questions = calls.filter(call => call is not :dispatch(_))
   expect Set.of(questions).size == questions.size
 }
@@ -412,47 +444,27 @@ test "thousands of kinds" {
   expect runs_agree(shape, u32(each(0..4)))
 }
 
-// Passes of `width` checks, which are declared in any order, and the checks that are to be idlers.
-// Each waits for one in the pass before. So few are busy that they often all skip a branch.
-fn wide_passes(edit rng: random.Rng, pass_count: Int, width: Int) -> (List<RandomCheck>, Set<Int>) {
-  var names = List.filled_by(pass_count * width, name => name)
-  rng.shuffle(edit names)
-  var checks = List<RandomCheck>(), busy = List<Int>(), idlers = Set<Int>()
-  for at, name in names {
-    var check = seeing_all(name, if at < width { [] } else { [:whole_tree(names[at - width])] })
-    if at % width == width - 1 or rng.below(width) < 2 {
-      if rng.below(3) == 0 { check.kinds = :only([rng.below(2)]) }
-      for other in busy {
-        is_earlier = names[..at - at % width].has(other)
-        needs = [Need<Int>.ancestors(other), :descendants(other), :whole_tree(other)]
-        check.needs.push(needs[rng.below(if is_earlier { 3 } else { 2 })])
-      }
-
-      busy.push(name)
-    } else {
-      idlers.add(name)
-      if name % 4 == 0 { check.kinds = :only([]) }
-    }
-
-    checks.push(check)
-  }
-
-  (checks.sorted_by(check => check.name), idlers)
-}
-
 test "wide passes leave branches out, and later ones are the first to read them" (seed: u32) {
   var rng = random.new(seed)
-  (checks, idlers) = wide_passes(edit rng, 3 + rng.below(2), 65 + rng.below(100))
-  shape = Shape { nodes: 30, checks: checks.size, kinds: 2, skip_odds: 3, wait_odds: 1, idlers }
+  (checks, root_skippers) = wide_passes(edit rng, 3 + rng.below(2), 65 + rng.below(100))
+  shape = Shape {
+    nodes: 30,
+    checks: checks.size,
+    kinds: 2,
+    skip_odds: 3,
+    wait_odds: 1,
+    root_skippers,
+  }
+
   tree = random_tree(edit rng, shape)
-  expect real_run(checks, tree, shape) == plain_run(checks, tree, shape)
+  expect agree_on(:until_failure, checks, tree, shape)
 }
 
 // Whether the runs agree on a random tree with this many traps, when they keep going.
 fn agree_on_endings(edit rng: random.Rng, checks: [RandomCheck], base: Shape, traps: Size) -> Bool {
   shape = Shape { ..base, traps: List.filled_by(traps, _ => rng.below(base.nodes)) }
   tree = random_tree(edit rng, shape)
-  real_run_keeping_going(checks, tree, shape) == plain_run(checks, tree, shape)
+  agree_on(:keeping_going, checks, tree, shape)
 }
 
 test "passes stop reading as their checks end, and later ones read on" (seed: u32) {
@@ -471,22 +483,17 @@ test "checks end in any row of a pass with over 64" {
 
 test "wide passes stop reading when their few busy checks end" (seed: u32) {
   var rng = random.new(seed)
-  (checks, idlers) = wide_passes(edit rng, 3, 65 + rng.below(100))
-  shape = Shape { nodes: 30, checks: checks.size, kinds: 2, skip_odds: 6, wait_odds: 1, idlers }
-  expect agree_on_endings(edit rng, checks, shape, 1 + seed % 6)
-}
-
-// Up to `most` checks in any order, with repeats, and then all those that need them.
-fn random_off(edit rng: random.Rng, checks: [RandomCheck], most: Size) -> List<Int> {
-  count = rng.below(most + 1)
-  var off = List.filled_by(count, _ => rng.below(checks.size))
-  while checks.first_where(check => {
-    not off.has(check.name) and check.needs.any(need => off.has(need.prerequisite()))
-  }) is some(check) {
-    off.push(check.name)
+  (checks, root_skippers) = wide_passes(edit rng, 3, 65 + rng.below(100))
+  shape = Shape {
+    nodes: 30,
+    checks: checks.size,
+    kinds: 2,
+    skip_odds: 6,
+    wait_odds: 1,
+    root_skippers,
   }
 
-  off
+  expect agree_on_endings(edit rng, checks, shape, 1 + seed % 6)
 }
 
 // Whether the runs agree with some checks off, in both ways of running.
@@ -498,8 +505,7 @@ fn agree_without_some(
 ) -> Bool {
   shape = Shape { ..base, off: random_off(edit rng, checks, most) }
   tree = random_tree(edit rng, shape)
-  real_run(checks, tree, shape) == plain_run(checks, tree, shape)
-    and agree_on_endings(edit rng, checks, shape, 4)
+  agree_on(:until_failure, checks, tree, shape) and agree_on_endings(edit rng, checks, shape, 4)
 }
 
 test "nothing is called or asked for a check that's off" (seed: u32) {
@@ -511,8 +517,16 @@ test "nothing is called or asked for a check that's off" (seed: u32) {
 
 test "checks can be off in any row of a wide pass, even all of a row" (seed: u32) {
   var rng = random.new(seed)
-  (checks, idlers) = wide_passes(edit rng, 3, 65 + rng.below(70))
-  shape = Shape { nodes: 20, checks: checks.size, kinds: 2, skip_odds: 6, wait_odds: 1, idlers }
+  (checks, root_skippers) = wide_passes(edit rng, 3, 65 + rng.below(70))
+  shape = Shape {
+    nodes: 20,
+    checks: checks.size,
+    kinds: 2,
+    skip_odds: 6,
+    wait_odds: 1,
+    root_skippers,
+  }
+
   expect agree_without_some(edit rng, checks, shape, if seed % 2 == 0 { 10 } else { 1000 })
 }
 
@@ -523,11 +537,12 @@ test "with an empty list, a run makes the calls and gives the answers of an ordi
   shape = Shape { nodes: 60, checks: 8, kinds: 3, skip_odds: 6, wait_odds: 3, traps: [seed % 90] }
   tree = random_tree(edit rng, shape)
   checks = random_checks(edit rng, shape)
-  expect real_run_keeping_going(checks, tree, Shape { ..shape, off: some([]) })
-    == real_run_keeping_going(checks, tree, shape)
+  expect real_run(:keeping_going, checks, tree, Shape { ..shape, off: some([]) })
+    == real_run(:keeping_going, checks, tree, shape)
 
   calm = Shape { ..shape, traps: [] }
-  expect real_run(checks, tree, Shape { ..calm, off: some([]) }) == real_run(checks, tree, calm)
+  expect real_run(:until_failure, checks, tree, Shape { ..calm, off: some([]) })
+    == real_run(:until_failure, checks, tree, calm)
 }
 
 // Where a call of dispatch is. A node is new if no earlier pass has read it.
@@ -550,7 +565,7 @@ fn fail_at_each_call(
     if pass != last_pass { new_nodes.clear() }
     last_pass = pass
     if not failing.has(told.check) { continue }
-    expect real_run(checks, tree, shape, told) == Trace { calls: calls[..=at] }
+    expect real_run(:until_failure, checks, tree, shape, told) == Trace { calls: calls[..=at] }
     sites.add(Site {
       is_leaving: told.is_leaving,
       is_later_pass: pass > 0,
@@ -570,21 +585,21 @@ test "a failure of any call of dispatch ends the run there, with that failure" (
   _ = fail_at_each_call(checks, tree, shape, checks.map(check => check.name))
 }
 
-// Checks 0 to 64 share the first pass, and 65 to 129 the second.
-fn two_wide_passes() -> List<RandomCheck> {
-  List.filled_by(130, name => Check {
-    name,
-    kinds: :all_kinds,
-    needs: if name < 65 { [] } else { [:whole_tree(0)] },
-    start: name,
-  })
-}
-
 test "dispatch can fail on entering or leaving, in any pass, branch or row of checks" {
   // Only the first and last of each pass go below the root.
   busy = [0, 64, 65, 129]
-  idlers = Set.of(two_wide_passes().map(check => check.name).filter(name => not busy.has(name)))
-  shape = Shape { nodes: 12, trunk: 3, checks: 130, kinds: 1, skip_odds: 3, wait_odds: 1, idlers }
+  root_skippers =
+    Set.of(two_wide_passes().map(check => check.name).filter(name => not busy.has(name)))
+  shape = Shape {
+    nodes: 12,
+    trunk: 3,
+    checks: 130,
+    kinds: 1,
+    skip_odds: 3,
+    wait_odds: 1,
+    root_skippers,
+  }
+
   var sites = Set<Site>()
   for seed in 0..8 {
     var rng = random.new(seed)
@@ -596,15 +611,9 @@ test "dispatch can fail on entering or leaving, in any pass, branch or row of ch
   expect sites.size == 12
 }
 
-// Whether the runs agree on a root with two children, of which the first, node 1, has `size`
-// leaves. Only the skippers skip anything.
+// Whether the runs agree when node 1 has `size` leaves, and only the skippers skip anything.
 fn agree_around_branch(checks: [RandomCheck], size: Int, take skippers: List<Int>) -> Bool {
-  var tree: List<Node> = [Node { kind: 0, parent: none }]
-  for parent in [0, 0].list() + List.filled(size, 1) {
-    tree[parent].children.push(tree.size)
-    tree.push(Node { kind: 0, parent })
-  }
-
+  tree = tree_with_branch(size)
   shape = Shape {
     nodes: tree.size,
     checks: checks.size,
@@ -614,11 +623,7 @@ fn agree_around_branch(checks: [RandomCheck], size: Int, take skippers: List<Int
     skippers,
   }
 
-  real_run(checks, tree, shape) == plain_run(checks, tree, shape)
-}
-
-fn seeing_all(name: Int, take needs: List<Need<Int>>) -> RandomCheck {
-  Check { name, kinds: :all_kinds, needs, start: name }
+  agree_on(:until_failure, checks, tree, shape)
 }
 
 // A later pass goes through its notes 64 at a time, and passes over those in a skipped branch.
