@@ -76,10 +76,39 @@ pub fn Tally.give(edit self, is_entering: Bool, weight: Int) -> Reply<Int> {
 }
 
 // Adds something that the check read, and gives the node's weight to any check that waits for it.
-pub fn Tally.note(edit self, found: Int, weight: Int) -> Reply<Int> {
+fn Tally.note(edit self, found: Int, weight: Int) -> Reply<Int> {
   @seen += 1
   @total += found
   :give(weight)
+}
+
+pub fn look_up<Name: Key + Copy + Owned, Kind>(
+  visit: LintVisit<Name, Kind>,
+  other: Name,
+  edit tally: Tally,
+) -> Reply<Int> {
+  if visit.event is :leave { return :go_on }
+  tally.note(visit.ancestors(other).first() else 0, visit.node.weight)
+}
+
+pub fn look_down<Name: Key + Copy + Owned, Kind>(
+  visit: LintVisit<Name, Kind>,
+  other: Name,
+  edit tally: Tally,
+) -> Reply<Int> {
+  if visit.event is :enter { return :go_on }
+  below = visit.descendants(other)
+  tally.note(below.size + (below.last() else 0), visit.node.weight)
+}
+
+pub fn look_back<Name: Key + Copy + Owned, Kind>(
+  visit: LintVisit<Name, Kind>,
+  other: Name,
+  edit tally: Tally,
+) -> Reply<Int> {
+  if visit.event is :leave { return :go_on }
+  nearby = (visit.ancestors(other).first() else 0) + visit.descendants(other).size
+  tally.note(visit.final_state(other).seen + nearby, visit.node.weight)
 }
 
 // An uneven tree with exactly `size` nodes, of which three in five have a common kind.

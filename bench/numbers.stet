@@ -1,6 +1,6 @@
 // The load in load.stet, with checks and kinds named by numbers, and their roles in a table.
 import onewalk { Reply }
-import ./load { LintVisit, Tally }
+import ./load { LintVisit, Tally, look_back, look_down, look_up }
 
 pub const kinds = List.filled_by(load.kind_count, number => number)
 pub const lints = List.filled_by(load.check_count, number => number)
@@ -18,23 +18,6 @@ pub fn dispatch(visit: Visit, edit tally: Tally) -> Reply<Int> {
     :looks_down(other) => look_down(visit, other, edit tally)
     :waits(other) => look_back(visit, other, edit tally)
   }
-}
-
-fn look_up(visit: Visit, other: Int, edit tally: Tally) -> Reply<Int> {
-  if visit.event is :leave { return :go_on }
-  tally.note(visit.ancestors(other).first() else 0, visit.node.weight)
-}
-
-fn look_down(visit: Visit, other: Int, edit tally: Tally) -> Reply<Int> {
-  if visit.event is :enter { return :go_on }
-  below = visit.descendants(other)
-  tally.note(below.size + (below.last() else 0), visit.node.weight)
-}
-
-fn look_back(visit: Visit, other: Int, edit tally: Tally) -> Reply<Int> {
-  if visit.event is :leave { return :go_on }
-  nearby = (visit.ancestors(other).first() else 0) + visit.descendants(other).size
-  tally.note(visit.final_state(other).seen + nearby, visit.node.weight)
 }
 
 pub fn time(rounds: Int) {

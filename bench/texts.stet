@@ -1,6 +1,6 @@
 // The load in load.stet, with checks and kinds named by text.
 import onewalk { Reply }
-import ./load { LintVisit, Tally }
+import ./load { LintVisit, Tally, look_back, look_down, look_up }
 
 const kinds: List<Text> = [
   "text", "paragraph", "item", "link", "emphasis", "section", "heading", "title", "list", "table",
@@ -92,23 +92,6 @@ fn dispatch(visit: Visit, edit tally: Tally) -> Reply<Int> {
     "anchor_report" => look_back(visit, "unused_anchors", edit tally)
     else => panic("every check has an arm")
   }
-}
-
-fn look_up(visit: Visit, other: Str, edit tally: Tally) -> Reply<Int> {
-  if visit.event is :leave { return :go_on }
-  tally.note(visit.ancestors(other).first() else 0, visit.node.weight)
-}
-
-fn look_down(visit: Visit, other: Str, edit tally: Tally) -> Reply<Int> {
-  if visit.event is :enter { return :go_on }
-  below = visit.descendants(other)
-  tally.note(below.size + (below.last() else 0), visit.node.weight)
-}
-
-fn look_back(visit: Visit, other: Str, edit tally: Tally) -> Reply<Int> {
-  if visit.event is :leave { return :go_on }
-  nearby = (visit.ancestors(other).first() else 0) + visit.descendants(other).size
-  tally.note(visit.final_state(other).seen + nearby, visit.node.weight)
 }
 
 pub fn time(rounds: Int) {
