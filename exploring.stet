@@ -57,7 +57,7 @@ simd fn Plan.explore<Name, Kind, State, Node, Result: Owned, Cell: Owned, E>(
     caller.findings.span = Span { enter: now, leave: now + 1 }
     turn = caller.enter(node, kind, depth, dispatch)
     is_cut = not caller.skips.is_anyone_active()
-    is_wanted = lineup.last_pass_of[kind] > explorer.pass
+    is_wanted = lineup.outlined_until[kind] > explorer.pass
     if is_cut {
       // A later pass may find children here, which will have this node's results above them.
       caller.descend(turn)

@@ -80,7 +80,7 @@ fn Plan.walk_keeping_going<Name, Kind, State, Node, Result: Owned, E>(
   )
 
   for number, ending in endings.by_check {
-    if ending is :fault(fault) and fault.culprit != number and is_on(lineup.is_off, number) {
+    if ending is :fault(fault) and fault.culprit != number and not lineup.off.has(number) {
       edit report = reports.value_at(lineup.position_of[number])
       report.outcome = :cut_short(@starts.key_at(fault.culprit))
     }

@@ -2,7 +2,7 @@
 
 part of onewalk
 
-// Each check that's on has what it needs until its pass is over, and has its kinds noted for it.
+// Each check that's on has what it needs until its pass is over, and has its kinds in the outline.
 spec fn Lineup.keeps_enough(
   self,
   needs: [List<Dependency>],
@@ -10,14 +10,14 @@ spec fn Lineup.keeps_enough(
   pass_of: [Size],
 ) -> Bool {
   needs.size == pass_of.size and wanted.size == pass_of.size and every number, pass in pass_of {
-    is_flagged(@is_off, number)
+    @off.has(number)
       or (are_demanded(needs[number], pass, @demands)
-        and is_noted(wanted[number], pass, @last_pass_of)
+        and is_outlined(wanted[number], pass, @outlined_until)
         and (wanted[number] is :only([]) or pass <= @last_pass))
   }
 }
 
-// Whatever is to be kept, noted or read, there's a check that's on and wants it then.
+// Whatever is to be kept, outlined or read, there's a check that's on and wants it then.
 spec fn Lineup.keeps_no_more(
   self,
   needs: [List<Dependency>],
@@ -25,20 +25,18 @@ spec fn Lineup.keeps_no_more(
   pass_of: [Size],
 ) -> Bool {
   opaque
-  are_real(@demands, @is_off, needs, pass_of)
-    and are_cared_for(@last_pass_of, @is_off, wanted, pass_of)
-    and (@last_pass == no_pass or reads_in(@last_pass, @is_off, wanted, pass_of))
+  are_real(@demands, @off, needs, pass_of)
+    and are_cared_for(@outlined_until, @off, wanted, pass_of)
+    and (@last_pass == no_pass or reads_in(@last_pass, @off, wanted, pass_of))
 }
 
 spec fn Lineup.is_awaited(self, number: Int) -> Bool { @demands.get(number)?.is_awaited == true }
 
-spec fn is_flagged(is_off: [Bool], number: Int) -> Bool { is_off.get(number) == true }
-
 // No two checks that are on have the same position.
-spec fn are_apart(position_of: [Size], is_off: [Bool]) -> Bool {
+spec fn are_apart(position_of: [Size], off: CheckSet) -> Bool {
   every later, position in position_of {
     every earlier in 0..later {
-      is_flagged(is_off, earlier) or is_flagged(is_off, later) or position_of[earlier] < position
+      off.has(earlier) or off.has(later) or position_of[earlier] < position
     }
   }
 }
@@ -67,47 +65,46 @@ spec fn are_added(before: [Demand], needs: [Dependency], pass: Int, after: [Dema
 // Each demand comes from a need of a check that's on.
 spec fn are_real(
   demands: [Demand],
-  is_off: [Bool],
+  off: CheckSet,
   needs: [List<Dependency>],
   pass_of: [Size],
 ) -> Bool {
   every number, demand in demands {
     (demand.last_pass == no_pass or any reader, list in needs {
-      not is_flagged(is_off, reader)
+      not off.has(reader)
         and pass_of.get(reader) == demand.last_pass
         and any need in list { need.prerequisite == number }
     })
       and (not demand.is_awaited or any reader, list in needs {
-        not is_flagged(is_off, reader)
-          and any need in list { need.prerequisite == number and need.waits }
+        not off.has(reader) and any need in list { need.prerequisite == number and need.waits }
       })
   }
 }
 
-// None of these kinds is listed with an earlier pass than this one.
-spec fn is_noted(kinds: Kinds<Int>, pass: Int, last_pass_of: [Size]) -> Bool {
-  every kind, last in last_pass_of {
-    if cares(kinds, kind) { pass <= last }
+// The outline has nodes of these kinds until this pass, unless it's the first.
+spec fn is_outlined(kinds: Kinds<Int>, pass: Int, outlined_until: [LastPass]) -> Bool {
+  every kind, last in outlined_until {
+    if cares(kinds, kind) { pass == 0 or pass <= last }
   }
 }
 
-// A kind is only listed with a later pass if a check that's on there cares about it.
+// A kind is only listed with a pass if a check that's on there cares about it.
 spec fn are_cared_for(
-  last_pass_of: [Size],
-  is_off: [Bool],
+  outlined_until: [LastPass],
+  off: CheckSet,
   wanted: [Kinds<Int>],
   pass_of: [Size],
 ) -> Bool {
-  every kind, last in last_pass_of {
-    last == 0 or any number, kinds in wanted {
-      not is_flagged(is_off, number) and pass_of.get(number) == last and cares(kinds, kind)
+  every kind, last in outlined_until {
+    last == no_pass or any number, kinds in wanted {
+      not off.has(number) and pass_of.get(number) == last and cares(kinds, kind)
     }
   }
 }
 
 // A check that's on in this pass has kinds.
-spec fn reads_in(pass: Int, is_off: [Bool], wanted: [Kinds<Int>], pass_of: [Size]) -> Bool {
+spec fn reads_in(pass: Int, off: CheckSet, wanted: [Kinds<Int>], pass_of: [Size]) -> Bool {
   any number, kinds in wanted {
-    not is_flagged(is_off, number) and pass_of.get(number) == pass and kinds is not :only([])
+    not off.has(number) and pass_of.get(number) == pass and kinds is not :only([])
   }
 }

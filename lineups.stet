@@ -5,34 +5,35 @@ part of onewalk
 
 // The checks that are on in a run, and what they want kept. A plan has one with all of them on.
 type Lineup {
-  // A flag for each check by number, or empty if all are on.
-  is_off: List<Bool>,
-  // The position of each check that's on among the others that are, by number.
+  // The numbers of the checks that are off.
+  off: CheckSet,
+  // Each check's position, by number. One that's off has no cell, so its entry means nothing.
   position_of: List<Size>,
-  // The same for each pass, by seat.
-  seated: List<List<Size>>,
+  // The same by pass and then by seat, for calling checks quickly.
+  positions_by_seat: List<List<Size>>,
   // The demand on each check, by number.
   demands: List<Demand>,
-  // The last pass that cares about each kind, by number.
-  last_pass_of: List<Size>,
+  // For each kind, by number, the last pass that wants such nodes from the outline.
+  outlined_until: List<LastPass>,
   // The last pass that may read the tree, which is the last to have a check with kinds.
-  last_pass: Int,
+  last_pass: LastPass,
 }
-  claim @position_of.size == @demands.size and are_apart(@position_of, @is_off)
-  claim every number, demand in @demands { not (demand.is_awaited and is_flagged(@is_off, number)) }
+  claim @position_of.size == @demands.size and are_apart(@position_of, @off)
+  claim every number, demand in @demands { not (demand.is_awaited and @off.has(number)) }
 
-// What the checks that are on, taken together, want from another.
-type Demand { last_pass: Int = no_pass, is_awaited: Bool = false }
-
-// This stands for the last pass to do something, if none does.
+// The last pass to do something, or `no_pass` if none does. That comes before every real pass, so
+// the walk can ask whether a later pass wants something with a single comparison.
+type LastPass = Int
 const no_pass = -1
 
-inline fn is_on(is_off: [Bool], number: Int) -> Bool { is_off.is_empty() or not is_off[number] }
+// What the checks that are on, taken together, want from another: its results until `last_pass`,
+// and its final state if it's awaited.
+type Demand { last_pass: LastPass = no_pass, is_awaited: Bool = false }
 
-// `seating` has the numbers of each pass's checks, by seat.
-fn lineup_of(
-  take is_off: List<Bool>,
-  seating: [List<Size>],
+// All the arguments but `off` are the plan's own.
+fn lineup_of<Name: Key + Copy + Owned>(
+  take off: CheckSet,
+  passes: [Roster<Name>],
   needs: [List<Dependency>],
   wanted: [Kinds<Int>],
   pass_of: [Size],
@@ -40,51 +41,54 @@ fn lineup_of(
 ) -> Lineup {
   proved require needs.size == pass_of.size, wanted.size == pass_of.size
   proved require every number, list in needs {
-    is_flagged(is_off, number) or every need in list { not is_flagged(is_off, need.prerequisite) }
+    off.has(number) or every need in list { not off.has(need.prerequisite) }
   }
 
-  claim result.is_off == old is_off and result.last_pass_of.size == kind_count
+  claim identical(result.off, old off) and result.outlined_until.size == kind_count
   claim result.keeps_enough(needs, wanted, pass_of)
   claim result.keeps_no_more(needs, wanted, pass_of)
 
-  var position_of = List<Size>.filled(pass_of.size, 0), position: Size = 0
-  var demands = List.filled(pass_of.size, Demand {})
-  var last_pass_of = List<Size>.filled(kind_count, 0), last_for_all: Size = 0, last_pass = no_pass
-  for number, pass in pass_of {
-    invariant every done in 0..number {
-      is_flagged(is_off, done)
-        or (position_of[done] < position
-          and are_demanded(needs[done], pass_of[done], demands)
-          and (wanted[done] is :only([]) or pass_of[done] <= last_pass)
-          and if wanted[done] is :all_kinds {
-            pass_of[done] <= last_for_all
-          } else {
-            is_noted(wanted[done], pass_of[done], last_pass_of)
-          })
-    }
+  position_of = positions_of(off, pass_of.size)
+  Lineup {
+    positions_by_seat: passes.map(roster => roster.seats.map(seat => position_of[seat.number])),
+    demands: demands_of(off, needs, pass_of),
+    outlined_until: outlined_until(off, wanted, pass_of, kind_count),
+    last_pass: last_reading_pass(off, wanted, pass_of),
+    position_of,
+    off,
+  }
+}
 
-    invariant last_for_all == 0 or any done in 0..number {
-      not is_flagged(is_off, done) and pass_of[done] == last_for_all and wanted[done] is :all_kinds
-    }
+// A check's position is the count of those before it that are on.
+fn positions_of(off: CheckSet, check_count: Size) -> List<Size> {
+  claim result.size == check_count and are_apart(result, off)
 
-    if not is_on(is_off, number) { continue }
-    position_of[number] = position
-    position += 1
-    if wanted[number] is not :only([]) { last_pass = max(last_pass, pass) }
-    add_demands(edit demands, needs[number], pass)
-    if pass == 0 { continue }
-    match wanted[number] {
-      :all_kinds => last_for_all = max(last_for_all, pass)
-      :only(kinds) => add_kinds(edit last_pass_of, kinds, pass)
-    }
+  var position_of = List<Size>.filled(check_count, 0), next: Size = 0
+  for number in 0..check_count {
+    invariant are_apart(position_of[..number], off)
+    invariant every done in 0..number { off.has(done) or position_of[done] < next }
+
+    position_of[number] = next
+    if not off.has(number) { next += 1 }
   }
 
-  if last_for_all > 0 {
-    for edit last in last_pass_of { last = max(last, last_for_all) }
+  position_of
+}
+
+fn demands_of(off: CheckSet, needs: [List<Dependency>], pass_of: [Size]) -> List<Demand> {
+  proved require needs.size == pass_of.size
+  claim result.size == needs.size and are_real(result, off, needs, pass_of)
+  claim every number, list in needs {
+    off.has(number) or are_demanded(list, pass_of[number], result)
   }
 
-  seated = seating.map(numbers => numbers.map(number => position_of[number]))
-  Lineup { is_off, position_of, seated, demands, last_pass_of, last_pass }
+  var demands = List.filled(needs.size, Demand {})
+  for number, list in needs {
+    if list.is_empty() or off.has(number) { continue }
+    add_demands(edit demands, list, pass_of[number])
+  }
+
+  demands
 }
 
 inline fn add_demands(edit demands: List<Demand>, needs: [Dependency], pass: Size) {
@@ -97,10 +101,64 @@ inline fn add_demands(edit demands: List<Demand>, needs: [Dependency], pass: Siz
   }
 }
 
-inline fn add_kinds(edit last_pass_of: List<Size>, kinds: [Int], pass: Size) {
-  claim last_pass_of.size == old last_pass_of.size and every kind, last in old last_pass_of {
-    last_pass_of[kind] == if kinds.has(kind) { max(last, pass) } else { last }
+// The first pass reads the tree itself, so it wants nothing from the outline.
+fn outlined_until(
+  off: CheckSet,
+  wanted: [Kinds<Int>],
+  pass_of: [Size],
+  kind_count: Size,
+) -> List<LastPass> {
+  proved require wanted.size == pass_of.size
+  claim result.size == kind_count and are_cared_for(result, off, wanted, pass_of)
+  claim every number, pass in pass_of {
+    off.has(number) or is_outlined(wanted[number], pass, result)
   }
 
-  for kind in kinds { last_pass_of[kind] = max(last_pass_of[kind], pass) }
+  var until = List<LastPass>.filled(kind_count, no_pass), for_all_kinds = no_pass
+  for number, pass in pass_of {
+    invariant every done in 0..number {
+      off.has(done)
+        or is_outlined(wanted[done], pass_of[done], until)
+        or (wanted[done] is :all_kinds and pass_of[done] <= for_all_kinds)
+    }
+
+    invariant for_all_kinds == no_pass or any done in 0..number {
+      not off.has(done) and pass_of[done] == for_all_kinds and wanted[done] is :all_kinds
+    }
+
+    if pass == 0 or off.has(number) { continue }
+    match wanted[number] {
+      :all_kinds => for_all_kinds = max(for_all_kinds, pass)
+      :only(kinds) => add_kinds(edit until, kinds, pass)
+    }
+  }
+
+  if for_all_kinds != no_pass {
+    for edit last in until { last = max(last, for_all_kinds) }
+  }
+
+  until
+}
+
+inline fn add_kinds(edit until: List<LastPass>, kinds: [Int], pass: Size) {
+  claim until.size == old until.size and every kind, last in old until {
+    until[kind] == if kinds.has(kind) { max(last, pass) } else { last }
+  }
+
+  for kind in kinds { until[kind] = max(until[kind], pass) }
+}
+
+fn last_reading_pass(off: CheckSet, wanted: [Kinds<Int>], pass_of: [Size]) -> LastPass {
+  proved require wanted.size == pass_of.size
+  claim result == no_pass or reads_in(result, off, wanted, pass_of)
+  claim every number, pass in pass_of {
+    off.has(number) or wanted[number] is :only([]) or pass <= result
+  }
+
+  var last = no_pass
+  for number, pass in reverse pass_of {
+    if pass > last and not off.has(number) and wanted[number] is not :only([]) { last = pass }
+  }
+
+  last
 }

@@ -24,6 +24,7 @@ part proofs/plan_lemmas, proofs/walk_lemmas
 
 import ./access { Access }
 import ./audiences { Audiences, Seats, row_size }
+import ./check_sets { CheckSet }
 import ./endings { Endings }
 import ./journals { Journal }
 import ./outlines { Outline, Place }

@@ -41,9 +41,9 @@ pub type Plan<Name: Key + Copy + Owned, Kind: Key + Copy + Owned, State: Copy + 
   claim every pass, roster in @passes {
     are_awaited(roster.awaited, pass, @needs, @pass_of, @needed)
   }
-  // Results outlive their readers, and earlier passes note the kinds that later ones care about.
-  claim @all_on.last_pass_of.size == @kinds.size + 1
-  claim @all_on.is_off.is_empty() and @all_on.keeps_enough(@needs, @wanted, @pass_of)
+  // Results outlive their readers, and earlier passes outline the kinds that later ones care about.
+  claim @all_on.outlined_until.size == @kinds.size + 1
+  claim @all_on.off.is_empty and @all_on.keeps_enough(@needs, @wanted, @pass_of)
 
 // The checks that share a pass. Seats are called in order at each event.
 type Roster<Name: Key + Copy + Owned> {
@@ -109,9 +109,7 @@ pub fn Plan.new(take checks: List<Check<Name, Kind, State>>) -> Plan<Name, Kind,
   kinds = kinds_of(checks)
   wanted = wanted_by(checks, kinds)
   seating = seats_by_pass(declared, needs, starts, found, slots)
-  numbers = seating.map(seats => seats.map(seat => seat.number))
-  all_on = lineup_of([], numbers, needs, wanted, found.pass_of, kinds.size + 1)
-  awaited = awaited_by_pass(needs, found.pass_of, seating.size, needed, all_on.demands)
+  awaited = awaited_by_pass(needs, found.pass_of, seating.size, needed)
   spec seated = seating
   var passes = List<Roster<Name>>()
   for pass, seats in take seating {
@@ -134,6 +132,7 @@ pub fn Plan.new(take checks: List<Check<Name, Kind, State>>) -> Plan<Name, Kind,
     })
   }
 
+  all_on = lineup_of(CheckSet.new(), passes, needs, wanted, found.pass_of, kinds.size + 1)
   Plan { starts, declared, needs, pass_of: found.pass_of, passes, kinds, wanted, needed, all_on }
 }
 
@@ -222,34 +221,50 @@ fn slots_of(needs: [List<Dependency>]) -> Map<Size, ()> {
   slots
 }
 
-// For each pass, the slots that are awaited from it. Only the proof reads `_needs`.
+// For each pass, the slots that are awaited from it.
 fn awaited_by_pass(
-  _needs: [List<Dependency>],
+  needs: [List<Dependency>],
   pass_of: [Size],
   pass_count: Size,
   needed: [Size],
-  demands: [Demand],
 ) -> List<List<Size>> {
-  proved require pass_of.size == _needs.size
-  proved require every number, list in _needs { are_demanded(list, pass_of[number], demands) }
+  proved require pass_of.size == needs.size
   claim result.size == pass_count
-  claim every pass, slots in result { are_awaited(slots, pass, _needs, pass_of, needed) }
+  claim every pass, slots in result { are_awaited(slots, pass, needs, pass_of, needed) }
 
+  is_awaited = waited_for(needs)
   var awaited = List.filled(pass_count, List<Size>())
   for slot, number in needed {
     invariant every pass, slots in awaited {
       slots.all_distinct(it => it) and every other: Size {
         slots.has(other)
           == (other < slot
-            and demands.get(needed[other])?.is_awaited == true
+            and is_awaited.get(needed[other]) == true
             and pass_of.get(needed[other]) == pass)
       }
     }
 
-    if demands[number].is_awaited { awaited[pass_of[number]].push(slot) }
+    if is_awaited[number] { awaited[pass_of[number]].push(slot) }
   }
 
   awaited
+}
+
+// Whether some check waits for each one, by number.
+fn waited_for(needs: [List<Dependency>]) -> List<Bool> {
+  claim result.size == needs.size
+  claim every list in needs { are_waits_flagged(list, result) }
+
+  var flags = List.filled(needs.size, false)
+  for at, list in needs {
+    invariant every done in 0..at { are_waits_flagged(needs[done], flags) }
+
+    for need in list {
+      if need.waits { flags[need.prerequisite] = true }
+    }
+  }
+
+  flags
 }
 
 // Gives each check a seat in its pass, in the schedule's order.

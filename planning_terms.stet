@@ -244,6 +244,10 @@ spec fn is_waited_for(needs: [List<Dependency>], number: Int) -> Bool {
   }
 }
 
+spec fn are_waits_flagged(needs: [Dependency], flags: [Bool]) -> Bool {
+  every need in needs { not need.waits or flags.get(need.prerequisite) == true }
+}
+
 spec fn is_dependent(dependents: Map<Size, List<Size>>, slot: Size, seat: Size) -> Bool {
   dependents.get(slot) is some(seats) and seats.has(seat)
 }

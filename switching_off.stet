@@ -20,25 +20,24 @@ pub CannotSwitchOff<Name: Shown> is Shown {
 
 fn Plan.lineup_without(self, off: [Name]) -> Lineup fails CannotSwitchOff<Name> {
   claim succeeds == @can_switch_off(off)
-  claim if succeeds { are_flagged(off, @starts, result.is_off) }
+  claim if succeeds { are_numbers_of(off, @starts, result.off) }
   claim if succeeds { result.keeps_enough(@needs, @wanted, @pass_of) }
   claim if succeeds { result.keeps_no_more(@needs, @wanted, @pass_of) }
 
-  // With all of them on, a check's position is its number.
-  lineup_of(@switches(off), @all_on.seated, @needs, @wanted, @pass_of, @kinds.size + 1)
+  lineup_of(@numbers_off(off), @passes, @needs, @wanted, @pass_of, @kinds.size + 1)
 }
 
-// Whether each check is off, by number.
-fn Plan.switches(self, off: [Name]) -> List<Bool> fails CannotSwitchOff<Name> {
+// The numbers of the checks to switch off, if that can be done.
+fn Plan.numbers_off(self, off: [Name]) -> CheckSet fails CannotSwitchOff<Name> {
   claim succeeds == @can_switch_off(off)
 
   // Just the checks that are named are off, whatever the list's order or repeats.
-  claim if succeeds { are_flagged(off, @starts, result) }
+  claim if succeeds { are_numbers_of(off, @starts, result) }
 
   // No check is left to read the results of one that never runs.
   claim if succeeds {
     every number, needs in @needs {
-      result[number] or every need in needs { not result[need.prerequisite] }
+      result.has(number) or every need in needs { not result.has(need.prerequisite) }
     }
   }
 
@@ -52,11 +51,11 @@ fn Plan.switches(self, off: [Name]) -> List<Bool> fails CannotSwitchOff<Name> {
       and names_any(@declared[number], name)
   }
 
-  is_off = flags_for(off, @starts)
+  numbers = numbers_for(off, @starts)
   for number, needs in @needs {
-    if is_off[number] { continue }
+    if needs.is_empty() or numbers.has(number) { continue }
     for at, need in needs {
-      if is_off[need.prerequisite] {
+      if numbers.has(need.prerequisite) {
         prove names_any(@declared[number], @starts.key_at(need.prerequisite)) by {
           prove is_for(@declared[number][at], @starts.key_at(need.prerequisite))
         }
@@ -66,42 +65,42 @@ fn Plan.switches(self, off: [Name]) -> List<Bool> fails CannotSwitchOff<Name> {
     }
   }
 
-  is_off
+  numbers
 }
 
-fn flags_for<Name: Key + Copy + Owned, State>(names: [Name], starts: Map<Name, State>) -> List<Bool>
+fn numbers_for<Name: Key + Copy + Owned, State>(names: [Name], starts: Map<Name, State>) -> CheckSet
     fails CannotSwitchOff<Name> {
   claim succeeds == every name in names { starts.has(name) }
-  claim if succeeds { are_flagged(names, starts, result) }
+  claim if succeeds { are_numbers_of(names, starts, result) }
   claim if fails { fails :unknown(_) }
   claim if fails :unknown(name) { names.first_where(it => not starts.has(it)) == name }
 
-  var flags = List.filled(starts.size, false)
-  for name in names { flags[starts.position(name) else fail :unknown(name)] = true }
+  var numbers = CheckSet.new(starts.size)
+  for name in names { numbers.add(starts.position(name) else fail :unknown(name)) }
 
-  flags
+  numbers
 }
 
 // How a pass's seats begin. A check that's off or has no kinds never watches, so nothing is read
 // or kept for it. One that's off has also ended, where one with no kinds may yet be cut short.
-fn Roster.skips_for(self, is_off: [Bool]) -> Skips {
+fn Roster.skips_for(self, off: CheckSet) -> Skips {
   claim result.row_count() == skips.rows_for(@seats.size)
 
   // Each check that's off is marked as ended, and no other is. All the others are watching,
   // unless they have no kinds.
   claim every at: Size {
-    result.ended_seats.has(at) == is_switched_off(@seats, at, is_off)
+    result.ended_seats.has(at) == is_switched_off(@seats, at, off)
   }
 
   claim every at in 0..@seats.size {
-    result.is_watching(at) == not (is_switched_off(@seats, at, is_off) or @idle.has(at))
+    result.is_watching(at) == not (is_switched_off(@seats, at, off) or @idle.has(at))
   }
 
   var found = Skips.new(@seats.size)
   for at in @idle { found.leave_out(at) }
-  if is_off.is_empty() { return found }
+  if off.is_empty { return found }
   for at, seat in @seats {
-    if not is_off[seat.number] { continue }
+    if not off.has(seat.number) { continue }
     found.leave_out(at)
     _ = found.end(at)
   }
@@ -109,13 +108,14 @@ fn Roster.skips_for(self, is_off: [Bool]) -> Skips {
   found
 }
 
-spec fn are_flagged<Name: Key, State>(
+spec fn are_numbers_of<Name: Key, State>(
   names: [Name],
   starts: Map<Name, State>,
-  flags: [Bool],
+  numbers: CheckSet,
 ) -> Bool {
-  flags.size == starts.size
-    and every number, flag in flags { flag == names.has(starts.key_at(number)) }
+  every number: Size {
+    numbers.has(number) == (number < starts.size and names.has(starts.key_at(number)))
+  }
 }
 
 // Each name is a check's, and no check that's left on has declared a need for any of them.
@@ -128,7 +128,7 @@ spec fn Plan.can_switch_off(self, off: [Name]) -> Bool {
 spec fn is_switched_off<Name: Key + Copy + Owned>(
   seats: [Seat<Name>],
   at: Int,
-  is_off: [Bool],
+  off: CheckSet,
 ) -> Bool {
-  seats.get(at) is some(seat) and is_off.get(seat.number) == true
+  seats.get(at) is some(seat) and off.has(seat.number)
 }

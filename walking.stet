@@ -19,7 +19,8 @@ pub fn Plan.run<Name, Kind, State, Node, Result: Owned, E>(
   child_at: fn(Node, Int) -> read Node?,
   dispatch: fn(Visit<Name, Node, State, Result>, edit State) -> Reply<Result> fails E,
 ) -> Map<Name, State> fails E {
-  @walk_until_failure(@all_on, root, kind_of, child_at, dispatch)
+  // Copying the map is much cheaper than building one, but only a whole one can be copied.
+  @walk_until_failure(@all_on, copy @starts, root, kind_of, child_at, dispatch)
 }
 
 // Is like `run`, but the checks named in `off` aren't called or returned. Before it asks anything
@@ -35,12 +36,15 @@ pub fn Plan.run_without<Name, Kind, State, Node, Result: Owned, E>(
   claim if succeeds { @can_switch_off(off) }
 
   if off.is_empty() { return @run(root, kind_of, child_at, dispatch) }
-  @walk_until_failure(@lineup_without(off), root, kind_of, child_at, dispatch)
+  lineup = @lineup_without(off)
+  cells = @cells(lineup, (take start) => start)
+  @walk_until_failure(lineup, cells, root, kind_of, child_at, dispatch)
 }
 
 fn Plan.walk_until_failure<Name, Kind, State, Node, Result: Owned, E>(
   self,
   lineup: Lineup,
+  take cells: Map<Name, State>,
   root: Node,
   kind_of: fn(Node) -> Kind,
   child_at: fn(Node, Int) -> read Node?,
@@ -48,16 +52,9 @@ fn Plan.walk_until_failure<Name, Kind, State, Node, Result: Owned, E>(
 ) -> Map<Name, State> fails E {
   proved require lineup.keeps_enough(@needs, @wanted, @pass_of)
 
-  // Copying the map is much cheaper than building one, but only a whole one can be copied.
-  starts = if lineup.is_off.is_empty() {
-    copy @starts
-  } else {
-    @cells(lineup, (take start) => start)
-  }
-
   (states, _) = @walk(
     lineup,
-    starts,
+    cells,
     state => state,
     (edit state, take other) => replace(edit state, other),
     root,
@@ -80,7 +77,7 @@ fn Plan.cells<Name, Kind, State, Cell: Owned>(
   var cells = Map<Name, Cell>()
   cells.reserve(@starts.size)
   for number in 0..@starts.size {
-    if is_on(lineup.is_off, number) {
+    if not lineup.off.has(number) {
       cells[@starts.key_at(number)] = cell_of(@starts.value_at(number))
     }
   }
@@ -109,12 +106,12 @@ fn Plan.walk<Name, Kind, State, Node, Result: Owned, Cell: Owned, E>(
   journals = @needed.map(_ => Journal<Result>.new())
   final_states = List<State?>.filled(@needed.size, none)
   proof waits_are_over(self, lineup, 0, final_states)
-  first_skips = first.skips_for(lineup.is_off)
+  first_skips = first.skips_for(lineup.off)
   var caller = Caller<Name, Node, State, Result, Cell> {
     roster: first,
     lineup,
     cells,
-    positions: lineup.seated[0],
+    positions: lineup.positions_by_seat[0],
     findings: Findings { journals, final_states },
     starters: proof_only(first_skips.watchers()),
     skips: first_skips,
@@ -136,8 +133,8 @@ fn Plan.walk<Name, Kind, State, Node, Result: Owned, Cell: Owned, E>(
 
     proof waits_are_over(self, lineup, pass, caller.findings.final_states)
     caller.roster = @passes[pass]
-    caller.positions = lineup.seated[pass]
-    caller.skips = @passes[pass].skips_for(lineup.is_off)
+    caller.positions = lineup.positions_by_seat[pass]
+    caller.skips = @passes[pass].skips_for(lineup.off)
     caller.starters = proof_only(caller.skips.watchers())
     caller.plan_cutoffs(@needs)
     explorer.pass = pass

@@ -25,11 +25,9 @@ proof fn waits_are_over<Name: Key + Copy + Owned, Kind: Key + Copy + Owned, Stat
   require 0 <= pass < plan.passes.size, plan.has_final_states(pass, lineup, final_states)
   require lineup.keeps_enough(plan.needs, plan.wanted, plan.pass_of)
   claim every seat in plan.passes[pass].seats {
-    is_flagged(lineup.is_off, seat.number) or have_finished(seat.sources, final_states)
+    lineup.off.has(seat.number) or have_finished(seat.sources, final_states)
   } by {
-    if not is_flagged(lineup.is_off, seat.number) {
-      wired_seat_has_waited(plan, lineup, seat, final_states)
-    }
+    if not lineup.off.has(seat.number) { wired_seat_has_waited(plan, lineup, seat, final_states) }
   }
 }
 
