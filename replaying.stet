@@ -28,7 +28,7 @@ simd fn Plan.replay<Name, Kind, State, Node, Result: Owned, Cell: Owned, E>(
 
   audiences = @passes[explorer.pass].audiences
 
-  // The seats that aren't watching yet never will be, so the pass needn't stop at their kinds.
+  // The seats that aren't watching yet are left out, so the pass needn't stop at their kinds.
   front = caller.skips.watching(0)
   has_back_rows = caller.skips.has_active_back_rows()
   var path = List<Stop>(), stretch = Stretch.new()

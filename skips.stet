@@ -1,6 +1,12 @@
-// Tracks which checks in a pass are skipping the branch that the walk is in, and which have ended.
-// Each check has its own bit for each. It's *watching* unless it's skipping, and *active* if it's
-// watching and hasn't ended. The walk leaves a branch out only when nobody is active.
+// Tracks which seats in a pass are still to be told of nodes. There are three reasons not to be:
+// - A seat is *skipping* from the node that it skipped until the walk leaves that node.
+// - A seat is *left out* for the whole pass if its check has no kinds.
+// - A seat has *ended*, for good, once its check is done, has failed or is cut short, even if it
+//   was skipping or left out. One whose check is off has ended from the start.
+//
+// A seat is *watching* unless it's skipping, left out or off, and *active* if it's watching and
+// hasn't ended. The walk reads a branch only if some seat is active. A seat *remains* unless it's
+// left out or has ended, so it's active now or will be when its skip is over.
 import ./audiences { Seats, row_size }
 
 // The front row is kept apart, as it's nearly always alone.
@@ -8,7 +14,7 @@ pub type Skips {
   front: Row,
   back: List<Row>,
   active_back_rows: Size,
-  // How many seats haven't ended, apart from those that were left out.
+  // How many seats remain.
   pub readonly remaining: Size,
   pub readonly ended_seats: ProofOnly<List<Int>> = proof_only([]),
 }
@@ -20,11 +26,11 @@ type Row { watching: Seats, ended: Seats = 0, left_out: Seats = 0 }
 
 inline fn Row.is_active(self) -> Bool { @watching & ~@ended != 0 }
 
+// Every seat starts out watching.
 pub fn Skips.new(seat_count: Size) -> Skips {
   claim result.ended_seats.is_empty()
   claim result.row_count() == rows_for(seat_count)
   claim result.row_count() * row_size >= seat_count
-  claim every row in 0..result.row_count() { result.watching(row) == everyone(seat_count, row) }
   claim every seat in 0..result.row_count() * row_size {
     result.is_watching(seat) == (seat < seat_count)
   }
@@ -81,7 +87,7 @@ pub inline fn Skips.resume(edit self, row: Size, seats: Seats) {
   @set(row, @watching(row) | seats)
 }
 
-// Has a seat skip the whole tree, before the pass begins. It can still end like any other.
+// Leaves a seat out, before the pass begins. It can still end like any other.
 pub fn Skips.leave_out(edit self, seat: Size) {
   claim @ended_seats == old @ended_seats and @row_count() == (old self).row_count()
   claim every other in 0..@row_count() * row_size {
@@ -93,6 +99,22 @@ pub fn Skips.leave_out(edit self, seat: Size) {
   if @is_remaining(row, bit) { @remaining -= 1 }
   if row == 0 { @front.left_out |= bit } else { @back[row - 1].left_out |= bit }
   @skip(row, bit)
+}
+
+// Ends a seat before the pass begins. It doesn't watch either, or the walk would keep a turn for
+// its row at each level of the tree.
+pub fn Skips.switch_off(edit self, seat: Size) {
+  claim @row_count() == (old self).row_count()
+  claim every other: Int {
+    @ended_seats.has(other) == ((old @ended_seats).has(other) or other == seat)
+  }
+
+  claim every other in 0..@row_count() * row_size {
+    @is_watching(other) == ((old self).is_watching(other) and other != seat)
+  }
+
+  _ = @end(seat)
+  @skip(seat / row_size, u64(1) << (seat % row_size))
 }
 
 // Takes a seat out of the rest of the pass. Returns false if it had ended already.
@@ -158,9 +180,3 @@ pub spec fn leaves_other_rows_alone(before: Skips, after: Skips, row: Int) -> Bo
 }
 
 pub spec fn rows_for(seat_count: Int) -> Int { max(seat_count - 1, 0) / row_size + 1 }
-
-// All of a pass's seats that are in this row.
-pub spec fn everyone(seat_count: Int, row: Int) -> Seats {
-  count = seat_count - row * row_size
-  if count <= 0 { 0 } else if count >= row_size { u64.max_value() } else { (u64(1) << count) - 1 }
-}
