@@ -2,6 +2,9 @@
 
 part of onewalk
 
+// Room for a path this long saves a small run from growing it several times.
+const usual_depth = 32
+
 // A node of the tree that has been entered and not yet left. `entry` is its index in the outline,
 // or -1 if it isn't there.
 type Frame<Node> {
@@ -15,6 +18,12 @@ type Frame<Node> {
 
 // `found` has the nodes that this pass has read, and that a later one will want.
 type Explorer<Node> { pass: Size, found: Outline<Node>, path: List<Frame<Node>> }
+
+inline fn Explorer.new() -> Explorer<Node> {
+  var path = List<Frame<Node>>()
+  path.reserve(usual_depth)
+  Explorer { pass: 0, found: Outline.new(), path }
+}
 
 // Hands over what was found, and frees the path, which on a deep tree is large.
 fn Explorer.finish(edit self) -> Outline<Node> {

@@ -63,11 +63,12 @@ fn Plan.walk_keeping_going<Name, Kind, State, Node, Result: Owned, E>(
 ) -> Map<Name, Report<Name, State, E>> {
   proved require lineup.keeps_enough(@needs, @wanted, @pass_of)
 
+  layout = Reports<Name, State, E> {}
+  cells: Map<Name, Report<Name, State, E>> = @cells(lineup, layout)
   var (reports, endings) = @walk(
     lineup,
-    @cells(lineup, (take state) => Report<Name, State, E> { state, outcome: :finished }),
-    report => report.state,
-    (edit report, take other) => replace(edit report.state, other),
+    cells,
+    layout,
     root,
     kind_of,
     child_at,

@@ -156,7 +156,7 @@ fn last_reading_pass(off: CheckSet, wanted: [Kinds<Int>], pass_of: [Size]) -> La
   }
 
   var last = no_pass
-  for number, pass in reverse pass_of {
+  for number, pass in pass_of {
     if pass > last and not off.has(number) and wanted[number] is not :only([]) { last = pass }
   }
 

@@ -17,6 +17,7 @@ part calling_terms
 part cutting_short
 part exploring
 part replaying
+part cells
 part passes
 part walking
 part keeping_going

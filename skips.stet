@@ -25,6 +25,7 @@ pub type Skips {
 type Row { watching: Seats, ended: Seats = 0, left_out: Seats = 0 }
 
 inline fn Row.is_active(self) -> Bool { @watching & ~@ended != 0 }
+inline fn Row.is_remaining(self, bit: Seats) -> Bool { (@ended | @left_out) & bit == 0 }
 
 // Every seat starts out watching.
 pub fn Skips.new(seat_count: Size) -> Skips {
@@ -35,9 +36,14 @@ pub fn Skips.new(seat_count: Size) -> Skips {
     result.is_watching(seat) == (seat < seat_count)
   }
 
-  back = List.filled_by(max(seat_count - 1, 0) / row_size, row => {
-    Row { watching: first_seats(seat_count - (row + 1) * row_size) }
-  })
+  // Even an empty `filled_by` calls the allocator, which would show on small documents.
+  back: List<Row> = if seat_count <= row_size {
+    []
+  } else {
+    List.filled_by((seat_count - 1) / row_size, row => {
+      Row { watching: first_seats(seat_count - (row + 1) * row_size) }
+    })
+  }
 
   front = Row { watching: first_seats(seat_count) }
   Skips { front, back, active_back_rows: back.size, remaining: seat_count }
@@ -96,7 +102,7 @@ pub fn Skips.leave_out(edit self, seat: Size) {
 
   row = seat / row_size
   bit = u64(1) << (seat % row_size)
-  if @is_remaining(row, bit) { @remaining -= 1 }
+  if @row(row).is_remaining(bit) { @remaining -= 1 }
   if row == 0 { @front.left_out |= bit } else { @back[row - 1].left_out |= bit }
   @skip(row, bit)
 }
@@ -125,22 +131,20 @@ pub fn Skips.end(edit self, seat: Size) -> Bool {
 
   row = seat / row_size
   bit = u64(1) << (seat % row_size)
-  if @ended(row) & bit != 0 { return false }
-  if @is_remaining(row, bit) { @remaining -= 1 }
+  before = @row(row)
+  if before.ended & bit != 0 { return false }
+  if before.is_remaining(bit) { @remaining -= 1 }
   if row == 0 {
     @front.ended |= bit
   } else {
-    was_active = @back[row - 1].is_active()
-    @back[row - 1].ended |= bit
-    if was_active and not @back[row - 1].is_active() { @active_back_rows -= 1 }
+    edit back = @back[row - 1]
+    was_active = back.is_active()
+    back.ended |= bit
+    if was_active and not back.is_active() { @active_back_rows -= 1 }
   }
 
   @ended_seats = proof_only(@ended_seats + [Int(seat)])
   true
-}
-
-fn Skips.is_remaining(self, row: Size, bit: Seats) -> Bool {
-  (@row(row).ended | @row(row).left_out) & bit == 0
 }
 
 inline fn Skips.set(edit self, row: Size, seats: Seats) {
