@@ -303,6 +303,13 @@ inline fn Caller.leave_row<Name, Node, State, Result, Cell, E>(
 }
 
 // Calls each of these seats in order, apart from those that have ended.
+//
+// This is the walk's hottest loop, and speed decides two things about its shape. The plainer
+// forms cost the benchmarks up to 8%.
+// - One visit does for all the seats. It borrows the findings, so it's made again after each step
+//   that may edit them, and not once after all the steps.
+// - Each step that needs the seat finds it again from its bit. Keeping it across dispatch takes a
+//   register, and finding it before the match stops that merging with dispatch's own branches.
 inline fn Caller.call<Name, Node, State, Result, Cell, E>(
   edit self,
   row: Size,
@@ -326,9 +333,7 @@ inline fn Caller.call<Name, Node, State, Result, Cell, E>(
   positions = @positions[row * row_size..]
   seats = roster.seats[row * row_size..][..positions.size]
 
-  // Only two fields of the visit change from one check to the next. It borrows the findings, so
-  // it's made again after any step that may edit them, and for speed, only then.
-  var visit = @findings.visit(seats[waiting.trailing_zeros()], event, node, depth)
+  var visit = @findings.visit(seats, waiting, event, node, depth)
   spec var next = 0
   while waiting != 0 {
     invariant waiting & ~told == 0 and turn.told == told and turn.skipped & ~told == 0
@@ -358,14 +363,14 @@ inline fn Caller.call<Name, Node, State, Result, Cell, E>(
     spec before = @history()
     spec so_far = Turn { told: told & ~waiting, skipped: turn.skipped }
     proof lowest_bit(waiting, told, turn.skipped)
-    seat = seats[waiting.trailing_zeros()]
+    seat = lowest(seats, waiting)
 
     // The caller's claim says that this seat's waits are over, and the visit's claim needs that.
     prove have_finished(seat.sources, @findings.final_states)
 
     visit.check = seat.name
     visit.sources = seat.sources
-    reply = dispatch(visit, edit @cells.value_at(positions[waiting.trailing_zeros()]))
+    reply = dispatch(visit, edit @cells.value_at(lowest(positions, waiting)))
     spec call = call_of(row, at, visit, reply, @skips.ended_seats)
     @calls = proof_only(@calls + [call])
     if reply is not some(:go_on) {
@@ -375,23 +380,24 @@ inline fn Caller.call<Name, Node, State, Result, Cell, E>(
         some(:skip | :give_and_skip(_)) => turn.skipped |= bit
         some(:done | :give_and_done(_)) => {
           @set_done(row * row_size + bit.trailing_zeros())
-          visit = @findings.visit(seats[bit.trailing_zeros()], event, node, depth)
+          visit = @findings.visit(seats, bit, event, node, depth)
         }
         none => {
           @set_failed(row * row_size + bit.trailing_zeros(), @findings.now(event))
+
+          // The seats that this cuts short aren't told of the event.
           proof lowest_bit_stays(waiting, @skips.ended(row))
           waiting &= bit | ~@skips.ended(row)
           proof lowest_bit(waiting, told, turn.skipped)
-          visit = @findings.visit(seats[bit.trailing_zeros()], event, node, depth)
+          visit = @findings.visit(seats, bit, event, node, depth)
         }
       }
 
       if take reply is some(:give(result) | :give_and_skip(result) | :give_and_done(result))
-          and seats[bit.trailing_zeros()].slot is some(slot)
-          and @lineup.demands[seats[bit.trailing_zeros()].number].last_pass != no_pass {
+          and @lineup.slot_for_results(lowest(seats, bit)) is some(slot) {
         @findings.journals[slot].add(@findings.now(event), result)
         turn.gave |= bit
-        visit = @findings.visit(seats[bit.trailing_zeros()], event, node, depth)
+        visit = @findings.visit(seats, bit, event, node, depth)
       }
     }
 
@@ -407,19 +413,27 @@ inline fn Caller.call<Name, Node, State, Result, Cell, E>(
   turn
 }
 
+// The item for the lowest of these seats, in a list that begins at their row.
+inline fn lowest<Item>(items: [Item], bits: Seats) -> read Item { items[bits.trailing_zeros()] }
+
 inline fn Findings.now(self, event: Event) -> Tick {
   if event is :enter { @span.enter } else { @span.leave }
 }
 
+// A visit for the lowest of these seats.
 inline fn Findings.visit<State, Result, Name: Key + Copy + Owned, Node>(
   self,
-  seat: Seat<Name>,
+  seats: [Seat<Name>],
+  bits: Seats,
   event: Event,
   node: Node,
   depth: Size,
 ) -> Visit<Name, Node, State, Result> {
-  proved require have_finished(seat.sources, @final_states)
+  proved require if seats.get(bits.trailing_zeros()) is some(first) {
+    have_finished(first.sources, @final_states)
+  }
 
+  seat = lowest(seats, bits)
   Visit { check: seat.name, event, node, depth, sources: seat.sources, findings: self }
 }
 

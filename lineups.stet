@@ -162,3 +162,9 @@ fn last_reading_pass(off: CheckSet, wanted: [Kinds<Int>], pass_of: [Size]) -> La
 
   last
 }
+
+// The slot that a seat's results are kept in, if a check that's on needs them. Most seats have no
+// slot at all, which is the quicker thing to find out.
+inline fn Lineup.slot_for_results<Name: Key + Copy + Owned>(self, seat: Seat<Name>) -> Size? {
+  if seat.slot is some(slot) and @demands[seat.number].last_pass != no_pass { slot } else { none }
+}

@@ -59,7 +59,8 @@ type Roster<Name: Key + Copy + Owned> {
   dependents: Map<Size, List<Size>>,
 }
 
-// All that the walk has to know to call a check. If it has no slot, its results aren't kept.
+// All that the walk has to know to call a check. It has a slot if any check in the plan needs it.
+// Whether its results are kept there depends on who is on, so ask `Lineup.slot_for_results`.
 type Seat<Name: Key + Copy + Owned> {
   name: Name,
   number: Size,
