@@ -3,6 +3,8 @@
 // Declare each check as a `Check`, and group them into passes with `Plan.new`. `Plan.explain` says
 // why each extra pass is needed, and `Plan.run` or `Plan.run_keeping_going` walks a tree.
 // `Plan.run_without` and `Plan.run_keeping_going_without` do so with some checks switched off.
+//
+// INTERNALS.md explains the words that the code uses, and says which file does what.
 
 pub module
 

@@ -1,4 +1,4 @@
-// Notes the nodes that later passes will want, so that those passes needn't walk the tree again.
+// Keeps the nodes that later passes will want, so that those passes needn't walk the tree again.
 import ./stretches { Stretch }
 import ./ticks { Tick }
 

@@ -626,7 +626,7 @@ fn agree_around_branch(checks: [RandomCheck], size: Int, take skippers: List<Int
   agree_on(:until_failure, checks, tree, shape)
 }
 
-// A later pass goes through its notes 64 at a time, and passes over those in a skipped branch.
+// A later pass takes the outline 64 nodes at a time, and passes over those in a skipped branch.
 test "a skip in a later pass hides nothing after its branch, whatever the branch's size" {
   checks = [seeing_all(0, []), seeing_all(1, [:whole_tree(0)])]
   expect agree_around_branch(checks, each(0..200), [1])

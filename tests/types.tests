@@ -9,7 +9,7 @@ fn three_passes<State: Copy + Owned>(start: State) -> Plan<Int, Int, State> {
   }))
 }
 
-// Each check goes a level deeper than the last, so it sees both noted nodes and new ones.
+// Each check goes a level deeper than the last, so it sees both outlined nodes and new ones.
 fn log_levels<Node>(visit: Visit<Int, Node, Text, Int>, label: Str, edit log: Text) -> Reply<Int> {
   log.add(if visit.event is :enter { "{label}(" } else { ")" })
   if visit.depth == visit.check { :skip } else { :go_on }
