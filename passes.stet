@@ -36,6 +36,10 @@ inline fn Plan.begin_pass<Name, Kind, State, Node, Result: Owned, Cell: Owned>(
   proved require caller.lineup.keeps_enough(@needs, @wanted, @pass_of)
   proved require @has_final_states(pass, caller.lineup, caller.findings.final_states)
   claim caller.is_nested() and caller.is_between_passes()
+  claim every at: Size {
+    caller.skips.ended_seats.has(at) == is_switched_off(@passes[pass].seats, at, caller.lineup.off)
+  }
+
   claim identical(caller.lineup, old caller.lineup)
   claim identical(caller.findings.final_states, old caller.findings.final_states)
 
@@ -84,6 +88,7 @@ inline fn Plan.end_pass<Name, Kind, State, Node, Result: Owned, Cell: Owned>(
     and @has_final_states(pass, caller.lineup, caller.findings.final_states)
   claim @has_final_states(pass + 1, caller.lineup, caller.findings.final_states)
   claim is_same_path(old caller, caller) and identical(caller.lineup, old caller.lineup)
+  claim have_moved(old caller, @passes[pass].awaited, @needed, layout, caller.findings.final_states)
 
   // Results that a later pass needs are kept.
   claim caller.findings.journals.size == old caller.findings.journals.size
