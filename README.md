@@ -1,13 +1,8 @@
 # onewalk
-Runs many independent checks over a tree in shared walks. Sixty checks take one walk, and there's an extra pass only when one check needs another's finished results.
+onewalk is a Stet package that runs many independent checks over a tree, as a linter does over a document. Sixty checks take one walk, and there's an extra pass only when one check needs another's finished results. Each check sees what it would if it ran alone after the checks that it needs, so one check's skip never hides a branch from another.
 
-- Every check sees the same events, in the same order, as it would running alone after its prerequisites.
-- One check skipping a branch never hides it from another. A branch that all the remaining checks in a pass skip isn't read.
-- One check can be done early, or fail, while the others go on.
-- Checks can be switched off for one run, without a new plan.
-- Circular needs are refused when the plan is made, before any node is visited.
-
-Add it to your program with `stet add PATH/TO/onewalk local/onewalk`.
+## A first run
+Add the package to your program with `stet add PATH/TO/onewalk local/onewalk`. Then declare your checks, make a plan of them, and run it with three functions of your own: one gives a node's kind, one gives its children, and `dispatch` does each check's work.
 
 ```stet
 import local/onewalk { Check, Plan, Reply, Visit }
@@ -60,21 +55,20 @@ pass 2: broken_links
   broken_links waits for titles to finish the whole tree
 broken: Index, in Manual
 ```
-demo/main.stet is a longer example, with skips and results from descendants.
+To try it in this repository, run `stet run demo/links.stet`. demo/main.stet is a longer example, with skips and results from descendants.
 
-## Plans
+## Plans and runs
 | Call | What it does |
 |-|-|
 | `Plan.new(checks)` | Groups the checks into the fewest passes. It fails with a `Refusal` if needs are circular, a name is used twice, or a need names no check. |
-| `plan.run(root, kind_of, child_at, dispatch)` | Walks a tree, and returns a Map from each check's name to its final state, in the order that the checks were given. A plan can be run many times. If `dispatch` fails, the run ends with that failure. |
-| `plan.run_keeping_going(root, kind_of, child_at, dispatch)` | The same, but a failure of `dispatch` ends only that check and those that need it. Returns a Map from each check's name to a `Report`, which has its `state` and its `outcome`. |
-| `plan.run_without(off, root, …)` and `plan.run_keeping_going_without(off, root, …)` | The same two, with the checks that are named in the list `off` switched off for this run. |
-| `plan.passes()` | Lists each pass's checks, and the needs that keep each of them out of the earlier passes. |
-| `plan.explain()` | Says the same as text. |
+| `plan.run(root, kind_of, child_at, dispatch)` | Walks a tree, and returns a Map from each check's name to its final state. If `dispatch` fails, the run ends with that failure. |
+| `plan.run_keeping_going(root, …)` | Goes on after a failure, and returns a `Report` of each check's `state` and `outcome`. |
+| `plan.run_without(off, root, …)` and `plan.run_keeping_going_without(off, root, …)` | Do the same, with the checks that are named in `off` switched off. |
+| `plan.passes()` and `plan.explain()` | List each pass's checks, and the needs that keep them out of earlier passes, as data or as text. |
 
-A check's `kinds` is `:only([…])` or `:all_kinds`. If its list is empty, it's never called, and nothing is asked about the tree for it. The tree is your own: a node can be a record, a variant or an id in an arena, at any depth. `child_at(node, index)` returns each child in turn and then none, and the tree that it and `kind_of` describe mustn't change during a run. It can return a borrow of any node, or a new value such as an id, within the limits under [Ids that are arrays](#ids-that-are-arrays). If your tree has several types of node, walk it through a variant of borrows, as tests/types.tests does. All checks share one type of state and one type of result, so use a variant where they differ. If `dispatch` is a closure, write its parameters' types.
+A plan can be run many times, and returns its checks in the order that they were given. A check's `kinds` is `:only([…])` or `:all_kinds`. If the list is empty, the check is never called, and nothing is asked about the tree for it. All checks share one type of state and one type of result, so use a variant where they differ. If `dispatch` is a closure, write its parameters' types.
 
-## Replies
+### Replies
 `dispatch` is called on entering and on leaving each node of a check's kinds, and returns one of these.
 
 | Reply | What it does |
@@ -86,8 +80,8 @@ A check's `kinds` is `:only([…])` or `:all_kinds`. If its list is empty, it's 
 | `:done` | Finishes this check. It's never called again in this run, not even to leave the nodes that it has entered. |
 | `:give_and_done(result)` | Gives a last result, and finishes. |
 
-## Needs
-A check reads from its prerequisites through the `Visit`. A read that its needs don't cover fails with `Undeclared`.
+### Needs
+A check declares what it needs from its prerequisites, and reads that through the `Visit`. A read that its needs don't cover fails with `Undeclared`.
 
 | Read | What it returns | `:ancestors(a)` | `:descendants(a)` | `:whole_tree(a)` |
 |-|-|-|-|-|
@@ -98,67 +92,15 @@ A check reads from its prerequisites through the `Visit`. A read that its needs 
 | `final_state(a)` | The state of `a` after the whole tree | | | yes |
 | *Runs in* | | *the same pass or later* | *the same pass or later* | *a later pass* |
 
-A prerequisite gives nothing in a branch that it skipped, though the checks that need it still see that branch.
+A prerequisite gives nothing in a branch that it skipped, though the checks that need it still see that branch. One that's done has a final state, and is read like any other.
 
-## Ending early
-A check that has its answer replies `:done`, in either way of running. Its state is then final, and the checks that need it go on, and read its results just where they would have. With `run_keeping_going`, a check can also fail without costing you the others' findings. This example is demo/endings.stet.
+### Your tree
+A node can be a record, a variant or an id, at any depth. `child_at(node, index)` returns each child in turn and then none. The tree mustn't change during a run. If it has several types of node, walk it through a variant of borrows, as tests/types.tests does.
 
-```stet
-import local/onewalk { Check, Plan, Reply, Visit }
+`child_at` can return a borrow of any node. It can also build a new one out of numbers, borrows, tuples, records and variants. But it can't build one that's `unique`, that owns memory as a Text, List, Box or Frozen does, or that holds an array other than behind a borrow. Those give the error `borrow-escapes`. So if your ids are arrays, borrow them from where they're stored, or pack them into numbers, as demo/array_ids.stet shows.
 
-data Item { name: Text, price: Text = "0", parts: List<Item> = [] }
-type Job = count | find_tea | prices | total
-
-data BadPrice { item: Text }
-
-BadPrice is Shown {
-  fn text(self) -> Text { "{@item} has a bad price" }
-}
-
-fn dispatch(visit: Visit<Job, Item, Int, Int>, edit tally: Int) -> Reply<Int> {
-  if visit.event is :leave { return :go_on }
-  item = visit.node
-  match visit.check {
-    :count => tally += 1
-    :find_tea => {
-      if item.name == "tea" { return :done }
-      tally += 1
-    }
-    :prices => return :give(item.price.to_int() else fail BadPrice { item: item.name })
-    :total => if visit.on_entering(:prices) is some(price) { tally += price }
-  }
-
-  :go_on
-}
-
-fn main() {
-  plan = Plan<Job, Int, Int>.new([
-    Check { name: :count, kinds: :all_kinds, start: 0 },
-    Check { name: :find_tea, kinds: :all_kinds, start: 0 },
-    Check { name: :prices, kinds: :all_kinds, start: 0 },
-    Check { name: :total, kinds: :all_kinds, needs: [:ancestors(:prices)], start: 0 },
-  ])
-
-  basket = Item {
-    name: "basket",
-    parts: [
-      Item { name: "tea", price: "3" },
-      Item { name: "jam", price: "?" },
-      Item { name: "bag" },
-    ],
-  }
-
-  reports = plan.run_keeping_going(basket, _ => 0, (item, at) => item.parts.get(at), dispatch)
-  for job, report in reports { Console.print("{job} = {report.state}, {report.outcome}") }
-}
-```
-```text
-count = 4, finished
-find_tea = 1, finished
-prices = 0, failed: jam has a bad price
-total = 3, cut short because prices failed
-```
-The reports are in the order that the checks were given, and each has the state as `dispatch` last left it. An `Outcome` can be printed, as above, if your names and failures can.
+### Keeping going after a failure
+With `run_keeping_going`, a failure ends only its own check and those that need it, as demo/endings.stet shows. Each report has the state as `dispatch` last left it, and one of these outcomes, which can be printed if your names and failures can.
 
 | Outcome | What it means |
 |-|-|
@@ -167,193 +109,64 @@ The reports are in the order that the checks were given, and each has the state 
 | `:cut_short(name)` | It needs the named check, directly or through others, and that one failed. |
 
 When a check fails or is cut short at some event of the tree:
-- A check that needs its whole tree is cut short before the root. It's never called, and keeps its starting state.
-- A check that needs it only from ancestors or descendants is told of the events before that one, and of no more. That's so in any pass, and even if it's skipping that branch or doesn't care about that node.
+- A check that needs its whole tree is never called, and keeps its starting state. It counts as cut short before the root.
+- A check that needs it only from ancestors or descendants is told of no events from that one on, in any pass, even if it's skipping that branch or doesn't care about that node.
 - A check that was done or had failed at an earlier event keeps that outcome.
 - If several failures would cut a check short, the soonest to do so is blamed, and of those the first in the order given.
 
-Panics aren't caught. `run_keeping_going` takes its type of failure from `dispatch`, so for one that can't fail, use `run`, or list a failure in its signature.
+Panics aren't caught. The type of failure comes from `dispatch`, so if yours can't fail, use `run`, or list a failure in its signature.
 
-## Switching checks off
-`run_without` and `run_keeping_going_without` take a list of names first, in any order and with any repeats. Those checks aren't called, nothing is asked about the tree or kept for them, their starting states aren't copied, and they're left out of what's returned. The others are returned in the order given. The plan doesn't change, so its passes, its explanation and its other runs stay as they are. This example is demo/switching_off.stet.
+### Switching checks off
+The list `off` can be in any order and have repeats. Its checks aren't called or returned, nothing is asked about the tree or kept for them, and the plan doesn't change. demo/switching_off.stet is an example.
 
-```stet
-import local/onewalk { Check, Plan, Reply, Visit }
-
-data Node { text: Text, children: List<Node> = [] }
-
-fn dispatch(visit: Visit<Text, Node, Int, Int>, edit count: Int) -> Reply<Int> {
-  if visit.event is :leave { return :go_on }
-  match visit.check {
-    "words" => count += visit.node.text.words().count()
-    "todos" => count += visit.node.text.count("TODO")
-    "too_long" => count = Int(visit.final_state("words") > 3)
-    else => panic("every check has an arm")
-  }
-
-  :go_on
-}
-
-fn main() {
-  plan = Plan<Text, Int, Int>.new([
-    Check { name: "words", kinds: :all_kinds, start: 0 },
-    Check { name: "todos", kinds: :all_kinds, start: 0 },
-    Check { name: "too_long", kinds: :all_kinds, needs: [:whole_tree("words")], start: 0 },
-  ])
-
-  tree = Node { text: "Manual", children: [Node { text: "TODO write this" }] }
-  settings: List<List<Text>> = [["todos"], ["too_long", "words"], ["typos"], ["words"]]
-  for off in settings {
-    counts = plan.run_without(
-      off,
-      tree,
-      _ => 0,
-      (node, at) => node.children.get(at),
-      dispatch,
-    ) catch e {
-      Console.print("{e}")
-      continue
-    }
-
-    Console.print(counts.map((name, count) => "{name} = {count}").join(", "))
-  }
-}
-```
-```text
-words = 4, too_long = 1
-todos = 1
-can't switch off typos, which isn't among the checks
-can't switch off words, which too_long needs
-```
-Both calls fail with a `CannotSwitchOff` if the list is wrong, before they ask anything about the tree.
-
-| Refusal | What it means |
-|-|-|
-| `:unknown(name)` | This is the first name in the list that no check has. |
-| `:needed(name, check)` | `check` is left on, and needs `name`. To switch a check off, also list those that need it, directly or through others. |
-
-## Ids that are arrays
-A run keeps the nodes that `child_at` returns as borrows, and Stet only lets a new value stand in for a borrow if its type has no array and owns no memory. So there are two kinds of node that `child_at` can borrow but can't build, and that give the error `borrow-escapes`:
-- One that has an array anywhere in it, other than behind a borrow, such as `[u8; 32]`, or a record, tuple, variant, optional or distinct type that holds one.
-- One that owns memory, such as a Text, a List, a Box or a Frozen, or anything that holds one, or that's `unique`.
-
-Numbers, borrows such as a Str or a slice, and tuples, records and variants of those can all be built. To walk a tree of arrays, either borrow each id from where it's stored, or pack it into numbers, such as four u64s for a 32-byte hash. This example is demo/array_ids.stet, and tests/types.tests does both for a hash inside a record.
-
-```stet
-import local/onewalk { Check, Plan, Reply, Visit }
-
-type Id = [u8; 2]
-type Packed = (u8, u8)
-
-fn packed(id: Id) -> Packed { (id[0], id[1]) }
-fn unpacked(node: Packed) -> Id { [node.0, node.1] }
-
-fn child_of(id: Id, at: Int) -> Id? {
-  if id[0] == 0 and at < 2 { [1, u8(at)] } else { none }
-}
-
-fn count<Node>(visit: Visit<Text, Node, Int, Int>, edit nodes: Int) -> Reply<Int> {
-  if visit.event is :enter { nodes += 1 }
-  :go_on
-}
-
-fn main() {
-  plan = Plan<Text, Int, Int>.new([Check { name: "nodes", kinds: :all_kinds, start: 0 }])
-  root: Id = [0, 0]
-
-  // Ids that are stored somewhere can be borrowed from there.
-  children = Map<Id, List<Id>>.of_pairs([(root, [[1, 0], [1, 1]]), ([1, 0], []), ([1, 1], [])])
-  stored = plan.run(root, _ => 0, (id, at) => children[id].get(at), count<Id>)
-  Console.print("stored: {stored["nodes"]}")
-
-  // Ids that are worked out, or read from a file, go through the walk as tuples.
-  worked_out = plan.run(
-    packed(root),
-    _ => 0,
-    (node, at) => packed(try child_of(unpacked(node), at)),
-    count<Packed>,
-  )
-
-  Console.print("worked out: {worked_out["nodes"]}")
-}
-```
-```text
-stored: 3
-worked out: 3
-```
+A wrong list fails with `CannotSwitchOff`, before anything is asked about the tree. That's `:unknown(name)` for the first name that no check has, or `:needed(name, check)` if `check` is left on and needs `name`. So to switch a check off, also list those that need it, directly or through others.
 
 ## Cost
-A run asks for each node's kind and children at most once. The first pass does one lookup by kind for each node, and then work only for the checks that care about that kind. It notes the nodes that later passes care about, and those whose children it left out, usually in 16 bytes each, and those passes go through the notes. They only return to the tree for what the earlier passes left unread. Once all of a pass's checks have ended, it asks nothing more, and a later pass reads on from there.
+A run asks for each node's kind and children at most once, and doesn't read a branch that no remaining check wants. The first pass keeps an *outline* of the nodes that later passes will want, usually in 16 bytes each. A read takes constant time and copies nothing, and results are kept only until the last pass that needs them. Each run copies the `start` of every check that's on, and does so twice if another waits for it. Final states are never copied.
 
-Keeping going copies no state, and when nothing fails, it takes about the time and memory of `run` on a large document. But `run` copies the Map that it returns from the plan, and the other three calls have to build theirs, which shows on small documents. With sixty checks, keeping going adds up to 1 µs to each run, and switching a few off adds up to 1.5 µs, in either way of running. Here's what that comes to on a document of 50 nodes:
+These times were measured by hand on a shared machine, so they're rough.
+- Sixty counting checks take 0.13 s on 2.4 million nodes, where sixty hand-written walks take 0.7 s (test/large.stet). The gain comes from sharing a pass, so a long chain of waits is slower than hand-written walks.
+- A linter's sixty checks in three passes take 0.7 s on 3 million nodes, or 1.1 s if names and kinds are text (bench/). On one document of that size, the run takes about 70 MB beside the tree.
+- Sixty checks take from 2 to 12 µs on a document of 50 nodes. Keeping going adds up to 1 µs to each run, and switching a few off adds up to 2 µs. Making a new plan for each such document would double the linter's time.
 
-| The sixty checks | `run` | Keeping going | Three off | Both |
-|-|-|-|-|-|
-| Text names, and each counts one kind in thirty | 1.5 µs | 2.1 µs | 2.6 µs | 2.6 µs |
-| Text names, and each counts every node | 6.8 µs | 7.1 µs | 7.6 µs | 7.1 µs |
-| The linter's load below, with numbers for names | 9.1 µs | 10.0 µs | 10.5 µs | 11.0 µs |
+The first 64 checks in a pass are the cheapest to call, and nodes of the first 2,047 kinds that a plan names are the cheapest to outline. A node of a later kind takes about 64 bytes. A run with checks off takes the memory of a plan of just the others, except that those keep their places in the plan. So both limits count the checks that are off, and a pass that was planned with over 64 takes more memory at each level of the tree's depth. That's some tens of bytes for each further 64 in which any is on.
 
-A new plan for each such document would double the linter's time (bench/switches.stet).
-
-A read takes constant time, and copies no results. A check's results are kept only if one that's on needs it, and only until the last pass that does. Nodes are noted only for checks that are on. Each run copies the `start` of every check that's on, and copies it twice if another that's on waits for that one.
-
-So a run with checks off takes the memory of a plan of just the others, except that those others keep their places in the plan. If a pass was planned with over 64 checks, then each level of the tree's depth takes 8 more bytes, and 32 for each further 64 that still has a check on, and in a later pass that has such a check, up to 48 more. And if the plan names over 2,047 kinds, a note of a node of a later one takes about 64 bytes, even if the earlier kinds are only named by checks that are off.
-
-bench/ has a linter's load of sixty checks in three passes. Build one of its programs with `stet build`, and run it. On a shared machine, 3 million nodes take about this long:
-
-| Names and kinds | One document | 1,500 of 2,000 nodes | 60,000 of 50 nodes |
-|-|-|-|-|
-| Variants or numbers | 0.53 s | 0.44 s | 0.48 s |
-| Text | 0.81 s | 0.66 s | 0.75 s |
-
-The run on the large document takes about 70 MB beside the tree. On 2.4 million nodes, test/large.stet runs sixty counting checks in about 0.1 s, where sixty hand-written walks take about 0.7 s. The gain comes from sharing a pass, so a long chain of waits is slower than hand-written walks. The first 64 checks in a pass are the cheapest to call.
-
-Three costs grow as a product, which shows with thousands of checks:
+Five costs grow as a product, which shows with thousands of checks.
 
 | What | Grows with | For example |
 |-|-|-|
-| Making a plan | A pass's `:all_kinds` checks, times the kinds that its other checks name | 20,000 of each take 1.2 s and 300 MB |
-| Finding results | The checks whose results are kept, times the nodes, even if they give few | Up to 16 KB a check for each million nodes |
-| Going through the notes | The later passes, times the noted nodes, even those that they skip | 10,000 passes that each skip a million nodes take 1 s |
+| Making a plan | A pass's `:all_kinds` checks, times the kinds that its other checks name | 20,000 of each take 1.2 s and 300 MB. |
+| Finding results | The checks whose results are kept, times the nodes, even if they give few | A check takes up to 16 KB for each million nodes. |
+| Going through the outline | The later passes, times the outlined nodes, even those that they skip | 10,000 passes that each skip a million nodes take 1 s. |
+| Checks that are off | Their number, times the nodes, if their pass has over 64 | With one of 100,000 left on, a million leaves take 2 s, against 15 ms with one of 64. |
+| Passes that each read one leaf further, and are then done | The square of the passes | 4,000 take 0.8 s, and 16,000 take 13 s. |
 
 ## What's proved and what's tested
 Planning is proved, and so are many single steps of a run. **A run as a whole is only tested.** That includes the main promises: that each check sees and reads what it would alone, and that one check's skip never hides a branch from another.
 
-The proofs don't rule out a panic unless they say so. They were made for the types and `dispatch` functions that this repository's programs use, and not for yours. Those have numbers for names and kinds, and for most of the proofs, text and variants too. `stet prove --list-claims` lists the claims.
+The proofs don't rule out a panic unless they say so. They were made for the types and `dispatch` functions that this repository's programs use, and not for yours. `stet prove --list-claims` lists the claims.
 
 ### Proved of a plan
-- Circular needs, a repeated name and a need for no check are always refused. Nothing else is, and each refusal is true: in a circle that's reported, each check really needs the next.
-- Every check is in exactly one pass. It comes after its prerequisites, and is in a later pass than any whose whole tree it needs.
-- No check could run in an earlier pass, and no pass is empty.
-- The reasons in `passes()` are just the declared needs that keep a check out of the pass before. Each check outside the first pass has one. The text of `explain()` is only tested.
-- The plan records just the kinds and the needs that each check declared.
-- Whichever checks are off, a run is told to keep a check's results until the last pass in which one that's on needs them, and to note the kinds that later checks which are on care about. It's told to keep and note nothing else. That the walk does as it's told is only tested, except that the end of a pass drops no results that a later one needs.
+- Circular needs, a repeated name and a need for no check are always refused. Nothing else is, and each refusal is true.
+- The plan records just the kinds and needs that each check declared. Every check is in exactly one pass, after its prerequisites, and in a later pass than any whose whole tree it needs. No check could run in an earlier pass, and no pass is empty.
+- The reasons in `passes()` are just the declared needs that keep a check out of the pass before, and each check outside the first pass has one. The text of `explain()` is only tested.
+- A list of checks to switch off is accepted exactly if each name is a check's, and no check that's left on needs one of them. Each refusal is true.
+- A run is told to keep the results and to outline the kinds that the checks which are on need, and no others. That it does as it's told is only tested, except that ending a pass drops no results that a later one needs.
 
 ### Proved of single steps in a run
-- **Skips.** A check's skip ends exactly when the walk leaves the node where it began. No other check's skip starts or ends it. Which nodes the walk goes to, and when it leaves each, is only tested.
-- **Who is told of a node.** On entering, one `Visit` is made for each check in the pass that cares about the node's kind, isn't skipping and hasn't ended. They're made in the plan's order, each with its check's own name and needs. On leaving, the same checks get one for the same node, unless they've ended. Looking up the node's kind, and handing each `Visit` to `dispatch` just once, are only tested.
-- **Reads.** A read succeeds exactly when the table under Needs allows it. If a final state may be read, it's there, and the read doesn't panic. When a pass ends, a final state that's waited for is taken from its check's position among the states, and stored for that check. That a read returns the right results is only tested.
-- **Ending early.** Once the walk learns that a check is done or has failed, it marks the check as ended, and makes no `Visit` for a marked check. Being done ends no other check. The step that handles a failure also ends just those in the same pass that need the failed check, directly or through others that hadn't ended. That the walk learns of each reply and failure, and that a mark lasts from one event to the next, is only tested.
-- **Blame.** A check that hasn't ended is counted as cut short exactly if a prerequisite is found to have failed or been cut short. The soonest failure to cut it short is blamed, and of those the first given. Only a check that's recorded as failing is ever blamed, and one that had ended keeps its outcome. Recording the failures, finding them again and taking this step for each check are only tested.
-- **Switching off.** A list is accepted exactly if each name is a check's, and no check that's left on needs one of them. Each refusal is true, and an unknown name that's reported is the first. A run never returns an answer for a list that should be refused. The step that begins a pass marks just the named ones as ended, and leaves all the others watching, apart from those with no kinds. Taking that step in each pass is only tested.
-
-### Proved of the notes that a run keeps
-A run numbers its events. It keeps each check's results under those numbers, and notes the nodes that later passes will want. That it writes the right notes is only tested.
-- Given a node's numbers, a lookup finds just the stored results at that node, below it, or above it, nearest first.
-- When a later pass reads a branch that the earlier ones left out, renumbering the events keeps every result, in order and with the same results above it.
-- A noted node is read back just as it was written. The filter that a later pass uses never drops a node of a wanted kind, or one whose children are unread.
-- Adding a pass's new nodes to the notes keeps all the old and new ones, in order, and adds no others. This assumes that both lists are in order, and that each new node is below one whose children were unread, which is only tested.
-
-A few more rules are checked on every call, and would panic if broken: no check's ending is recorded twice, results and newly read branches are numbered in order, and no new node is left out of the notes.
+That the walk takes each of these steps at the right time is only tested.
+- **Beginning a pass** marks just the checks that are off as ended.
+- **Entering a node** makes one `Visit` for each check in the pass that cares about its kind, isn't skipping and hasn't ended, in the plan's order. Leaving it does so for the same checks, unless they've ended. Looking up the kind, and handing each `Visit` to `dispatch` just once, are only tested.
+- **A skip** ends exactly when the walk leaves the node where it began. No other check's skip starts or ends it.
+- **A read** succeeds exactly when the table under Needs allows it. A final state that may be read is there, and reading it doesn't panic. That a read returns the right results is only tested.
+- **Being done** ends no other check. **A failure** ends its check, and in the same pass just those that need it, directly or through others that hadn't ended. That the walk learns of each reply and failure, that an ending lasts from one event to the next, and that it reaches later passes and the reports, are only tested.
+- **Blame** goes to the soonest failure that's found to cut a check short, and of those to the first given. A check that had ended keeps its outcome. Recording the failures and finding them again are only tested.
+- **Stored results** are found at, above or below a node, just as they were stored. **The outline** gives back each node as it was written, and a later pass's filter drops none of a kind that it wants. Both keep their contents and order when a later pass reads a new branch. For the outline, that assumes that the new nodes are in order and below unread ones. That a run stores the right things is only tested.
 
 ### Only tested
-- **That each check sees and reads what it would alone.** No proof joins the steps above into a whole run, or shows that each check is handed its own state and returned under its own name. Runs are compared with a model that gives each check its own recursive walk, on random trees, needs and skips (tests/alone.tests).
-- **That checks end independently:** that one's ending changes nothing for a check that doesn't need it, that one which has ended is never called again, that no check's events or outcome depend on its pass, and that none reads the final state of one that failed or was cut short. Cutting a check short in a later pass, and making the reports, have no proof either. The same model covers these, with random failures, and tests/ending.tests has worked cases.
-- **That a node's kind and each of its children are asked for at most once,** and that a branch isn't read if all the checks skip it or have ended. Every call of `kind_of`, `child_at` and `dispatch` is compared, in order, with a plain version's, with hundreds of checks and thousands of nodes or kinds (tests/plain.tests).
-- **That a run with checks off is right as a whole:** that those checks aren't called or returned, that nothing is asked for them or before a refusal, that the others end as they would alone, and that an empty list or an earlier run changes nothing. Both models cover these, with random lists, and tests/switching_off.tests has worked cases.
-- **That nothing is asked for a check with no kinds,** and that it's still cut short and passes that on. Both models have such checks, and tests/no_kinds.tests has worked cases.
-- **What a run costs.** On random plans, tests/costs.tests compares the memory of a run with checks off against a plan of the others, and checks that no run copies a check's findings or the start of one that's off. test/memory.stet checks the peak on 10 million nodes, and with 6 million lines of findings. Times are only measured by hand.
-- That a failure of `dispatch` ends `run` at once, with that failure. It's tried at every call of small runs: on entering and leaving, in later passes, in branches that a later pass is the first to read, and past the 64th check.
-- Which refusal is reported if several apply.
-- Nodes that are variants or hold arrays, and states and results that are optional (tests/types.tests).
-- Large inputs: the linter's load, 2.4 million nodes, a tree a million deep, and 100,000 checks. Checks also end early in the last two, and on a root with 999,999 leaves. They're switched off on the linter's small documents, on the 2.4 million nodes and among 100,000.
+- Whole runs are compared with two models, on random trees, needs, skips, failures and lists of checks off. One gives each check a walk of its own (tests/alone.tests). It shows that each check sees, reads and ends as it would alone, whatever its pass, and is returned under its own name.
+- The other model predicts every call of `kind_of`, `child_at` and `dispatch`, in order (tests/plain.tests). It shows that nothing is asked twice, or for a check that's skipping, has ended, is off or has no kinds, and that a failure ends `run` at once.
+- Worked cases in tests/ cover which refusal is reported if several apply, and unusual types of node, state and result.
+- Memory and copying are tested on random plans (tests/costs.tests), and on 10 million nodes (test/memory.stet). test/large.stet checks the answers on a tree a million deep, and with 100,000 checks.
+
+To change the package, start with [INTERNALS.md](INTERNALS.md).

@@ -1,4 +1,4 @@
-// The README's example of a tree whose ids are arrays.
+// Two ways to walk a tree whose ids are arrays.
 import onewalk { Check, Plan, Reply, Visit }
 
 type Id = [u8; 2]

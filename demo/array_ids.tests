@@ -1,6 +1,6 @@
 import system { FakeLog, FakeStdout }
 
-test "the README's example of ids that are arrays prints what it shows" {
+test "the demo counts the same nodes through stored ids and through packed ones" {
   var stdout = FakeStdout.new()
   code = with Console = edit stdout, Log = FakeLog.new() { main() }
   expect code == 0

@@ -1,6 +1,6 @@
 import system { FakeLog, FakeStdout }
 
-test "the README's example of early endings prints what it shows" {
+test "the demo prints one outcome of each sort" {
   var stdout = FakeStdout.new()
   code = with Console = edit stdout, Log = FakeLog.new() { main() }
   expect code == 0

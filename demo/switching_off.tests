@@ -1,6 +1,6 @@
 import system { FakeLog, FakeStdout }
 
-test "the README's example of switching checks off prints what it shows" {
+test "the demo runs with two lists of checks off, and refuses two others" {
   var stdout = FakeStdout.new()
   code = with Console = edit stdout, Log = FakeLog.new() { main() }
   expect code == 0
