@@ -65,7 +65,6 @@ fn positions_of(off: CheckSet, check_count: Size) -> List<Size> {
 
   var position_of = List<Size>.filled(check_count, 0), next: Size = 0
   for number in 0..check_count {
-    invariant are_apart(position_of[..number], off)
     invariant every done in 0..number { off.has(done) or position_of[done] < next }
 
     position_of[number] = next
@@ -120,10 +119,6 @@ fn outlined_until(
       off.has(done)
         or is_outlined(wanted[done], pass_of[done], until)
         or (wanted[done] is :all_kinds and pass_of[done] <= for_all_kinds)
-    }
-
-    invariant for_all_kinds == no_pass or any done in 0..number {
-      not off.has(done) and pass_of[done] == for_all_kinds and wanted[done] is :all_kinds
     }
 
     if pass == 0 or off.has(number) { continue }

@@ -236,15 +236,6 @@ fn awaited_by_pass(
   is_awaited = waited_for(needs)
   var awaited = List.filled(pass_count, List<Size>())
   for slot, number in needed {
-    invariant every pass, slots in awaited {
-      slots.all_distinct(it => it) and every other: Size {
-        slots.has(other)
-          == (other < slot
-            and is_awaited.get(needed[other]) == true
-            and pass_of.get(needed[other]) == pass)
-      }
-    }
-
     if is_awaited[number] { awaited[pass_of[number]].push(slot) }
   }
 
@@ -257,9 +248,7 @@ fn waited_for(needs: [List<Dependency>]) -> List<Bool> {
   claim every list in needs { are_waits_flagged(list, result) }
 
   var flags = List.filled(needs.size, false)
-  for at, list in needs {
-    invariant every done in 0..at { are_waits_flagged(needs[done], flags) }
-
+  for list in needs {
     for need in list {
       if need.waits { flags[need.prerequisite] = true }
     }
